@@ -1,0 +1,56 @@
+// The terms that everything else is measured and named in. All lengths are whole millimeters.
+import unicode
+
+// No bar is 100 m long, so anything longer is a typing mistake.
+pub const max_length = 100_000
+
+pub type Length = Int where 1 <= it <= max_length
+
+// A length that may be nothing, such as what's left of a bar.
+pub type Millimeters = Int where 0 <= it <= max_length
+
+// The width of the saw's cut. It's 0 for a shear.
+pub type SawWidth = Millimeters
+
+// Text that goes on labels and cutting lists.
+pub type Name = Text where is_name(it), "can't be blank or have control characters"
+
+fn is_name(text: Str) -> Bool {
+  not text.is_blank() and not text.chars.any(c => c.is_unsafe_to_print())
+}
+
+// A grade and a section. Steel can only stand in for steel of an equal Material.
+pub data Material { grade: Name, section: Name }
+
+pub Material is Shown {
+  fn text(self) -> Text { "{@grade} {@section}" }
+}
+
+// Makes one Material of the ways that people type the same steel, such as "e250", "Flat 50 X 10"
+// and "E250", "flat 50x10".
+pub fn Material.read(grade: Str, section: Str) -> Material? {
+  Material {
+    grade: try Name.of(single_spaced(grade).upper_ascii()),
+    section: try Name.of(section_spelling(section)),
+  }
+}
+
+fn single_spaced(text: Str) -> Text { unicode.trim(text).words().list().join(" ") }
+
+fn section_spelling(section: Str) -> Text {
+  var spelling = ""
+  for word in single_spaced(section.lower_ascii().replace("×", "x").replace("*", "x")).words() {
+    if not spelling.is_empty() and not continues_size(spelling, word) { spelling.add(" ") }
+    spelling.add(word)
+  }
+
+  spelling
+}
+
+// Whether the gap between these is beside the x of a size, and not the x of "hex 20" or "box 40".
+fn continues_size(before: Str, word: Str) -> Bool {
+  if before.strip_suffix("x") is some(size) { return ends_in_digit(size) }
+  ends_in_digit(before) and word.starts_with("x")
+}
+
+fn ends_in_digit(text: Str) -> Bool { text.bytes.last() is some(byte) and byte.is_digit() }
