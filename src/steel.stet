@@ -1,4 +1,5 @@
 // The terms that everything else is measured and named in. All lengths are whole millimeters.
+import json { Json }
 import unicode
 
 // No bar is 100 m long, so anything longer is a typing mistake.
@@ -21,6 +22,8 @@ fn is_name(text: Str) -> Bool {
 
 // A grade and a section. Steel can only stand in for steel of an equal Material.
 pub data Material { grade: Name, section: Name }
+
+pub Material is Json
 
 pub Material is Shown {
   fn text(self) -> Text { "{@grade} {@section}" }

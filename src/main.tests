@@ -1,0 +1,118 @@
+// These tests run the real main on a simulated machine.
+import server/scenarios { CommandResult, read_file, run_command, write_file }
+
+// Runs a command that has to succeed, and returns what it printed.
+fn output_of(command: Str) -> Text {
+  outcome = run_command(command)
+  expect outcome == CommandResult { stdout: outcome.stdout }
+  outcome.stdout
+}
+
+fn expect_prints(command: Str, lines: Str) { expect output_of(command) == "{lines}\n" }
+
+// Expects a command to fail in this way, and to leave the rack as it was.
+fn expect_refused(command: Str, exit_code: u8, message: Str) {
+  saved = read_file("rack.json")
+  expect run_command(command) == CommandResult { exit_code, stderr: "offcuts: {message}\n" }
+  expect read_file("rack.json") == saved
+}
+
+// A workshop with a 3 mm saw and two materials, whose rack is empty.
+fn in_workshop(scene: fn()) {
+  scenarios.run(main, autostart: false, () => {
+    _ = output_of("init 3")
+    _ = output_of("stock E250 'flat 50x10' 6000")
+    _ = output_of("stock EN8 'round 25' 5000")
+    scene()
+  })
+}
+
+test "the saw and the stock can be changed" with scenarios {
+  in_workshop(() => {
+    expect_prints("stock en8 'Round 25' 5500", "New bars of EN8 round 25 are 5500 mm long.")
+    _ = output_of("saw 2")
+    expect_prints(
+      "setup",
+      """
+        The saw cut is 2 mm wide.
+        Grade  Section     New bar, mm
+        E250   flat 50x10         6000
+        EN8    round 25           5500
+        """,
+    )
+  })
+}
+
+test "offcuts are added, measured, listed and removed" with scenarios {
+  in_workshop(() => {
+    expect_prints("list", "The rack is empty.")
+    labels = """
+      +-----------------------------
+      | R1   700 mm
+      | EN8 round 25
+      +-----------------------------
+      | R2   400 mm
+      | EN8 round 25
+      +-----------------------------
+      """
+
+    expect_prints("add EN8 'round 25' 700 400", labels)
+    expect_prints("labels", labels)
+    _ = output_of("add e250 'Flat 50 x 10' 900 1300")
+    expect output_of("measure R3 1450") == output_of("labels r3")
+    expect_prints("remove R1", "R1 is off the rack.")
+    expect_prints(
+      "list",
+      """
+        Label  Material           mm
+        R3     E250 flat 50x10  1450
+        R4     E250 flat 50x10  1300
+        R2     EN8 round 25      400
+        """,
+    )
+  })
+}
+
+test "a refused command changes nothing" with scenarios {
+  in_workshop(() => {
+    _ = output_of("add EN8 'round 25' 700")
+    expect_refused("remove R1 R2", 1, "R2 isn't on the rack")
+    expect_refused("remove 1", 2, "1 isn't a label, such as R12")
+    expect_refused("init 4", 3, "there's a rack file here already")
+    expect_refused(
+      "add EN8 'round 52' 700",
+      1,
+      "EN8 round 52 isn't stocked: check its spelling with `offcuts setup`, or add it with `offcuts stock`",
+    )
+
+    expect run_command("add EN8 'round 25' {each("0", "-5", "12.5", "100001")}").exit_code == 2
+  })
+}
+
+test "--rack names another rack, which has to be started first" with scenarios {
+  in_workshop(() => {
+    expect_refused(
+      "--rack yard.json {each("list", "saw 2")}",
+      3,
+      "there's no rack file here: name it with --rack, or start one with `offcuts init`",
+    )
+
+    _ = output_of("--rack yard.json init 0")
+    expect_prints(
+      "setup --rack yard.json",
+      "The saw cut is 0 mm wide.\nNo material is stocked yet.",
+    )
+  })
+}
+
+test "a damaged rack file is reported, and never overwritten" with scenarios {
+  in_workshop(() => {
+    _ = output_of("add EN8 'round 25' 700")
+    saved = read_file("rack.json") else panic("the rack was saved")
+    damaged = each("", saved.first_bytes(40), saved.replace(`"next_label":2`, `"next_label":1`))
+    write_file("rack.json", damaged)
+    outcome = run_command("add EN8 'round 25' 500")
+    expect outcome.exit_code == 3 and outcome.stderr.contains("the rack file is damaged")
+    expect read_file("rack.json") == damaged
+  })
+}
