@@ -7,9 +7,9 @@ import system
 import ./messages
 import ./notation
 import ./printout
-import ./rack { Label, Rack, Refusal }
+import ./rack { Rack, Refusal }
 import ./rack_file
-import ./steel { Length, Material, SawWidth }
+import ./steel { Label, Length, Material, SawWidth }
 
 // Remembers leftover steel, and uses it in cutting lists before new bars. Lengths are in whole mm.
 data Options {

@@ -1,5 +1,5 @@
 // Reads the short forms that people type.
-import ./rack { Label }
+import ./steel { Label }
 
 // Reads a label such as R12.
 pub fn label(text: Str) -> Label? {

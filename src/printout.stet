@@ -1,6 +1,7 @@
 // Lays out what the commands print.
 import unicode
-import ./rack { Label, Rack }
+import ./rack { Rack }
+import ./steel { Label }
 
 const label_edge = "+-----------------------------\n"
 

@@ -1,9 +1,6 @@
 // All that the workshop remembers, and every way to change it.
 import json { Json }
-import ./steel { Length, Material, SawWidth }
-
-// The number on an offcut's label, which is printed as R12.
-pub type Label = Int where it >= 1
+import ./steel { Label, Length, Material, SawWidth }
 
 pub data Offcut { material: Material, length: Length }
 

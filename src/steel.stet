@@ -13,6 +13,9 @@ pub type Millimeters = Int where 0 <= it <= max_length
 // The width of the saw's cut. It's 0 for a shear.
 pub type SawWidth = Millimeters
 
+// The number on an offcut's label, which is printed as R12.
+pub type Label = Int where it >= 1
+
 // Text that goes on labels and cutting lists.
 pub type Name = Text where is_name(it), "can't be blank or have control characters"
 

@@ -1,0 +1,49 @@
+// A cutting list says which bar each of a job's pieces comes from.
+import ./bar { Bar }
+import ./job { Need, Piece, uncut_count }
+import ./steel { Label, Length, Material }
+
+// One bar of a cutting list. It's a new bar if it has no label.
+pub data Cutting { label: Label?, bar: Bar }
+
+spec fn count_among(material: Material, lengths: [Length], piece: Piece) -> Int {
+  if material == piece.material { lengths.count(length => length == piece.length) } else { 0 }
+}
+
+spec fn count_on(bar: Bar, piece: Piece) -> Int { count_among(bar.material, bar.pieces, piece) }
+
+pub spec fn listed_count(cuttings: [Cutting], piece: Piece) -> Int {
+  cuttings.sum(cutting => count_on(cutting.bar, piece))
+}
+
+// Whether a cutting list yields the pieces that are still needed, and no others.
+pub fn is_exact(cuttings: [Cutting], needs: [Need]) -> Bool {
+  claim if result {
+    every piece: Piece { listed_count(cuttings, piece) == uncut_count(needs, piece) }
+  }
+
+  listed_pieces(cuttings) == job.uncut_pieces(needs)
+}
+
+fn listed_pieces(cuttings: [Cutting]) -> Map<Piece, Int> {
+  claim every piece: Piece { (result.get(piece) else 0) == listed_count(cuttings, piece) }
+
+  var counts = Map<Piece, Int>()
+  for cutting in cuttings { tally(edit counts, cutting.bar) }
+  counts
+}
+
+fn tally(edit counts: Map<Piece, Int>, bar: Bar) {
+  claim every piece: Piece {
+    (counts.get(piece) else 0) == ((old counts).get(piece) else 0) + count_on(bar, piece)
+  }
+
+  for at, length in bar.pieces {
+    invariant every piece: Piece {
+      (counts.get(piece) else 0)
+        == ((old counts).get(piece) else 0) + count_among(bar.material, bar.pieces[..at], piece)
+    }
+
+    counts.get_or_insert(Piece { material: bar.material, length }, 0) += 1
+  }
+}

@@ -1,0 +1,54 @@
+// Offcuts are labelled from 1, in the order that they're given.
+fn supply_of(offcuts: [Length], new_bar_length: Length, saw_width: SawWidth) -> Supply {
+  var free = List<FreeOffcut>()
+  for at, length in offcuts { free.push(FreeOffcut { label: at + 1, length }) }
+  material = Material { grade: "E250", section: "flat 50x10" }
+  Supply { material, saw_width, offcuts: free, new_bar_length }
+}
+
+fn batches_of(pieces: [Length]) -> List<Batch> {
+  Set.of(pieces).map(length => Batch { length, count: pieces.count(piece => piece == length) })
+}
+
+// Plans with a 3 mm saw and new bars of 6 m.
+fn planned(offcuts: [Length], pieces: [Length]) -> Text {
+  plan(supply_of(offcuts, 6000, 3), batches_of(pieces))
+    .map(cutting => {
+      source = if cutting.label is some(label) { "R{label}" } else { "new" }
+      "{source} {cutting.bar.pieces}"
+    })
+    .join(", ")
+}
+
+expect planned([], [3000, 3000]) == "new [3000], new [3000]"
+expect planned([2000, 950, 899], [900]) == "R2 [900]"
+expect planned([900, 900], [900]) == "R1 [900]"
+expect planned([1002], [500, 500]) == "R1 [500], new [500]"
+expect planned([1003], [500, 500]) == "R1 [500, 500]"
+expect planned([7000], [6500]) == "R1 [6500]"
+expect planned([7000], [6500, 6500]) fails TooLong { length: 6500, .. }
+
+// Short lengths make exact fits and near misses common.
+type Short = Int where 1 <= it <= 40
+type Narrow = Int where 0 <= it <= 4
+
+test "each piece is planned once, and none is on a new bar if an offcut has room for it" (
+  offcuts: List<Short>,
+  pieces: List<Short>,
+  saw_width: Narrow,
+) {
+  lengths: List<Length> = pieces.map(piece => Length(piece))
+  supply = supply_of(offcuts.map(offcut => Length(offcut)), 40, saw_width)
+  cuttings = plan(supply, batches_of(lengths))
+  expect cuttings.flat_map(cutting => copy cutting.bar.pieces).sorted() == lengths.sorted()
+  expect cuttings.all(cutting => not cutting.bar.pieces.is_empty())
+
+  on_new_bars =
+    cuttings.filter(cutting => cutting.label is none).flat_map(cutting => copy cutting.bar.pieces)
+  for offcut in supply.offcuts {
+    used = cuttings.filter(cutting => cutting.label == offcut.label)
+    expect used.size <= 1 and used.all(cutting => cutting.bar.length == offcut.length)
+    room = offcut.length - used.sum(cutting => cutting.bar.pieces.sum(piece => piece + saw_width))
+    expect on_new_bars.all(piece => piece > room)
+  }
+}
