@@ -1,4 +1,5 @@
 // The arithmetic of sawing one bar.
+import json { Json }
 import ./steel { Length, Material, Millimeters, SawWidth }
 
 // A new bar or an offcut, and the pieces that come off it, in order.
@@ -17,6 +18,8 @@ pub type Bar {
   claim @saw_loss <= @pieces.size * @saw_width
   claim @saw_loss >= (@pieces.size - 1) * @saw_width
   claim if @leftover > 0 { @saw_loss == @pieces.size * @saw_width }
+
+pub Bar is Json
 
 // Saws these pieces off a bar. Returns none if they don't fit.
 pub fn Bar.sawn(material: Material, length: Length, saw_width: SawWidth, pieces: [Length]) -> Bar? {

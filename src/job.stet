@@ -31,6 +31,11 @@ pub fn uncut_pieces(needs: [Need]) -> Map<Piece, Int> {
   counts
 }
 
+// The job as it would be if it had only ever asked for the pieces that have been cut.
+pub fn cut_so_far(needs: [Need]) -> List<Need> {
+  needs.filter_map(need => Need { ..need, quantity: try Quantity.of(need.cut) })
+}
+
 test "rows of the same piece add up, and those that are cut are left out" {
   tine = Piece { material: Material { grade: "EN8", section: "round 25" }, length: 300 }
   needs = [

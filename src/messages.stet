@@ -1,4 +1,5 @@
 // Words each refusal, with what to do about it.
+import ./planner
 import ./rack
 import ./rack_file
 
@@ -6,6 +7,12 @@ pub fn refusal(reason: rack.Refusal) -> Text {
   match reason {
     :unknown_material(material) => "{material} isn't stocked: check its spelling with `offcuts setup`, or add it with `offcuts stock`"
     :unknown_offcut(label) => "R{label} isn't on the rack"
+    :reserved(label, job) => "R{label} is reserved for {job}: confirm or release that job first"
+    :unknown_job(job) => "there's no job called {job}"
+    :job_exists(job) => "there's a job called {job} already: choose another name"
+    :wrong_stage(job, :waiting) => "{job} has no cutting list: make one with `offcuts plan`"
+    :wrong_stage(job, :planned) => "{job} has a cutting list already: see it with `offcuts show`"
+    :wrong_stage(job, :finished) => "{job} is finished"
   }
 }
 
@@ -15,4 +22,8 @@ pub fn file_problem(problem: rack_file.Problem) -> Text {
     :exists => "there's a rack file here already"
     :damaged(reason) => "the rack file is damaged, and has been left as it is: {reason}"
   }
+}
+
+pub fn too_long(piece: planner.TooLong) -> Text {
+  "a piece of {piece.length} mm doesn't fit: new bars of {piece.material} are {piece.new_bar_length} mm, and no free offcut is left for it"
 }

@@ -1,8 +1,27 @@
 // All that the workshop remembers, and every way to change it.
 import json { Json }
-import ./steel { Label, Length, Material, SawWidth }
+import ./cutting_list { Cutting, listed_count }
+import ./job { Need, Piece, uncut_count }
+import ./planner { Batch, FreeOffcut, Supply }
+import ./steel { Label, Length, Material, Name, SawWidth }
 
-pub data Offcut { material: Material, length: Length }
+pub data Offcut { material: Material, length: Length, reservation: Reservation? }
+
+// The job that holds an offcut, and the offcut's position in that job's cutting list.
+pub data Reservation { job: Name, position: Size }
+
+// `cuttings` is the cutting list that's out at the saw, and is empty if there isn't one.
+pub data Job { needs: List<Need>, cuttings: List<Cutting> }
+
+pub type Stage = waiting | planned | finished
+
+pub fn Job.stage(self) -> Stage {
+  claim (result == :finished)
+    == (@cuttings.is_empty() and @needs.all(need => need.cut == need.quantity))
+
+  if not @cuttings.is_empty() { return :planned }
+  if @needs.any(need => need.uncut() > 0) { :waiting } else { :finished }
+}
 
 pub type Rack {
   pub readonly saw_width: SawWidth,
@@ -10,17 +29,60 @@ pub type Rack {
   pub readonly stock: Map<Material, Length>,
   pub readonly offcuts: Map<Label, Offcut>,
   pub readonly next_label: Label,
+  // Oldest first.
+  pub readonly jobs: Map<Name, Job>,
 }
+  // Rules 1 to 3: an offcut on a cutting list is on the rack, reserved for that one place, and of
+  // the material and length that the list says.
+  claim every name, entry in @jobs {
+    every position, cutting in entry.cuttings {
+      if cutting.label is some(label) {
+        @offcuts.get(label) is some(offcut)
+          and offcut.reservation is some(holder)
+          and holder.job == name
+          and holder.position == position
+          and offcut.material == cutting.bar.material
+          and offcut.length == cutting.bar.length
+      }
+    }
+  }
+
+  // An offcut is only held back while it's on a cutting list.
+  claim every label, offcut in @offcuts {
+    if offcut.reservation is some(holder) {
+      @jobs.get(holder.job) is some(entry)
+        and entry.cuttings.get(holder.position) is some(cutting)
+        and cutting.label == label
+    }
+  }
+
   // Rule 7: the next label isn't on any offcut.
   claim every label, _ in @offcuts { label < @next_label }
   claim every method { @next_label >= old @next_label }
 
 pub Rack is Json { is_saved = true }
 
-pub type Refusal = unknown_material(Material) | unknown_offcut(Label)
+pub type Refusal =
+  | unknown_material(Material)
+  | unknown_offcut(Label)
+  | reserved(label: Label, job: Name)
+  | unknown_job(Name)
+  | job_exists(Name)
+  | wrong_stage(job: Name, stage: Stage)
+
+// Rule 2, as the workshop would see it broken: one offcut in two places on its cutting lists.
+pub proof fn no_offcut_is_listed_twice(rack: Rack, a: Name, at_a: Size, b: Name, at_b: Size) {
+  require rack.jobs.has(a) and at_a < rack.jobs[a].cuttings.size
+  require rack.jobs.has(b) and at_b < rack.jobs[b].cuttings.size
+  require a != b or at_a != at_b
+
+  claim if rack.jobs[a].cuttings[at_a].label is some(label) {
+    rack.jobs[b].cuttings[at_b].label != label
+  }
+}
 
 pub fn Rack.new(saw_width: SawWidth) -> Rack {
-  Rack { saw_width, stock: Map(), offcuts: Map(), next_label: 1 }
+  Rack { saw_width, stock: Map(), offcuts: Map(), next_label: 1, jobs: Map() }
 }
 
 pub fn Rack.set_saw_width(edit self, saw_width: SawWidth) { @saw_width = saw_width }
@@ -36,6 +98,12 @@ pub fn Rack.offcut(self, label: Label) -> Offcut {
   @offcuts.get(label) else fail Refusal.unknown_offcut(label)
 }
 
+fn Rack.free_offcut(self, label: Label) -> Offcut {
+  offcut = @offcut(label)
+  if offcut.reservation is some(holder) { fail Refusal.reserved(label, holder.job) }
+  offcut
+}
+
 // Puts an offcut on the rack, and returns its label.
 pub fn Rack.add(edit self, material: Material, length: Length) -> Label {
   claim if succeeds { result == old @next_label and result < @next_label }
@@ -43,16 +111,115 @@ pub fn Rack.add(edit self, material: Material, length: Length) -> Label {
   _ = @new_bar_length(material)
   label = @next_label
   @next_label += 1
-  @offcuts[label] = Offcut { material, length }
+  @offcuts[label] = Offcut { material, length, reservation: none }
   label
 }
 
 // Corrects the length of an offcut.
 pub fn Rack.measure(edit self, label: Label, length: Length) {
-  @offcuts[label] = Offcut { ..@offcut(label), length }
+  @offcuts[label] = Offcut { ..@free_offcut(label), length }
 }
 
 pub fn Rack.remove(edit self, label: Label) {
-  _ = @offcut(label)
+  _ = @free_offcut(label)
   _ = @offcuts.swap_remove(label)
+}
+
+pub fn Rack.job(self, name: Name) -> read Job {
+  @jobs.get(name) else fail Refusal.unknown_job(name)
+}
+
+fn Rack.check_stage(self, name: Name, expected: Stage) {
+  stage = @job(name).stage()
+  if stage != expected { fail Refusal.wrong_stage(name, stage) }
+}
+
+pub fn Rack.add_job(edit self, name: Name, needs: [Need]) {
+  if @jobs.has(name) { fail Refusal.job_exists(name) }
+  @jobs[name] = Job { needs, cuttings: [] }
+}
+
+// Makes a cutting list for what a waiting job still needs, and reserves its offcuts.
+pub fn Rack.plan(edit self, name: Name) {
+  // Rules 3 and 4: the list has as many of each material and length as the job lacks.
+  claim if succeeds {
+    every piece: Piece {
+      listed_count(@jobs[name].cuttings, piece) == uncut_count(@jobs[name].needs, piece)
+    }
+  }
+
+  @check_stage(name, :waiting)
+  for material, batches in batches_by_material(@jobs[name].needs) {
+    supply = @supply(material)
+    for cutting in planner.plan(supply, batches) { @push_cutting(name, cutting) }
+  }
+
+  if not cutting_list.is_exact(@jobs[name].cuttings, @jobs[name].needs) {
+    panic("the planner lost a piece, or made one up")
+  }
+}
+
+fn batches_by_material(needs: [Need]) -> Map<Material, List<Batch>> {
+  var batches = Map<Material, List<Batch>>()
+  for piece, count in job.uncut_pieces(needs) {
+    batches.get_or_insert(piece.material, []).push(Batch { length: piece.length, count })
+  }
+
+  batches
+}
+
+// What the planner is offered.
+fn Rack.supply(self, material: Material) -> Supply {
+  var offcuts = List<FreeOffcut>()
+  for label, offcut in @offcuts {
+    if offcut.material == material and offcut.reservation is none {
+      offcuts.push(FreeOffcut { label, length: offcut.length })
+    }
+  }
+
+  Supply { material, saw_width: @saw_width, offcuts, new_bar_length: @new_bar_length(material) }
+}
+
+// Adds a bar to a job's cutting list. Nothing about the planner is proved, so its choice is
+// checked.
+fn Rack.push_cutting(edit self, name: Name, cutting: Cutting) {
+  position = @jobs[name].cuttings.size
+  if cutting.label is some(label) {
+    offcut = @offcuts[label]
+    if offcut.reservation is not none
+        or offcut.material != cutting.bar.material
+        or offcut.length != cutting.bar.length {
+      panic("the planner chose an offcut that it wasn't offered")
+    }
+
+    @offcuts[label].reservation = Reservation { job: name, position }
+  }
+
+  @jobs[name].cuttings.push(cutting)
+}
+
+// Takes the last bar off a job's cutting list, and frees it.
+fn Rack.pop_cutting(edit self, name: Name) {
+  cutting = @jobs[name].cuttings.pop() else return
+  if cutting.label is some(label) { @offcuts[label].reservation = none }
+}
+
+// Withdraws a job's cutting list and frees its offcuts. The job waits for another.
+pub fn Rack.release(edit self, name: Name) {
+  claim if succeeds { @jobs[name].cuttings.is_empty() }
+
+  @check_stage(name, :planned)
+  while not @jobs[name].cuttings.is_empty() { @pop_cutting(name) }
+}
+
+// Gives up the pieces that haven't been cut. A job that had none cut is forgotten.
+pub fn Rack.cancel(edit self, name: Name) {
+  if @job(name).stage() == :planned { @release(name) }
+  @check_stage(name, :waiting)
+  needs = job.cut_so_far(@jobs[name].needs)
+  if needs.is_empty() {
+    @jobs.retain((other, _) => other != name)
+  } else {
+    @jobs[name].needs = needs
+  }
 }
