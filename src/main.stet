@@ -4,12 +4,15 @@
 import cli
 import io
 import system
+import ./job { Need }
+import ./job_file
 import ./messages
 import ./notation
+import ./planner
 import ./printout
 import ./rack { Rack, Refusal }
 import ./rack_file
-import ./steel { Label, Length, Material, SawWidth }
+import ./steel { Label, Length, Material, Name, SawWidth }
 
 // Remembers leftover steel, and uses it in cutting lists before new bars. Lengths are in whole mm.
 data Options {
@@ -29,11 +32,21 @@ type Command =
   | remove(labels: Labels)                             // take offcuts off the rack
   | list                                               // show what's on the rack
   | labels(labels: List<Text>)                         // print these labels again, or all of them
+  // plan a new job from a CSV file, or a waiting one
+  | plan(job: Name, file: cli.FileOrDash?, Plan)
+  | show(job: Name)     // print a job and its cutting list again
+  | jobs                // list the jobs
+  | release(job: Name)  // withdraw a job's cutting list, and free its offcuts
+  | cancel(job: Name)   // give up what hasn't been cut of a job
+
+data Plan {
+  dry_run: Bool,  // print the list, but save and reserve nothing
+}
 
 type Lengths = List<Length> where it.size > 0
 type Labels = List<Text> where it.size > 0
 
-// An argument that can't be understood.
+// An argument or a job's file that can't be understood.
 data BadInput { message: Text }
 
 fn read_material(grade: Str, section: Str) -> Material {
@@ -43,6 +56,24 @@ fn read_material(grade: Str, section: Str) -> Material {
 
 fn read_label(text: Str) -> Label {
   notation.label(text) else fail BadInput { message: "{text} isn't a label, such as R12" }
+}
+
+fn read_job(file: cli.FileOrDash) -> List<Need> {
+  bytes = io.reader_or_stdin(file.path()).read_all() catch e { fail BadInput { message: "{e}" } }
+  text = bytes.utf8() else fail BadInput { message: "{file.text()}: save it as CSV in UTF-8" }
+  job_file.parse(text) catch e { fail BadInput { message: "{file.text()}: {e.message}" } }
+}
+
+// Makes a change, or in a dry run only shows what it would do.
+fn change_or_try<E>(
+  path: Path,
+  is_dry_run: Bool,
+  apply: pure fn(edit Rack) -> Text fails E,
+) -> Text {
+  if not is_dry_run { return rack_file.change(path, apply) }
+
+  var rack = rack_file.load(path)
+  "DRY RUN: nothing has been saved or reserved.\n\n{apply(edit rack)}"
 }
 
 // Returns what to print.
@@ -84,6 +115,24 @@ fn run(path: Path, command: Command) -> Text {
       labels = names.map(name => read_label(name))
       printout.labels(rack, if labels.is_empty() { printout.rack_order(rack) } else { labels })
     }
+    :plan(name, file, options) => {
+      needs = file.map(named => read_job(named))
+      change_or_try(path, options.dry_run, (edit rack) => {
+        if needs is some(rows) { rack.add_job(name, rows) }
+        rack.plan(name)
+        printout.job_sheet(rack, name)
+      })
+    }
+    :show(name) => printout.job_sheet(rack_file.load(path), name)
+    :jobs => printout.jobs(rack_file.load(path))
+    :release(name) => rack_file.change(path, (edit rack) => {
+      rack.release(name)
+      "{name} is waiting, and its offcuts are free. Throw its cutting list away.\n"
+    })
+    :cancel(name) => rack_file.change(path, (edit rack) => {
+      rack.cancel(name)
+      "{name} is canceled, and its offcuts are free.\n"
+    })
   }
 }
 
@@ -96,6 +145,7 @@ fn main() -> u8 {
   output = run(options.rack?.path() else "rack.json", options.command) catch e {
     return match e {
       Refusal(reason) => report(1, messages.refusal(reason))
+      planner.TooLong(piece) => report(1, messages.too_long(piece))
       BadInput(input) => report(2, input.message)
       rack_file.Problem(problem) => report(3, messages.file_problem(problem))
       io.Error(cause) => report(3, "{cause}")

@@ -17,9 +17,16 @@ fn expect_refused(command: Str, exit_code: u8, message: Str) {
   expect read_file("rack.json") == saved
 }
 
+const harrow = """
+  part,grade,section,length,quantity
+  frame,E250,flat 50x10,1200,6
+  brace,E250,flat 50x10,450,2
+  tine,EN8,round 25,300,8
+  """
+
 // A workshop with a 3 mm saw and two materials, whose rack is empty.
 fn in_workshop(scene: fn()) {
-  scenarios.run(main, autostart: false, () => {
+  scenarios.run(main, autostart: false, files: [("harrow.csv", harrow)], () => {
     _ = output_of("init 3")
     _ = output_of("stock E250 'flat 50x10' 6000")
     _ = output_of("stock EN8 'round 25' 5000")
@@ -64,10 +71,10 @@ test "offcuts are added, measured, listed and removed" with scenarios {
     expect_prints(
       "list",
       """
-        Label  Material           mm
-        R3     E250 flat 50x10  1450
-        R4     E250 flat 50x10  1300
-        R2     EN8 round 25      400
+        Label  Material           mm  Status
+        R3     E250 flat 50x10  1450  free
+        R4     E250 flat 50x10  1300  free
+        R2     EN8 round 25      400  free
         """,
     )
   })
@@ -114,5 +121,94 @@ test "a damaged rack file is reported, and never overwritten" with scenarios {
     outcome = run_command("add EN8 'round 25' 500")
     expect outcome.exit_code == 3 and outcome.stderr.contains("the rack file is damaged")
     expect read_file("rack.json") == damaged
+  })
+}
+
+// R1 and R2 are flat, and R3 is round.
+fn with_offcuts(scene: fn()) {
+  in_workshop(() => {
+    _ = output_of("add E250 'flat 50x10' 1450 500")
+    _ = output_of("add EN8 'round 25' 700")
+    scene()
+  })
+}
+
+test "a cutting list takes offcuts before new bars, and reserves them" with scenarios {
+  with_offcuts(() => {
+    sheet = """
+      Cutting list for h1
+
+      Part   Material           mm  Needed  To cut
+      frame  E250 flat 50x10  1200       6       6
+      brace  E250 flat 50x10   450       2       2
+      tine   EN8 round 25      300       8       8
+
+      E250 flat 50x10: 2 offcuts and 2 new bars
+      Bar  Take    mm  Cut           Saw  Left
+        1  R2     500  450             3    47
+        2  R1    1450  1200            3   247
+        3  new   6000  4x1200 + 450   15   735
+        4  new   6000  1200            3  4797
+
+      EN8 round 25: 1 offcut and 1 new bar
+      Bar  Take    mm  Cut    Saw  Left
+        5  R3     700  2x300    6    94
+        6  new   5000  6x300   18  3182
+      """
+
+    expect_prints("plan h1 harrow.csv", sheet)
+    expect_prints("show h1", sheet)
+    expect output_of("list").count("reserved for h1") == 3
+    expect_refused("remove R1", 1, "R1 is reserved for h1: confirm or release that job first")
+    expect run_command("plan h2 -", input: harrow).stdout.count(": 0 offcuts") == 2
+  })
+}
+
+test "a dry run shows the same list, and saves nothing" with scenarios {
+  with_offcuts(() => {
+    saved = read_file("rack.json")
+    preview = output_of("plan h1 harrow.csv --dry-run")
+    expect read_file("rack.json") == saved
+    expect preview
+      == "DRY RUN: nothing has been saved or reserved.\n\n" + output_of("plan h1 harrow.csv")
+  })
+}
+
+test "releasing and canceling free a job's offcuts" with scenarios {
+  with_offcuts(() => {
+    listing = output_of("list")
+    sheet = output_of("plan h1 harrow.csv")
+    expect_refused("plan h1", 1, "h1 has a cutting list already: see it with `offcuts show`")
+    _ = output_of("release h1")
+    expect output_of("list") == listing
+    expect_prints("jobs", "Job  Pieces  Cut  Status\nh1       16    0  waiting")
+    expect output_of("plan h1") == sheet
+    _ = output_of("cancel h1")
+    expect output_of("list") == listing
+    expect_prints("jobs", "There are no jobs yet.")
+  })
+}
+
+test "a job that can't be planned in full reserves nothing" with scenarios {
+  with_offcuts(() => {
+    write_file("long.csv", "{harrow}\naxle,EN8,round 25,5001,1")
+    expect_refused(
+      "plan h1 long.csv",
+      1,
+      "a piece of 5001 mm doesn't fit: new bars of EN8 round 25 are 5000 mm, and no free offcut is left for it",
+    )
+    write_file("typo.csv", "{harrow}\naxle,EN9,round 25,900,1")
+    expect_refused(
+      "plan h1 typo.csv",
+      1,
+      "EN9 round 25 isn't stocked: check its spelling with `offcuts setup`, or add it with `offcuts stock`",
+    )
+    write_file("meters.csv", "{harrow}\naxle,EN8,round 25,1.8,1")
+    expect_refused(
+      "plan h1 meters.csv",
+      2,
+      "meters.csv: line 5: the length has to be whole millimeters, from 1 to 100000",
+    )
+    expect_refused("plan h1 lost.csv", 2, `"lost.csv": no such file or folder`)
   })
 }

@@ -1,7 +1,9 @@
 // Lays out what the commands print.
 import unicode
-import ./rack { Rack }
-import ./steel { Label }
+import ./cutting_list { Cutting }
+import ./job { Need }
+import ./rack { Job, Rack }
+import ./steel { Label, Length, Name }
 
 const label_edge = "+-----------------------------\n"
 
@@ -27,10 +29,11 @@ pub fn rack_order(rack: Rack) -> List<Label> {
 pub fn offcuts(rack: Rack) -> Text {
   if rack.offcuts.is_empty() { return "The rack is empty.\n" }
 
-  var rows: List<List<Text>> = [["Label", "Material", "mm"]]
+  var rows: List<List<Text>> = [["Label", "Material", "mm", "Status"]]
   for label in rack_order(rack) {
     offcut = rack.offcuts[label]
-    rows.push(["R{label}", "{offcut.material}", "{offcut.length}"])
+    status = if offcut.reservation is some(holder) { "reserved for {holder.job}" } else { "free" }
+    rows.push(["R{label}", "{offcut.material}", "{offcut.length}", status])
   }
 
   unicode.format_table(rows, [:left, :left, :right])
@@ -44,4 +47,85 @@ pub fn setup(rack: Rack) -> Text {
   for material, length in rack.stock { rows.push([material.grade, material.section, "{length}"]) }
 
   saw + unicode.format_table(rows, [:left, :left, :right])
+}
+
+pub fn jobs(rack: Rack) -> Text {
+  if rack.jobs.is_empty() { return "There are no jobs yet.\n" }
+
+  var rows: List<List<Text>> = [["Job", "Pieces", "Cut", "Status"]]
+  for name, entry in rack.jobs {
+    pieces = entry.needs.sum(need => need.quantity)
+    rows.push([name, "{pieces}", "{entry.needs.sum(need => need.cut)}", entry.stage().name])
+  }
+
+  unicode.format_table(rows, [:left, :right, :right])
+}
+
+// A job's pieces, and its cutting list if it has one.
+pub fn job_sheet(rack: Rack, name: Name) -> Text {
+  entry = rack.job(name)
+  match entry.stage() {
+    :finished => "{name} is finished.\n\n{parts(entry.needs)}"
+    :waiting => "{name} is waiting for a cutting list.\n\n{parts(entry.needs)}"
+    :planned => "Cutting list for {name}\n\n{parts(entry.needs)}{cutting_tables(entry)}"
+  }
+}
+
+fn parts(needs: [Need]) -> Text {
+  var rows: List<List<Text>> = [["Part", "Material", "mm", "Needed", "To cut"]]
+  for need in needs {
+    piece = need.piece
+    rows.push([
+      need.part,
+      "{piece.material}",
+      "{piece.length}",
+      "{need.quantity}",
+      "{need.uncut()}",
+    ])
+  }
+
+  unicode.format_table(rows, [:left, :left, :right, :right, :right])
+}
+
+// One table for each material. The bars are numbered from 1, through all of the tables.
+fn cutting_tables(entry: Job) -> Text {
+  var text = "", number = 0
+  for group in entry.cuttings.chunks_by(cutting => copy cutting.bar.material) {
+    var rows: List<List<Text>> = [["Bar", "Take", "mm", "Cut", "Saw", "Left"]]
+    for cutting in group {
+      number += 1
+      bar = cutting.bar
+      rows.push([
+        "{number}",
+        source(cutting),
+        "{bar.length}",
+        lengths(bar.pieces),
+        "{bar.saw_loss}",
+        "{bar.leftover}",
+      ])
+    }
+
+    text.add("\n{group[0].bar.material}: {steel_needed(group)}\n")
+    text.add(unicode.format_table(rows, [:right, :left, :right, :left, :right, :right]))
+  }
+
+  text
+}
+
+fn steel_needed(cuttings: [Cutting]) -> Text {
+  new_bars = cuttings.count(cutting => cutting.label is none)
+  from_rack = cuttings.size - new_bars
+  "{from_rack.with_noun("offcut", "offcuts")} and {new_bars.with_noun("new bar", "new bars")}"
+}
+
+fn source(cutting: Cutting) -> Text {
+  if cutting.label is some(label) { "R{label}" } else { "new" }
+}
+
+// Writes lengths as in "4x1200 + 450".
+fn lengths(pieces: [Length]) -> Text {
+  pieces
+    .chunks_by(length => length)
+    .map(run => if run.size == 1 { "{run[0]}" } else { "{run.size}x{run[0]}" })
+    .join(" + ")
 }
