@@ -71,10 +71,10 @@ test "offcuts are added, measured, listed and removed" with scenarios {
     expect_prints(
       "list",
       """
-        Label  Material           mm  Status
-        R3     E250 flat 50x10  1450  free
-        R4     E250 flat 50x10  1300  free
-        R2     EN8 round 25      400  free
+        Label  Material           mm  Advice
+        R3     E250 flat 50x10  1450  keep: too few jobs to tell
+        R4     E250 flat 50x10  1300  keep: too few jobs to tell
+        R2     EN8 round 25      400  keep: too few jobs to tell
         """,
     )
   })
@@ -144,16 +144,16 @@ test "a cutting list takes offcuts before new bars, and reserves them" with scen
       tine   EN8 round 25      300       8       8
 
       E250 flat 50x10: 2 offcuts and 2 new bars
-      Bar  Take    mm  Cut           Saw  Left
-        1  R2     500  450             3    47
-        2  R1    1450  1200            3   247
-        3  new   6000  4x1200 + 450   15   735
-        4  new   6000  1200            3  4797
+      Bar  Take    mm  Cut           Saw  Left  Advice
+        1  R2     500  450             3    47  scrap: fits 0 of 1 recent job
+        2  R1    1450  1200            3   247  scrap: fits 0 of 1 recent job
+        3  new   6000  4x1200 + 450   15   735  keep: too few jobs to tell
+        4  new   6000  1200            3  4797  keep: too long to scrap
 
       EN8 round 25: 1 offcut and 1 new bar
-      Bar  Take    mm  Cut    Saw  Left
-        5  R3     700  2x300    6    94
-        6  new   5000  6x300   18  3182
+      Bar  Take    mm  Cut    Saw  Left  Advice
+        5  R3     700  2x300    6    94  scrap: fits 0 of 1 recent job
+        6  new   5000  6x300   18  3182  keep: too long to scrap
       """
 
     expect_prints("plan h1 harrow.csv", sheet)
@@ -180,7 +180,7 @@ test "releasing and canceling free a job's offcuts" with scenarios {
     sheet = output_of("plan h1 harrow.csv")
     expect_refused("plan h1", 1, "h1 has a cutting list already: see it with `offcuts show`")
     _ = output_of("release h1")
-    expect output_of("list") == listing
+    expect output_of("list").count("keep: a waiting job needs it") == 3
     expect_prints("jobs", "Job  Pieces  Cut  Status\nh1       16    0  waiting")
     expect output_of("plan h1") == sheet
     _ = output_of("cancel h1")

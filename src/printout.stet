@@ -1,5 +1,6 @@
 // Lays out what the commands print.
 import unicode
+import ./advice { Advice, Demand }
 import ./cutting_list { Cutting }
 import ./job { Need }
 import ./rack { Job, Rack }
@@ -29,14 +30,31 @@ pub fn rack_order(rack: Rack) -> List<Label> {
 pub fn offcuts(rack: Rack) -> Text {
   if rack.offcuts.is_empty() { return "The rack is empty.\n" }
 
-  var rows: List<List<Text>> = [["Label", "Material", "mm", "Status"]]
+  demands = advice.demands(rack)
+  var rows: List<List<Text>> = [["Label", "Material", "mm", "Advice"]]
   for label in rack_order(rack) {
     offcut = rack.offcuts[label]
-    status = if offcut.reservation is some(holder) { "reserved for {holder.job}" } else { "free" }
+    status = if offcut.reservation is some(holder) {
+      "reserved for {holder.job}"
+    } else {
+      verdict(demands[offcut.material].advise(offcut.length))
+    }
+
     rows.push(["R{label}", "{offcut.material}", "{offcut.length}", status])
   }
 
   unicode.format_table(rows, [:left, :left, :right])
+}
+
+fn verdict(given: Advice) -> Text {
+  evidence = "fits {given.served} of {given.jobs.with_noun("recent job", "recent jobs")}"
+  match given.reason {
+    :awaited => "keep: a waiting job needs it"
+    :often_needed => "keep: {evidence}"
+    :long => "keep: too long to scrap"
+    :still_learning => "keep: too few jobs to tell"
+    :seldom_needed => if given.jobs == 0 { "scrap: short" } else { "scrap: {evidence}" }
+  }
 }
 
 pub fn setup(rack: Rack) -> Text {
@@ -67,7 +85,7 @@ pub fn job_sheet(rack: Rack, name: Name) -> Text {
   match entry.stage() {
     :finished => "{name} is finished.\n\n{parts(entry.needs)}"
     :waiting => "{name} is waiting for a cutting list.\n\n{parts(entry.needs)}"
-    :planned => "Cutting list for {name}\n\n{parts(entry.needs)}{cutting_tables(entry)}"
+    :planned => "Cutting list for {name}\n\n{parts(entry.needs)}{cutting_tables(rack, entry)}"
   }
 }
 
@@ -88,10 +106,12 @@ fn parts(needs: [Need]) -> Text {
 }
 
 // One table for each material. The bars are numbered from 1, through all of the tables.
-fn cutting_tables(entry: Job) -> Text {
+fn cutting_tables(rack: Rack, entry: Job) -> Text {
   var text = "", number = 0
   for group in entry.cuttings.chunks_by(cutting => copy cutting.bar.material) {
-    var rows: List<List<Text>> = [["Bar", "Take", "mm", "Cut", "Saw", "Left"]]
+    material = group[0].bar.material
+    demand = Demand.of(rack, material)
+    var rows: List<List<Text>> = [["Bar", "Take", "mm", "Cut", "Saw", "Left", "Advice"]]
     for cutting in group {
       number += 1
       bar = cutting.bar
@@ -102,10 +122,11 @@ fn cutting_tables(entry: Job) -> Text {
         lengths(bar.pieces),
         "{bar.saw_loss}",
         "{bar.leftover}",
+        if Length.of(bar.leftover) is some(length) { verdict(demand.advise(length)) } else { "" },
       ])
     }
 
-    text.add("\n{group[0].bar.material}: {steel_needed(group)}\n")
+    text.add("\n{material}: {steel_needed(group)}\n")
     text.add(unicode.format_table(rows, [:right, :left, :right, :left, :right, :right]))
   }
 

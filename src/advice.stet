@@ -1,0 +1,105 @@
+// Learns from the jobs on record which leftovers are worth their place on the rack.
+import ./job { Need }
+import ./rack { Job, Rack }
+import ./steel { Length, Material, Name }
+
+// Only this many of a material's latest jobs count, so that a dropped product is forgotten.
+const remembered_jobs = 50
+
+// A length that one job needed may never be needed again, but two make a habit.
+const jobs_for_habit = 2
+
+// Until a material has had this many jobs, leftovers from `default_keep_length` up are kept.
+const jobs_to_learn = 5
+const default_keep_length = 300
+
+// A leftover this long is worth too much to scrap, whatever past jobs have needed.
+const always_keep_length = 2000
+
+// What the jobs on record have asked of one material.
+pub data Demand {
+  // The shortest piece of each of the latest jobs. Any leftover that long would have served it.
+  shortest_by_job: List<Length>,
+  // The uncut pieces of jobs that have no cutting list.
+  awaited: List<Length>,
+}
+
+pub table Reason | is_kept: Bool {
+  awaited        | true
+  often_needed   | true
+  long           | true
+  still_learning | true
+  seldom_needed  | false
+}
+
+// `served` is how many of the latest `jobs` needed a piece that the leftover could have supplied.
+pub data Advice { reason: Reason, served: Int, jobs: Int }
+
+pub fn Advice.is_kept(self) -> Bool { @reason.is_kept }
+
+pub fn Demand.advise(self, length: Length) -> Advice {
+  served = @shortest_by_job.count(shortest => shortest <= length)
+  jobs = @shortest_by_job.size
+  reason: Reason = if @awaited.any(piece => piece <= length) {
+    :awaited
+  } else if served >= jobs_for_habit {
+    :often_needed
+  } else if length >= always_keep_length {
+    :long
+  } else if jobs < jobs_to_learn and length >= default_keep_length {
+    :still_learning
+  } else {
+    :seldom_needed
+  }
+
+  Advice { reason, served, jobs }
+}
+
+pub fn Demand.of(rack: Rack, material: Material) -> Demand {
+  claim every _, entry in rack.jobs { is_covered(result.awaited, entry, material) }
+
+  var shortest_by_job = List<Length>(), awaited = List<Length>()
+  for _, entry in rack.jobs {
+    needs = entry.needs.filter(need => need.piece.material == material)
+    if needs.map(need => need.piece.length).min() is some(shortest) {
+      shortest_by_job.push(shortest)
+    }
+
+    if entry.cuttings.is_empty() {
+      for need in needs {
+        if need.uncut() > 0 { awaited.push(need.piece.length) }
+      }
+    }
+  }
+
+  Demand { shortest_by_job: shortest_by_job.last_items(remembered_jobs), awaited }
+}
+
+spec fn is_covered(awaited: [Length], entry: Job, material: Material) -> Bool {
+  every need in entry.needs {
+    if entry.cuttings.is_empty() and need.piece.material == material and need.cut < need.quantity {
+      awaited.has(need.piece.length)
+    }
+  }
+}
+
+// Rule 6: nobody is told to scrap what a job without a cutting list is waiting for.
+pub proof fn awaited_steel_is_kept(rack: Rack, name: Name, need: Need, length: Length) {
+  require rack.jobs.has(name) and rack.jobs[name].cuttings.is_empty()
+  require rack.jobs[name].needs.has(need) and need.cut < need.quantity
+  require need.piece.length <= length
+
+  claim Demand.of(rack, need.piece.material).advise(length).is_kept()
+}
+
+// Nobody is told to keep a leftover and scrap a longer one of the same steel.
+pub proof fn longer_is_kept_too(demand: Demand, shorter: Length, longer: Length) {
+  require shorter <= longer
+
+  claim if demand.advise(shorter).is_kept() { demand.advise(longer).is_kept() }
+}
+
+// The demand for each stocked material.
+pub fn demands(rack: Rack) -> Map<Material, Demand> {
+  Map.of(rack.stock.keys(), material => (material, Demand.of(rack, material)))
+}
