@@ -6,7 +6,7 @@ import ./steel { Label, Length, Material }
 // One bar of a cutting list. It's a new bar if it has no label.
 pub data Cutting { label: Label?, bar: Bar }
 
-spec fn count_among(material: Material, lengths: [Length], piece: Piece) -> Int {
+pub spec fn count_among(material: Material, lengths: [Length], piece: Piece) -> Int {
   if material == piece.material { lengths.count(length => length == piece.length) } else { 0 }
 }
 

@@ -31,6 +31,19 @@ pub fn uncut_pieces(needs: [Need]) -> Map<Piece, Int> {
   counts
 }
 
+// Counts a piece against the first row that lacks one. Returns false if none does.
+pub fn count_as_cut(edit needs: List<Need>, piece: Piece) -> Bool {
+  claim result == (uncut_count(old needs, piece) > 0)
+  claim every other: Piece {
+    uncut_count(needs, other)
+      == uncut_count(old needs, other) - if result and other == piece { 1 } else { 0 }
+  }
+
+  at = needs.find_where(need => need.uncut() > 0 and need.piece == piece) else return false
+  needs[at].cut += 1
+  true
+}
+
 // The job as it would be if it had only ever asked for the pieces that have been cut.
 pub fn cut_so_far(needs: [Need]) -> List<Need> {
   needs.filter_map(need => Need { ..need, quantity: try Quantity.of(need.cut) })

@@ -4,6 +4,7 @@
 import cli
 import io
 import system
+import ./confirmation
 import ./job { Need }
 import ./job_file
 import ./messages
@@ -31,13 +32,22 @@ type Command =
   | measure(label: Text, length: Length)               // correct an offcut's length
   | remove(labels: Labels)                             // take offcuts off the rack
   | list                                               // show what's on the rack
-  | labels(labels: List<Text>)                         // print these labels again, or all of them
+  | labels(labels: List<Text>, Reprint)                // print these labels again, or all of them
   // plan a new job from a CSV file, or a waiting one
   | plan(job: Name, file: cli.FileOrDash?, Plan)
-  | show(job: Name)     // print a job and its cutting list again
-  | jobs                // list the jobs
-  | release(job: Name)  // withdraw a job's cutting list, and free its offcuts
-  | cancel(job: Name)   // give up what hasn't been cut of a job
+  | confirm(job: Name, Confirm)  // record the work, and print labels for the leftovers
+  | show(job: Name)              // print a job and its cutting list again
+  | jobs                         // list the jobs
+  | release(job: Name)           // withdraw a job's cutting list, and free its offcuts
+  | cancel(job: Name)            // give up what hasn't been cut of a job
+
+data Reprint {
+  job: Name?,  // only the leftovers of this job
+}
+
+data Confirm {
+  dry_run: Bool,  // show what would be recorded, but save nothing
+}
 
 data Plan {
   dry_run: Bool,  // print the list, but save and reserve nothing
@@ -62,6 +72,18 @@ fn read_job(file: cli.FileOrDash) -> List<Need> {
   bytes = io.reader_or_stdin(file.path()).read_all() catch e { fail BadInput { message: "{e}" } }
   text = bytes.utf8() else fail BadInput { message: "{file.text()}: save it as CSV in UTF-8" }
   job_file.parse(text) catch e { fail BadInput { message: "{file.text()}: {e.message}" } }
+}
+
+fn labels_to_reprint(rack: Rack, names: [Text], from_job: Name?) -> List<Label> {
+  labels = if names.is_empty() {
+    printout.rack_order(rack)
+  } else {
+    names.map(name => read_label(name))
+  }
+
+  name = from_job else return labels
+  _ = rack.job(name)
+  labels.filter(label => rack.offcut(label).from_job == name)
 }
 
 // Makes a change, or in a dry run only shows what it would do.
@@ -110,10 +132,9 @@ fn run(path: Path, command: Command) -> Text {
       labels.map(label => "R{label} is off the rack.\n").join("")
     })
     :list => printout.offcuts(rack_file.load(path))
-    :labels(names) => {
+    :labels(names, options) => {
       rack = rack_file.load(path)
-      labels = names.map(name => read_label(name))
-      printout.labels(rack, if labels.is_empty() { printout.rack_order(rack) } else { labels })
+      printout.labels(rack, labels_to_reprint(rack, names, options.job))
     }
     :plan(name, file, options) => {
       needs = file.map(named => read_job(named))
@@ -123,6 +144,11 @@ fn run(path: Path, command: Command) -> Text {
         printout.job_sheet(rack, name)
       })
     }
+    :confirm(name, options) => change_or_try(path, options.dry_run, (edit rack) => {
+      accounts = confirmation.confirm(edit rack, name)
+      labels = if options.dry_run { "" } else { printout.new_labels(rack, accounts) }
+      printout.confirmed(rack, name, accounts) + labels
+    })
     :show(name) => printout.job_sheet(rack_file.load(path), name)
     :jobs => printout.jobs(rack_file.load(path))
     :release(name) => rack_file.change(path, (edit rack) => {

@@ -212,3 +212,67 @@ test "a job that can't be planned in full reserves nothing" with scenarios {
     expect_refused("plan h1 lost.csv", 2, `"lost.csv": no such file or folder`)
   })
 }
+
+fn with_harrow_planned(scene: fn()) {
+  with_offcuts(() => {
+    _ = output_of("plan h1 harrow.csv")
+    scene()
+  })
+}
+
+test "confirming uses up the offcuts, and labels the leftovers that are kept" with scenarios {
+  with_harrow_planned(() => {
+    expect_prints(
+      "confirm h1",
+      """
+        Bar  Took    mm  Good pieces   Saw  Left  What to do
+          1  R2     500  450             3    47  scrap: fits 0 of 1 recent job
+          2  R1    1450  1200            3   247  scrap: fits 0 of 1 recent job
+          3  new   6000  4x1200 + 450   15   735  label R4, keep: too few jobs to tell
+          4  new   6000  1200            3  4797  label R5, keep: too long to scrap
+          5  R3     700  2x300           6    94  scrap: fits 0 of 1 recent job
+          6  new   5000  6x300          18  3182  label R6, keep: too long to scrap
+
+        h1 is finished.
+
+        +-----------------------------
+        | R4   735 mm
+        | E250 flat 50x10
+        | from h1
+        +-----------------------------
+        | R5   4797 mm
+        | E250 flat 50x10
+        | from h1
+        +-----------------------------
+        | R6   3182 mm
+        | EN8 round 25
+        | from h1
+        +-----------------------------
+        """,
+    )
+
+    expect output_of("labels") == output_of("labels R5 R4 R6")
+    _ = output_of("add EN8 'round 25' 100")
+    expect output_of("labels --job h1") == output_of("labels R5 R4 R6")
+    expect_refused(each("confirm h1", "plan h1", "cancel h1"), 1, "h1 is finished")
+  })
+}
+
+test "the next job is cut from the last one's leftovers" with scenarios {
+  with_harrow_planned(() => {
+    _ = output_of("confirm h1")
+    sheet = output_of("plan h2 harrow.csv")
+    expect sheet.contains("E250 flat 50x10: 2 offcuts and 1 new bar\n")
+    expect sheet.contains("EN8 round 25: 1 offcut and 0 new bars\n")
+    expect sheet.contains("758  keep: fits 2 of 2 recent jobs\n")
+  })
+}
+
+test "a dry run of confirm saves nothing, and prints no labels" with scenarios {
+  with_harrow_planned(() => {
+    saved = read_file("rack.json")
+    preview = output_of("confirm h1 --dry-run")
+    expect preview.starts_with("DRY RUN") and preview.ends_with("h1 is finished.\n")
+    expect read_file("rack.json") == saved
+  })
+}

@@ -1,6 +1,7 @@
 // Lays out what the commands print.
 import unicode
 import ./advice { Advice, Demand }
+import ./confirmation { Account, Leftover }
 import ./cutting_list { Cutting }
 import ./job { Need }
 import ./rack { Job, Rack }
@@ -14,6 +15,7 @@ pub fn labels(rack: Rack, wanted: [Label]) -> Text {
   for label in wanted {
     offcut = rack.offcut(label)
     text.add("{label_edge}| R{label}   {offcut.length} mm\n| {offcut.material}\n")
+    if offcut.from_job is some(name) { text.add("| from {name}\n") }
   }
 
   if text.is_empty() { text } else { text + label_edge }
@@ -117,7 +119,7 @@ fn cutting_tables(rack: Rack, entry: Job) -> Text {
       bar = cutting.bar
       rows.push([
         "{number}",
-        source(cutting),
+        source(cutting.label),
         "{bar.length}",
         lengths(bar.pieces),
         "{bar.saw_loss}",
@@ -139,8 +141,8 @@ fn steel_needed(cuttings: [Cutting]) -> Text {
   "{from_rack.with_noun("offcut", "offcuts")} and {new_bars.with_noun("new bar", "new bars")}"
 }
 
-fn source(cutting: Cutting) -> Text {
-  if cutting.label is some(label) { "R{label}" } else { "new" }
+fn source(label: Label?) -> Text {
+  if label is some(number) { "R{number}" } else { "new" }
 }
 
 // Writes lengths as in "4x1200 + 450".
@@ -149,4 +151,44 @@ fn lengths(pieces: [Length]) -> Text {
     .chunks_by(length => length)
     .map(run => if run.size == 1 { "{run[0]}" } else { "{run.size}x{run[0]}" })
     .join(" + ")
+}
+
+// Where each bar went, and what the job still needs.
+pub fn confirmed(rack: Rack, name: Name, accounts: [Account]) -> Text {
+  var rows: List<List<Text>> = [["Bar", "Took", "mm", "Good pieces", "Saw", "Left", "What to do"]]
+  for account in accounts { rows.append(account_rows(account)) }
+
+  ledger = unicode.format_table(rows, [:right, :left, :right, :left, :right, :right])
+  "{ledger}\n{name} is {rack.job(name).stage().name}.\n"
+}
+
+// A bar's first leftover is on its own row, and any others are below it.
+fn account_rows(account: Account) -> List<List<Text>> {
+  bar = account.delivery.bar
+  var cells: List<Text> = [
+    "{account.number}",
+    source(account.label),
+    "{bar.length}",
+    lengths(account.delivery.good),
+    "{bar.saw_loss}",
+  ]
+  if account.leftovers.is_empty() { return [cells + ["0"]] }
+
+  var rows = List<List<Text>>()
+  for leftover in account.leftovers {
+    rows.push(cells + ["{leftover.length}", instruction(leftover)])
+    cells = List.filled(cells.size, "")
+  }
+
+  rows
+}
+
+fn instruction(leftover: Leftover) -> Text {
+  reason = verdict(leftover.advice)
+  if leftover.label is some(label) { "label R{label}, {reason}" } else { reason }
+}
+
+pub fn new_labels(rack: Rack, accounts: [Account]) -> Text {
+  wanted = accounts.flat_map(account => account.leftovers.filter_map(leftover => leftover.label))
+  if wanted.is_empty() { "" } else { "\n{labels(rack, wanted)}" }
 }

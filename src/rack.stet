@@ -1,11 +1,13 @@
 // All that the workshop remembers, and every way to change it.
 import json { Json }
 import ./cutting_list { Cutting, listed_count }
+import ./delivery { Delivery }
 import ./job { Need, Piece, uncut_count }
 import ./planner { Batch, FreeOffcut, Supply }
 import ./steel { Label, Length, Material, Name, SawWidth }
 
-pub data Offcut { material: Material, length: Length, reservation: Reservation? }
+// `from_job` is the job that left it over, unless it was added by hand.
+pub data Offcut { material: Material, length: Length, from_job: Name?, reservation: Reservation? }
 
 // The job that holds an offcut, and the offcut's position in that job's cutting list.
 pub data Reservation { job: Name, position: Size }
@@ -56,6 +58,8 @@ pub type Rack {
     }
   }
 
+  claim every _, offcut in @offcuts { @stock.has(offcut.material) }
+
   // Rule 7: the next label isn't on any offcut.
   claim every label, _ in @offcuts { label < @next_label }
   claim every method { @next_label >= old @next_label }
@@ -105,13 +109,13 @@ fn Rack.free_offcut(self, label: Label) -> Offcut {
 }
 
 // Puts an offcut on the rack, and returns its label.
-pub fn Rack.add(edit self, material: Material, length: Length) -> Label {
+pub fn Rack.add(edit self, material: Material, length: Length, from_job: Name? = none) -> Label {
   claim if succeeds { result == old @next_label and result < @next_label }
 
   _ = @new_bar_length(material)
   label = @next_label
   @next_label += 1
-  @offcuts[label] = Offcut { material, length, reservation: none }
+  @offcuts[label] = Offcut { material, length, from_job, reservation: none }
   label
 }
 
@@ -210,6 +214,14 @@ pub fn Rack.release(edit self, name: Name) {
 
   @check_stage(name, :planned)
   while not @jobs[name].cuttings.is_empty() { @pop_cutting(name) }
+}
+
+// Records a bar as cut for a job whose list has been released. An offcut leaves the rack for good.
+pub fn Rack.record_cut(edit self, name: Name, cutting: Cutting) -> Delivery {
+  claim if succeeds and cutting.label is some(label) { not @offcuts.has(label) }
+
+  if cutting.label is some(label) { @remove(label) }
+  delivery.deliver(edit @jobs[name].needs, cutting.bar)
 }
 
 // Gives up the pieces that haven't been cut. A job that had none cut is forgotten.

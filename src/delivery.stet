@@ -1,0 +1,36 @@
+// Counts the pieces that came off a bar against what their job needs.
+import ./bar { Bar }
+import ./cutting_list { count_among }
+import ./job { Need, Piece, uncut_count }
+import ./steel { Length }
+
+// What became of the pieces of one bar.
+pub type Delivery {
+  pub readonly bar: Bar,
+  // The pieces that the job needed.
+  pub readonly good: List<Length>,
+  // Sound steel, of a length or a material that the job has no use for.
+  pub readonly spare: List<Length>,
+}
+  claim @good.sum() + @spare.sum() == @bar.pieces.sum()
+
+pub fn deliver(edit needs: List<Need>, bar: Bar) -> Delivery {
+  claim result.bar == bar
+
+  // Rules 3 and 4: a need is only met by a good piece of its own material and length.
+  claim every piece: Piece {
+    uncut_count(needs, piece)
+      == uncut_count(old needs, piece) - count_among(bar.material, result.good, piece)
+  }
+
+  var good = List<Length>(), spare = List<Length>()
+  for length in bar.pieces {
+    if job.count_as_cut(edit needs, Piece { material: bar.material, length }) {
+      good.push(length)
+    } else {
+      spare.push(length)
+    }
+  }
+
+  Delivery { bar, good, spare }
+}
