@@ -102,7 +102,7 @@ pub fn Rack.offcut(self, label: Label) -> Offcut {
   @offcuts.get(label) else fail Refusal.unknown_offcut(label)
 }
 
-fn Rack.free_offcut(self, label: Label) -> Offcut {
+pub fn Rack.free_offcut(self, label: Label) -> Offcut {
   offcut = @offcut(label)
   if offcut.reservation is some(holder) { fail Refusal.reserved(label, holder.job) }
   offcut
@@ -133,7 +133,7 @@ pub fn Rack.job(self, name: Name) -> read Job {
   @jobs.get(name) else fail Refusal.unknown_job(name)
 }
 
-fn Rack.check_stage(self, name: Name, expected: Stage) {
+pub fn Rack.check_stage(self, name: Name, expected: Stage) {
   stage = @job(name).stage()
   if stage != expected { fail Refusal.wrong_stage(name, stage) }
 }
