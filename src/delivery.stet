@@ -11,10 +11,12 @@ pub type Delivery {
   pub readonly good: List<Length>,
   // Sound steel, of a length or a material that the job has no use for.
   pub readonly spare: List<Length>,
+  pub readonly spoiled: List<Length>,
 }
-  claim @good.sum() + @spare.sum() == @bar.pieces.sum()
+  claim @good.sum() + @spare.sum() + @spoiled.sum() == @bar.pieces.sum()
 
-pub fn deliver(edit needs: List<Need>, bar: Bar) -> Delivery {
+// Each of the `ruined` lengths spoils one of the bar's pieces of that length.
+pub fn deliver(edit needs: List<Need>, bar: Bar, ruined: [Length]) -> Delivery {
   claim result.bar == bar
 
   // Rules 3 and 4: a need is only met by a good piece of its own material and length.
@@ -23,14 +25,17 @@ pub fn deliver(edit needs: List<Need>, bar: Bar) -> Delivery {
       == uncut_count(old needs, piece) - count_among(bar.material, result.good, piece)
   }
 
-  var good = List<Length>(), spare = List<Length>()
+  var good = List<Length>(), spare = List<Length>(), spoiled = List<Length>()
+  var unmatched = copy ruined
   for length in bar.pieces {
-    if job.count_as_cut(edit needs, Piece { material: bar.material, length }) {
+    if unmatched.find(length) is some(at) {
+      spoiled.push(unmatched.swap_remove(at))
+    } else if job.count_as_cut(edit needs, Piece { material: bar.material, length }) {
       good.push(length)
     } else {
       spare.push(length)
     }
   }
 
-  Delivery { bar, good, spare }
+  Delivery { bar, good, spare, spoiled }
 }

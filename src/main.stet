@@ -14,6 +14,7 @@ import ./printout
 import ./rack { Rack, Refusal }
 import ./rack_file
 import ./steel { Label, Length, Material, Name, SawWidth }
+import ./work { Place, Remark }
 
 // Remembers leftover steel, and uses it in cutting lists before new bars. Lengths are in whole mm.
 data Options {
@@ -45,8 +46,22 @@ data Reprint {
   job: Name?,  // only the leftovers of this job
 }
 
+// BAR is a number on the cutting list, or an offcut's label.
 data Confirm {
-  dry_run: Bool,  // show what would be recorded, but save nothing
+  cut: List<(Text, Text)>,      // what really came off a bar, as in 2=3x1200+1150 or 2=none
+  spoiled: List<(Text, Text)>,  // which of a bar's pieces are ruined, as in 2=1200
+  missing: List<Text>,          // an offcut that wasn't on the rack
+  keep: List<Text>,             // keep this bar's end, whatever the advice
+  scrap: List<Text>,            // scrap this bar's end, whatever the advice
+  dry_run: Bool,                // show what would be recorded, but save nothing
+}
+
+Confirm is cli.Cli {
+  cut as "--cut BAR=LENGTHS"
+  spoiled as "--spoiled BAR=LENGTHS"
+  missing as "--missing BAR"
+  keep as "--keep BAR"
+  scrap as "--scrap BAR"
 }
 
 data Plan {
@@ -67,6 +82,25 @@ fn read_material(grade: Str, section: Str) -> Material {
 fn read_label(text: Str) -> Label {
   notation.label(text) else fail BadInput { message: "{text} isn't a label, such as R12" }
 }
+
+fn read_place(text: Str) -> Place {
+  notation.place(text) else fail BadInput { message: "{text} isn't a bar's number or a label" }
+}
+
+fn read_lengths(text: Str) -> List<Length> {
+  notation.lengths(text)
+    else fail BadInput { message: "{text} isn't lengths in mm, such as 3x1200+450" }
+}
+
+fn read_remarks(options: Confirm) -> List<Remark> {
+  options.cut.map(((bar, text)) => remark(bar, :cut(read_lengths(text))))
+    + options.spoiled.map(((bar, text)) => remark(bar, :spoiled(read_lengths(text))))
+    + options.missing.map(bar => remark(bar, :missing))
+    + options.keep.map(bar => remark(bar, :end(:keep)))
+    + options.scrap.map(bar => remark(bar, :end(:scrap)))
+}
+
+fn remark(bar: Str, finding: work.Finding) -> Remark { Remark { place: read_place(bar), finding } }
 
 fn read_job(file: cli.FileOrDash) -> List<Need> {
   bytes = io.reader_or_stdin(file.path()).read_all() catch e { fail BadInput { message: "{e}" } }
@@ -145,9 +179,9 @@ fn run(path: Path, command: Command) -> Text {
       })
     }
     :confirm(name, options) => change_or_try(path, options.dry_run, (edit rack) => {
-      accounts = confirmation.confirm(edit rack, name)
-      labels = if options.dry_run { "" } else { printout.new_labels(rack, accounts) }
-      printout.confirmed(rack, name, accounts) + labels
+      outcome = confirmation.confirm(edit rack, name, read_remarks(options))
+      labels = if options.dry_run { "" } else { printout.new_labels(rack, outcome.accounts) }
+      printout.confirmed(rack, name, outcome) + labels
     })
     :show(name) => printout.job_sheet(rack_file.load(path), name)
     :jobs => printout.jobs(rack_file.load(path))
@@ -172,6 +206,7 @@ fn main() -> u8 {
     return match e {
       Refusal(reason) => report(1, messages.refusal(reason))
       planner.TooLong(piece) => report(1, messages.too_long(piece))
+      work.BadRemark(bad) => report(1, messages.bad_remark(bad))
       BadInput(input) => report(2, input.message)
       rack_file.Problem(problem) => report(3, messages.file_problem(problem))
       io.Error(cause) => report(3, "{cause}")

@@ -276,3 +276,69 @@ test "a dry run of confirm saves nothing, and prints no labels" with scenarios {
     expect read_file("rack.json") == saved
   })
 }
+
+test "mistakes are accounted for, and the next list makes up what they cost" with scenarios {
+  with_harrow_planned(() => {
+    remarks =
+      "--missing R2 --cut 3=3x1200+1250+450 --scrap 4 --cut 5=none --spoiled 6=2x300 --keep 2"
+    expect output_of("confirm h1 {remarks}").cut_text("\n+--").0 == """
+      Bar  Took    mm  Good pieces   Saw  Left  What to do
+        2  R1    1450  1200            3   247  label R4, keep: the cutter's choice
+        3  new   6000  3x1200 + 450   15   685  label R5, keep: a waiting job needs it
+                                          1250  label R6, keep: a waiting job needs it (miscut)
+        4  new   6000  1200            3  4797  scrap: the cutter's choice
+        6  new   5000  4x300          18  3182  label R7, keep: a waiting job needs it
+                                           300  scrap: spoiled
+                                           300  scrap: spoiled
+
+      R2 is missing, and is off the rack.
+      R3 wasn't cut, and keeps its label.
+
+      h1 still needs these. Plan it again, with no file, to cut them.
+      Part   Material           mm  Needed  To cut
+      frame  E250 flat 50x10  1200       6       1
+      brace  E250 flat 50x10   450       2       1
+      tine   EN8 round 25      300       8       4
+
+      """
+
+    expect_refused("confirm h1", 1, "h1 has no cutting list: make one with `offcuts plan`")
+    expect output_of("plan h1").count("2 offcuts and 0 new bars") == 2
+    expect output_of("confirm h1").contains("h1 is finished.")
+  })
+}
+
+test "an offcut that was taken by mistake counts only if it's the right steel" with scenarios {
+  with_harrow_planned(() => {
+    _ = output_of("add E250 'flat 50x10' 1300")
+    _ = output_of("add EN8 'round 25' 1300")
+    right = output_of("confirm h1 --cut 4=none --cut R4=1200 --dry-run")
+    expect right.contains("The new bar 4 wasn't cut.") and right.contains("h1 is finished.")
+
+    wrong = output_of("confirm h1 --cut 4=none --cut R5=1200")
+    expect wrong.contains("frame  E250 flat 50x10  1200       6       1\n")
+    expect wrong.contains("| R8   1200 mm\n| EN8 round 25\n")
+  })
+}
+
+test "canceling a job that's partly cut keeps what was cut on record" with scenarios {
+  with_harrow_planned(() => {
+    _ = output_of("confirm h1 --cut 5=none --cut 6=300")
+    _ = output_of("cancel h1")
+    expect_prints("jobs", "Job  Pieces  Cut  Status\nh1        9    9  finished")
+  })
+}
+
+test "a confirmation with a bad remark records nothing" with scenarios {
+  with_harrow_planned(() => {
+    expect_refused(
+      "confirm h1 --cut 1=450+48",
+      1,
+      "bar 1 is too short for those pieces and their saw cuts",
+    )
+    expect_refused("confirm h1 --missing 7", 1, "bar 7 isn't on the cutting list")
+    expect_refused("confirm h1 --cut 1=4.5", 2, "4.5 isn't lengths in mm, such as 3x1200+450")
+    expect_refused("confirm h1 --keep first", 2, "first isn't a bar's number or a label")
+    expect_refused("confirm h2", 1, "there's no job called h2")
+  })
+}

@@ -2,6 +2,7 @@
 import ./planner
 import ./rack
 import ./rack_file
+import ./work
 
 pub fn refusal(reason: rack.Refusal) -> Text {
   match reason {
@@ -27,3 +28,5 @@ pub fn file_problem(problem: rack_file.Problem) -> Text {
 pub fn too_long(piece: planner.TooLong) -> Text {
   "a piece of {piece.length} mm doesn't fit: new bars of {piece.material} are {piece.new_bar_length} mm, and no free offcut is left for it"
 }
+
+pub fn bad_remark(remark: work.BadRemark) -> Text { "{remark.place} {remark.problem.message}" }

@@ -1,11 +1,51 @@
 // Reads the short forms that people type.
-import ./steel { Label }
+import ./steel { Label, Length }
+import ./work { Place }
 
 // Reads a label such as R12.
 pub fn label(text: Str) -> Label? {
   digits = try (text.strip_prefix("R") else text.strip_prefix("r"))
   Label.of(try digits.parse_digits(10))
 }
+
+// Reads a bar's number or an offcut's label.
+pub fn place(text: Str) -> Place? {
+  if label(text) is some(offcut) { return :offcut(offcut) }
+  :bar(try number(text))
+}
+
+// Reads lengths as a cutting list prints them, such as 4x1200+450, or the word "none".
+pub fn lengths(text: Str) -> List<Length>? {
+  var pieces = List<Length>()
+  if text == "none" { return pieces }
+
+  for term in text.split('+') {
+    (count, length) = try repeated_length(term)
+
+    // No bar could give more pieces than it has millimeters.
+    if count < 1 or count > steel.max_length - pieces.size { return none }
+    pieces.grow_by(count, length)
+  }
+
+  pieces
+}
+
+fn repeated_length(term: Str) -> (Int, Length)? {
+  (first, second) = term.cut('x')
+  if second is some(length) {
+    (try number(first), try Length.of(try number(length)))
+  } else {
+    (1, try Length.of(try number(first)))
+  }
+}
+
+fn number(text: Str) -> Int? { Int.of(try text.trim().parse_digits(10)) }
+
+expect place("3") == :bar(3) and place("R3") == :offcut(3) and place("bar") is none
+expect lengths("2x1200 + 450") == [1200, 1200, 450] and lengths("none") == []
+
+expect lengths(each("", "0", "1200+", "0x500", "x500", "2x", "2x3x4", "1,200", "1.5", "100001x1"))
+  is none
 
 expect label("R12") == 12 and label("r1") == 1
 expect label(each("12", "R", "R0", "R-1", "R1.5", "R99999999999999999999")) is none

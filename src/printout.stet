@@ -1,11 +1,12 @@
 // Lays out what the commands print.
 import unicode
 import ./advice { Advice, Demand }
-import ./confirmation { Account, Leftover }
+import ./confirmation { Account, Confirmation, Leftover }
 import ./cutting_list { Cutting }
 import ./job { Need }
 import ./rack { Job, Rack }
 import ./steel { Label, Length, Name }
+import ./work { Work }
 
 const label_edge = "+-----------------------------\n"
 
@@ -154,19 +155,46 @@ fn lengths(pieces: [Length]) -> Text {
 }
 
 // Where each bar went, and what the job still needs.
-pub fn confirmed(rack: Rack, name: Name, accounts: [Account]) -> Text {
+pub fn confirmed(rack: Rack, name: Name, outcome: Confirmation) -> Text {
+  var paragraphs = List<Text>()
+  if not outcome.accounts.is_empty() { paragraphs.push(ledger(outcome.accounts)) }
+  if not outcome.uncut.is_empty() {
+    paragraphs.push(outcome.uncut.map(done => uncut_line(done)).join(""))
+  }
+
+  lacking = rack.job(name).needs.filter(need => need.uncut() > 0)
+  if lacking.is_empty() {
+    paragraphs.push("{name} is finished.\n")
+  } else {
+    paragraphs.push(
+      "{name} still needs these. Plan it again, with no file, to cut them.\n{parts(lacking)}"
+    )
+  }
+
+  paragraphs.join("\n")
+}
+
+fn uncut_line(done: Work) -> Text {
+  label = done.cutting.label else return "The new {done.place} wasn't cut.\n"
+  if done.is_missing {
+    "R{label} is missing, and is off the rack.\n"
+  } else {
+    "R{label} wasn't cut, and keeps its label.\n"
+  }
+}
+
+fn ledger(accounts: [Account]) -> Text {
   var rows: List<List<Text>> = [["Bar", "Took", "mm", "Good pieces", "Saw", "Left", "What to do"]]
   for account in accounts { rows.append(account_rows(account)) }
 
-  ledger = unicode.format_table(rows, [:right, :left, :right, :left, :right, :right])
-  "{ledger}\n{name} is {rack.job(name).stage().name}.\n"
+  unicode.format_table(rows, [:right, :left, :right, :left, :right, :right])
 }
 
 // A bar's first leftover is on its own row, and any others are below it.
 fn account_rows(account: Account) -> List<List<Text>> {
   bar = account.delivery.bar
   var cells: List<Text> = [
-    "{account.number}",
+    if account.place is :bar(number) { "{number}" } else { "-" },
     source(account.label),
     "{bar.length}",
     lengths(account.delivery.good),
@@ -184,8 +212,14 @@ fn account_rows(account: Account) -> List<List<Text>> {
 }
 
 fn instruction(leftover: Leftover) -> Text {
-  reason = verdict(leftover.advice)
-  if leftover.label is some(label) { "label R{label}, {reason}" } else { reason }
+  reason = match leftover.decision {
+    :advised(given) => verdict(given)
+    :chosen(choice) => "{choice.name}: the cutter's choice"
+    :spoiled => "scrap: spoiled"
+  }
+
+  miscut = if leftover.is_end or leftover.decision is :spoiled { "" } else { " (miscut)" }
+  if leftover.label is some(label) { "label R{label}, {reason}{miscut}" } else { reason + miscut }
 }
 
 pub fn new_labels(rack: Rack, accounts: [Account]) -> Text {

@@ -217,11 +217,11 @@ pub fn Rack.release(edit self, name: Name) {
 }
 
 // Records a bar as cut for a job whose list has been released. An offcut leaves the rack for good.
-pub fn Rack.record_cut(edit self, name: Name, cutting: Cutting) -> Delivery {
+pub fn Rack.record_cut(edit self, name: Name, cutting: Cutting, ruined: [Length]) -> Delivery {
   claim if succeeds and cutting.label is some(label) { not @offcuts.has(label) }
 
   if cutting.label is some(label) { @remove(label) }
-  delivery.deliver(edit @jobs[name].needs, cutting.bar)
+  delivery.deliver(edit @jobs[name].needs, cutting.bar, ruined)
 }
 
 // Gives up the pieces that haven't been cut. A job that had none cut is forgotten.
