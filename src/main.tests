@@ -1,5 +1,9 @@
 // These tests run the real main on a simulated machine.
-import server/scenarios { CommandResult, read_file, run_command, write_file }
+import tasks
+import server/scenarios {
+  CommandResult, check_all_or_nothing, check_concurrent, read_file, run_command, start_command,
+  write_file,
+}
 
 // Runs a command that has to succeed, and returns what it printed.
 fn output_of(command: Str) -> Text {
@@ -340,5 +344,51 @@ test "a confirmation with a bad remark records nothing" with scenarios {
     expect_refused("confirm h1 --cut 1=4.5", 2, "4.5 isn't lengths in mm, such as 3x1200+450")
     expect_refused("confirm h1 --keep first", 2, "first isn't a bar's number or a label")
     expect_refused("confirm h2", 1, "there's no job called h2")
+  })
+}
+
+// R4 is free, and every one of these plans would take it.
+table Change   | arguments: Str {
+  plan_one     | "plan h2 harrow.csv"
+  plan_another | "plan h3 harrow.csv"
+  confirm      | "confirm h1 --spoiled 3=1200"
+  cancel       | "cancel h1"
+  remove       | "remove R4"
+}
+
+fn with_free_offcut(scene: fn()) {
+  with_harrow_planned(() => {
+    _ = output_of("add E250 'flat 50x10' 2500")
+    scene()
+  })
+}
+
+test "two commands at once act as if one ran after the other" (first: Change, second: Change)
+    with scenarios {
+  with_free_offcut(() => check_concurrent(first.arguments, second.arguments))
+}
+
+test "of six jobs that are planned at once, one gets the offcut and all are saved" with scenarios {
+  with_free_offcut(() => {
+    sheets = tasks.map([2, 3, 4, 5, 6, 7], number => output_of("plan h{number} harrow.csv"))
+    expect sheets.count(sheet => sheet.contains("R4")) == 1
+    expect output_of("jobs").count("planned") == 7
+  })
+}
+
+test "whatever fails, a plan is saved whole or not at all" with scenarios {
+  with_free_offcut(() => check_all_or_nothing(Change.plan_one.arguments))
+}
+
+test "whatever fails, a confirmation is saved whole or not at all" with scenarios {
+  with_free_offcut(() => check_all_or_nothing(Change.confirm.arguments))
+}
+
+test "labels that were lost on the way to the printer can be printed again" with scenarios {
+  with_harrow_planned(() => {
+    process = start_command("confirm h1")
+    process.close_output()
+    expect process.wait_for_exit(1m) == 4
+    expect output_of("labels --job h1").count("from h1") == 3
   })
 }

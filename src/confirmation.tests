@@ -1,0 +1,179 @@
+// Runs a workshop through generated steps, beside a plain model of its steel and its debts.
+import ./bar { Bar }
+import ./job { Need, Piece }
+import ./steel { Material }
+
+// With so few values, steps often meet on the same job, steel and length.
+table Steel | grade: Str | section: Str {
+  mild      | "E250"     | "flat 50x10"
+  hard      | "EN8"      | "flat 50x10"
+  thick     | "E250"     | "flat 50x12"
+}
+
+type JobName = harrow | trailer | tiller
+type Span = Int where 1 <= it <= 12
+type Few = Int where 1 <= it <= 4
+type Slip = no_slip | cut_short | skipped | spoiled | lost | kept | scrapped
+
+type Step =
+  | add(Steel, Span)
+  | order(JobName, (Steel, Span, Few), (Steel, Span, Few))
+  | confirm(JobName, List<Slip>)
+  | release(JobName)
+  | cancel(JobName)
+
+const saw = 3
+const new_bar = 3000
+
+fn Steel.material(self) -> Material { Material { grade: @grade, section: @section } }
+
+// With its saw cut, a piece is a multiple of 250 mm, so it often ends a bar or nearly does.
+fn piece_length(span: Span) -> Length { span * 250 - saw }
+
+type Model {
+  offcuts: Map<Label, Piece> = Map(),
+  labels_used: Set<Label> = Set(),
+  // One entry for each piece that a job lacks.
+  owed: Map<Text, List<Piece>> = Map(),
+}
+
+fn Model.shelve(edit self, label: Label, material: Material, length: Length) {
+  expect not @labels_used.has(label)
+  @labels_used.add(label)
+  @offcuts[label] = Piece { material, length }
+}
+
+fn slip_on(bar: Bar, is_offcut: Bool, slip: Slip) -> work.Finding? {
+  first = bar.pieces[0]
+  match slip {
+    :no_slip => none
+    :cut_short => :cut([Length(first - 1)] + bar.pieces[1..])
+    :skipped => :cut(bar.pieces[1..])
+    :spoiled => :spoiled([first])
+    :lost => if is_offcut { :missing } else { :cut([]) }
+    :kept => if bar.leftover > 0 { :end(:keep) } else { none }
+    :scrapped => if bar.leftover > 0 { :end(:scrap) } else { none }
+  }
+}
+
+fn Model.confirm(edit self, edit rack: Rack, name: Name, slips: [Slip]) {
+  var remarks = List<Remark>(), lengths_sawn = List<Int>()
+  for at, cutting in rack.jobs[name].cuttings {
+    finding = slip_on(cutting.bar, cutting.label is not none, slips.get(at) else :no_slip)
+    if finding is some(found) { remarks.push(Remark { place: :bar(at + 1), finding: found }) }
+
+    pieces = match finding {
+      some(:cut(lengths)) => lengths
+      some(:missing) => []
+      else => cutting.bar.pieces
+    }
+
+    if not pieces.is_empty() { lengths_sawn.push(cutting.bar.length) }
+    if cutting.label is some(label) and (finding == :missing or not pieces.is_empty()) {
+      _ = @offcuts.swap_remove(label)
+    }
+
+    for length in pieces[if finding is some(:spoiled(_)) { 1 } else { 0 }..] {
+      if @owed[name].find(Piece { material: cutting.bar.material, length }) is some(found) {
+        _ = @owed[name].remove(found)
+      }
+    }
+  }
+
+  accounts = confirm(edit rack, name, remarks).accounts
+  expect lengths_sawn == accounts.map(account => {
+    account.delivery.good.sum()
+      + account.delivery.bar.saw_loss
+      + account.leftovers.sum(leftover => leftover.length)
+  })
+
+  for account in accounts {
+    material = account.delivery.bar.material
+    for leftover in account.leftovers {
+      if leftover.label is some(label) {
+        @shelve(label, material, leftover.length)
+      } else if leftover.decision is :advised(_) {
+        expect not @owed[name].any(
+          piece => piece.material == material and piece.length <= leftover.length
+        )
+      }
+    }
+  }
+}
+
+fn Model.take_step(edit self, edit rack: Rack, step: Step) {
+  match step {
+    :add(steel, span) => {
+      length: Length = span * 250 - span % 5
+      @shelve(rack.add(steel.material(), length), steel.material(), length)
+    }
+    :order(id, first, second) => {
+      var needs = List<Need>(), pieces = List<Piece>()
+      for (steel, span, quantity) in [first, second] {
+        piece = Piece { material: steel.material(), length: piece_length(span) }
+        needs.push(Need { part: "", piece, quantity, cut: 0 })
+        pieces.grow_by(quantity, piece)
+      }
+
+      if not rack.jobs.has(id.name) {
+        rack.add_job(id.name, needs)
+        @owed[id.name] = pieces
+      }
+
+      if stage_of(rack, id) == :waiting { rack.plan(id.name) }
+    }
+    :confirm(id, slips) => if stage_of(rack, id) == :planned { @confirm(edit rack, id.name, slips) }
+    :release(id) => if stage_of(rack, id) == :planned { rack.release(id.name) }
+    :cancel(id) => if stage_of(rack, id) is some(:planned | :waiting) {
+      rack.cancel(id.name)
+      @owed[id.name] = []
+    }
+  }
+}
+
+fn stage_of(rack: Rack, id: JobName) -> rack.Stage? { rack.jobs.get(id.name)?.stage() }
+
+fn in_order(pieces: [Piece]) -> List<Piece> {
+  pieces.sorted_by(piece => ("{piece.material}", piece.length))
+}
+
+fn Model.expect_matches(self, rack: Rack) {
+  expect rack.offcuts.size == @offcuts.size
+  for label, offcut in rack.offcuts {
+    expect @offcuts[label] == Piece { material: offcut.material, length: offcut.length }
+  }
+
+  var listed_labels = List<Label>()
+  for name, entry in rack.jobs {
+    expect (entry.stage() == :finished) == @owed[name].is_empty()
+    var listed = List<Piece>()
+    for cutting in entry.cuttings {
+      material = cutting.bar.material
+      listed.append(cutting.bar.pieces.map(length => Piece { material, length }))
+      label = cutting.label else continue
+      expect not listed_labels.has(label)
+      expect @offcuts[label] == Piece { material, length: cutting.bar.length }
+      listed_labels.push(label)
+    }
+
+    if entry.stage() == :planned { expect in_order(listed) == in_order(@owed[name]) }
+  }
+}
+
+test "the rack and the jobs agree with a model after every step" (steps: List<Step>) {
+  var rack = Rack.new(saw), model = Model {}
+  for steel in Steel.all { rack.set_stock(steel.material(), new_bar) }
+  for step in steps {
+    model.take_step(edit rack, step)
+    model.expect_matches(rack)
+  }
+
+  // Whatever went wrong, one more list finishes each job.
+  for id in JobName.all {
+    if stage_of(rack, id) == :waiting { rack.plan(id.name) }
+    model.take_step(edit rack, :confirm(id, []))
+    model.expect_matches(rack)
+  }
+
+  expect model.owed.all((_, pieces) => pieces.is_empty())
+}
