@@ -28,6 +28,16 @@ expect planned([1003], [500, 500]) == "R1 [500, 500]"
 expect planned([7000], [6500]) == "R1 [6500]"
 expect planned([7000], [6500, 6500]) fails TooLong { length: 6500, .. }
 
+test "a bar is saved where taking the longest piece first would waste one" {
+  expect planned([], [2600, 2600, 1690, 1690, 1690, 1690])
+    == "new [2600, 1690, 1690], new [2600, 1690, 1690]"
+  expect planned([1003, 1100], [600, 500, 500, 490]) == "R1 [500, 500], R2 [600, 490]"
+}
+
+test "of lists that take the same steel, the one with the longest leftovers is chosen" {
+  expect planned([1003], [600, 500, 500]) == "R1 [500, 500], new [600]"
+}
+
 // Short lengths make exact fits and near misses common.
 type Short = Int where 1 <= it <= 40
 type Narrow = Int where 0 <= it <= 4
@@ -51,4 +61,27 @@ test "each piece is planned once, and none is on a new bar if an offcut has room
     room = offcut.length - used.sum(cutting => cutting.bar.pieces.sum(piece => piece + saw_width))
     expect on_new_bars.all(piece => piece > room)
   }
+}
+
+// The usual method by hand: each piece, longest first, goes on the first bar that has room.
+fn new_bars_by_hand(offcuts: [Short], pieces: [Short], saw_width: Int) -> Int {
+  var rooms: List<Int> = offcuts.sorted().map(offcut => Int(offcut))
+  for piece in pieces.sorted().reversed() {
+    if rooms.all(room => room < piece) { rooms.push(40) }
+    at = rooms.find_where(room => room >= piece) else panic("a new bar has room")
+    rooms[at] -= piece + saw_width
+  }
+
+  rooms.size - offcuts.size
+}
+
+test "it never calls for more new bars than the method by hand" (
+  offcuts: List<Short>,
+  pieces: List<Short>,
+  saw_width: Narrow,
+) {
+  supply = supply_of(offcuts.map(offcut => Length(offcut)), 40, saw_width)
+  cuttings = plan(supply, batches_of(pieces.map(piece => Length(piece))))
+  expect cuttings.count(cutting => cutting.label is none)
+    <= new_bars_by_hand(offcuts, pieces, saw_width)
 }

@@ -3,7 +3,8 @@ import json { Json }
 import ./cutting_list { Cutting, listed_count }
 import ./delivery { Delivery }
 import ./job { Need, Piece, uncut_count }
-import ./planner { Batch, FreeOffcut, Supply }
+import ./packing { Batch }
+import ./planner { FreeOffcut, Supply }
 import ./steel { Label, Length, Material, Name, SawWidth }
 
 // `from_job` is the job that left it over, unless it was added by hand.
