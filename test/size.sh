@@ -1,0 +1,44 @@
+#!/bin/sh
+# Plans and confirms jobs that are far larger than a workshop's, and checks that every bar adds up.
+set -eu
+
+# Reads a cutting list, and checks each bar's row and the number of pieces.
+check_sheet() {
+  awk -v expected="$1" '
+    $1 ~ /^[0-9]+$/ && $2 ~ /^(new|R[0-9]+)$/ {
+      total = 0
+      for (at = 4; ; at += 2) {
+        count = split($at, term, "x") == 2 ? term[1] : 1
+        pieces += count
+        total += count * (2 in term ? term[2] : term[1])
+        if ($(at + 1) != "+") break
+      }
+      if (total + $(at + 1) + $(at + 2) != $3) { print "this does not add up: " $0; exit 1 }
+    }
+    END { if (pieces != expected) { print pieces " pieces, not " expected; exit 1 } }'
+}
+
+# Takes a job's name and its number of pieces, and reads its rows.
+run_job() {
+  { echo grade,section,length,quantity; cat; } > job.csv
+  start=$(date +%s)
+  "$PROGRAM" plan "$1" job.csv > sheet
+  check_sheet "$2" < sheet
+  "$PROGRAM" confirm "$1" > labels
+  grep -qF "$1 is finished." labels
+  echo "$1: $2 pieces took $(( $(date +%s) - start )) s"
+}
+
+"$PROGRAM" init 3 > out
+"$PROGRAM" stock E250 flat 6000 > out
+"$PROGRAM" stock E250 coil 100000 > out
+"$PROGRAM" add E250 flat $(awk 'BEGIN { for (n = 0; n < 5000; n++) print 100 + n * 37 % 3000 }') > out
+
+awk 'BEGIN { for (n = 0; n < 10000; n++) print "E250,flat," 100 + n * 7919 % 5800 ",1" }' |
+  run_job many-lengths 10000
+awk 'BEGIN { for (n = 0; n < 20; n++) print "E250,flat," 50 + n * 97 ",10000" }' |
+  run_job largest-quantities 200000
+printf 'E250,coil,%s,10000\n' 1 33333 100000 | run_job longest-bars 30000
+
+"$PROGRAM" list > out
+"$PROGRAM" labels > out
