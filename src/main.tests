@@ -158,6 +158,8 @@ test "a cutting list takes offcuts before new bars, and reserves them" with scen
       Bar  Take    mm  Cut    Saw  Left  Advice
         5  R3     700  2x300    6    94  scrap: fits 0 of 1 recent job
         6  new   5000  6x300   18  3182  keep: too long to scrap
+
+      Set all leftovers aside until the job is confirmed. The advice may change.
       """
 
     expect_prints("plan h1 harrow.csv", sheet)

@@ -9,6 +9,7 @@ import ./steel { Label, Length, Name }
 import ./work { Work }
 
 const label_edge = "+-----------------------------\n"
+const reminder = "Set all leftovers aside until the job is confirmed. The advice may change.\n"
 
 // Labels to cut apart and tie to the offcuts.
 pub fn labels(rack: Rack, wanted: [Label]) -> Text {
@@ -88,7 +89,8 @@ pub fn job_sheet(rack: Rack, name: Name) -> Text {
   match entry.stage() {
     :finished => "{name} is finished.\n\n{parts(entry.needs)}"
     :waiting => "{name} is waiting for a cutting list.\n\n{parts(entry.needs)}"
-    :planned => "Cutting list for {name}\n\n{parts(entry.needs)}{cutting_tables(rack, entry)}"
+    :planned =>
+      "Cutting list for {name}\n\n{parts(entry.needs)}{cutting_tables(rack, entry)}\n{reminder}"
   }
 }
 
