@@ -126,6 +126,8 @@ fn change_or_try<E>(
   is_dry_run: Bool,
   apply: pure fn(edit Rack) -> Text fails E,
 ) -> Text {
+  claim if is_dry_run { io.update never called }
+
   if not is_dry_run { return rack_file.change(path, apply) }
 
   var rack = rack_file.load(path)

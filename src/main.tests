@@ -394,3 +394,18 @@ test "labels that were lost on the way to the printer can be printed again" with
     expect output_of("labels --job h1").count("from h1") == 3
   })
 }
+
+test "a rack file that was edited to break a rule is refused" with scenarios {
+  with_harrow_planned(() => {
+    saved = read_file("rack.json") else panic("the rack was saved")
+    (was, now) = each(
+      (`"leftover":47`, `"leftover":48`),
+      (`"job":"h1"`, `"job":"h2"`),
+      (`"label":2`, `"label":1`),
+    )
+    expect saved.contains(was)
+    write_file("rack.json", saved.replace(was, now))
+    outcome = run_command("plan h2 harrow.csv")
+    expect outcome.exit_code == 3 and outcome.stderr.contains("the rack file is damaged")
+  })
+}

@@ -112,6 +112,9 @@ pub fn Rack.free_offcut(self, label: Label) -> Offcut {
 // Puts an offcut on the rack, and returns its label.
 pub fn Rack.add(edit self, material: Material, length: Length, from_job: Name? = none) -> Label {
   claim if succeeds { result == old @next_label and result < @next_label }
+  claim if succeeds {
+    @offcuts[result].material == material and @offcuts[result].length == length
+  }
 
   _ = @new_bar_length(material)
   label = @next_label
