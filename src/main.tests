@@ -409,3 +409,18 @@ test "a rack file that was edited to break a rule is refused" with scenarios {
     expect outcome.exit_code == 3 and outcome.stderr.contains("the rack file is damaged")
   })
 }
+
+// The advice goes by the latest jobs, so the file has to keep their order.
+test "jobs stay in the order that they came, and a name isn't used twice" with scenarios {
+  in_workshop(() => {
+    for name in ["z", "m", "a", "ਟਰਾਲੀ", "7"] { _ = output_of("plan {name} harrow.csv") }
+    _ = output_of("cancel m")
+    expect output_of("jobs").lines().map(line => "{line.cut(' ').0}")
+      == ["Job", "z", "a", "ਟਰਾਲੀ", "7"]
+    expect_refused(
+      "plan a harrow.csv",
+      1,
+      "there's a job called a already: leave out the file to plan what it still needs, or name a new job",
+    )
+  })
+}
