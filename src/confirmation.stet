@@ -1,7 +1,7 @@
 // Records a job's work once the cutter has done it, and sorts the leftovers.
 import ./advice { Advice, Demand }
 import ./delivery { Delivery }
-import ./rack { Rack }
+import ./rack { Rack, Refusal }
 import ./steel { Label, Length, Name }
 import ./work { Choice, Place, Remark, Work }
 
@@ -52,7 +52,8 @@ pub fn confirm(edit rack: Rack, name: Name, remarks: [Remark]) -> Confirmation {
   for at, delivery in deliveries {
     done = sawn[at]
     material = delivery.bar.material
-    leftovers = leftovers_of(delivery, demands[material], done.end).map(leftover => {
+    demand = demands.get(material) else fail Refusal.unknown_material(material)
+    leftovers = leftovers_of(delivery, demand, done.end).map(leftover => {
       if not leftover.decision.is_kept() { return leftover }
       Leftover { ..leftover, label: rack.add(material, leftover.length, name) }
     })

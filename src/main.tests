@@ -424,3 +424,19 @@ test "jobs stay in the order that they came, and a name isn't used twice" with s
     )
   })
 }
+
+test "a rack file that was edited to use up the labels or drop a material is refused"
+    with scenarios {
+  in_workshop(() => {
+    _ = output_of("plan h1 harrow.csv")
+    saved = read_file("rack.json") else panic("the rack was saved")
+    write_file("rack.json", saved.replace(`"next_label":1`, `"next_label":9223372036854775807`))
+    expect_refused("add EN8 'round 25' 500", 1, "the rack file has no label numbers left")
+    write_file("rack.json", saved.replace(`"round 25"},5000`, `"round 32"},5000`))
+    expect_refused(
+      "confirm h1",
+      1,
+      "EN8 round 25 isn't stocked: check its spelling with `offcuts setup`, or add it with `offcuts stock`",
+    )
+  })
+}

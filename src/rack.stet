@@ -71,6 +71,7 @@ pub type Refusal =
   | unknown_material(Material)
   | unknown_offcut(Label)
   | reserved(label: Label, job: Name)
+  | out_of_labels
   | unknown_job(Name)
   | job_exists(Name)
   | wrong_stage(job: Name, stage: Stage)
@@ -118,7 +119,7 @@ pub fn Rack.add(edit self, material: Material, length: Length, from_job: Name? =
 
   _ = @new_bar_length(material)
   label = @next_label
-  @next_label += 1
+  @next_label = label.checked_add(1) else fail Refusal.out_of_labels
   @offcuts[label] = Offcut { material, length, from_job, reservation: none }
   label
 }
