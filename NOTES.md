@@ -1,11 +1,12 @@
 # Notes
 
 ## Open questions
-- **When is a leftover worth keeping?** The spec gives no threshold. The numbers in use are guesses
-  for the workshop to correct.
+- **When is a leftover worth keeping?** The spec gives no threshold. The numbers in README.md
+  are guesses for the workshop to correct, at the top of src/advice.stet.
 - **Does each grade and section come in one length of new bar?** It's taken that it does.
 - **Should an offcut be used even when a new bar that's needed anyway has room for the piece?** It
   is, since the spec puts offcuts before new bars.
+- **What prints the labels?** No printer is named, so they're plain text on standard output.
 
 ## Rules that must always hold
 1. Pieces, saw losses and leftovers add up to each bar's length, in whole millimeters.
@@ -14,6 +15,27 @@
 4. A cutting list has exactly the pieces that the job still needs, and a job isn't finished until
    all of them have been cut.
 5. No piece is put on a new bar while a free offcut has room for it.
-6. I'm never told to scrap a leftover that a waiting job could use.
+6. I'm never told to scrap a sound leftover that a waiting job could use.
 7. The rack never forgets: a label's number is used once, and a crash, a refused command or two
    people working at once can't lose or half-save a change.
+
+## Other rules
+- Each piece costs one saw cut, but a bar's last cut may be partial or not needed. No allowance is
+  made for squaring a bar's end.
+- A cutting list keeps the saw width and bar lengths that it was made with.
+- A material has to be stocked before it's used, which catches misspellings. Case, extra spaces and
+  the way the x of a size is written are ignored. Nothing else is: 50x10 isn't 10x50, and no grade
+  stands in for another.
+- A length is at most 100,000 mm, and a row's quantity at most 10,000. More is taken for a typing
+  mistake.
+- A job is planned whole or not at all. Its name can't be used again, unless it was canceled with
+  nothing cut.
+- Lists are ranked by fewest new bars, then least steel taken, then longest leftovers.
+- A piece counts only at its exact length, from whichever bar it came. Any other sound piece is a
+  leftover, and gets advice like one. A spoiled piece is always scrap.
+- An offcut that's cut loses its label, and its leftovers get new ones. One that's measured or left
+  uncut keeps its label.
+- A reserved offcut can't be measured, removed, or confirmed as cut for another job.
+- A job counts toward the advice from when it's first planned. Pieces that were canceled don't count.
+- Advice is worked out again at confirmation, and that's what decides. Nothing that's already on the
+  rack is removed because its advice has changed.
