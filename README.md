@@ -94,15 +94,16 @@ Proved:
 - No offcut is on two cutting lists, or twice on one. Each has the grade, section and length that
   its list says. The planner isn't proved: its choices are checked on every call, before they're saved.
 - A piece that's been cut only counts toward a need of its own grade, section and length, and a job
-  is only finished when all of its needs are met.
+  is only finished when all of its needs are met or canceled.
 - The advice is never to scrap what a waiting job could use, or to scrap a longer leftover than one
   that it would keep. That the commands follow the advice is only tested.
-- Label numbers only go up, and a dry run doesn't save.
+- Label numbers only go up.
 
 Checked on every call: a new cutting list has exactly the pieces that the job lacks, in the right
 grade and section. A rack file whose bars don't add up or whose reservations clash is refused.
 
 Only tested: that offcuts are used before new bars, the thresholds of the advice, reading job files
-and the cutter's remarks, that the rack then holds the right offcuts, all that's printed, and that a
-crash or two commands at once can't half-save or lose a change. The lists are also tested to need no
-more new bars than cutting the longest piece first would. They aren't always the fewest possible.
+and the cutter's remarks, that the rack then holds the right offcuts, all that's printed, that
+`--dry-run` saves nothing, and that a crash or two commands at once can't half-save or lose a change.
+The lists are also tested to need no more new bars than cutting the longest piece first would. They
+aren't always the fewest possible.
