@@ -1,7 +1,9 @@
 // Runs a workshop through generated steps, beside a plain model of its steel and its debts.
 import ./bar { Bar }
+import ./cutting_list { Cutting }
 import ./job { Need, Piece }
-import ./steel { Material }
+import ./planner
+import ./steel { Material, SawWidth }
 
 // With so few values, steps often meet on the same job, steel and length.
 table Steel | grade: Str | section: Str {
@@ -13,10 +15,15 @@ table Steel | grade: Str | section: Str {
 type JobName = harrow | trailer | tiller
 type Span = Int where 1 <= it <= 12
 type Few = Int where 1 <= it <= 4
+type Narrow = Int where 0 <= it <= 5
 type Slip = no_slip | cut_short | skipped | spoiled | lost | kept | scrapped
 
 type Step =
   | add(Steel, Span)
+  | measure(Few, Span)
+  | remove(Few)
+  | saw(Narrow)
+  | stock(Steel, Span)
   | order(JobName, (Steel, Span, Few), (Steel, Span, Few))
   | confirm(JobName, List<Slip>)
   | release(JobName)
@@ -30,11 +37,65 @@ fn Steel.material(self) -> Material { Material { grade: @grade, section: @sectio
 // With its saw cut, a piece is a multiple of 250 mm, so it often ends a bar or nearly does.
 fn piece_length(span: Span) -> Length { span * 250 - saw }
 
+fn offcut_length(span: Span) -> Length { span * 250 - span % 5 }
+
 type Model {
+  saw_width: SawWidth = saw,
+  new_bars: Map<Material, Length> = Map(),
   offcuts: Map<Label, Piece> = Map(),
   labels_used: Set<Label> = Set(),
   // One entry for each piece that a job lacks.
   owed: Map<Text, List<Piece>> = Map(),
+  // The cutting lists that are out, as they were when they were made.
+  lists: Map<Text, List<Cutting>> = Map(),
+}
+
+// The label of one of the latest offcuts, which may have left the rack since.
+fn Model.recent_label(self, age: Few) -> Label { max(@labels_used.size + 1 - age, 1) }
+
+fn Model.holder(self, label: Label) -> Text? {
+  for name, cuttings in @lists {
+    if cuttings.any(cutting => cutting.label == label) { return name }
+  }
+
+  none
+}
+
+// Why an offcut can't be touched, if it can't.
+fn Model.refusal(self, label: Label) -> Refusal? {
+  if not @offcuts.has(label) { return :unknown_offcut(label) }
+  :reserved(label, try @holder(label))
+}
+
+// Makes a change as a command does, which saves nothing if it's refused.
+fn refusal_of(edit rack: Rack, change: fn(edit Rack) fails Refusal) -> Refusal? {
+  var changed = copy rack
+  change(edit changed) catch e { return e }
+  rack = changed
+  none
+}
+
+fn Model.set_stock(edit self, edit rack: Rack, steel: Steel, length: Length) {
+  rack.set_stock(steel.material(), length)
+  @new_bars[steel.material()] = length
+}
+
+fn Model.plan(edit self, edit rack: Rack, name: Name) {
+  var planned = copy rack
+  planned.plan(name) catch planner.TooLong(long) {
+    expect @owed[name].has(Piece { material: long.material, length: long.length })
+    expect long.length > @new_bars[long.material]
+    return
+  }
+
+  rack = planned
+  cuttings = rack.jobs[name].cuttings
+  for cutting in cuttings {
+    expect cutting.bar.saw_width == @saw_width
+    if cutting.label is none { expect cutting.bar.length == @new_bars[cutting.bar.material] }
+  }
+
+  @lists[name] = cuttings
 }
 
 fn Model.shelve(edit self, label: Label, material: Material, length: Length) {
@@ -58,7 +119,8 @@ fn slip_on(bar: Bar, is_offcut: Bool, slip: Slip) -> work.Finding? {
 
 fn Model.confirm(edit self, edit rack: Rack, name: Name, slips: [Slip]) {
   var remarks = List<Remark>(), lengths_sawn = List<Int>()
-  for at, cutting in rack.jobs[name].cuttings {
+  listed = @lists.swap_remove(name) else panic("the job has a list")
+  for at, cutting in listed {
     finding = slip_on(cutting.bar, cutting.label is not none, slips.get(at) else :no_slip)
     if finding is some(found) { remarks.push(Remark { place: :bar(at + 1), finding: found }) }
 
@@ -88,6 +150,7 @@ fn Model.confirm(edit self, edit rack: Rack, name: Name, slips: [Slip]) {
   })
 
   for account in accounts {
+    expect account.delivery.bar.saw_width == listed[0].bar.saw_width
     material = account.delivery.bar.material
     for leftover in account.leftovers {
       if leftover.label is some(label) {
@@ -104,9 +167,27 @@ fn Model.confirm(edit self, edit rack: Rack, name: Name, slips: [Slip]) {
 fn Model.take_step(edit self, edit rack: Rack, step: Step) {
   match step {
     :add(steel, span) => {
-      length: Length = span * 250 - span % 5
+      length = offcut_length(span)
       @shelve(rack.add(steel.material(), length), steel.material(), length)
     }
+    :measure(age, span) => {
+      label = @recent_label(age)
+      refusal = refusal_of(edit rack, (edit it) => it.measure(label, offcut_length(span)))
+      expect refusal == @refusal(label)
+      if refusal is none { @offcuts[label].length = offcut_length(span) }
+    }
+    :remove(age) => {
+      label = @recent_label(age)
+      refusal = refusal_of(edit rack, (edit it) => it.remove(label))
+      expect refusal == @refusal(label)
+      if refusal is none { _ = @offcuts.swap_remove(label) }
+    }
+    :saw(width) => {
+      rack.set_saw_width(width)
+      @saw_width = width
+    }
+    // The shortest of these are too short for some pieces.
+    :stock(steel, span) => @set_stock(edit rack, steel, 2000 + span * 250)
     :order(id, first, second) => {
       var needs = List<Need>(), pieces = List<Piece>()
       for (steel, span, quantity) in [first, second] {
@@ -120,12 +201,16 @@ fn Model.take_step(edit self, edit rack: Rack, step: Step) {
         @owed[id.name] = pieces
       }
 
-      if stage_of(rack, id) == :waiting { rack.plan(id.name) }
+      if stage_of(rack, id) == :waiting { @plan(edit rack, id.name) }
     }
     :confirm(id, slips) => if stage_of(rack, id) == :planned { @confirm(edit rack, id.name, slips) }
-    :release(id) => if stage_of(rack, id) == :planned { rack.release(id.name) }
+    :release(id) => if stage_of(rack, id) == :planned {
+      rack.release(id.name)
+      _ = @lists.swap_remove(id.name)
+    }
     :cancel(id) => if stage_of(rack, id) is some(:planned | :waiting) {
       rack.cancel(id.name)
+      _ = @lists.swap_remove(id.name)
       @owed[id.name] = []
     }
   }
@@ -141,11 +226,15 @@ fn Model.expect_matches(self, rack: Rack) {
   expect rack.offcuts.size == @offcuts.size
   for label, offcut in rack.offcuts {
     expect @offcuts[label] == Piece { material: offcut.material, length: offcut.length }
+    expect offcut.reservation.map(held => "{held.job}") == @holder(label)
   }
+
+  for name, pieces in @owed { expect pieces.is_empty() or rack.jobs.has(name) }
 
   var listed_labels = List<Label>()
   for name, entry in rack.jobs {
     expect (entry.stage() == :finished) == @owed[name].is_empty()
+    expect entry.cuttings == (@lists.get(name) else [])
     var listed = List<Piece>()
     for cutting in entry.cuttings {
       material = cutting.bar.material
@@ -162,15 +251,16 @@ fn Model.expect_matches(self, rack: Rack) {
 
 test "the rack and the jobs agree with a model after every step" (steps: List<Step>) {
   var rack = Rack.new(saw), model = Model {}
-  for steel in Steel.all { rack.set_stock(steel.material(), new_bar) }
+  for steel in Steel.all { model.set_stock(edit rack, steel, new_bar) }
   for step in steps {
     model.take_step(edit rack, step)
     model.expect_matches(rack)
   }
 
   // Whatever went wrong, one more list finishes each job.
+  for steel in Steel.all { model.set_stock(edit rack, steel, new_bar) }
   for id in JobName.all {
-    if stage_of(rack, id) == :waiting { rack.plan(id.name) }
+    if stage_of(rack, id) == :waiting { model.plan(edit rack, id.name) }
     model.take_step(edit rack, :confirm(id, []))
     model.expect_matches(rack)
   }
