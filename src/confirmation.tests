@@ -18,6 +18,9 @@ type Few = Int where 1 <= it <= 4
 type Narrow = Int where 0 <= it <= 5
 type Slip = no_slip | cut_short | skipped | spoiled | lost | kept | scrapped
 
+// The cutter also takes a recent offcut that isn't on the list, and cuts one of the list's lengths.
+data Stray { age: Few, is_spoiled: Bool }
+
 type Step =
   | add(Steel, Span)
   | measure(Few, Span)
@@ -25,7 +28,7 @@ type Step =
   | saw(Narrow)
   | stock(Steel, Span)
   | order(JobName, (Steel, Span, Few), (Steel, Span, Few))
-  | confirm(JobName, List<Slip>)
+  | confirm(JobName, List<Slip>, Stray?)
   | release(JobName)
   | cancel(JobName)
 
@@ -117,12 +120,17 @@ fn slip_on(bar: Bar, is_offcut: Bool, slip: Slip) -> work.Finding? {
   }
 }
 
-fn Model.confirm(edit self, edit rack: Rack, name: Name, slips: [Slip]) {
-  var remarks = List<Remark>(), lengths_sawn = List<Int>()
-  listed = @lists.swap_remove(name) else panic("the job has a list")
+// One bar as the cutter really cut it. If it's spoiled, that's its first piece.
+data Sawing { label: Label?, steel: Piece, pieces: List<Length>, is_spoiled: Bool }
+
+fn Model.confirm(edit self, edit rack: Rack, name: Name, slips: [Slip], stray: Stray?) {
+  listed = @lists[name]
+  saw_width = listed[0].bar.saw_width
+  var remarks = List<Remark>(), sawings = List<Sawing>(), lost = List<Label>()
   for at, cutting in listed {
     finding = slip_on(cutting.bar, cutting.label is not none, slips.get(at) else :no_slip)
     if finding is some(found) { remarks.push(Remark { place: :bar(at + 1), finding: found }) }
+    if finding == :missing and cutting.label is some(label) { lost.push(label) }
 
     pieces = match finding {
       some(:cut(lengths)) => lengths
@@ -130,37 +138,77 @@ fn Model.confirm(edit self, edit rack: Rack, name: Name, slips: [Slip]) {
       else => cutting.bar.pieces
     }
 
-    if not pieces.is_empty() { lengths_sawn.push(cutting.bar.length) }
-    if cutting.label is some(label) and (finding == :missing or not pieces.is_empty()) {
-      _ = @offcuts.swap_remove(label)
+    if pieces.is_empty() { continue }
+    steel = Piece { material: cutting.bar.material, length: cutting.bar.length }
+    is_spoiled = finding is some(:spoiled(_))
+    sawings.push(Sawing { label: cutting.label, steel, pieces, is_spoiled })
+  }
+
+  if stray is some(Stray { age, is_spoiled }) and @holder(@recent_label(age)) != name {
+    label = @recent_label(age)
+    pieces: List<Length> = [listed.flat_map(cutting => copy cutting.bar.pieces).min() else 1]
+    remarks.push(Remark { place: :offcut(label), finding: :cut(pieces) })
+    if is_spoiled {
+      remarks.push(Remark { place: :offcut(label), finding: :spoiled(pieces) })
     }
 
-    for length in pieces[if finding is some(:spoiled(_)) { 1 } else { 0 }..] {
-      if @owed[name].find(Piece { material: cutting.bar.material, length }) is some(found) {
-        _ = @owed[name].remove(found)
-      }
+    if @refusal(label) is some(refusal) {
+      expect confirm(edit rack, name, remarks) fails Refusal(given) and given == refusal
+      return
     }
+
+    if pieces[0] > @offcuts[label].length {
+      expect confirm(edit rack, name, remarks) fails work.BadRemark { problem: :too_much, .. }
+      return
+    }
+
+    sawings.push(Sawing { label, steel: @offcuts[label], pieces, is_spoiled })
   }
 
   accounts = confirm(edit rack, name, remarks).accounts
-  expect lengths_sawn == accounts.map(account => {
-    account.delivery.good.sum()
-      + account.delivery.bar.saw_loss
-      + account.leftovers.sum(leftover => leftover.length)
-  })
+  _ = @lists.swap_remove(name)
+  for label in lost { _ = @offcuts.swap_remove(label) }
+  expect accounts.size == sawings.size
+  for at, sawing in sawings { @settle(name, sawing, saw_width, accounts[at]) }
 
   for account in accounts {
-    expect account.delivery.bar.saw_width == listed[0].bar.saw_width
     material = account.delivery.bar.material
     for leftover in account.leftovers {
-      if leftover.label is some(label) {
-        @shelve(label, material, leftover.length)
-      } else if leftover.decision is :advised(_) {
+      if leftover.label is none and leftover.decision is :advised(_) {
         expect not @owed[name].any(
           piece => piece.material == material and piece.length <= leftover.length
         )
       }
     }
+  }
+}
+
+// Works out where one bar went, and compares that with the account that was given of it.
+fn Model.settle(edit self, name: Name, sawing: Sawing, saw_width: SawWidth, account: Account) {
+  material = sawing.steel.material
+  var good = List<Length>(), left_over = List<Length>()
+  for at, length in sawing.pieces {
+    is_sound = at > 0 or not sawing.is_spoiled
+    if is_sound and @owed[name].find(Piece { material, length }) is some(found) {
+      _ = @owed[name].remove(found)
+      good.push(length)
+    } else {
+      left_over.push(length)
+    }
+  }
+
+  end = sawing.steel.length - sawing.pieces.sum(piece => piece + saw_width)
+  if Length.of(end) is some(length) { left_over.push(length) }
+
+  expect account.label == sawing.label and account.delivery.good == good
+  expect account.delivery.bar.material == material and account.delivery.bar.saw_width == saw_width
+  expect account.leftovers.map(leftover => leftover.length).sorted() == left_over.sorted()
+  expect good.sum() + account.delivery.bar.saw_loss + left_over.sum() == sawing.steel.length
+
+  if sawing.label is some(label) { _ = @offcuts.swap_remove(label) }
+  for leftover in account.leftovers {
+    expect (leftover.label is not none) == leftover.decision.is_kept()
+    if leftover.label is some(label) { @shelve(label, material, leftover.length) }
   }
 }
 
@@ -203,7 +251,9 @@ fn Model.take_step(edit self, edit rack: Rack, step: Step) {
 
       if stage_of(rack, id) == :waiting { @plan(edit rack, id.name) }
     }
-    :confirm(id, slips) => if stage_of(rack, id) == :planned { @confirm(edit rack, id.name, slips) }
+    :confirm(id, slips, stray) => if stage_of(rack, id) == :planned {
+      @confirm(edit rack, id.name, slips, stray)
+    }
     :release(id) => if stage_of(rack, id) == :planned {
       rack.release(id.name)
       _ = @lists.swap_remove(id.name)
@@ -261,7 +311,7 @@ test "the rack and the jobs agree with a model after every step" (steps: List<St
   for steel in Steel.all { model.set_stock(edit rack, steel, new_bar) }
   for id in JobName.all {
     if stage_of(rack, id) == :waiting { model.plan(edit rack, id.name) }
-    model.take_step(edit rack, :confirm(id, []))
+    model.take_step(edit rack, :confirm(id, [], none))
     model.expect_matches(rack)
   }
 
