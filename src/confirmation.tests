@@ -171,14 +171,25 @@ fn Model.confirm(edit self, edit rack: Rack, name: Name, slips: [Slip], stray: S
   expect accounts.size == sawings.size
   for at, sawing in sawings { @settle(name, sawing, saw_width, accounts[at]) }
 
-  for account in accounts {
-    material = account.delivery.bar.material
-    for leftover in account.leftovers {
-      if leftover.label is none and leftover.decision is :advised(_) {
-        expect not @owed[name].any(
-          piece => piece.material == material and piece.length <= leftover.length
-        )
-      }
+  for at, account in accounts { @expect_fair_scrap(sawings[at], account, remarks) }
+}
+
+// Rule 6, for every job that's waiting now that the work is recorded.
+fn Model.expect_fair_scrap(self, sawing: Sawing, account: Account, remarks: [Remark]) {
+  var scrapped = account.leftovers.filter(leftover => leftover.label is none)
+  if sawing.is_spoiled {
+    at = scrapped.find_last_where(leftover => leftover.length == sawing.pieces[0])
+    expect at is some(found) and scrapped.remove(found).decision is :spoiled
+  }
+
+  if remarks.has(Remark { place: account.place, finding: :end(:scrap) }) {
+    expect scrapped.remove(0).is_end
+  }
+
+  for name, pieces in @owed {
+    if @lists.has(name) { continue }
+    for piece in pieces.filter(piece => piece.material == sawing.steel.material) {
+      expect scrapped.all(leftover => leftover.length < piece.length)
     }
   }
 }
@@ -299,9 +310,25 @@ fn Model.expect_matches(self, rack: Rack) {
   }
 }
 
-test "the rack and the jobs agree with a model after every step" (steps: List<Step>) {
+// Five jobs that took whole bars. After them, a leftover is scrap unless there's a reason for it.
+fn Model.add_history(edit self, edit rack: Rack) {
+  pieces = Steel.all.map(steel => Piece { material: steel.material(), length: new_bar })
+  for number in 1..=5 {
+    name: Name = "past {number}"
+    rack.add_job(name, pieces.map(piece => Need { part: "", piece, quantity: 1, cut: 0 }))
+    @owed[name] = pieces
+    @plan(edit rack, name)
+    @confirm(edit rack, name, [], none)
+  }
+}
+
+test "the rack and the jobs agree with a model after every step" (
+  steps: List<Step>,
+  has_history: Bool,
+) {
   var rack = Rack.new(saw), model = Model {}
   for steel in Steel.all { model.set_stock(edit rack, steel, new_bar) }
+  if has_history { model.add_history(edit rack) }
   for step in steps {
     model.take_step(edit rack, step)
     model.expect_matches(rack)

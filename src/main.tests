@@ -274,6 +274,22 @@ test "the next job is cut from the last one's leftovers" with scenarios {
   })
 }
 
+test "an end that would be scrap is kept while another job is waiting for it" with scenarios {
+  with_harrow_planned(() => {
+    write_file("pin.csv", "grade,section,length,quantity\nE250,flat 50x10,247,1")
+    _ = output_of("plan pins pin.csv")
+    expect output_of("show h1").contains("247  scrap: fits 1 of 2 recent jobs\n")
+    expect output_of("confirm h1 --dry-run").contains("247  scrap: fits 1 of 2 recent jobs\n")
+
+    _ = output_of("release pins")
+    expect output_of("show h1").contains("247  keep: a waiting job needs it\n")
+    record = output_of("confirm h1")
+    expect record.contains("247  label R4, keep: a waiting job needs it\n")
+    expect record.contains(" 47  scrap: fits 0 of 2 recent jobs\n")
+    expect output_of("plan pins").contains("1 offcut and 0 new bars")
+  })
+}
+
 test "a dry run of confirm saves nothing, and prints no labels" with scenarios {
   with_harrow_planned(() => {
     saved = read_file("rack.json")
