@@ -13,7 +13,7 @@
 2. An offcut that's reserved for one job is never offered to another.
 3. A piece is cut only from the grade and section that the job asked for.
 4. A cutting list has exactly the pieces that the job still needs, and a job isn't finished until
-   all of them have been cut.
+   all of them have been cut. A rack file that says otherwise is refused.
 5. No piece is put on a new bar while a free offcut has room for it.
 6. I'm never told to scrap a sound leftover that a waiting job could use.
 7. The rack never forgets: a label's number is used once, and a crash, a refused command or two

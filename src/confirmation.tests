@@ -284,6 +284,7 @@ fn in_order(pieces: [Piece]) -> List<Piece> {
 }
 
 fn Model.expect_matches(self, rack: Rack) {
+  expect rack.mismatched_job() is none  // Or else the saved rack wouldn't load.
   expect rack.offcuts.size == @offcuts.size
   for label, offcut in rack.offcuts {
     expect @offcuts[label] == Piece { material: offcut.material, length: offcut.length }

@@ -426,6 +426,30 @@ test "a rack file that was edited to break a rule is refused" with scenarios {
   })
 }
 
+test "a rack file whose cutting list isn't what its job lacks is refused" with scenarios {
+  with_harrow_planned(() => {
+    saved = read_file("rack.json") else panic("the rack was saved")
+    (was, now) = each(
+      (`"quantity":6`, `"quantity":7`),
+      (`"quantity":6`, `"quantity":5`),
+      (`"quantity":6,"cut":0`, `"quantity":6,"cut":1`),
+      (`"length":450},"quantity"`, `"length":451},"quantity"`),
+      (`"round 25"},"length":300}`, `"round 32"},"length":300}`),
+      (
+        `"pieces":[1200],"saw_loss":3,"leftover":4797`,
+        `"pieces":[1199],"saw_loss":3,"leftover":4798`,
+      ),
+    )
+    expect saved.contains(was)
+    write_file("rack.json", saved.replace(was, now))
+    expect_refused(
+      each("show h1", "confirm h1"),
+      3,
+      "the rack file is damaged, and has been left as it is: the cutting list for h1 isn't what that job lacks",
+    )
+  })
+}
+
 // The advice goes by the latest jobs, so the file has to keep their order.
 test "jobs stay in the order that they came, and a name isn't used twice" with scenarios {
   in_workshop(() => {

@@ -16,6 +16,17 @@ pub data Reservation { job: Name, position: Size }
 // `cuttings` is the cutting list that's out at the saw, and is empty if there isn't one.
 pub data Job { needs: List<Need>, cuttings: List<Cutting> }
 
+// Rules 3 and 4: a cutting list has as many of each material and length as its job lacks.
+spec fn is_listed_exactly(entry: Job) -> Bool {
+  entry.cuttings.is_empty() or every piece: Piece {
+    listed_count(entry.cuttings, piece) == uncut_count(entry.needs, piece)
+  }
+}
+
+pub spec fn lists_are_exact(jobs: Map<Name, Job>) -> Bool {
+  every _, entry in jobs { is_listed_exactly(entry) }
+}
+
 pub type Stage = waiting | planned | finished
 
 pub fn Job.stage(self) -> Stage {
@@ -65,6 +76,12 @@ pub type Rack {
   claim every label, _ in @offcuts { label < @next_label }
   claim every method { @next_label >= old @next_label }
 
+  // Rule 4. It can't be a plain claim, since a reader can't test one about every piece. So
+  // rack_file tests it on loading, by `mismatched_job`, and every change has to keep it.
+  claim every method {
+    if lists_are_exact(old @jobs) { lists_are_exact(@jobs) }
+  }
+
 pub Rack is Json { is_saved = true }
 
 pub type Refusal =
@@ -89,6 +106,19 @@ pub proof fn no_offcut_is_listed_twice(rack: Rack, a: Name, at_a: Size, b: Name,
 
 pub fn Rack.new(saw_width: SawWidth) -> Rack {
   Rack { saw_width, stock: Map(), offcuts: Map(), next_label: 1, jobs: Map() }
+}
+
+// A job whose cutting list isn't what it lacks. Only a rack file that was edited can have one.
+pub fn Rack.mismatched_job(self) -> Name? {
+  claim if result is none { lists_are_exact(@jobs) }
+
+  for name, entry in @jobs {
+    if not entry.cuttings.is_empty() and not cutting_list.is_exact(entry.cuttings, entry.needs) {
+      return name
+    }
+  }
+
+  none
 }
 
 pub fn Rack.set_saw_width(edit self, saw_width: SawWidth) { @saw_width = saw_width }
@@ -158,14 +188,12 @@ pub fn Rack.plan(edit self, name: Name) {
   }
 
   @check_stage(name, :waiting)
+  var cuttings = List<Cutting>()
   for material, batches in batches_by_material(@jobs[name].needs) {
-    supply = @supply(material)
-    for cutting in planner.plan(supply, batches) { @push_cutting(name, cutting) }
+    cuttings.append(planner.plan(@supply(material), batches))
   }
 
-  if not cutting_list.is_exact(@jobs[name].cuttings, @jobs[name].needs) {
-    panic("the planner lost a piece, or made one up")
-  }
+  @issue_list(name, cuttings)
 }
 
 fn batches_by_material(needs: [Need]) -> Map<Material, List<Batch>> {
@@ -189,11 +217,39 @@ fn Rack.supply(self, material: Material) -> Supply {
   Supply { material, saw_width: @saw_width, offcuts, new_bar_length: @new_bar_length(material) }
 }
 
-// Adds a bar to a job's cutting list. Nothing about the planner is proved, so its choice is
-// checked.
-fn Rack.push_cutting(edit self, name: Name, cutting: Cutting) {
-  position = @jobs[name].cuttings.size
-  if cutting.label is some(label) {
+// Gives a job its cutting list. Nothing about the planner is proved, so its choices are checked.
+fn Rack.issue_list(edit self, name: Name, cuttings: [Cutting]) {
+  require @jobs[name].cuttings.is_empty()
+
+  if not cutting_list.is_exact(cuttings, @jobs[name].needs) {
+    panic("the planner lost a piece, or made one up")
+  }
+
+  for position, cutting in cuttings {
+    invariant every label, _ in old @offcuts { @offcuts.has(label) }
+    invariant every label, now in @offcuts {
+      (old @offcuts).get(label) is some(was)
+        and now == Offcut { ..was, reservation: now.reservation }
+        and (now.reservation == was.reservation
+          or (was.reservation is none
+            and now.reservation is some(holder)
+            and holder.job == name
+            and holder.position < position
+            and cuttings[holder.position].label == label))
+    }
+
+    invariant every at in 0..position {
+      if cuttings[at].label is some(label) {
+        @offcuts.get(label) is some(now)
+          and now.reservation is some(holder)
+          and holder.job == name
+          and holder.position == at
+          and now.material == cuttings[at].bar.material
+          and now.length == cuttings[at].bar.length
+      }
+    }
+
+    label = cutting.label else continue
     offcut = @offcuts[label]
     if offcut.reservation is not none
         or offcut.material != cutting.bar.material
@@ -204,13 +260,7 @@ fn Rack.push_cutting(edit self, name: Name, cutting: Cutting) {
     @offcuts[label].reservation = Reservation { job: name, position }
   }
 
-  @jobs[name].cuttings.push(cutting)
-}
-
-// Takes the last bar off a job's cutting list, and frees it.
-fn Rack.pop_cutting(edit self, name: Name) {
-  cutting = @jobs[name].cuttings.pop() else return
-  if cutting.label is some(label) { @offcuts[label].reservation = none }
+  @jobs[name].cuttings = cuttings
 }
 
 // Withdraws a job's cutting list and frees its offcuts. The job waits for another.
@@ -218,11 +268,25 @@ pub fn Rack.release(edit self, name: Name) {
   claim if succeeds { @jobs[name].cuttings.is_empty() }
 
   @check_stage(name, :planned)
-  while not @jobs[name].cuttings.is_empty() { @pop_cutting(name) }
+  for position, cutting in @jobs[name].cuttings {
+    invariant every label: Label { @offcuts.has(label) == (old @offcuts).has(label) }
+    invariant every label, was in old @offcuts {
+      if was.reservation is some(holder) and holder.job == name and holder.position < position {
+        @offcuts[label] == Offcut { ..was, reservation: none }
+      } else {
+        @offcuts[label] == was
+      }
+    }
+
+    if cutting.label is some(label) { @offcuts[label].reservation = none }
+  }
+
+  @jobs[name].cuttings = []
 }
 
 // Records a bar as cut for a job whose list has been released. An offcut leaves the rack for good.
 pub fn Rack.record_cut(edit self, name: Name, cutting: Cutting, ruined: [Length]) -> Delivery {
+  require @jobs[name].cuttings.is_empty()
   claim if succeeds and cutting.label is some(label) { not @offcuts.has(label) }
 
   if cutting.label is some(label) { @remove(label) }

@@ -1,11 +1,13 @@
 // Keeps the rack in one JSON file, which is only ever replaced whole.
 import io
 import json
-import ./rack { Rack }
+import ./rack { Rack, lists_are_exact }
 
 pub type Problem = missing | exists | damaged(Text)
 
 pub fn create(path: Path, rack: Rack) {
+  proved require lists_are_exact(rack.jobs)
+
   io.update(path, saved => {
     if saved is not none { fail Problem.exists }
     encode(rack)
@@ -30,7 +32,19 @@ pub fn change<E>(path: Path, apply: pure fn(edit Rack) -> Text fails E) -> Text 
 }
 
 fn decode(saved: [u8]) -> Rack {
-  json.decode_saved<Rack>(saved) catch e { fail Problem.damaged("{e}") }
+  claim if succeeds { lists_are_exact(result.jobs) }
+
+  rack = json.decode_saved<Rack>(saved) catch e { fail Problem.damaged("{e}") }
+  if rack.mismatched_job() is some(name) {
+    fail Problem.damaged("the cutting list for {name} isn't what that job lacks")
+  }
+
+  rack
 }
 
-fn encode(rack: Rack) -> List<u8> { concat([json.encode(rack), "\n"]) }
+fn encode(rack: Rack) -> List<u8> {
+  // Rule 4 holds of every rack that's saved.
+  proved require lists_are_exact(rack.jobs)
+
+  concat([json.encode(rack), "\n"])
+}
