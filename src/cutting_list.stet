@@ -47,3 +47,33 @@ fn tally(edit counts: Map<Piece, Int>, bar: Bar) {
     counts.get_or_insert(Piece { material: bar.material, length }, 0) += 1
   }
 }
+
+// Whether each piece of this material that's on a new bar is longer than `room`.
+pub spec fn none_would_fit(cuttings: [Cutting], material: Material, room: Int) -> Bool {
+  every cutting in cuttings {
+    if cutting.label is none and cutting.bar.material == material {
+      every piece in cutting.bar.pieces { piece > room }
+    }
+  }
+}
+
+// The shortest piece of each material that's on a new bar.
+pub fn shortest_on_new_bars(cuttings: [Cutting]) -> Map<Material, Length> {
+  claim every cutting in cuttings {
+    if cutting.label is none {
+      every piece in cutting.bar.pieces {
+        result.get(cutting.bar.material) is some(shortest) and shortest <= piece
+      }
+    }
+  }
+
+  var shortest = Map<Material, Length>()
+  for cutting in cuttings {
+    if cutting.label is none and cutting.bar.pieces.min() is some(piece) {
+      material = cutting.bar.material
+      shortest[material] = min(piece, shortest.get(material) else piece)
+    }
+  }
+
+  shortest
+}

@@ -1,11 +1,11 @@
 // All that the workshop remembers, and every way to change it.
 import json { Json }
-import ./cutting_list { Cutting, listed_count }
+import ./cutting_list { Cutting, listed_count, none_would_fit }
 import ./delivery { Delivery }
 import ./job { Need, Piece, uncut_count }
 import ./packing { Batch }
 import ./planner { FreeOffcut, Supply }
-import ./steel { Label, Length, Material, Name, SawWidth }
+import ./steel { Label, Length, Material, Millimeters, Name, SawWidth }
 
 // `from_job` is the job that left it over, unless it was added by hand.
 pub data Offcut { material: Material, length: Length, from_job: Name?, reservation: Reservation? }
@@ -187,6 +187,24 @@ pub fn Rack.plan(edit self, name: Name) {
     }
   }
 
+  // Rule 5: no piece is on a new bar that would fit on an offcut that's still free, or on what's
+  // left of one that the list takes.
+  claim if succeeds {
+    every _, offcut in @offcuts {
+      if offcut.reservation is none {
+        none_would_fit(@jobs[name].cuttings, offcut.material, offcut.length)
+      }
+    }
+  }
+
+  claim if succeeds {
+    every cutting in @jobs[name].cuttings {
+      if cutting.label is not none {
+        none_would_fit(@jobs[name].cuttings, cutting.bar.material, cutting.bar.leftover)
+      }
+    }
+  }
+
   @check_stage(name, :waiting)
   var cuttings = List<Cutting>()
   for material, batches in batches_by_material(@jobs[name].needs) {
@@ -194,6 +212,24 @@ pub fn Rack.plan(edit self, name: Name) {
   }
 
   @issue_list(name, cuttings)
+  if not @uses_offcuts_first(cuttings) { panic("the planner passed over an offcut that had room") }
+}
+
+// Whether every piece on a list's new bars is too long for the rack. It looks at the rack itself,
+// and not at what the planner was offered.
+fn Rack.uses_offcuts_first(self, cuttings: [Cutting]) -> Bool {
+  shortest = cutting_list.shortest_on_new_bars(cuttings)
+  @offcuts.all((_, offcut) => {
+    offcut.reservation is not none or is_too_short(shortest, offcut.material, offcut.length)
+  })
+    and cuttings.all(cutting => {
+      cutting.label is none or is_too_short(shortest, cutting.bar.material, cutting.bar.leftover)
+    })
+}
+
+fn is_too_short(shortest: Map<Material, Length>, material: Material, room: Millimeters) -> Bool {
+  piece = shortest.get(material) else return true
+  room < piece
 }
 
 fn batches_by_material(needs: [Need]) -> Map<Material, List<Batch>> {
@@ -207,6 +243,31 @@ fn batches_by_material(needs: [Need]) -> Map<Material, List<Batch>> {
 
 // What the planner is offered.
 fn Rack.supply(self, material: Material) -> Supply {
+  // Rules 2, 3 and 5: it's offered every free offcut of the material, and no other.
+  claim if succeeds {
+    every label, offcut in @offcuts {
+      if offcut.material == material and offcut.reservation is none {
+        result.offcuts.has(FreeOffcut { label, length: offcut.length })
+      }
+    }
+  }
+
+  claim if succeeds {
+    every offered in result.offcuts {
+      @offcuts.get(offered.label) is some(offcut)
+        and offcut.material == material
+        and offcut.length == offered.length
+        and offcut.reservation is none
+    }
+  }
+
+  claim if @stock.get(material) is some(length) {
+    succeeds
+      and result.material == material
+      and result.saw_width == @saw_width
+      and result.new_bar_length == length
+  }
+
   var offcuts = List<FreeOffcut>()
   for label, offcut in @offcuts {
     if offcut.material == material and offcut.reservation is none {

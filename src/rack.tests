@@ -1,3 +1,5 @@
+import ./bar { Bar }
+
 fn flat() -> Material { Material { grade: "E250", section: "flat 50x10" } }
 
 fn stocked_rack() -> Rack {
@@ -61,4 +63,65 @@ test "a released job can be planned again, and a canceled one is forgotten" {
   rack.plan("a")
   rack.cancel("a")
   expect rack.plan("a") fails :unknown_job("a")
+}
+
+test "an offcut is used however short it is, and however many are on the rack before it" {
+  var rack = stocked_rack()
+  length = each(1, 199, 6000, steel.max_length)
+  for _ in 0..300 { _ = rack.add(flat(), length) }
+  expect rack.sources_for("a", needs_of(flat(), length, 300)).count(label => label is none) == 0
+}
+
+fn hard() -> Material { Material { ..flat(), grade: "EN8" } }
+
+// Short lengths make exact fits and near misses common.
+type Short = Int where 1 <= it <= 40
+
+fn piece_of(is_hard: Bool, length: Short) -> Piece {
+  Piece { material: if is_hard { hard() } else { flat() }, length }
+}
+
+test "no piece is on a new bar if an offcut that was free has room for it" (
+  offcuts: List<(Bool, Short)>,
+  jobs: [List<(Bool, Short)>; 3],
+) {
+  var rack = Rack.new(3), free = Map<Label, Piece>()
+  for material in [flat(), hard()] { rack.set_stock(material, 40) }
+  for offcut in offcuts.map(((is_hard, length)) => piece_of(is_hard, length)) {
+    free[rack.add(offcut.material, offcut.length)] = offcut
+  }
+
+  for at, rows in jobs {
+    if rows.is_empty() { continue }
+    name: Name = "job {at}"
+    pieces = rows.map(((is_hard, length)) => piece_of(is_hard, length))
+    taken =
+      rack.sources_for(name, pieces.map(piece => Need { part: "", piece, quantity: 1, cut: 0 }))
+    cuttings = rack.job(name).cuttings
+    for label, offcut in free {
+      used = cuttings.filter(cutting => cutting.label == label)
+      room = offcut.length - used.sum(cutting => cutting.bar.pieces.sum(piece => piece + 3))
+      for cutting in cuttings.filter(cutting => cutting.bar.material == offcut.material) {
+        expect cutting.label is not none or cutting.bar.pieces.all(piece => piece > room)
+      }
+    }
+
+    free.retain((label, _) => not taken.has(label))
+  }
+}
+
+fn cutting_of(label: Label?, length: Length, pieces: [Length]) -> Cutting {
+  Cutting { label, bar: Bar.sawn(flat(), length, 3, pieces) else panic("they fit") }
+}
+
+test "the check on the planner catches a piece that an offcut has just room for" {
+  var rack = stocked_rack()
+  _ = rack.add(flat(), 500)
+  expect not rack.uses_offcuts_first([cutting_of(none, 6000, [900, 500])])
+  expect rack.uses_offcuts_first([cutting_of(none, 6000, [900, 501])])
+
+  _ = rack.sources_for("a", needs_of(flat(), 300, 1))
+  listed = cutting_of(1, 500, [300])
+  expect not rack.uses_offcuts_first([listed, cutting_of(none, 6000, [197])])
+  expect rack.uses_offcuts_first([listed, cutting_of(none, 6000, [198])])
 }
