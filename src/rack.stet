@@ -13,6 +13,17 @@ pub data Offcut { material: Material, length: Length, from_job: Name?, reservati
 // The job that holds an offcut, and the offcut's position in that job's cutting list.
 pub data Reservation { job: Name, position: Size }
 
+pub spec fn is_held_by(offcut: Offcut, name: Name) -> Bool {
+  offcut.reservation is some(holder) and holder.job == name
+}
+
+pub spec fn freed(offcut: Offcut) -> Offcut { Offcut { ..offcut, reservation: none } }
+
+// An offcut as it is once this job has let go of it.
+pub spec fn freed_from(offcut: Offcut, name: Name) -> Offcut {
+  if is_held_by(offcut, name) { freed(offcut) } else { offcut }
+}
+
 // `cuttings` is the cutting list that's out at the saw, and is empty if there isn't one.
 pub data Job { needs: List<Need>, cuttings: List<Cutting> }
 
@@ -76,6 +87,26 @@ pub type Rack {
   claim every label, _ in @offcuts { label < @next_label }
   claim every method { @next_label >= old @next_label }
 
+  // A label stays with the same steel, and one that has been given out never comes back.
+  claim every method {
+    every label, offcut in @offcuts {
+      if (old @offcuts).get(label) is some(was) {
+        offcut.material == was.material
+      } else {
+        label >= old @next_label
+      }
+    }
+  }
+
+  // Rule 2: no one change takes an offcut from the job that holds it and gives it to another.
+  claim every method {
+    every label, was in old @offcuts {
+      if was.reservation is not none {
+        @offcuts.get(label) is some(now) and (now == was or now == freed(was))
+      }
+    }
+  }
+
   // Rule 4. It can't be a plain claim, since a reader can't test one about every piece. So
   // rack_file tests it on loading, by `mismatched_job`, and every change has to keep it.
   claim every method {
@@ -104,6 +135,36 @@ pub proof fn no_offcut_is_listed_twice(rack: Rack, a: Name, at_a: Size, b: Name,
   }
 }
 
+// These say what a change leaves alone, for rule 7.
+pub spec fn same_setup(was: Rack, now: Rack) -> Bool {
+  now.saw_width == was.saw_width and identical(now.stock, was.stock)
+}
+
+pub spec fn same_jobs_but(was: Rack, now: Rack, name: Name) -> Bool {
+  every other: Name { other == name or now.jobs.get(other) == was.jobs.get(other) }
+}
+
+spec fn only_offcut_changes(was: Rack, now: Rack, label: Label) -> Bool {
+  same_setup(was, now) and identical(now.jobs, was.jobs) and every other: Label {
+    other == label or now.offcuts.get(other) == was.offcuts.get(other)
+  }
+}
+
+spec fn only_frees_offcuts(was: Rack, now: Rack, name: Name) -> Bool {
+  now.next_label == was.next_label
+    and (every label, _ in now.offcuts { was.offcuts.has(label) })
+    and (every label, offcut in was.offcuts { now.offcuts.get(label) == freed_from(offcut, name) })
+}
+
+spec fn only_reserves_offcuts(was: Rack, now: Rack, name: Name) -> Bool {
+  (every label, _ in was.offcuts { now.offcuts.has(label) })
+    and (every label, offcut in now.offcuts { was.offcuts.get(label) == freed_from(offcut, name) })
+}
+
+pub spec fn Rack.is_free(self, label: Label) -> Bool {
+  @offcuts.get(label) is some(offcut) and offcut.reservation is none
+}
+
 pub fn Rack.new(saw_width: SawWidth) -> Rack {
   Rack { saw_width, stock: Map(), offcuts: Map(), next_label: 1, jobs: Map() }
 }
@@ -121,9 +182,20 @@ pub fn Rack.mismatched_job(self) -> Name? {
   none
 }
 
-pub fn Rack.set_saw_width(edit self, saw_width: SawWidth) { @saw_width = saw_width }
+pub fn Rack.set_saw_width(edit self, saw_width: SawWidth) {
+  claim identical(self, Rack { ..old self, saw_width })
 
-pub fn Rack.set_stock(edit self, material: Material, length: Length) { @stock[material] = length }
+  @saw_width = saw_width
+}
+
+pub fn Rack.set_stock(edit self, material: Material, length: Length) {
+  claim identical(self, Rack { ..old self, stock: @stock })
+  claim every other: Material {
+    @stock.get(other) == if other == material { length } else { (old @stock).get(other) }
+  }
+
+  @stock[material] = length
+}
 
 // A material has to be stocked before it's used, so that a misspelling can't hide its offcuts.
 pub fn Rack.new_bar_length(self, material: Material) -> Length {
@@ -142,10 +214,13 @@ pub fn Rack.free_offcut(self, label: Label) -> Offcut {
 
 // Puts an offcut on the rack, and returns its label.
 pub fn Rack.add(edit self, material: Material, length: Length, from_job: Name? = none) -> Label {
-  claim if succeeds { result == old @next_label and result < @next_label }
+  claim succeeds == (@stock.has(material) and old @next_label < Int.max_value())
+  claim if succeeds { result == old @next_label and @next_label == result + 1 }
   claim if succeeds {
-    @offcuts[result].material == material and @offcuts[result].length == length
+    @offcuts.get(result) == Offcut { material, length, from_job, reservation: none }
   }
+
+  claim only_offcut_changes(old self, self, old @next_label)
 
   _ = @new_bar_length(material)
   label = @next_label
@@ -156,10 +231,21 @@ pub fn Rack.add(edit self, material: Material, length: Length, from_job: Name? =
 
 // Corrects the length of an offcut.
 pub fn Rack.measure(edit self, label: Label, length: Length) {
+  claim succeeds == (old self).is_free(label)
+  claim if succeeds {
+    @offcuts.get(label) == Offcut { ..(old @offcuts)[label], length }
+  }
+
+  claim only_offcut_changes(old self, self, label)
+
   @offcuts[label] = Offcut { ..@free_offcut(label), length }
 }
 
 pub fn Rack.remove(edit self, label: Label) {
+  claim succeeds == (old self).is_free(label)
+  claim if succeeds { not @offcuts.has(label) }
+  claim only_offcut_changes(old self, self, label) and @next_label == old @next_label
+
   _ = @free_offcut(label)
   _ = @offcuts.swap_remove(label)
 }
@@ -174,6 +260,13 @@ pub fn Rack.check_stage(self, name: Name, expected: Stage) {
 }
 
 pub fn Rack.add_job(edit self, name: Name, needs: [Need]) {
+  claim fails == (old @jobs).has(name)
+  claim if succeeds {
+    @jobs[name].needs == needs and @jobs[name].cuttings.is_empty()
+  }
+
+  claim same_jobs_but(old self, self, name) and identical(self, Rack { ..old self, jobs: @jobs })
+
   if @jobs.has(name) { fail Refusal.job_exists(name) }
   @jobs[name] = Job { needs, cuttings: [] }
 }
@@ -204,6 +297,11 @@ pub fn Rack.plan(edit self, name: Name) {
       }
     }
   }
+
+  // Rule 2: it only takes offcuts that were free.
+  claim if succeeds { only_reserves_offcuts(old self, self, name) }
+  claim if succeeds { @jobs[name].needs == (old @jobs)[name].needs }
+  claim same_setup(old self, self) and same_jobs_but(old self, self, name)
 
   @check_stage(name, :waiting)
   var cuttings = List<Cutting>()
@@ -281,6 +379,7 @@ fn Rack.supply(self, material: Material) -> Supply {
 // Gives a job its cutting list. Nothing about the planner is proved, so its choices are checked.
 fn Rack.issue_list(edit self, name: Name, cuttings: [Cutting]) {
   require @jobs[name].cuttings.is_empty()
+  claim only_reserves_offcuts(old self, self, name)
 
   if not cutting_list.is_exact(cuttings, @jobs[name].needs) {
     panic("the planner lost a piece, or made one up")
@@ -326,7 +425,10 @@ fn Rack.issue_list(edit self, name: Name, cuttings: [Cutting]) {
 
 // Withdraws a job's cutting list and frees its offcuts. The job waits for another.
 pub fn Rack.release(edit self, name: Name) {
-  claim if succeeds { @jobs[name].cuttings.is_empty() }
+  claim succeeds == ((old @jobs).get(name) is some(entry) and not entry.cuttings.is_empty())
+  claim if succeeds { @jobs.get(name) == Job { ..(old @jobs)[name], cuttings: [] } }
+  claim if succeeds { only_frees_offcuts(old self, self, name) }
+  claim same_setup(old self, self) and same_jobs_but(old self, self, name)
 
   @check_stage(name, :planned)
   for position, cutting in @jobs[name].cuttings {
@@ -356,6 +458,11 @@ pub fn Rack.record_cut(edit self, name: Name, cutting: Cutting, ruined: [Length]
 
 // Gives up the pieces that haven't been cut. A job that had none cut is forgotten.
 pub fn Rack.cancel(edit self, name: Name) {
+  claim succeeds
+    == ((old @jobs).get(name) is some(entry) and entry.needs.any(need => need.cut < need.quantity))
+  claim if succeeds { only_frees_offcuts(old self, self, name) }
+  claim same_setup(old self, self) and same_jobs_but(old self, self, name)
+
   if @job(name).stage() == :planned { @release(name) }
   @check_stage(name, :waiting)
   needs = job.cut_so_far(@jobs[name].needs)
