@@ -46,21 +46,149 @@ pub table Problem | message: Str {
 
 pub data BadRemark { place: Place, problem: Problem }
 
+// Whether these are the same steel under the same saw, whatever pieces come off it.
+pub spec fn is_same_bar(a: Cutting, b: Cutting) -> Bool {
+  a.label == b.label
+    and a.bar.material == b.bar.material
+    and a.bar.length == b.bar.length
+    and a.bar.saw_width == b.bar.saw_width
+}
+
+// Whether a cutting is of the bar that's at this place on the list, or on the rack and free.
+pub spec fn is_bar_at(rack: Rack, listed: [Cutting], place: Place, cutting: Cutting) -> Bool {
+  match place {
+    :bar(number) => 1 <= number <= listed.size and is_same_bar(cutting, listed[number - 1])
+    :offcut(label) => cutting.label == label
+      and rack.offcuts.get(label) is some(offcut)
+      and offcut.reservation is none
+      and offcut.material == cutting.bar.material
+      and offcut.length == cutting.bar.length
+  }
+}
+
+// Whether a remark names a bar, by its number or by its label.
+pub spec fn is_about(remark: Remark, place: Place, label: Label?) -> Bool {
+  remark.place == place or (remark.place is :offcut(named) and label == named)
+}
+
+pub spec fn was_said(remarks: [Remark], place: Place, label: Label?, finding: Finding) -> Bool {
+  any remark in remarks { is_about(remark, place, label) and remark.finding == finding }
+}
+
+// Nothing is taken for missing, spoiled or overruled unless the cutter said so of that bar.
+pub spec fn has_grounds(done: Work, remarks: [Remark]) -> Bool {
+  label = done.cutting.label
+  (if done.is_missing { was_said(remarks, done.place, label, :missing) })
+    and (if done.end is some(choice) { was_said(remarks, done.place, label, :end(choice)) })
+    and (every length in done.spoiled { was_called_spoiled(remarks, done.place, label, length) })
+}
+
+pub spec fn was_called_spoiled(
+  remarks: [Remark],
+  place: Place,
+  label: Label?,
+  length: Length,
+) -> Bool {
+  any remark in remarks {
+    is_about(remark, place, label) and spoils(remark.finding, length)
+  }
+}
+
+spec fn spoils(finding: Finding, length: Length) -> Bool {
+  finding is :spoiled(lengths) and lengths.has(length)
+}
+
 // A bar that has no remarks was cut as listed.
 pub fn as_done(rack: Rack, name: Name, remarks: [Remark]) -> List<Work> {
+  claim if succeeds {
+    rack.jobs.has(name) and every done in result {
+      is_bar_at(rack, rack.jobs[name].cuttings, done.place, done.cutting)
+    }
+  }
+
+  claim if succeeds {
+    every done in result { has_grounds(done, remarks) }
+  }
+
+  // No bar of the list is left out, and no bar comes twice.
+  claim if succeeds {
+    every at, _ in rack.jobs[name].cuttings {
+      at < result.size and result[at].place == :bar(at + 1)
+    }
+  }
+
+  claim if succeeds {
+    every later in 0..result.size {
+      every at in 0..later { result[at].place != result[later].place }
+    }
+  }
+
   rack.check_stage(name, :planned)
   listed = rack.job(name).cuttings
+  findings = findings_by_place(listed, remarks).entry_list()
+  var works = List<Work>()
+  for at, entry in findings {
+    invariant works.size == at
+    invariant every earlier in 0..at { works[earlier].place == findings[earlier].key }
+    invariant every done in works { is_bar_at(rack, listed, done.place, done.cutting) }
+    invariant every done in works { has_grounds(done, remarks) }
+
+    works.push(amended(entry.key, starting_point(rack, listed, entry.key), entry.value))
+  }
+
+  works
+}
+
+// The list's bars come first, in their order.
+fn findings_by_place(listed: [Cutting], remarks: [Remark]) -> Map<Place, List<Finding>> {
+  claim result.size >= listed.size
+  claim every at in 0..listed.size { result.entry_list()[at].key == :bar(at + 1) }
+  claim every place, found in result {
+    every finding in found {
+      any remark in remarks {
+        remark.finding == finding and leads_to(remark.place, place, listed)
+      }
+    }
+  }
+
   var findings = Map<Place, List<Finding>>()
-  for at in 0..listed.size { findings[:bar(at + 1)] = [] }
+  for at in 0..listed.size {
+    invariant findings.size == at
+    invariant every earlier in 0..at { findings.entry_list()[earlier].key == :bar(earlier + 1) }
+    invariant every _, found in findings { found.is_empty() }
+
+    findings[:bar(at + 1)] = []
+  }
+
   for remark in remarks {
+    invariant findings.size >= listed.size
+    invariant every at in 0..listed.size { findings.entry_list()[at].key == :bar(at + 1) }
+    invariant every place, found in findings {
+      every finding in found {
+        any said in remarks {
+          said.finding == finding and leads_to(said.place, place, listed)
+        }
+      }
+    }
+
     findings.get_or_insert(as_listed(remark.place, listed), []).push(remark.finding)
   }
 
-  findings.map((place, found) => amended(place, starting_point(rack, listed, place), found))
+  findings
+}
+
+spec fn leads_to(named: Place, place: Place, listed: [Cutting]) -> Bool {
+  named == place
+    or (named is :offcut(label)
+      and place is :bar(number)
+      and 1 <= number <= listed.size
+      and listed[number - 1].label == label)
 }
 
 // An offcut that's on the list goes by its number, however the cutter named it.
 fn as_listed(place: Place, listed: [Cutting]) -> Place {
+  claim leads_to(place, result, listed)
+
   :offcut(label) = place else return place
   if listed.find_where(cutting => cutting.label == label) is some(at) {
     :bar(at + 1)
@@ -70,6 +198,8 @@ fn as_listed(place: Place, listed: [Cutting]) -> Place {
 }
 
 fn starting_point(rack: Rack, listed: [Cutting], place: Place) -> Cutting {
+  claim if succeeds { is_bar_at(rack, listed, place, result) }
+
   match place {
     :bar(number) => listed.get(number - 1) else fail BadRemark { place, problem: :not_listed }
     :offcut(label) => {
@@ -82,6 +212,18 @@ fn starting_point(rack: Rack, listed: [Cutting], place: Place) -> Cutting {
 }
 
 fn amended(place: Place, listed: Cutting, findings: [Finding]) -> Work {
+  claim if succeeds {
+    result.place == place and is_same_bar(result.cutting, listed)
+  }
+
+  claim if succeeds { result.is_missing == findings.has(:missing) }
+  claim if succeeds and result.end is some(choice) { findings.has(:end(choice)) }
+  claim if succeeds {
+    every length in result.spoiled {
+      any finding in findings { spoils(finding, length) }
+    }
+  }
+
   if are_contradictory(findings) { fail BadRemark { place, problem: :contradiction } }
 
   var pieces = listed.bar.pieces, spoiled = List<Length>(), end: Choice? = none
