@@ -1,9 +1,10 @@
 // Records a job's work once the cutter has done it, and sorts the leftovers.
 import ./advice { Advice, Demand }
+import ./cutting_list { Cutting }
 import ./delivery { Delivery }
-import ./rack { Rack, Refusal }
-import ./steel { Label, Length, Name }
-import ./work { Choice, Place, Remark, Work }
+import ./rack { Offcut, Rack, Refusal, freed_from, same_jobs_but, same_setup }
+import ./steel { Label, Length, Material, Name }
+import ./work { Choice, Place, Remark, Work, is_bar_at }
 
 // Why a leftover is kept or scrapped.
 pub type Decision = advised(Advice) | chosen(Choice) | spoiled
@@ -33,35 +34,282 @@ pub type Account {
 
 pub data Confirmation { accounts: List<Account>, uncut: List<Work> }
 
+spec fn took(outcome: Confirmation, label: Label) -> Bool {
+  (any account in outcome.accounts { account.label == label })
+    or (any done in outcome.uncut { done.is_missing and done.cutting.label == label })
+}
+
+// Whether a leftover has a label just if it's kept, and is then a new, free offcut of its steel.
+spec fn is_shelved(
+  leftover: Leftover,
+  material: Material,
+  name: Name,
+  was: Rack,
+  now: Rack,
+) -> Bool {
+  label = leftover.label else return not leftover.decision.is_kept()
+  leftover.decision.is_kept()
+    and label >= was.next_label
+    and now.offcuts.get(label)
+      == Offcut { material, length: leftover.length, from_job: name, reservation: none }
+}
+
+spec fn has_label(leftovers: [Leftover], label: Label) -> Bool {
+  any leftover in leftovers { leftover.label == label }
+}
+
+spec fn labels_differ(leftovers: [Leftover]) -> Bool {
+  every later in 0..leftovers.size {
+    every at in 0..later {
+      leftovers[at].label is none or leftovers[at].label != leftovers[later].label
+    }
+  }
+}
+
+// Whether the rack has gained the kept leftovers, each under a label of its own, and nothing else.
+spec fn gains_what_is_kept(accounts: [Account], name: Name, was: Rack, now: Rack) -> Bool {
+  (every account in accounts {
+    every leftover in account.leftovers {
+      is_shelved(leftover, account.delivery.bar.material, name, was, now)
+    }
+  })
+    and (every account in accounts { labels_differ(account.leftovers) })
+    and (every later in 0..accounts.size {
+      every at in 0..later {
+        every leftover in accounts[at].leftovers {
+          if leftover.label is some(label) { not has_label(accounts[later].leftovers, label) }
+        }
+      }
+    })
+    and (every label, _ in now.offcuts {
+      was.offcuts.has(label) or any account in accounts { has_label(account.leftovers, label) }
+    })
+}
+
+spec fn only_adds_offcuts(was: Rack, now: Rack) -> Bool {
+  same_setup(was, now)
+    and identical(now.jobs, was.jobs)
+    and now.next_label >= was.next_label
+    and every label: Label {
+      label >= was.next_label or now.offcuts.get(label) == was.offcuts.get(label)
+    }
+}
+
 // The job is finished if every piece was cut. Otherwise it waits for a list for the rest.
 pub fn confirm(edit rack: Rack, name: Name, remarks: [Remark]) -> Confirmation {
+  // Rule 1, through to the rack. Each account is of a real bar, whose kept leftovers are put there.
+  claim if succeeds {
+    every account in result.accounts {
+      is_bar_at(old rack, (old rack).jobs[name].cuttings, account.place, Cutting {
+        label: account.label,
+        bar: account.delivery.bar,
+      })
+    }
+  }
+
+  claim if succeeds { gains_what_is_kept(result.accounts, name, old rack, rack) }
+
+  // Every bar of the list is either accounted for or left uncut.
+  claim if succeeds {
+    every at, _ in (old rack).jobs[name].cuttings {
+      (any account in result.accounts { account.place == :bar(at + 1) })
+        or (any done in result.uncut { done.place == :bar(at + 1) })
+    }
+  }
+
+  // Rule 7: an offcut only leaves if it was cut or missing. The rest stay, freed from this job.
+  claim if succeeds {
+    every label, offcut in (old rack).offcuts {
+      rack.offcuts.get(label) == if took(result, label) { none } else { freed_from(offcut, name) }
+    }
+  }
+
+  claim if succeeds {
+    same_setup(old rack, rack) and same_jobs_but(old rack, rack, name)
+  }
+
+  claim if succeeds { rack.jobs[name].cuttings.is_empty() }
+
   works = work.as_done(rack, name, remarks)
   rack.release(name)
 
   uncut = works.filter(done => done.cutting.bar.pieces.is_empty())
-  for done in uncut {
-    if done.is_missing and done.cutting.label is some(label) { rack.remove(label) }
-  }
-
+  remove_missing(edit rack, uncut)
   sawn = works.filter(done => not done.cutting.bar.pieces.is_empty())
-  deliveries = sawn.map(done => rack.record_cut(name, done.cutting, done.spoiled))
+  deliveries = record_cuts(edit rack, name, sawn)
 
   // Advice comes last, when it's known which pieces the job is still waiting for.
+  Confirmation { accounts: sort_leftovers(edit rack, name, sawn, deliveries), uncut }
+}
+
+fn remove_missing(edit rack: Rack, uncut: [Work]) {
+  claim if succeeds {
+    every label: Label {
+      rack.offcuts.get(label)
+        == if any done in uncut { done.is_missing and done.cutting.label == label } {
+          none
+        } else {
+          (old rack).offcuts.get(label)
+        }
+    }
+  }
+
+  claim identical(rack.jobs, (old rack).jobs)
+  claim same_setup(old rack, rack) and rack.next_label == (old rack).next_label
+
+  for at, done in uncut {
+    invariant every label: Label {
+      rack.offcuts.get(label)
+        == if any earlier in uncut[..at] { earlier.is_missing and earlier.cutting.label == label } {
+          none
+        } else {
+          (old rack).offcuts.get(label)
+        }
+    }
+
+    invariant identical(rack.jobs, (old rack).jobs)
+    invariant same_setup(old rack, rack) and rack.next_label == (old rack).next_label
+
+    if done.is_missing and done.cutting.label is some(label) { rack.remove(label) }
+  }
+}
+
+fn record_cuts(edit rack: Rack, name: Name, sawn: [Work]) -> List<Delivery> {
+  proved require rack.jobs.has(name) and rack.jobs[name].cuttings.is_empty()
+  claim if succeeds {
+    result.size == sawn.size and every at, done in sawn { result[at].bar == done.cutting.bar }
+  }
+
+  claim if succeeds {
+    every label: Label {
+      rack.offcuts.get(label)
+        == if any done in sawn { done.cutting.label == label } {
+          none
+        } else {
+          (old rack).offcuts.get(label)
+        }
+    }
+  }
+
+  claim same_setup(old rack, rack) and rack.next_label == (old rack).next_label
+  claim same_jobs_but(old rack, rack, name)
+    and rack.jobs.has(name)
+    and rack.jobs[name].cuttings.is_empty()
+
+  var deliveries = List<Delivery>()
+  for at, done in sawn {
+    invariant deliveries.size == at
+      and every earlier in 0..at { deliveries[earlier].bar == sawn[earlier].cutting.bar }
+    invariant every label: Label {
+      rack.offcuts.get(label)
+        == if any earlier in sawn[..at] { earlier.cutting.label == label } {
+          none
+        } else {
+          (old rack).offcuts.get(label)
+        }
+    }
+
+    invariant same_setup(old rack, rack) and rack.next_label == (old rack).next_label
+    invariant same_jobs_but(old rack, rack, name)
+      and rack.jobs.has(name)
+      and rack.jobs[name].cuttings.is_empty()
+
+    deliveries.push(rack.record_cut(name, done.cutting, done.spoiled))
+  }
+
+  deliveries
+}
+
+// Decides what to do with each bar's leftovers, and puts those that are kept on the rack.
+fn sort_leftovers(
+  edit rack: Rack,
+  name: Name,
+  sawn: [Work],
+  deliveries: [Delivery],
+) -> List<Account> {
+  require sawn.size == deliveries.size
+  claim if succeeds {
+    result.size == sawn.size and every at, account in result {
+      account.place == sawn[at].place
+        and account.label == sawn[at].cutting.label
+        and account.delivery == deliveries[at]
+    }
+  }
+
+  claim if succeeds { gains_what_is_kept(result, name, old rack, rack) }
+  claim if succeeds { only_adds_offcuts(old rack, rack) }
+
   demands = advice.demands(rack)
   var accounts = List<Account>()
   for at, delivery in deliveries {
+    invariant accounts.size == at and every earlier, account in accounts {
+      account.place == sawn[earlier].place
+        and account.label == sawn[earlier].cutting.label
+        and account.delivery == deliveries[earlier]
+    }
+
+    invariant only_adds_offcuts(old rack, rack)
+    invariant gains_what_is_kept(accounts, name, old rack, rack)
+
     done = sawn[at]
     material = delivery.bar.material
     demand = demands.get(material) else fail Refusal.unknown_material(material)
-    leftovers = leftovers_of(delivery, demand, done.end).map(leftover => {
-      if not leftover.decision.is_kept() { return leftover }
-      Leftover { ..leftover, label: rack.add(material, leftover.length, name) }
-    })
-
+    leftovers = shelve(edit rack, name, material, leftovers_of(delivery, demand, done.end))
     accounts.push(Account { place: done.place, label: done.cutting.label, delivery, leftovers })
   }
 
-  Confirmation { accounts, uncut }
+  accounts
+}
+
+// Puts those of one bar's leftovers that are kept on the rack, and fills in their labels.
+fn shelve(
+  edit rack: Rack,
+  name: Name,
+  material: Material,
+  leftovers: [Leftover],
+) -> List<Leftover> {
+  claim if succeeds {
+    result.size == leftovers.size and every at, leftover in result {
+      leftover == Leftover { ..leftovers[at], label: leftover.label }
+    }
+  }
+
+  claim if succeeds {
+    result.sum(leftover => leftover.length) == leftovers.sum(leftover => leftover.length)
+  }
+
+  claim if succeeds {
+    every leftover in result { is_shelved(leftover, material, name, old rack, rack) }
+  }
+
+  claim if succeeds { labels_differ(result) and only_adds_offcuts(old rack, rack) }
+  claim if succeeds {
+    every label, _ in rack.offcuts { (old rack).offcuts.has(label) or has_label(result, label) }
+  }
+
+  var shelved = List<Leftover>()
+  for at, leftover in leftovers {
+    invariant shelved.size == at and every earlier, done in shelved {
+      done == Leftover { ..leftovers[earlier], label: done.label }
+    }
+
+    invariant shelved.sum(done => done.length) == leftovers[..at].sum(done => done.length)
+    invariant every done in shelved { is_shelved(done, material, name, old rack, rack) }
+    invariant labels_differ(shelved) and only_adds_offcuts(old rack, rack)
+    invariant every label, _ in rack.offcuts {
+      (old rack).offcuts.has(label) or has_label(shelved, label)
+    }
+
+    label: Label? = if leftover.decision.is_kept() {
+      rack.add(material, leftover.length, name)
+    } else {
+      none
+    }
+
+    shelved.push(Leftover { ..leftover, label })
+  }
+
+  shelved
 }
 
 fn leftovers_of(delivery: Delivery, demand: Demand, end: Choice?) -> List<Leftover> {

@@ -1,9 +1,8 @@
 // Runs a workshop through generated steps, beside a plain model of its steel and its debts.
 import ./bar { Bar }
-import ./cutting_list { Cutting }
 import ./job { Need, Piece }
 import ./planner
-import ./steel { Material, SawWidth }
+import ./steel { SawWidth }
 
 // With so few values, steps often meet on the same job, steel and length.
 table Steel | grade: Str | section: Str {

@@ -450,7 +450,15 @@ pub fn Rack.release(edit self, name: Name) {
 // Records a bar as cut for a job whose list has been released. An offcut leaves the rack for good.
 pub fn Rack.record_cut(edit self, name: Name, cutting: Cutting, ruined: [Length]) -> Delivery {
   require @jobs[name].cuttings.is_empty()
-  claim if succeeds and cutting.label is some(label) { not @offcuts.has(label) }
+  claim if succeeds {
+    every label: Label {
+      @offcuts.get(label) == if cutting.label == label { none } else { (old @offcuts).get(label) }
+    }
+  }
+
+  claim if succeeds { result.bar == cutting.bar }
+  claim same_setup(old self, self) and @next_label == old @next_label
+  claim same_jobs_but(old self, self, name) and @jobs.has(name) and @jobs[name].cuttings.is_empty()
 
   if cutting.label is some(label) { @remove(label) }
   delivery.deliver(edit @jobs[name].needs, cutting.bar, ruined)
