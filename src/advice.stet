@@ -38,6 +38,8 @@ pub data Advice { reason: Reason, served: Int, jobs: Int }
 pub fn Advice.is_kept(self) -> Bool { @reason.is_kept }
 
 pub fn Demand.advise(self, length: Length) -> Advice {
+  claim if any piece in @awaited { piece <= length } { result.is_kept() }
+
   served = @shortest_by_job.count(shortest => shortest <= length)
   jobs = @shortest_by_job.size
   reason: Reason = if @awaited.any(piece => piece <= length) {
@@ -56,7 +58,7 @@ pub fn Demand.advise(self, length: Length) -> Advice {
 }
 
 pub fn Demand.of(rack: Rack, material: Material) -> Demand {
-  claim every _, entry in rack.jobs { is_covered(result.awaited, entry, material) }
+  claim result.covers(rack.jobs, material)
 
   var shortest_by_job = List<Length>(), awaited = List<Length>()
   for _, entry in rack.jobs {
@@ -73,6 +75,19 @@ pub fn Demand.of(rack: Rack, material: Material) -> Demand {
   }
 
   Demand { shortest_by_job: shortest_by_job.last_items(remembered_jobs), awaited }
+}
+
+// Whether a job that has no cutting list lacks a piece that this steel could supply.
+pub spec fn is_awaited(jobs: Map<Name, Job>, material: Material, length: Length) -> Bool {
+  any _, entry in jobs {
+    entry.cuttings.is_empty() and any need in entry.needs {
+      need.cut < need.quantity and need.piece.material == material and need.piece.length <= length
+    }
+  }
+}
+
+pub spec fn Demand.covers(self, jobs: Map<Name, Job>, material: Material) -> Bool {
+  every _, entry in jobs { is_covered(@awaited, entry, material) }
 }
 
 spec fn is_covered(awaited: [Length], entry: Job, material: Material) -> Bool {
@@ -101,5 +116,7 @@ pub proof fn longer_is_kept_too(demand: Demand, shorter: Length, longer: Length)
 
 // The demand for each stocked material.
 pub fn demands(rack: Rack) -> Map<Material, Demand> {
+  claim every material, demand in result { demand.covers(rack.jobs, material) }
+
   Map.of(rack.stock.keys(), material => (material, Demand.of(rack, material)))
 }

@@ -1,10 +1,10 @@
 // Records a job's work once the cutter has done it, and sorts the leftovers.
-import ./advice { Advice, Demand }
+import ./advice { Advice, Demand, is_awaited }
 import ./cutting_list { Cutting }
 import ./delivery { Delivery }
-import ./rack { Offcut, Rack, Refusal, freed_from, same_jobs_but, same_setup }
+import ./rack { Job, Offcut, Rack, Refusal, freed_from, same_jobs_but, same_setup }
 import ./steel { Label, Length, Material, Name }
-import ./work { Choice, Place, Remark, Work, is_bar_at }
+import ./work { Choice, Place, Remark, Work, is_bar_at, was_called_spoiled, was_said }
 
 // Why a leftover is kept or scrapped.
 pub type Decision = advised(Advice) | chosen(Choice) | spoiled
@@ -95,6 +95,32 @@ spec fn only_adds_offcuts(was: Rack, now: Rack) -> Bool {
     }
 }
 
+// Whether the cutter asked for this leftover to be scrapped, or said that it was spoiled.
+spec fn cutter_gave_up(leftover: Leftover, account: Account, remarks: [Remark]) -> Bool {
+  if leftover.is_end {
+    was_said(remarks, account.place, account.label, :end(:scrap))
+  } else {
+    leftover.decision is :spoiled
+      and was_called_spoiled(remarks, account.place, account.label, leftover.length)
+  }
+}
+
+// Whether a leftover is only scrap because of the cutter, or because no job is waiting for it.
+spec fn is_fair(
+  leftover: Leftover,
+  delivery: Delivery,
+  end: Choice?,
+  jobs: Map<Name, Job>,
+) -> Bool {
+  leftover.decision.is_kept()
+    or not is_awaited(jobs, delivery.bar.material, leftover.length)
+    or if leftover.is_end {
+      end == :scrap
+    } else {
+      leftover.decision is :spoiled and delivery.spoiled.has(leftover.length)
+    }
+}
+
 // The job is finished if every piece was cut. Otherwise it waits for a list for the rest.
 pub fn confirm(edit rack: Rack, name: Name, remarks: [Remark]) -> Confirmation {
   // Rule 1, through to the rack. Each account is of a real bar, whose kept leftovers are put there.
@@ -114,6 +140,18 @@ pub fn confirm(edit rack: Rack, name: Name, remarks: [Remark]) -> Confirmation {
     every at, _ in (old rack).jobs[name].cuttings {
       (any account in result.accounts { account.place == :bar(at + 1) })
         or (any done in result.uncut { done.place == :bar(at + 1) })
+    }
+  }
+
+  // Rule 6, for every job that's waiting once the work is recorded, including this one.
+  claim if succeeds {
+    every account in result.accounts {
+      every leftover in account.leftovers {
+        if leftover.label is none
+            and is_awaited(rack.jobs, account.delivery.bar.material, leftover.length) {
+          cutter_gave_up(leftover, account, remarks)
+        }
+      }
     }
   }
 
@@ -139,7 +177,23 @@ pub fn confirm(edit rack: Rack, name: Name, remarks: [Remark]) -> Confirmation {
   deliveries = record_cuts(edit rack, name, sawn)
 
   // Advice comes last, when it's known which pieces the job is still waiting for.
-  Confirmation { accounts: sort_leftovers(edit rack, name, sawn, deliveries), uncut }
+  accounts = sort_leftovers(edit rack, name, sawn, deliveries)
+  prove every done in sawn { work.has_grounds(done, remarks) }
+  prove every at, account in accounts {
+    every length in account.delivery.spoiled {
+      was_called_spoiled(remarks, account.place, account.label, length)
+    }
+  } by {
+    prove work.has_grounds(sawn[at], remarks)
+  }
+
+  prove every at, account in accounts {
+    if sawn[at].end == :scrap {
+      was_said(remarks, account.place, account.label, :end(:scrap))
+    }
+  }
+
+  Confirmation { accounts, uncut }
 }
 
 fn remove_missing(edit rack: Rack, uncut: [Work]) {
@@ -181,6 +235,12 @@ fn record_cuts(edit rack: Rack, name: Name, sawn: [Work]) -> List<Delivery> {
   }
 
   claim if succeeds {
+    every at, delivery in result {
+      every length in delivery.spoiled { sawn[at].spoiled.has(length) }
+    }
+  }
+
+  claim if succeeds {
     every label: Label {
       rack.offcuts.get(label)
         == if any done in sawn { done.cutting.label == label } {
@@ -198,6 +258,10 @@ fn record_cuts(edit rack: Rack, name: Name, sawn: [Work]) -> List<Delivery> {
 
   var deliveries = List<Delivery>()
   for at, done in sawn {
+    invariant deliveries.size == at and every earlier, delivery in deliveries {
+      every length in delivery.spoiled { sawn[earlier].spoiled.has(length) }
+    }
+
     invariant deliveries.size == at
       and every earlier in 0..at { deliveries[earlier].bar == sawn[earlier].cutting.bar }
     invariant every label: Label {
@@ -238,6 +302,13 @@ fn sort_leftovers(
 
   claim if succeeds { gains_what_is_kept(result, name, old rack, rack) }
   claim if succeeds { only_adds_offcuts(old rack, rack) }
+  claim if succeeds {
+    every at, account in result {
+      every leftover in account.leftovers {
+        is_fair(leftover, account.delivery, sawn[at].end, rack.jobs)
+      }
+    }
+  }
 
   demands = advice.demands(rack)
   var accounts = List<Account>()
@@ -250,6 +321,11 @@ fn sort_leftovers(
 
     invariant only_adds_offcuts(old rack, rack)
     invariant gains_what_is_kept(accounts, name, old rack, rack)
+    invariant every earlier, account in accounts {
+      every leftover in account.leftovers {
+        is_fair(leftover, account.delivery, sawn[earlier].end, (old rack).jobs)
+      }
+    }
 
     done = sawn[at]
     material = delivery.bar.material
@@ -315,6 +391,11 @@ fn shelve(
 fn leftovers_of(delivery: Delivery, demand: Demand, end: Choice?) -> List<Leftover> {
   claim result.sum(leftover => leftover.length)
     == delivery.bar.leftover + delivery.spare.sum() + delivery.spoiled.sum()
+  claim every jobs: Map<Name, Job> {
+    if demand.covers(jobs, delivery.bar.material) {
+      every leftover in result { is_fair(leftover, delivery, end, jobs) }
+    }
+  }
 
   var leftovers = List<Leftover>()
   if Length.of(delivery.bar.leftover) is some(length) {

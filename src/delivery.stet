@@ -18,6 +18,7 @@ pub type Delivery {
 // Each of the `ruined` lengths spoils one of the bar's pieces of that length.
 pub fn deliver(edit needs: List<Need>, bar: Bar, ruined: [Length]) -> Delivery {
   claim result.bar == bar
+  claim every length: Length { result.spoiled.count_of(length) <= ruined.count_of(length) }
 
   // Rules 3 and 4: a need is only met by a good piece of its own material and length.
   claim every piece: Piece {
@@ -28,6 +29,10 @@ pub fn deliver(edit needs: List<Need>, bar: Bar, ruined: [Length]) -> Delivery {
   var good = List<Length>(), spare = List<Length>(), spoiled = List<Length>()
   var unmatched = copy ruined
   for length in bar.pieces {
+    invariant every other: Length {
+      spoiled.count_of(other) + unmatched.count_of(other) == ruined.count_of(other)
+    }
+
     if unmatched.find(length) is some(at) {
       spoiled.push(unmatched.swap_remove(at))
     } else if job.count_as_cut(edit needs, Piece { material: bar.material, length }) {

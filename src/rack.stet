@@ -456,7 +456,10 @@ pub fn Rack.record_cut(edit self, name: Name, cutting: Cutting, ruined: [Length]
     }
   }
 
-  claim if succeeds { result.bar == cutting.bar }
+  claim if succeeds {
+    result.bar == cutting.bar and every length in result.spoiled { ruined.has(length) }
+  }
+
   claim same_setup(old self, self) and @next_label == old @next_label
   claim same_jobs_but(old self, self, name) and @jobs.has(name) and @jobs[name].cuttings.is_empty()
 
