@@ -2,6 +2,7 @@
 import ./advice { Advice, Demand, is_awaited }
 import ./cutting_list { Cutting }
 import ./delivery { Delivery }
+import ./job { Piece, uncut_count }
 import ./rack { Job, Offcut, Rack, Refusal, freed_from, same_jobs_but, same_setup }
 import ./steel { Label, Length, Material, Name }
 import ./work { Choice, Place, Remark, Work, is_bar_at, was_called_spoiled, was_said }
@@ -135,11 +136,37 @@ pub fn confirm(edit rack: Rack, name: Name, remarks: [Remark]) -> Confirmation {
 
   claim if succeeds { gains_what_is_kept(result.accounts, name, old rack, rack) }
 
-  // Every bar of the list is either accounted for or left uncut.
+  // Every bar of the list is either accounted for or left uncut, and no bar is counted twice.
   claim if succeeds {
     every at, _ in (old rack).jobs[name].cuttings {
       (any account in result.accounts { account.place == :bar(at + 1) })
         or (any done in result.uncut { done.place == :bar(at + 1) })
+    }
+  }
+
+  claim if succeeds {
+    every later in 0..result.accounts.size {
+      every at in 0..later { result.accounts[at].place != result.accounts[later].place }
+    }
+  }
+
+  // Rule 2: what another job holds isn't touched.
+  claim if succeeds {
+    every label, offcut in (old rack).offcuts {
+      if offcut.reservation is some(holder) and holder.job != name {
+        rack.offcuts.get(label) == offcut
+      }
+    }
+  }
+
+  // Rules 3 and 4: the job lacks what it did before, less the good pieces in the accounts.
+  claim if succeeds {
+    every piece: Piece {
+      uncut_count(rack.jobs[name].needs, piece)
+        == uncut_count((old rack).jobs[name].needs, piece)
+          - result.accounts
+            .map(account => account.delivery)
+            .sum(delivery => delivery.good_count(piece))
     }
   }
 
@@ -155,7 +182,16 @@ pub fn confirm(edit rack: Rack, name: Name, remarks: [Remark]) -> Confirmation {
     }
   }
 
-  // Rule 7: an offcut only leaves if it was cut or missing. The rest stay, freed from this job.
+  // Rule 7: an offcut only leaves if it was cut or the cutter said that it was missing. The rest
+  // stay, freed from this job.
+  claim if succeeds {
+    every done in result.uncut { work.has_grounds(done, remarks) }
+  }
+
+  claim if succeeds {
+    every account in result.accounts { not account.delivery.bar.pieces.is_empty() }
+  }
+
   claim if succeeds {
     every label, offcut in (old rack).offcuts {
       rack.offcuts.get(label) == if took(result, label) { none } else { freed_from(offcut, name) }
@@ -178,6 +214,7 @@ pub fn confirm(edit rack: Rack, name: Name, remarks: [Remark]) -> Confirmation {
 
   // Advice comes last, when it's known which pieces the job is still waiting for.
   accounts = sort_leftovers(edit rack, name, sawn, deliveries)
+  prove accounts.map(account => account.delivery) == deliveries
   prove every done in sawn { work.has_grounds(done, remarks) }
   prove every at, account in accounts {
     every length in account.delivery.spoiled {
@@ -231,6 +268,14 @@ fn remove_missing(edit rack: Rack, uncut: [Work]) {
 fn record_cuts(edit rack: Rack, name: Name, sawn: [Work]) -> List<Delivery> {
   proved require rack.jobs.has(name) and rack.jobs[name].cuttings.is_empty()
   claim if succeeds {
+    every piece: Piece {
+      uncut_count(rack.jobs[name].needs, piece)
+        == uncut_count((old rack).jobs[name].needs, piece)
+          - result.sum(delivery => delivery.good_count(piece))
+    }
+  }
+
+  claim if succeeds {
     result.size == sawn.size and every at, done in sawn { result[at].bar == done.cutting.bar }
   }
 
@@ -258,6 +303,12 @@ fn record_cuts(edit rack: Rack, name: Name, sawn: [Work]) -> List<Delivery> {
 
   var deliveries = List<Delivery>()
   for at, done in sawn {
+    invariant rack.jobs.has(name) and every piece: Piece {
+      uncut_count(rack.jobs[name].needs, piece)
+        == uncut_count((old rack).jobs[name].needs, piece)
+          - deliveries.sum(delivery => delivery.good_count(piece))
+    }
+
     invariant deliveries.size == at and every earlier, delivery in deliveries {
       every length in delivery.spoiled { sawn[earlier].spoiled.has(length) }
     }

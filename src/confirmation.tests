@@ -1,6 +1,6 @@
 // Runs a workshop through generated steps, beside a plain model of its steel and its debts.
 import ./bar { Bar }
-import ./job { Need, Piece }
+import ./job { Need }
 import ./planner
 import ./steel { SawWidth }
 

@@ -15,9 +15,20 @@ pub type Delivery {
 }
   claim @good.sum() + @spare.sum() + @spoiled.sum() == @bar.pieces.sum()
 
+pub spec fn Delivery.good_count(self, piece: Piece) -> Int {
+  count_among(@bar.material, @good, piece)
+}
+
 // Each of the `ruined` lengths spoils one of the bar's pieces of that length.
 pub fn deliver(edit needs: List<Need>, bar: Bar, ruined: [Length]) -> Delivery {
   claim result.bar == bar
+
+  // Each piece that came off the bar is counted once, at its own length.
+  claim every length: Length {
+    result.good.count_of(length) + result.spare.count_of(length) + result.spoiled.count_of(length)
+      == bar.pieces.count_of(length)
+  }
+
   claim every length: Length { result.spoiled.count_of(length) <= ruined.count_of(length) }
 
   // Rules 3 and 4: a need is only met by a good piece of its own material and length.
@@ -28,7 +39,12 @@ pub fn deliver(edit needs: List<Need>, bar: Bar, ruined: [Length]) -> Delivery {
 
   var good = List<Length>(), spare = List<Length>(), spoiled = List<Length>()
   var unmatched = copy ruined
-  for length in bar.pieces {
+  for index, length in bar.pieces {
+    invariant every other: Length {
+      good.count_of(other) + spare.count_of(other) + spoiled.count_of(other)
+        == bar.pieces[..index].count_of(other)
+    }
+
     invariant every other: Length {
       spoiled.count_of(other) + unmatched.count_of(other) == ruined.count_of(other)
     }

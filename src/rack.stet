@@ -460,6 +460,13 @@ pub fn Rack.record_cut(edit self, name: Name, cutting: Cutting, ruined: [Length]
     result.bar == cutting.bar and every length in result.spoiled { ruined.has(length) }
   }
 
+  claim if succeeds {
+    every piece: Piece {
+      uncut_count(@jobs[name].needs, piece)
+        == uncut_count((old @jobs)[name].needs, piece) - result.good_count(piece)
+    }
+  }
+
   claim same_setup(old self, self) and @next_label == old @next_label
   claim same_jobs_but(old self, self, name) and @jobs.has(name) and @jobs[name].cuttings.is_empty()
 
