@@ -16,6 +16,9 @@ import ./rack_file
 import ./steel { Label, Length, Material, Name, SawWidth }
 import ./work { Place, Remark }
 
+// Rule 7: the only way that anything is written is by replacing a file whole, under its lock.
+claim never uses files except [files.read, io.update]
+
 // Remembers leftover steel, and uses it in cutting lists before new bars. Lengths are in whole mm.
 data Options {
   rack: cli.File?,  // the rack's file, if it isn't rack.json in this folder
@@ -134,8 +137,23 @@ fn change_or_try<E>(
   "DRY RUN: nothing has been saved or reserved.\n\n{apply(edit rack)}"
 }
 
+spec fn only_looks(command: Command) -> Bool {
+  match command {
+    :setup | :list | :labels(_, _) | :show(_) | :jobs => true
+    :plan(_, _, options) => options.dry_run
+    :confirm(_, options) => options.dry_run
+    :init(_) | :saw(_) | :stock(_, _, _) | :add(_, _, _) | :measure(_, _) | :remove(_) => false
+    :release(_) | :cancel(_) => false
+  }
+}
+
 // Returns what to print.
 fn run(path: Path, command: Command) -> Text {
+  // Rule 7: a change is saved in one step, and is never reported as done unless that worked.
+  claim io.update.calls.size <= 1
+  claim if succeeds and not only_looks(command) { io.update returned _ }
+  claim if only_looks(command) { io.update never called }
+
   match command {
     :init(saw_width) => {
       rack = Rack.new(saw_width)

@@ -372,6 +372,10 @@ table Change   | arguments: Str {
   confirm      | "confirm h1 --spoiled 3=1200"
   cancel       | "cancel h1"
   remove       | "remove R4"
+  measure      | "measure R4 400"
+  add          | "add E250 'flat 50x10' 1300"
+  release      | "release h1"
+  cut_unlisted | "confirm h1 --cut 4=none --cut R4=1200"
 }
 
 fn with_free_offcut(scene: fn()) {
