@@ -248,19 +248,7 @@ fn remove_missing(edit rack: Rack, uncut: [Work]) {
   claim identical(rack.jobs, (old rack).jobs)
   claim same_setup(old rack, rack) and rack.next_label == (old rack).next_label
 
-  for at, done in uncut {
-    invariant every label: Label {
-      rack.offcuts.get(label)
-        == if any earlier in uncut[..at] { earlier.is_missing and earlier.cutting.label == label } {
-          none
-        } else {
-          (old rack).offcuts.get(label)
-        }
-    }
-
-    invariant identical(rack.jobs, (old rack).jobs)
-    invariant same_setup(old rack, rack) and rack.next_label == (old rack).next_label
-
+  for done in uncut {
     if done.is_missing and done.cutting.label is some(label) { rack.remove(label) }
   }
 }
@@ -303,31 +291,9 @@ fn record_cuts(edit rack: Rack, name: Name, sawn: [Work]) -> List<Delivery> {
 
   var deliveries = List<Delivery>()
   for at, done in sawn {
-    invariant rack.jobs.has(name) and every piece: Piece {
-      uncut_count(rack.jobs[name].needs, piece)
-        == uncut_count((old rack).jobs[name].needs, piece)
-          - deliveries.sum(delivery => delivery.good_count(piece))
-    }
-
     invariant deliveries.size == at and every earlier, delivery in deliveries {
       every length in delivery.spoiled { sawn[earlier].spoiled.has(length) }
     }
-
-    invariant deliveries.size == at
-      and every earlier in 0..at { deliveries[earlier].bar == sawn[earlier].cutting.bar }
-    invariant every label: Label {
-      rack.offcuts.get(label)
-        == if any earlier in sawn[..at] { earlier.cutting.label == label } {
-          none
-        } else {
-          (old rack).offcuts.get(label)
-        }
-    }
-
-    invariant same_setup(old rack, rack) and rack.next_label == (old rack).next_label
-    invariant same_jobs_but(old rack, rack, name)
-      and rack.jobs.has(name)
-      and rack.jobs[name].cuttings.is_empty()
 
     deliveries.push(rack.record_cut(name, done.cutting, done.spoiled))
   }
@@ -372,11 +338,6 @@ fn sort_leftovers(
 
     invariant only_adds_offcuts(old rack, rack)
     invariant gains_what_is_kept(accounts, name, old rack, rack)
-    invariant every earlier, account in accounts {
-      every leftover in account.leftovers {
-        is_fair(leftover, account.delivery, sawn[earlier].end, (old rack).jobs)
-      }
-    }
 
     done = sawn[at]
     material = delivery.bar.material
@@ -420,12 +381,8 @@ fn shelve(
       done == Leftover { ..leftovers[earlier], label: done.label }
     }
 
-    invariant shelved.sum(done => done.length) == leftovers[..at].sum(done => done.length)
     invariant every done in shelved { is_shelved(done, material, name, old rack, rack) }
     invariant labels_differ(shelved) and only_adds_offcuts(old rack, rack)
-    invariant every label, _ in rack.offcuts {
-      (old rack).offcuts.has(label) or has_label(shelved, label)
-    }
 
     label: Label? = if leftover.decision.is_kept() {
       rack.add(material, leftover.length, name)

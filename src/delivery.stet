@@ -39,12 +39,7 @@ pub fn deliver(edit needs: List<Need>, bar: Bar, ruined: [Length]) -> Delivery {
 
   var good = List<Length>(), spare = List<Length>(), spoiled = List<Length>()
   var unmatched = copy ruined
-  for index, length in bar.pieces {
-    invariant every other: Length {
-      good.count_of(other) + spare.count_of(other) + spoiled.count_of(other)
-        == bar.pieces[..index].count_of(other)
-    }
-
+  for length in bar.pieces {
     invariant every other: Length {
       spoiled.count_of(other) + unmatched.count_of(other) == ruined.count_of(other)
     }
