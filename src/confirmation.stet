@@ -32,6 +32,26 @@ pub type Account {
   // Rule 1, of the bar as it was really cut.
   claim @delivery.good.sum() + @delivery.bar.saw_loss + @leftovers.sum(leftover => leftover.length)
     == @delivery.bar.length
+  claim are_leftovers_of(@leftovers, @delivery)
+
+// Whether these are a bar's end, its spare pieces and its spoiled ones, each at its own length.
+spec fn are_leftovers_of(leftovers: [Leftover], delivery: Delivery) -> Bool {
+  ends = if delivery.bar.leftover > 0 { 1 } else { 0 }
+  leftovers.size == ends + delivery.spare.size + delivery.spoiled.size
+    and every at, leftover in leftovers {
+      if at < ends {
+        leftover.is_end and leftover.length == delivery.bar.leftover
+      } else if at < ends + delivery.spare.size {
+        not leftover.is_end
+          and leftover.length == delivery.spare[at - ends]
+          and leftover.decision is :advised(_)
+      } else {
+        leftover.length == delivery.spoiled[at - ends - delivery.spare.size]
+          and not leftover.is_end
+          and leftover.decision is :spoiled
+      }
+    }
+}
 
 pub data Confirmation { accounts: List<Account>, uncut: List<Work> }
 
@@ -399,6 +419,7 @@ fn shelve(
 fn leftovers_of(delivery: Delivery, demand: Demand, end: Choice?) -> List<Leftover> {
   claim result.sum(leftover => leftover.length)
     == delivery.bar.leftover + delivery.spare.sum() + delivery.spoiled.sum()
+  claim are_leftovers_of(result, delivery)
   claim every jobs: Map<Name, Job> {
     if demand.covers(jobs, delivery.bar.material) {
       every leftover in result { is_fair(leftover, delivery, end, jobs) }
