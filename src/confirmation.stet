@@ -1,119 +1,19 @@
-// Records a job's work once the cutter has done it, and sorts the leftovers.
-import ./advice { Advice, Demand, is_awaited }
+// Records a job's work once the cutter has done it.
+import ./advice { is_awaited }
 import ./cutting_list { Cutting }
 import ./delivery { Delivery }
 import ./job { Piece, uncut_count }
-import ./rack { Job, Offcut, Rack, Refusal, freed_from, same_jobs_but, same_setup }
-import ./steel { Label, Length, Material, Name }
-import ./work { Choice, Place, Remark, Work, is_bar_at, was_called_spoiled, was_said }
-
-// Why a leftover is kept or scrapped.
-pub type Decision = advised(Advice) | chosen(Choice) | spoiled
-
-pub fn Decision.is_kept(self) -> Bool {
-  match self {
-    :advised(given) => given.is_kept()
-    :chosen(choice) => choice == :keep
-    :spoiled => false
-  }
-}
-
-// A leftover that has a label has gone on the rack, and any other is scrap. It's either the bar's
-// end or a piece that the job couldn't use.
-pub data Leftover { length: Length, is_end: Bool, decision: Decision, label: Label? = none }
-
-// Where all of one bar went. `label` is the one that it had, if it was an offcut.
-pub type Account {
-  pub readonly place: Place,
-  pub readonly label: Label?,
-  pub readonly delivery: Delivery,
-  pub readonly leftovers: List<Leftover>,
-}
-  // Rule 1, of the bar as it was really cut.
-  claim @delivery.good.sum() + @delivery.bar.saw_loss + @leftovers.sum(leftover => leftover.length)
-    == @delivery.bar.length
-  claim are_leftovers_of(@leftovers, @delivery)
-
-// Whether these are a bar's end, its spare pieces and its spoiled ones, each at its own length.
-spec fn are_leftovers_of(leftovers: [Leftover], delivery: Delivery) -> Bool {
-  ends = if delivery.bar.leftover > 0 { 1 } else { 0 }
-  leftovers.size == ends + delivery.spare.size + delivery.spoiled.size
-    and every at, leftover in leftovers {
-      if at < ends {
-        leftover.is_end and leftover.length == delivery.bar.leftover
-      } else if at < ends + delivery.spare.size {
-        not leftover.is_end
-          and leftover.length == delivery.spare[at - ends]
-          and leftover.decision is :advised(_)
-      } else {
-        leftover.length == delivery.spoiled[at - ends - delivery.spare.size]
-          and not leftover.is_end
-          and leftover.decision is :spoiled
-      }
-    }
-}
+import ./rack { Rack, freed_from, same_jobs_but, same_setup }
+import ./shelving { Account, Leftover }
+import ./steel { Label, Name }
+import ./work { Remark, Work, is_bar_at, was_called_spoiled, was_said }
 
 pub data Confirmation { accounts: List<Account>, uncut: List<Work> }
 
+// Whether this offcut was cut, or wasn't found.
 spec fn took(outcome: Confirmation, label: Label) -> Bool {
   (any account in outcome.accounts { account.label == label })
     or (any done in outcome.uncut { done.is_missing and done.cutting.label == label })
-}
-
-// Whether a leftover has a label just if it's kept, and is then a new, free offcut of its steel.
-spec fn is_shelved(
-  leftover: Leftover,
-  material: Material,
-  name: Name,
-  was: Rack,
-  now: Rack,
-) -> Bool {
-  label = leftover.label else return not leftover.decision.is_kept()
-  leftover.decision.is_kept()
-    and label >= was.next_label
-    and now.offcuts.get(label)
-      == Offcut { material, length: leftover.length, from_job: name, reservation: none }
-}
-
-spec fn has_label(leftovers: [Leftover], label: Label) -> Bool {
-  any leftover in leftovers { leftover.label == label }
-}
-
-spec fn labels_differ(leftovers: [Leftover]) -> Bool {
-  every later in 0..leftovers.size {
-    every at in 0..later {
-      leftovers[at].label is none or leftovers[at].label != leftovers[later].label
-    }
-  }
-}
-
-// Whether the rack has gained the kept leftovers, each under a label of its own, and nothing else.
-spec fn gains_what_is_kept(accounts: [Account], name: Name, was: Rack, now: Rack) -> Bool {
-  (every account in accounts {
-    every leftover in account.leftovers {
-      is_shelved(leftover, account.delivery.bar.material, name, was, now)
-    }
-  })
-    and (every account in accounts { labels_differ(account.leftovers) })
-    and (every later in 0..accounts.size {
-      every at in 0..later {
-        every leftover in accounts[at].leftovers {
-          if leftover.label is some(label) { not has_label(accounts[later].leftovers, label) }
-        }
-      }
-    })
-    and (every label, _ in now.offcuts {
-      was.offcuts.has(label) or any account in accounts { has_label(account.leftovers, label) }
-    })
-}
-
-spec fn only_adds_offcuts(was: Rack, now: Rack) -> Bool {
-  same_setup(was, now)
-    and identical(now.jobs, was.jobs)
-    and now.next_label >= was.next_label
-    and every label: Label {
-      label >= was.next_label or now.offcuts.get(label) == was.offcuts.get(label)
-    }
 }
 
 // Whether the cutter asked for this leftover to be scrapped, or said that it was spoiled.
@@ -124,22 +24,6 @@ spec fn cutter_gave_up(leftover: Leftover, account: Account, remarks: [Remark]) 
     leftover.decision is :spoiled
       and was_called_spoiled(remarks, account.place, account.label, leftover.length)
   }
-}
-
-// Whether a leftover is only scrap because of the cutter, or because no job is waiting for it.
-spec fn is_fair(
-  leftover: Leftover,
-  delivery: Delivery,
-  end: Choice?,
-  jobs: Map<Name, Job>,
-) -> Bool {
-  leftover.decision.is_kept()
-    or not is_awaited(jobs, delivery.bar.material, leftover.length)
-    or if leftover.is_end {
-      end == :scrap
-    } else {
-      leftover.decision is :spoiled and delivery.spoiled.has(leftover.length)
-    }
 }
 
 // The job is finished if every piece was cut. Otherwise it waits for a list for the rest.
@@ -154,7 +38,9 @@ pub fn confirm(edit rack: Rack, name: Name, remarks: [Remark]) -> Confirmation {
     }
   }
 
-  claim if succeeds { gains_what_is_kept(result.accounts, name, old rack, rack) }
+  claim if succeeds {
+    shelving.gains_what_is_kept(result.accounts, name, old rack, rack)
+  }
 
   // Every bar of the list is either accounted for or left uncut, and no bar is counted twice.
   claim if succeeds {
@@ -233,7 +119,7 @@ pub fn confirm(edit rack: Rack, name: Name, remarks: [Remark]) -> Confirmation {
   deliveries = record_cuts(edit rack, name, sawn)
 
   // Advice comes last, when it's known which pieces the job is still waiting for.
-  accounts = sort_leftovers(edit rack, name, sawn, deliveries)
+  accounts = shelving.sort_leftovers(edit rack, name, sawn, deliveries)
   prove accounts.map(account => account.delivery) == deliveries
   prove every done in sawn { work.has_grounds(done, remarks) }
   prove every at, account in accounts {
@@ -319,131 +205,4 @@ fn record_cuts(edit rack: Rack, name: Name, sawn: [Work]) -> List<Delivery> {
   }
 
   deliveries
-}
-
-// Decides what to do with each bar's leftovers, and puts those that are kept on the rack.
-fn sort_leftovers(
-  edit rack: Rack,
-  name: Name,
-  sawn: [Work],
-  deliveries: [Delivery],
-) -> List<Account> {
-  require sawn.size == deliveries.size
-  claim if succeeds {
-    result.size == sawn.size and every at, account in result {
-      account.place == sawn[at].place
-        and account.label == sawn[at].cutting.label
-        and account.delivery == deliveries[at]
-    }
-  }
-
-  claim if succeeds { gains_what_is_kept(result, name, old rack, rack) }
-  claim if succeeds { only_adds_offcuts(old rack, rack) }
-  claim if succeeds {
-    every at, account in result {
-      every leftover in account.leftovers {
-        is_fair(leftover, account.delivery, sawn[at].end, rack.jobs)
-      }
-    }
-  }
-
-  demands = advice.demands(rack)
-  var accounts = List<Account>()
-  for at, delivery in deliveries {
-    invariant accounts.size == at and every earlier, account in accounts {
-      account.place == sawn[earlier].place
-        and account.label == sawn[earlier].cutting.label
-        and account.delivery == deliveries[earlier]
-    }
-
-    invariant only_adds_offcuts(old rack, rack)
-    invariant gains_what_is_kept(accounts, name, old rack, rack)
-
-    done = sawn[at]
-    material = delivery.bar.material
-    demand = demands.get(material) else fail Refusal.unknown_material(material)
-    leftovers = shelve(edit rack, name, material, leftovers_of(delivery, demand, done.end))
-    accounts.push(Account { place: done.place, label: done.cutting.label, delivery, leftovers })
-  }
-
-  accounts
-}
-
-// Puts those of one bar's leftovers that are kept on the rack, and fills in their labels.
-fn shelve(
-  edit rack: Rack,
-  name: Name,
-  material: Material,
-  leftovers: [Leftover],
-) -> List<Leftover> {
-  claim if succeeds {
-    result.size == leftovers.size and every at, leftover in result {
-      leftover == Leftover { ..leftovers[at], label: leftover.label }
-    }
-  }
-
-  claim if succeeds {
-    result.sum(leftover => leftover.length) == leftovers.sum(leftover => leftover.length)
-  }
-
-  claim if succeeds {
-    every leftover in result { is_shelved(leftover, material, name, old rack, rack) }
-  }
-
-  claim if succeeds { labels_differ(result) and only_adds_offcuts(old rack, rack) }
-  claim if succeeds {
-    every label, _ in rack.offcuts { (old rack).offcuts.has(label) or has_label(result, label) }
-  }
-
-  var shelved = List<Leftover>()
-  for at, leftover in leftovers {
-    invariant shelved.size == at and every earlier, done in shelved {
-      done == Leftover { ..leftovers[earlier], label: done.label }
-    }
-
-    invariant every done in shelved { is_shelved(done, material, name, old rack, rack) }
-    invariant labels_differ(shelved) and only_adds_offcuts(old rack, rack)
-
-    label: Label? = if leftover.decision.is_kept() {
-      rack.add(material, leftover.length, name)
-    } else {
-      none
-    }
-
-    shelved.push(Leftover { ..leftover, label })
-  }
-
-  shelved
-}
-
-fn leftovers_of(delivery: Delivery, demand: Demand, end: Choice?) -> List<Leftover> {
-  claim result.sum(leftover => leftover.length)
-    == delivery.bar.leftover + delivery.spare.sum() + delivery.spoiled.sum()
-  claim are_leftovers_of(result, delivery)
-  claim every jobs: Map<Name, Job> {
-    if demand.covers(jobs, delivery.bar.material) {
-      every leftover in result { is_fair(leftover, delivery, end, jobs) }
-    }
-  }
-
-  var leftovers = List<Leftover>()
-  if Length.of(delivery.bar.leftover) is some(length) {
-    decision: Decision = if end is some(choice) {
-      :chosen(choice)
-    } else {
-      :advised(demand.advise(length))
-    }
-
-    leftovers.push(Leftover { length, is_end: true, decision })
-  }
-
-  for length in delivery.spare {
-    leftovers.push(Leftover { length, is_end: false, decision: :advised(demand.advise(length)) })
-  }
-
-  for length in delivery.spoiled {
-    leftovers.push(Leftover { length, is_end: false, decision: :spoiled })
-  }
-
-  leftovers
 }

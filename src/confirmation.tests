@@ -2,7 +2,8 @@
 import ./bar { Bar }
 import ./job { Need }
 import ./planner
-import ./steel { SawWidth }
+import ./rack { Refusal }
+import ./steel { Length, Material, SawWidth }
 
 // With so few values, steps often meet on the same job, steel and length.
 table Steel | grade: Str | section: Str {

@@ -1,10 +1,11 @@
 // Lays out what the commands print.
 import unicode
 import ./advice { Advice, Demand }
-import ./confirmation { Account, Confirmation, Leftover }
+import ./confirmation { Confirmation }
 import ./cutting_list { Cutting }
 import ./job { Need }
 import ./rack { Job, Rack }
+import ./shelving { Account, Leftover }
 import ./steel { Label, Length, Name }
 import ./work { Work }
 
