@@ -37,5 +37,6 @@
   uncut keeps its label.
 - A reserved offcut can't be measured, removed, or confirmed as cut for another job.
 - A job counts toward the advice from when it's first planned. Pieces that were canceled don't count.
+- The cutter's `--scrap` stands even if a waiting job could use that end. Rule 6 is about the advice.
 - Advice is worked out again at confirmation, and that's what decides. Nothing that's already on the
   rack is removed because its advice has changed.

@@ -91,19 +91,38 @@ A leftover is kept if any of these is true, and otherwise it's scrap:
 
 Proved:
 - Pieces, saw losses and leftovers add up to each bar's length, both as planned and as confirmed.
+- A confirmation accounts for each listed bar once, or leaves it uncut. The rack then gains exactly
+  the leftovers that are kept, each at its own length, in its bar's material and under a new label.
+  It loses only the offcuts that were cut or reported missing, and no other job changes.
 - No offcut is on two cutting lists, or twice on one. Each has the grade, section and length that
-  its list says. The planner isn't proved: its choices are checked on every call, before they're saved.
+  its list says. A reserved offcut can't be measured, removed or cut for another job.
+- The planner is offered every free offcut of a material, and no other.
 - A piece that's been cut only counts toward a need of its own grade, section and length, and a job
   is only finished when all of its needs are met or canceled.
-- The advice is never to scrap what a waiting job could use, or to scrap a longer leftover than one
-  that it would keep. That the commands follow the advice is only tested.
-- Label numbers only go up.
+- A confirmation scraps nothing that any waiting job could use, unless the cutter asked to scrap
+  that end, or reported a spoiled piece of that length on that bar. The advice is never to scrap a
+  longer leftover than one that it would keep.
+- Adding, measuring or removing an offcut changes no other offcut and no job. Planning, releasing or
+  canceling a job changes no other job, and of the offcuts only which ones that job holds.
+- A label's number is never given out twice.
+- A command saves at most once, by replacing the rack file whole, and a change only succeeds if that
+  save did. `--dry-run` and the commands that only show things write no file.
 
-Checked on every call: a new cutting list has exactly the pieces that the job lacks, in the right
-grade and section. A rack file whose bars don't add up or whose reservations clash is refused.
+Checked on every call, since neither the planner nor a rack file can be taken on trust:
+- A new cutting list has exactly the pieces that the job lacks, and takes only offcuts that are
+  free. None of its pieces is on a new bar if it would fit on a free offcut, or on what's left of one
+  that the list takes. A list that failed would stop the command, with nothing saved.
+- A rack file is refused if its bars don't add up, its reservations clash, or a cutting list isn't
+  what its job lacks. It's proved that no command makes a rack like that from one that passed.
 
-Only tested: that offcuts are used before new bars, the thresholds of the advice, reading job files
-and the cutter's remarks, that the rack then holds the right offcuts, all that's printed, that
-`--dry-run` saves nothing, and that a crash or two commands at once can't half-save or lose a change.
-The lists are also tested to need no more new bars than cutting the longest piece first would. They
-aren't always the fewest possible.
+Only tested:
+- That the planner finds a list that passes those checks, and that a true confirmation is accepted.
+  The lists also need no more new bars than cutting the longest piece first would. They aren't always
+  the fewest possible.
+- That a confirmation takes the pieces from the list or from `--cut`, heeds every remark, and uses
+  the list's saw width for an offcut that isn't on it. What canceling keeps of a job, too.
+- The thresholds of the advice, and that jobs stay in order.
+- Reading the command line and job files, and which spellings are one material.
+- All that's printed, including the labels and the advice in `list` and on a cutting list.
+- That the rack file reads back as it was saved, and that a crash or two commands at once can't
+  half-save or lose a change.
