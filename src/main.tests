@@ -170,6 +170,21 @@ test "a cutting list takes offcuts before new bars, and reserves them" with scen
   })
 }
 
+test "an offcut is found when its section is typed another way" with scenarios {
+  (stocked, typed) = each(
+    ("flat 50mmx10mm", "flat 50mm x 10mm"),
+    ("angle 1½ x 1½", "angle 1½x1½"),
+    ("round Ø25", "round ø25"),
+    ("flat 40x5", "flat\u{a0}40x5"),
+  )
+  in_workshop(() => {
+    _ = output_of("stock E250 '{stocked}' 6000")
+    _ = output_of("add E250 '{stocked}' 5000")
+    write_file("bar.csv", "grade,section,length,quantity\nE250,{typed},900,1")
+    expect output_of("plan h1 bar.csv").contains("1 offcut and 0 new bars")
+  })
+}
+
 test "a dry run shows the same list, and saves nothing" with scenarios {
   with_offcuts(() => {
     saved = read_file("rack.json")
