@@ -1,5 +1,6 @@
 // These tests run the real main on a simulated machine.
 import tasks
+import unicode
 import server/scenarios {
   CommandResult, check_all_or_nothing, check_concurrent, read_file, run_command, start_command,
   write_file,
@@ -182,6 +183,75 @@ test "an offcut is found when its section is typed another way" with scenarios {
     _ = output_of("add E250 '{stocked}' 5000")
     write_file("bar.csv", "grade,section,length,quantity\nE250,{typed},900,1")
     expect output_of("plan h1 bar.csv").contains("1 offcut and 0 new bars")
+  })
+}
+
+table Shape | word: Str {
+  flat      | "flat"
+  box       | "box"
+  tube      | "tube ø"
+  gurmukhi  | "ਪੱਤੀ"
+}
+
+table Side   | figure: Str {
+  five       | "5"
+  fifty      | "50"
+  metric     | "50mm"
+  inches     | "2\""
+  fraction   | "1½"
+  eleven_two | "11/2"
+  gurmukhi   | "੫੦"
+}
+
+data Section { shape: Shape, width: Side, depth: Side }
+
+table Gap  | typed: Str {
+  single   | " "
+  double   | "  "
+  no_break | "\u{a0}"
+}
+
+table Times | sign: Str {
+  letter    | "x"
+  cross     | "×"
+  star      | "*"
+}
+
+// One person's way of typing.
+data Habit { is_upper: Bool, gap: Gap, times: Times, gap_before_x: Bool, gap_after_x: Bool }
+
+// The grade and the section.
+fn Habit.types(self, section: Section) -> (Text, Text) {
+  gap = @gap.typed
+  before = if @gap_before_x { gap } else { "" }
+  after = if @gap_after_x { gap } else { "" }
+  grade = "en{gap}8"
+  size = "{section.width.figure}{before}{@times.sign}{after}{section.depth.figure}"
+  typed = "{section.shape.word}{gap}{size}"
+  if @is_upper { (unicode.upper(grade), unicode.upper(typed)) } else { (grade, typed) }
+}
+
+fn Habit.arguments(self, section: Section) -> Text {
+  (grade, typed) = @types(section)
+  "'{grade}' '{typed}'"
+}
+
+test "a job gets an offcut just if it's the same steel, however each person types it" (
+  on_rack: Section,
+  other: Section?,
+  habits: [Habit; 4],
+) with scenarios {
+  wanted = other else on_rack
+  in_workshop(() => {
+    _ = output_of("stock {habits[0].arguments(on_rack)} 6000")
+    _ = output_of("stock {habits[1].arguments(wanted)} 5000")
+    _ = output_of("add {habits[2].arguments(on_rack)} 1000")
+    (grade, section) = habits[3].types(wanted)
+    cells = "{grade},\"{section.replace("\"", "\"\"")}\""
+    write_file("bar.csv", "grade,section,length,quantity\n{cells},900,2")
+    sheet = output_of("plan h1 bar.csv")
+    offcuts = if wanted == on_rack { "1 offcut" } else { "0 offcuts" }
+    expect sheet.contains("{offcuts} and 1 new bar") and sheet.contains("new   5000")
   })
 }
 
