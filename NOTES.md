@@ -24,8 +24,10 @@
   made for squaring a bar's end.
 - A cutting list keeps the saw width and bar lengths that it was made with.
 - A material has to be stocked before it's used, which catches misspellings. Case, extra spaces and
-  the way the x of a size is written are ignored. Nothing else is: 50x10 isn't 10x50, and no grade
-  stands in for another.
+  any spaces beside a section's x are ignored, and the x may be × or *. Nothing else is: 50x10 isn't
+  10x50, and no grade stands in for another.
+- A material is printed as it was first stocked. If a rack file already has two spellings of one
+  steel, they stay apart, each with its own offcuts.
 - A length is at most 100,000 mm, and a row's quantity at most 10,000. More is taken for a typing
   mistake.
 - A job is planned whole or not at all. Its name can't be used again, unless it was canceled with

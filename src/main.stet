@@ -77,9 +77,15 @@ type Labels = List<Text> where it.size > 0
 // An argument or a job's file that can't be understood.
 data BadInput { message: Text }
 
-fn read_material(grade: Str, section: Str) -> Material {
-  Material.read(grade, section)
+fn read_material(rack: Rack, grade: Str, section: Str) -> Material {
+  typed = Material.read(grade, section)
     else fail BadInput { message: "a grade or a section can't be blank or have control characters" }
+  rack.as_stocked(typed)
+}
+
+fn with_stocked_spellings(rack: Rack, take needs: List<Need>) -> List<Need> {
+  for edit need in needs { need.piece.material = rack.as_stocked(need.piece.material) }
+  needs
 }
 
 fn read_label(text: Str) -> Label {
@@ -165,13 +171,13 @@ fn run(path: Path, command: Command) -> Text {
       printout.setup(rack)
     })
     :stock(grade, section, length) => rack_file.change(path, (edit rack) => {
-      material = read_material(grade, section)
+      material = read_material(rack, grade, section)
       rack.set_stock(material, length)
       "New bars of {material} are {length} mm long.\n"
     })
     :setup => printout.setup(rack_file.load(path))
     :add(grade, section, lengths) => rack_file.change(path, (edit rack) => {
-      material = read_material(grade, section)
+      material = read_material(rack, grade, section)
       labels = lengths.map(length => rack.add(material, length))
       printout.labels(rack, labels)
     })
@@ -193,7 +199,7 @@ fn run(path: Path, command: Command) -> Text {
     :plan(name, file, options) => {
       needs = file.map(named => read_job(named))
       change_or_try(path, options.dry_run, (edit rack) => {
-        if needs is some(rows) { rack.add_job(name, rows) }
+        if needs is some(rows) { rack.add_job(name, with_stocked_spellings(rack, rows)) }
         rack.plan(name)
         printout.job_sheet(rack, name)
       })

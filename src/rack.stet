@@ -197,6 +197,19 @@ pub fn Rack.set_stock(edit self, material: Material, length: Length) {
   @stock[material] = length
 }
 
+// The stock's own spelling of a typed material, if it has one. An exact match comes first, since
+// a rack file may hold two spellings, each with offcuts.
+pub fn Rack.as_stocked(self, typed: Material) -> Material {
+  if @stock.has(typed) { return typed }
+
+  key = typed.key()
+  for material, _ in @stock {
+    if material.key() == key { return material }
+  }
+
+  typed
+}
+
 // A material has to be stocked before it's used, so that a misspelling can't hide its offcuts.
 pub fn Rack.new_bar_length(self, material: Material) -> Length {
   @stock.get(material) else fail Refusal.unknown_material(material)

@@ -22,6 +22,13 @@ test "an offcut of a material that isn't stocked is refused" {
   expect rack.add(Material { ..flat(), grade: "E205" }, 900) fails :unknown_material(_)
 }
 
+test "each of two stocked spellings can still be named" {
+  var rack = stocked_rack()
+  twins = ["round Ø25", "round ø25"].map(section => Material { ..flat(), section })
+  for material in twins { rack.set_stock(material, 6000) }
+  expect twins.map(material => rack.as_stocked(material)) == twins
+}
+
 fn needs_of(material: Material, length: Length, quantity: job.Quantity) -> List<Need> {
   [Need { part: "", piece: Piece { material, length }, quantity, cut: 0 }]
 }

@@ -32,14 +32,20 @@ pub Material is Shown {
   fn text(self) -> Text { "{@grade} {@section}" }
 }
 
-// Makes one Material of the ways that people type the same steel, such as "e250", "Flat 50 X 10"
-// and "E250", "flat 50x10".
+// Tidies a typed material for printing, so that "e250", "Flat 50 X 10" becomes E250 flat 50x10.
 pub fn Material.read(grade: Str, section: Str) -> Material? {
   Material {
     grade: try Name.of(single_spaced(grade).upper_ascii()),
     section: try Name.of(section_spelling(section)),
   }
 }
+
+// What all spellings of one steel have in common. It's for comparing, and is never saved or shown.
+pub fn Material.key(self) -> (Text, Text) {
+  (words_key(@grade), words_key(@section).replace(" x", "x").replace("x ", "x"))
+}
+
+fn words_key(text: Str) -> Text { unicode.name_key(unicode.words(text).join(" ")) }
 
 fn single_spaced(text: Str) -> Text { unicode.trim(text).words().list().join(" ") }
 
