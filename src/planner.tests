@@ -38,6 +38,13 @@ test "of lists that take the same steel, the one with the longest leftovers is c
   expect planned([1003], [600, 500, 500]) == "R1 [500, 500], new [600]"
 }
 
+test "a piece that fits a new bar doesn't crowd out those that only fit an offcut" {
+  pieces: List<Length> = [2700, 1700, 1700, 1700, 1000]
+  cuttings = plan(supply_of([3800, 4500], 1500, 3), batches_of(pieces))
+  expect cuttings.map(cutting => (cutting.label, copy cutting.bar.pieces))
+    == [(1, [1700, 1700]), (2, [2700, 1700]), (none, [1000])]
+}
+
 // Short lengths make exact fits and near misses common.
 type Short = Int where 1 <= it <= 40
 type Narrow = Int where 0 <= it <= 4
