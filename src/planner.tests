@@ -49,13 +49,8 @@ test "a piece that fits a new bar doesn't crowd out those that only fit an offcu
 type Short = Int where 1 <= it <= 40
 type Narrow = Int where 0 <= it <= 4
 
-test "each piece is planned once, and none is on a new bar if an offcut has room for it" (
-  offcuts: List<Short>,
-  pieces: List<Short>,
-  saw_width: Narrow,
-) {
-  lengths: List<Length> = pieces.map(piece => Length(piece))
-  supply = supply_of(offcuts.map(offcut => Length(offcut)), 40, saw_width)
+// Each piece has to be planned once, and none on a new bar if an offcut has room for it.
+fn expect_sound_list(supply: Supply, lengths: [Length]) {
   cuttings = plan(supply, batches_of(lengths))
   expect cuttings.flat_map(cutting => copy cutting.bar.pieces).sorted() == lengths.sorted()
   expect cuttings.all(cutting => not cutting.bar.pieces.is_empty())
@@ -65,9 +60,39 @@ test "each piece is planned once, and none is on a new bar if an offcut has room
   for offcut in supply.offcuts {
     used = cuttings.filter(cutting => cutting.label == offcut.label)
     expect used.size <= 1 and used.all(cutting => cutting.bar.length == offcut.length)
-    room = offcut.length - used.sum(cutting => cutting.bar.pieces.sum(piece => piece + saw_width))
+    room =
+      offcut.length - used.sum(cutting => cutting.bar.pieces.sum(piece => piece + supply.saw_width))
     expect on_new_bars.all(piece => piece > room)
   }
+}
+
+test "each piece is planned once, and none is on a new bar if an offcut has room for it" (
+  offcuts: List<Short>,
+  pieces: List<Short>,
+  saw_width: Narrow,
+) {
+  supply = supply_of(offcuts.map(offcut => Length(offcut)), 40, saw_width)
+  expect_sound_list(supply, pieces.map(piece => Length(piece)))
+}
+
+// An offcut that's made by joining pieces end to end, so it's known that they can be cut from it.
+data Joined { first: Short, others: [Short?; 2], slack: Narrow }
+
+test "a job that can be cut is planned, however short the new bars are" (
+  joined: [Joined; 4],
+  new_bar_length: Short,
+  for_new_bars: List<Short>,
+  saw_width: Narrow,
+) {
+  var pieces = for_new_bars.map(piece => Length(min(piece, new_bar_length)))
+  var offcuts = List<Length>()
+  for offcut in joined {
+    lengths = [Length(offcut.first)] + offcut.others.filter_map(other => Length(try other))
+    offcuts.push(lengths.sum() + (lengths.size - 1) * saw_width + offcut.slack)
+    pieces.extend(lengths)
+  }
+
+  expect_sound_list(supply_of(offcuts, new_bar_length, saw_width), pieces)
 }
 
 // The usual method by hand: each piece, longest first, goes on the first bar that has room.
