@@ -32,7 +32,10 @@
   mistake.
 - A job is planned whole or not at all. Its name can't be used again, unless it was canceled with
   nothing cut.
-- Lists are ranked by fewest new bars, then least steel taken, then longest leftovers.
+- A piece that's longer than a new bar has to come from an offcut. If the search for a way to place
+  all such pieces finds none in a fraction of a second, the job is refused.
+- A few lists are tried, and ranked by fewest new bars, then least steel taken, then longest
+  leftovers.
 - A piece counts only at its exact length, from whichever bar it came. Any other sound piece is a
   leftover, and gets advice like one. A spoiled piece is always scrap.
 - An offcut that's cut loses its label, and its leftovers get new ones. One that's measured or left

@@ -1,6 +1,7 @@
 // Chooses which bars one material's pieces are cut from.
 import ./bar { Bar }
 import ./cutting_list { Cutting }
+import ./fitting
 import ./packing { Batch, Style }
 import ./steel { Label, Length, Material, SawWidth }
 
@@ -17,13 +18,35 @@ pub data Supply {
 // A piece that's longer than a new bar, and that no offcut is left for.
 pub data TooLong { material: Material, length: Length, new_bar_length: Length }
 
-// Tries each style of packing on the offcuts, and each on the new bars, and returns the cheapest.
-// That's a good list, though not always the best possible.
+// Returns a good list, though not always the best possible.
 pub fn plan(supply: Supply, batches: [Batch]) -> List<Cutting> {
+  cheapest(supply, Map(), batches) catch too_long {
+    // Pieces that only an offcut can supply may have been crowded out, so they choose first.
+    long = batches.filter(batch => batch.length > supply.new_bar_length)
+    rest = batches.filter(batch => batch.length <= supply.new_bar_length)
+    cheapest(supply, place_long_pieces(supply, long) else fail too_long, rest)
+  }
+}
+
+// Finds an offcut for each of the pieces that are longer than a new bar.
+fn place_long_pieces(supply: Supply, long: [Batch]) -> Map<Label, List<Length>>? {
+  offcuts = shortest_first(supply.offcuts.filter(offcut => offcut.length > supply.new_bar_length))
+  pieces =
+    long.sorted_by(batch => -batch.length).flat_map(batch => List.filled(batch.count, batch.length))
+  fitted = try fitting.fit_all(offcuts.map(offcut => offcut.length), pieces, supply.saw_width)
+
+  var placed = Map<Label, List<Length>>()
+  for at, offcut in offcuts { placed[offcut.label] = fitted[at] }
+  placed
+}
+
+// Tries each style of packing on the offcuts, and each on the new bars. `placed` has the pieces
+// that some offcuts have been given already.
+fn cheapest(supply: Supply, placed: Map<Label, List<Length>>, batches: [Batch]) -> List<Cutting> {
   var candidates = List<List<Cutting>>(), too_long: Length? = none
   for offcut_style in Style.all {
     var wanted = batches.sorted_by(batch => -batch.length)
-    from_rack = fill_offcuts(supply, edit wanted, offcut_style)
+    from_rack = fill_offcuts(supply, placed, edit wanted, offcut_style)
     if wanted.first() is some(longest) and longest.length > supply.new_bar_length {
       too_long = too_long else longest.length
       continue
@@ -49,16 +72,28 @@ fn cost(cuttings: [Cutting]) -> (Int, Int, Int) {
   (new_bars, steel_taken, -cuttings.sum(cutting => cutting.bar.leftover * cutting.bar.leftover))
 }
 
-// Goes from the shortest offcut up, which saves the long ones for long pieces.
-fn fill_offcuts(supply: Supply, edit wanted: List<Batch>, style: Style) -> List<Cutting> {
+// Going from the shortest offcut up saves the long ones for long pieces.
+fn shortest_first(offcuts: [FreeOffcut]) -> List<FreeOffcut> {
+  offcuts.sorted_by(offcut => (offcut.length, offcut.label))
+}
+
+fn fill_offcuts(
+  supply: Supply,
+  placed: Map<Label, List<Length>>,
+  edit wanted: List<Batch>,
+  style: Style,
+) -> List<Cutting> {
   var cuttings = List<Cutting>()
-  for offcut in supply.offcuts.sorted_by(offcut => (offcut.length, offcut.label)) {
-    shortest = wanted.last() else break
-    if shortest.length > offcut.length { continue }
-    cuttings.push(Cutting {
-      label: offcut.label,
-      bar: fill(supply, offcut.length, edit wanted, style),
-    })
+  for offcut in shortest_first(supply.offcuts) {
+    var pieces: List<Length> = placed.get(offcut.label) else []
+    room = offcut.length - pieces.sum(piece => piece + supply.saw_width)
+    if wanted.last() is some(shortest) and shortest.length <= room {
+      pieces.append(packing.take_pieces(edit wanted, room, supply.saw_width, style))
+    }
+
+    if not pieces.is_empty() {
+      cuttings.push(Cutting { label: offcut.label, bar: sawn(supply, offcut.length, pieces) })
+    }
   }
 
   cuttings
@@ -69,16 +104,13 @@ fn fill_new_bars(supply: Supply, take wanted: List<Batch>, style: Style) -> List
 
   var cuttings = List<Cutting>()
   while not wanted.is_empty() {
-    cuttings.push(Cutting {
-      label: none,
-      bar: fill(supply, supply.new_bar_length, edit wanted, style),
-    })
+    pieces = packing.take_pieces(edit wanted, supply.new_bar_length, supply.saw_width, style)
+    cuttings.push(Cutting { label: none, bar: sawn(supply, supply.new_bar_length, pieces) })
   }
 
   cuttings
 }
 
-fn fill(supply: Supply, length: Length, edit wanted: List<Batch>, style: Style) -> Bar {
-  pieces = packing.take_pieces(edit wanted, length, supply.saw_width, style)
+fn sawn(supply: Supply, length: Length, pieces: [Length]) -> Bar {
   Bar.sawn(supply.material, length, supply.saw_width, pieces) else panic("the pieces had room")
 }

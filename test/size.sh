@@ -40,5 +40,17 @@ awk 'BEGIN { for (n = 0; n < 20; n++) print "E250,flat," 50 + n * 97 ",10000" }'
   run_job largest-quantities 200000
 printf 'E250,coil,%s,10000\n' 1 33333 100000 | run_job longest-bars 30000
 
+# Sixty long offcuts hold two of these pieces each, so the search for a place for all has to give up.
+"$PROGRAM" stock E250 short 1000 > out
+"$PROGRAM" add E250 short $(awk 'BEGIN { for (n = 0; n < 60; n++) print 5000 + n }') > out
+awk 'BEGIN {
+  print "grade,section,length,quantity"
+  for (n = 0; n < 121; n++) print "E250,short," 2000 + n ",1"
+}' > job.csv
+code=0
+"$PROGRAM" plan one-too-many job.csv 2> err || code=$?
+[ "$code" = 1 ]
+grep -qF 'no free offcut is left' err
+
 "$PROGRAM" list > out
 "$PROGRAM" labels > out
