@@ -436,6 +436,23 @@ test "canceling a job that's partly cut keeps what was cut on record" with scena
   })
 }
 
+test "a canceled job whose pieces were all miscut still has its leftovers and its name"
+    with scenarios {
+  in_workshop(() => {
+    write_file("bar.csv", "grade,section,length,quantity\nE250,flat 50x10,1200,2")
+    _ = output_of("plan h1 bar.csv")
+    _ = output_of("confirm h1 --cut 1=2x1150")
+    _ = output_of("cancel h1")
+    expect output_of("labels --job h1").count("from h1") == 3
+    expect_prints("jobs", "Job  Pieces  Cut  Status\nh1        0    0  finished")
+    expect_refused(
+      "plan h1 bar.csv",
+      1,
+      "there's a job called h1 already: leave out the file to plan what it still needs, or name a new job",
+    )
+  })
+}
+
 test "a confirmation with a bad remark records nothing" with scenarios {
   with_harrow_planned(() => {
     expect_refused(
