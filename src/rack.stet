@@ -107,6 +107,13 @@ pub type Rack {
     }
   }
 
+  // Rule 7: a job isn't forgotten while a label on the rack names it.
+  claim every method {
+    every _, offcut in @offcuts {
+      if offcut.from_job is some(name) and (old @jobs).has(name) { @jobs.has(name) }
+    }
+  }
+
   // Rule 4. It can't be a plain claim, since a reader can't test one about every piece. So
   // rack_file tests it on loading, by `mismatched_job`, and every change has to keep it.
   claim every method {
