@@ -31,7 +31,7 @@
 - A length is at most 100,000 mm, and a row's quantity at most 10,000. More is taken for a typing
   mistake.
 - A job is planned whole or not at all. Its name can't be used again, unless it was canceled with
-  nothing cut.
+  no good piece cut and no leftover on the rack.
 - A piece that's longer than a new bar has to come from an offcut. If the search for a way to place
   all such pieces finds none in a fraction of a second, the job is refused.
 - A few lists are tried, and ranked by fewest new bars, then least steel taken, then longest

@@ -494,7 +494,8 @@ pub fn Rack.record_cut(edit self, name: Name, cutting: Cutting, ruined: [Length]
   delivery.deliver(edit @jobs[name].needs, cutting.bar, ruined)
 }
 
-// Gives up the pieces that haven't been cut. A job that had none cut is forgotten.
+// Gives up the pieces that haven't been cut. A job is forgotten if it has no good pieces and no
+// leftovers on the rack.
 pub fn Rack.cancel(edit self, name: Name) {
   claim succeeds
     == ((old @jobs).get(name) is some(entry) and entry.needs.any(need => need.cut < need.quantity))
@@ -504,7 +505,7 @@ pub fn Rack.cancel(edit self, name: Name) {
   if @job(name).stage() == :planned { @release(name) }
   @check_stage(name, :waiting)
   needs = job.cut_so_far(@jobs[name].needs)
-  if needs.is_empty() {
+  if needs.is_empty() and @offcuts.all((_, offcut) => offcut.from_job != name) {
     @jobs.retain((other, _) => other != name)
   } else {
     @jobs[name].needs = needs
