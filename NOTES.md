@@ -7,6 +7,18 @@
 - **Should an offcut be used even when a new bar that's needed anyway has room for the piece?** It
   is, since the spec puts offcuts before new bars.
 - **What prints the labels?** No printer is named, so they're plain text on standard output.
+- **Should a cutting list have a number to confirm it by?** It has none. If a job is released and
+  planned again while the cutter still works from the old sheet, `confirm` records the new list.
+- **Should a confirmation be undoable, or refuse unlikely lengths?** It's neither. `--cut 1=450x4`,
+  typed for `4x450`, records 450 pieces of 4 mm, and labels an end of 2850 mm that's really 4188.
+- **Should the cutter be warned before scrapping steel that a waiting job could use?** There's no
+  warning for `--scrap`, or for a spoiled piece, even one of 4 m.
+- **What if the cutter cuts an offcut that another job holds?** It can't be confirmed until that job
+  is released, and that job then needs a new list.
+- **Should a new saw width apply to lists that are out?** It doesn't, so after ten cuts with a blade
+  that's 2 mm wider, the label is 20 mm too long until the offcut is measured.
+- **Is a slower search for the fewest new bars wanted?** Now and then a list calls for one too many.
+- **Are `Harrow-1` and `harrow-1` one job?** They're two. A job's name is taken exactly as typed.
 
 ## Rules that must always hold
 1. Pieces, saw losses and leftovers add up to each bar's length, in whole millimeters.

@@ -89,6 +89,9 @@ A leftover is kept if any of these is true, and otherwise it's scrap:
 
 ## What's proved, and what's tested
 
+The proofs are about the changes that can be made to the rack. That each command makes the right
+change, and saves what it made, is only tested.
+
 Proved:
 - Pieces, saw losses and leftovers add up to each bar's length, both as planned and as confirmed.
 - A confirmation accounts for each listed bar once, or leaves it uncut. The rack then gains exactly
@@ -99,12 +102,12 @@ Proved:
 - The planner is offered every free offcut of a material, and no other.
 - A piece that's been cut only counts toward a need of its own grade, section and length, and a job
   is only finished when all of its needs are met or canceled.
-- A confirmation scraps nothing that any waiting job could use, unless the cutter asked to scrap
-  that end, or reported a spoiled piece of that length on that bar. The advice is never to scrap a
-  longer leftover than one that it would keep.
+- A confirmation scraps nothing that a job waiting for a cutting list could use, unless the cutter
+  asked to scrap that end, or reported a spoiled piece of that length on that bar. The advice is
+  never to keep one leftover and scrap a longer one of the same steel.
 - Adding, measuring or removing an offcut changes no other offcut and no job. Planning, releasing or
   canceling a job changes no other job, and of the offcuts only which ones that job holds.
-- A label's number is never given out twice.
+- A rack never gives out a label's number twice, or forgets a job while its leftovers are there.
 - A command saves at most once, by replacing the rack file whole, and a change only succeeds if that
   save did. `--dry-run` and the commands that only show things write no file.
 
@@ -116,13 +119,15 @@ Checked on every call, since neither the planner nor a rack file can be taken on
   what its job lacks. It's proved that no command makes a rack like that from one that passed.
 
 Only tested:
-- That the planner finds a list that passes those checks, and that a true confirmation is accepted.
-  The lists also need no more new bars than cutting the longest piece first would. They aren't always
-  the fewest possible.
-- That a confirmation takes the pieces from the list or from `--cut`, heeds every remark, and uses
-  the list's saw width for an offcut that isn't on it. What canceling keeps of a job, too.
+- That the planner finds a list that passes those checks. It needs no more new bars than cutting the
+  longest piece first would, starting from the shortest offcut. That isn't always the fewest.
+- That a true confirmation is accepted, takes the pieces from the list or from `--cut`, and heeds
+  every remark. So too that every sound piece that the job lacks is counted, and no spoiled one.
+- That an offcut that isn't on the list is cut with the list's saw width.
+- Which of a job's pieces stay on record when it's canceled.
 - The thresholds of the advice, and that jobs stay in order.
 - Reading the command line and job files, and which spellings are one material.
 - All that's printed, including the labels and the advice in `list` and on a cutting list.
-- That the rack file reads back as it was saved, and that a crash or two commands at once can't
-  half-save or lose a change.
+- That the rack file reads back as it was saved, and that `init` never replaces one.
+- That a refused command saves nothing, and that a crash or two commands at once can't half-save or
+  lose a change.
