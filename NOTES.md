@@ -16,6 +16,7 @@
 6. I'm never told to scrap a sound leftover that a waiting job could use.
 7. The rack never forgets: a label's number is used once, and a crash, a refused command or two
    people working at once can't lose or half-save a change.
+8. A cutting list's number is never used twice.
 
 ## Other rules
 - Each piece costs one saw cut, but a bar's last cut may be partial or not needed. No allowance is

@@ -18,7 +18,9 @@ It's all kept in `rack.json` in the current folder, or in the file that `--rack`
     offcuts add EN8 "round 25" 700
 
 A job is a CSV file with the columns `grade`, `section`, `length`, `quantity` and, if you like,
-`part`. Planning it prints a cutting list, and reserves the offcuts on that list.
+`part`. Planning it prints a cutting list, and reserves the offcuts on that list. Lists are numbered
+from 1 through the whole rack, so this one is headed `Cutting list 1 for harrow-1`. A dry run's list
+has no number, and nor has one that was already out before lists were numbered.
 
     offcuts plan harrow-1 examples/harrow.csv
 

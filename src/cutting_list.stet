@@ -3,6 +3,9 @@ import ./bar { Bar }
 import ./job { Need, Piece, uncut_count }
 import ./steel { Label, Length, Material }
 
+// The number at the head of a cutting list, which tells its sheet from any other.
+pub type ListNumber = Int where it >= 1
+
 // One bar of a cutting list. It's a new bar if it has no label.
 pub data Cutting { label: Label?, bar: Bar }
 

@@ -201,7 +201,7 @@ fn run(path: Path, command: Command) -> Text {
       change_or_try(path, options.dry_run, (edit rack) => {
         if needs is some(rows) { rack.add_job(name, with_stocked_spellings(rack, rows)) }
         rack.plan(name)
-        printout.job_sheet(rack, name)
+        printout.job_sheet(rack, name, options.dry_run)
       })
     }
     :confirm(name, options) => change_or_try(path, options.dry_run, (edit rack) => {

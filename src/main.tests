@@ -141,7 +141,7 @@ fn with_offcuts(scene: fn()) {
 test "a cutting list takes offcuts before new bars, and reserves them" with scenarios {
   with_offcuts(() => {
     sheet = """
-      Cutting list for h1
+      Cutting list 1 for h1
 
       Part   Material           mm  Needed  To cut
       frame  E250 flat 50x10  1200       6       6
@@ -260,8 +260,8 @@ test "a dry run shows the same list, and saves nothing" with scenarios {
     saved = read_file("rack.json")
     preview = output_of("plan h1 harrow.csv --dry-run")
     expect read_file("rack.json") == saved
-    expect preview
-      == "DRY RUN: nothing has been saved or reserved.\n\n" + output_of("plan h1 harrow.csv")
+    sheet = output_of("plan h1 harrow.csv").replace("Cutting list 1 for", "Cutting list for")
+    expect preview == "DRY RUN: nothing has been saved or reserved.\n\n{sheet}"
   })
 }
 
@@ -273,7 +273,7 @@ test "releasing and canceling free a job's offcuts" with scenarios {
     _ = output_of("release h1")
     expect output_of("list").count("keep: a waiting job needs it") == 3
     expect_prints("jobs", "Job  Pieces  Cut  Status\nh1       16    0  waiting")
-    expect output_of("plan h1") == sheet
+    expect output_of("plan h1") == sheet.replace("Cutting list 1 for", "Cutting list 2 for")
     _ = output_of("cancel h1")
     expect output_of("list") == listing
     expect_prints("jobs", "There are no jobs yet.")
@@ -497,6 +497,9 @@ test "of six jobs that are planned at once, one gets the offcut and all are save
     sheets = tasks.map([2, 3, 4, 5, 6, 7], number => output_of("plan h{number} harrow.csv"))
     expect sheets.count(sheet => sheet.contains("R4")) == 1
     expect output_of("jobs").count("planned") == 7
+    for number in 2..=7 {
+      expect sheets.count(sheet => sheet.contains("list {number} for")) == 1
+    }
   })
 }
 
@@ -524,6 +527,7 @@ test "a rack file that was edited to break a rule is refused" with scenarios {
       (`"leftover":47`, `"leftover":48`),
       (`"job":"h1"`, `"job":"h2"`),
       (`"label":2`, `"label":1`),
+      (`"next_list":2`, `"next_list":1`),
     )
     expect saved.contains(was)
     write_file("rack.json", saved.replace(was, now))
@@ -578,11 +582,50 @@ test "a rack file that was edited to use up the labels or drop a material is ref
     saved = read_file("rack.json") else panic("the rack was saved")
     write_file("rack.json", saved.replace(`"next_label":1`, `"next_label":9223372036854775807`))
     expect_refused("add EN8 'round 25' 500", 1, "the rack file has no label numbers left")
+    write_file("rack.json", saved.replace(`"next_list":2`, `"next_list":9223372036854775807`))
+    expect_refused("plan h2 harrow.csv", 1, "the rack file has no list numbers left")
     write_file("rack.json", saved.replace(`"round 25"},5000`, `"round 32"},5000`))
     expect_refused(
       "confirm h1",
       1,
       "EN8 round 25 isn't stocked: check its spelling with `offcuts setup`, or add it with `offcuts stock`",
     )
+  })
+}
+
+fn heading_of(command: Str) -> Text { output_of(command).lines()[0] }
+
+test "lists are numbered through the whole rack, and only those that are saved" with scenarios {
+  in_workshop(() => {
+    write_file("long.csv", "{harrow}\naxle,EN8,round 25,5001,1")
+    expect heading_of("plan h1 harrow.csv") == "Cutting list 1 for h1"
+    expect output_of("plan h2 harrow.csv --dry-run").contains("\nCutting list for h2\n")
+    expect run_command("plan h2 long.csv").exit_code == 1
+    expect heading_of("plan h2 harrow.csv") == "Cutting list 2 for h2"
+    _ = output_of("cancel h2")
+    expect heading_of("plan h2 harrow.csv") == "Cutting list 3 for h2"
+    expect heading_of("show h1") == "Cutting list 1 for h1"
+    _ = output_of("confirm h1 --cut 1=none")
+    expect heading_of("plan h1") == "Cutting list 4 for h1"
+  })
+}
+
+// This was saved before lists had numbers. Job a has 4x450 on a new bar, and R1 is free.
+const unnumbered_rack = `{"saw_width":3,"stock":[[{"grade":"E250","section":"flat 50x10"},6000]],"offcuts":[[1,{"material":{"grade":"E250","section":"flat 50x10"},"length":2000}]],"next_label":2,"jobs":{"a":{"needs":[{"part":"","piece":{"material":{"grade":"E250","section":"flat 50x10"},"length":450},"quantity":4,"cut":0}],"cuttings":[{"bar":{"material":{"grade":"E250","section":"flat 50x10"},"length":6000,"saw_width":3,"pieces":[450,450,450,450],"saw_loss":12,"leftover":4188}}]}}}`
+
+const spacers = "grade,section,length,quantity\nE250,flat 50x10,50,100\n"
+
+fn with_unnumbered_list(scene: fn()) {
+  scenarios.run(main, autostart: false, files: [("rack.json", unnumbered_rack)], () => {
+    write_file("spacers.csv", spacers)
+    scene()
+  })
+}
+
+test "a list in an older rack file stays without a number, and can be confirmed" with scenarios {
+  with_unnumbered_list(() => {
+    expect heading_of("plan b spacers.csv") == "Cutting list 1 for b"
+    expect heading_of("show a") == "Cutting list for a"
+    expect output_of("confirm a").contains("| R2   4188 mm\n")
   })
 }

@@ -10,6 +10,7 @@ pub fn refusal(reason: rack.Refusal) -> Text {
     :unknown_offcut(label) => "R{label} isn't on the rack"
     :reserved(label, job) => "R{label} is reserved for {job}: confirm or release that job first"
     :out_of_labels => "the rack file has no label numbers left"
+    :out_of_list_numbers => "the rack file has no list numbers left"
     :unknown_job(job) => "there's no job called {job}"
     :job_exists(job) => "there's a job called {job} already: leave out the file to plan what it still needs, or name a new job"
     :wrong_stage(job, :waiting) => "{job} has no cutting list: make one with `offcuts plan`"

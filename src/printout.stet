@@ -84,14 +84,22 @@ pub fn jobs(rack: Rack) -> Text {
   unicode.format_table(rows, [:left, :right, :right])
 }
 
-// A job's pieces, and its cutting list if it has one.
-pub fn job_sheet(rack: Rack, name: Name) -> Text {
+// A job's pieces, and its cutting list if it has one. A dry run's list shows no number, since the
+// next list that's saved will take it.
+pub fn job_sheet(rack: Rack, name: Name, is_dry_run: Bool = false) -> Text {
   entry = rack.job(name)
   match entry.stage() {
     :finished => "{name} is finished.\n\n{parts(entry.needs)}"
     :waiting => "{name} is waiting for a cutting list.\n\n{parts(entry.needs)}"
-    :planned =>
-      "Cutting list for {name}\n\n{parts(entry.needs)}{cutting_tables(rack, entry)}\n{reminder}"
+    :planned => {
+      title = if entry.list_number is some(number) and not is_dry_run {
+        "Cutting list {number}"
+      } else {
+        "Cutting list"
+      }
+
+      "{title} for {name}\n\n{parts(entry.needs)}{cutting_tables(rack, entry)}\n{reminder}"
+    }
   }
 }
 

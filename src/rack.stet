@@ -1,6 +1,6 @@
 // All that the workshop remembers, and every way to change it.
 import json { Json }
-import ./cutting_list { Cutting, listed_count, none_would_fit }
+import ./cutting_list { Cutting, ListNumber, listed_count, none_would_fit }
 import ./delivery { Delivery }
 import ./job { Need, Piece, uncut_count }
 import ./packing { Batch }
@@ -24,8 +24,9 @@ pub spec fn freed_from(offcut: Offcut, name: Name) -> Offcut {
   if is_held_by(offcut, name) { freed(offcut) } else { offcut }
 }
 
-// `cuttings` is the cutting list that's out at the saw, and is empty if there isn't one.
-pub data Job { needs: List<Need>, cuttings: List<Cutting> }
+// `cuttings` is the cutting list that's out at the saw, and is empty if there isn't one. A list
+// has a number, unless it's from a rack file that was saved before lists were numbered.
+pub data Job { needs: List<Need>, cuttings: List<Cutting>, list_number: ListNumber? = none }
 
 // Rules 3 and 4: a cutting list has as many of each material and length as its job lacks.
 spec fn is_listed_exactly(entry: Job) -> Bool {
@@ -36,6 +37,14 @@ spec fn is_listed_exactly(entry: Job) -> Bool {
 
 pub spec fn lists_are_exact(jobs: Map<Name, Job>) -> Bool {
   every _, entry in jobs { is_listed_exactly(entry) }
+}
+
+spec fn list_numbers_differ(jobs: Map<Name, Job>) -> Bool {
+  every name, entry in jobs {
+    every other_name, other in jobs {
+      name == other_name or entry.list_number is none or entry.list_number != other.list_number
+    }
+  }
 }
 
 pub type Stage = waiting | planned | finished
@@ -56,6 +65,7 @@ pub type Rack {
   pub readonly next_label: Label,
   // Oldest first.
   pub readonly jobs: Map<Name, Job>,
+  pub readonly next_list: ListNumber = 1,
 }
   // Rules 1 to 3: an offcut on a cutting list is on the rack, reserved for that one place, and of
   // the material and length that the list says.
@@ -120,6 +130,28 @@ pub type Rack {
     if lists_are_exact(old @jobs) { lists_are_exact(@jobs) }
   }
 
+  // Rule 8: only a list that's out has a number, and it isn't one that's still to be given.
+  claim every _, entry in @jobs {
+    if entry.list_number is some(number) { number < @next_list and not entry.cuttings.is_empty() }
+  }
+
+  claim every method { @next_list >= old @next_list }
+
+  // A number stays with the same job and bars, and one that has been given out never comes back.
+  claim every method {
+    every name, entry in @jobs {
+      if entry.list_number is some(number) and number < old @next_list {
+        (old @jobs).get(name) is some(was)
+          and was.list_number == number
+          and was.cuttings == entry.cuttings
+      }
+    }
+  }
+
+  claim every method {
+    if list_numbers_differ(old @jobs) { list_numbers_differ(@jobs) }
+  }
+
 pub Rack is Json { is_saved = true }
 
 pub type Refusal =
@@ -127,6 +159,7 @@ pub type Refusal =
   | unknown_offcut(Label)
   | reserved(label: Label, job: Name)
   | out_of_labels
+  | out_of_list_numbers
   | unknown_job(Name)
   | job_exists(Name)
   | wrong_stage(job: Name, stage: Stage)
@@ -318,6 +351,11 @@ pub fn Rack.plan(edit self, name: Name) {
     }
   }
 
+  // Rule 8: the list takes the next number.
+  claim if succeeds {
+    @jobs[name].list_number == old @next_list and @next_list == old @next_list + 1
+  }
+
   // Rule 2: it only takes offcuts that were free.
   claim if succeeds { only_reserves_offcuts(old self, self, name) }
   claim if succeeds { @jobs[name].needs == (old @jobs)[name].needs }
@@ -398,13 +436,15 @@ fn Rack.supply(self, material: Material) -> Supply {
 
 // Gives a job its cutting list. Nothing about the planner is proved, so its choices are checked.
 fn Rack.issue_list(edit self, name: Name, cuttings: [Cutting]) {
-  require @jobs[name].cuttings.is_empty()
-  claim only_reserves_offcuts(old self, self, name)
+  require @jobs[name].cuttings.is_empty() and not cuttings.is_empty()
+  claim if succeeds { only_reserves_offcuts(old self, self, name) }
 
   if not cutting_list.is_exact(cuttings, @jobs[name].needs) {
     panic("the planner lost a piece, or made one up")
   }
 
+  number = @next_list
+  @next_list = number.checked_add(1) else fail Refusal.out_of_list_numbers
   for position, cutting in cuttings {
     invariant every label, _ in old @offcuts { @offcuts.has(label) }
     invariant every label, now in @offcuts {
@@ -441,12 +481,16 @@ fn Rack.issue_list(edit self, name: Name, cuttings: [Cutting]) {
   }
 
   @jobs[name].cuttings = cuttings
+  @jobs[name].list_number = number
 }
 
 // Withdraws a job's cutting list and frees its offcuts. The job waits for another.
 pub fn Rack.release(edit self, name: Name) {
   claim succeeds == ((old @jobs).get(name) is some(entry) and not entry.cuttings.is_empty())
-  claim if succeeds { @jobs.get(name) == Job { ..(old @jobs)[name], cuttings: [] } }
+  claim if succeeds {
+    @jobs.get(name) == Job { ..(old @jobs)[name], cuttings: [], list_number: none }
+  }
+
   claim if succeeds { only_frees_offcuts(old self, self, name) }
   claim same_setup(old self, self) and same_jobs_but(old self, self, name)
 
@@ -465,6 +509,7 @@ pub fn Rack.release(edit self, name: Name) {
   }
 
   @jobs[name].cuttings = []
+  @jobs[name].list_number = none
 }
 
 // Records a bar as cut for a job whose list has been released. An offcut leaves the rack for good.
