@@ -54,7 +54,8 @@ Each confirmation says what to do with every leftover, and prints a label for th
 ## Confirming
 
 A bar that isn't mentioned was cut as listed. A confirmation can't be undone, so to check one first,
-add `--dry-run`, which works with `plan` too.
+add `--dry-run`, which works with `plan` too. Add `--list 7`, with the number on the sheet that was
+cut from, and the confirmation is refused unless that's the job's current list.
 
 | What happened | Add |
 |-|-|

@@ -1,6 +1,6 @@
 // Records a job's work once the cutter has done it.
 import ./advice { is_awaited }
-import ./cutting_list { Cutting }
+import ./cutting_list { Cutting, ListNumber }
 import ./delivery { Delivery }
 import ./job { Piece, uncut_count }
 import ./rack { Rack, freed_from, same_jobs_but, same_setup }
@@ -27,7 +27,10 @@ spec fn cutter_gave_up(leftover: Leftover, account: Account, remarks: [Remark]) 
 }
 
 // The job is finished if every piece was cut. Otherwise it waits for a list for the rest.
-pub fn confirm(edit rack: Rack, name: Name, remarks: [Remark]) -> Confirmation {
+// `list` is the number on the cutter's sheet, if that was given.
+pub fn confirm(edit rack: Rack, name: Name, list: ListNumber?, remarks: [Remark]) -> Confirmation {
+  claim if succeeds and list is not none { (old rack).jobs[name].list_number == list }
+
   // Rule 1, through to the rack. Each account is of a real bar, whose kept leftovers are put there.
   claim if succeeds {
     every account in result.accounts {
@@ -110,6 +113,7 @@ pub fn confirm(edit rack: Rack, name: Name, remarks: [Remark]) -> Confirmation {
 
   claim if succeeds { rack.jobs[name].cuttings.is_empty() }
 
+  rack.check_list(name, list)
   works = work.as_done(rack, name, remarks)
   rack.release(name)
 

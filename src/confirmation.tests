@@ -153,19 +153,19 @@ fn Model.confirm(edit self, edit rack: Rack, name: Name, slips: [Slip], stray: S
     }
 
     if @refusal(label) is some(refusal) {
-      expect confirm(edit rack, name, remarks) fails Refusal(given) and given == refusal
+      expect confirm(edit rack, name, none, remarks) fails Refusal(given) and given == refusal
       return
     }
 
     if pieces[0] > @offcuts[label].length {
-      expect confirm(edit rack, name, remarks) fails work.BadRemark { problem: :too_much, .. }
+      expect confirm(edit rack, name, none, remarks) fails work.BadRemark { problem: :too_much, .. }
       return
     }
 
     sawings.push(Sawing { label, steel: @offcuts[label], pieces, is_spoiled })
   }
 
-  accounts = confirm(edit rack, name, remarks).accounts
+  accounts = confirm(edit rack, name, none, remarks).accounts
   _ = @lists.swap_remove(name)
   for label in lost { _ = @offcuts.swap_remove(label) }
   expect accounts.size == sawings.size

@@ -5,6 +5,7 @@ import cli
 import io
 import system
 import ./confirmation
+import ./cutting_list { ListNumber }
 import ./job { Need }
 import ./job_file
 import ./messages
@@ -51,6 +52,7 @@ data Reprint {
 
 // BAR is a number on the cutting list, or an offcut's label.
 data Confirm {
+  list: ListNumber?,            // the number on the sheet that was cut from
   cut: List<(Text, Text)>,      // what really came off a bar, as in 2=3x1200+1150 or 2=none
   spoiled: List<(Text, Text)>,  // which of a bar's pieces are ruined, as in 2=1200
   missing: List<Text>,          // an offcut that wasn't on the rack
@@ -60,6 +62,7 @@ data Confirm {
 }
 
 Confirm is cli.Cli {
+  list as "--list N"
   cut as "--cut BAR=LENGTHS"
   spoiled as "--spoiled BAR=LENGTHS"
   missing as "--missing BAR"
@@ -205,7 +208,7 @@ fn run(path: Path, command: Command) -> Text {
       })
     }
     :confirm(name, options) => change_or_try(path, options.dry_run, (edit rack) => {
-      outcome = confirmation.confirm(edit rack, name, read_remarks(options))
+      outcome = confirmation.confirm(edit rack, name, options.list, read_remarks(options))
       labels = if options.dry_run { "" } else { printout.new_labels(rack, outcome.accounts) }
       printout.confirmed(rack, name, outcome) + labels
     })

@@ -629,3 +629,39 @@ test "a list in an older rack file stays without a number, and can be confirmed"
     expect output_of("confirm a").contains("| R2   4188 mm\n")
   })
 }
+
+fn wrong_list(number: Int, reason: Str) -> Text {
+  "list {number} can't be confirmed, since {reason}: check the job with `offcuts show`"
+}
+
+test "--list has to be the number of that job's current list" with scenarios {
+  with_harrow_planned(() => {
+    confirm = each("confirm", "confirm --dry-run")
+    _ = output_of("plan h2 harrow.csv")
+    for number in [2, 3] {
+      message = wrong_list(number, "h1 has a different cutting list now")
+      expect_refused("{confirm} h1 --list {number}", 1, message)
+    }
+
+    _ = output_of("confirm h1 --list 1 --cut 1=none")
+    expect_refused("{confirm} h1 --list 1", 1, wrong_list(1, "h1 has no cutting list"))
+    expect output_of("confirm h2 --list 2").contains("h2 is finished.")
+    expect_refused("{confirm} h2 --list 2", 1, wrong_list(2, "h2 is finished"))
+    expect_refused("{confirm} h3 --list 2", 1, wrong_list(2, "there's no job called h3"))
+  })
+}
+
+test "no number names a list that has none" with scenarios {
+  with_unnumbered_list(() => {
+    expect_refused("confirm a --list 1", 1, wrong_list(1, "a has a different cutting list now"))
+  })
+}
+
+test "--list takes one whole number from 1 up" with scenarios {
+  with_harrow_planned(() => {
+    saved = read_file("rack.json")
+    number = each("0", "-1", "1.0", "one", "R1", "''", "", "2 --list 1")
+    expect run_command("confirm h1 --list {number}").exit_code == 2
+    expect read_file("rack.json") == saved
+  })
+}

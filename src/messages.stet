@@ -2,6 +2,7 @@
 import ./planner
 import ./rack
 import ./rack_file
+import ./steel { Name }
 import ./work
 
 pub fn refusal(reason: rack.Refusal) -> Text {
@@ -16,6 +17,18 @@ pub fn refusal(reason: rack.Refusal) -> Text {
     :wrong_stage(job, :waiting) => "{job} has no cutting list: make one with `offcuts plan`"
     :wrong_stage(job, :planned) => "{job} has a cutting list already: see it with `offcuts show`"
     :wrong_stage(job, :finished) => "{job} is finished"
+    :wrong_list(job, stage, named) => "list {named} can't be confirmed, since {standing(job, stage)}: check the job with `offcuts show`"
+  }
+}
+
+// This never gives the current list's number, which has to be read from the sheet that was cut
+// from.
+fn standing(job: Name, stage: rack.Stage?) -> Text {
+  match stage {
+    none => "there's no job called {job}"
+    some(:waiting) => "{job} has no cutting list"
+    some(:planned) => "{job} has a different cutting list now"
+    some(:finished) => "{job} is finished"
   }
 }
 

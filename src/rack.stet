@@ -163,6 +163,8 @@ pub type Refusal =
   | unknown_job(Name)
   | job_exists(Name)
   | wrong_stage(job: Name, stage: Stage)
+  // The stage is none if there's no such job.
+  | wrong_list(job: Name, stage: Stage?, named: ListNumber)
 
 // Rule 2, as the workshop would see it broken: one offcut in two places on its cutting lists.
 pub proof fn no_offcut_is_listed_twice(rack: Rack, a: Name, at_a: Size, b: Name, at_b: Size) {
@@ -310,6 +312,13 @@ pub fn Rack.job(self, name: Name) -> read Job {
 pub fn Rack.check_stage(self, name: Name, expected: Stage) {
   stage = @job(name).stage()
   if stage != expected { fail Refusal.wrong_stage(name, stage) }
+}
+
+// Refuses a confirmation that names any list but the one that's out for the job.
+pub fn Rack.check_list(self, name: Name, named: ListNumber?) {
+  number = named else return
+  entry = @jobs.get(name)
+  if entry?.list_number != number { fail Refusal.wrong_list(name, entry?.stage(), number) }
 }
 
 pub fn Rack.add_job(edit self, name: Name, needs: [Need]) {
