@@ -665,3 +665,43 @@ test "--list takes one whole number from 1 up" with scenarios {
     expect read_file("rack.json") == saved
   })
 }
+
+fn list_needed(reason: Str) -> Text {
+  "a list was withdrawn, and {reason}: give --list with the number on the sheet that was cut from"
+}
+
+test "work from a withdrawn sheet isn't recorded as the list that replaced it" with scenarios {
+  with_unnumbered_list(() => {
+    write_file("a.csv", "grade,section,length,quantity\nE250,flat 50x10,450,4")
+    (withdraw, plan_again) = each(("release a", "plan a"), ("cancel a", "plan a a.csv"))
+    _ = output_of(withdraw)
+    expect_prints(plan_again, """
+      Cutting list 1 for a
+
+      Part  Material          mm  Needed  To cut
+            E250 flat 50x10  450       4       4
+
+      E250 flat 50x10: 1 offcut and 0 new bars
+      Bar  Take    mm  Cut    Saw  Left  Advice
+        1  R1    2000  4x450   12   188  scrap: fits 0 of 1 recent job
+
+      Set all leftovers aside until the job is confirmed. The advice may change.
+      """)
+
+    for confirm in ["confirm a", "confirm a --dry-run"] {
+      expect_refused(confirm, 1, list_needed("a has a different cutting list now"))
+    }
+
+    expect heading_of("plan b spacers.csv") == "Cutting list 2 for b"
+    expect_refused("confirm a --list 2", 1, wrong_list(2, "a has a different cutting list now"))
+    expect_prints(
+      "confirm a --list 1",
+      """
+        Bar  Took    mm  Good pieces  Saw  Left  What to do
+          1  R1    2000  4x450         12   188  scrap: fits 1 of 2 recent jobs
+
+        a is finished.
+        """,
+    )
+  })
+}
