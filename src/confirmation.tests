@@ -21,6 +21,11 @@ type Slip = no_slip | cut_short | skipped | spoiled | lost | kept | scrapped
 // The cutter also takes a recent offcut that isn't on the list, and cuts one of the list's lengths.
 data Stray { age: Few, is_spoiled: Bool }
 
+// The number that the cutter gives. A recent one may be withdrawn, confirmed or another job's.
+type Sheet = unnamed | current | recent(Few)
+
+type Event = issued(ListNumber) | withdrawn | confirmed
+
 type Step =
   | add(Steel, Span)
   | measure(Few, Span)
@@ -28,7 +33,7 @@ type Step =
   | saw(Narrow)
   | stock(Steel, Span)
   | order(JobName, (Steel, Span, Few), (Steel, Span, Few))
-  | confirm(JobName, List<Slip>, Stray?)
+  | confirm(JobName, Sheet, List<Slip>, Stray?)
   | release(JobName)
   | cancel(JobName)
 
@@ -51,6 +56,27 @@ type Model {
   owed: Map<Text, List<Piece>> = Map(),
   // The cutting lists that are out, as they were when they were made.
   lists: Map<Text, List<Cutting>> = Map(),
+  lists_issued: Int = 0,
+  // What has happened to each name's lists, even if its job has been forgotten since.
+  history: Map<Text, List<Event>> = Map(),
+}
+
+fn Model.record(edit self, name: Str, event: Event) { @history.get_or_insert(name, []).push(event) }
+
+fn Model.current_list(self, name: Str) -> ListNumber? {
+  :issued(number) = try @history.get(name)?.last() else return none
+  number
+}
+
+// Rule 9: whether there's no doubt that the cutter worked from the list that's out.
+fn Model.may_confirm(self, name: Str, named: ListNumber?) -> Bool {
+  current = @current_list(name) else return false
+  if named is some(number) { return number == current }
+  @history[name].last_where(event => event is not :issued(_)) != :withdrawn
+}
+
+fn Model.withdraw(edit self, name: Str) {
+  if @lists.swap_remove(name) is not none { @record(name, :withdrawn) }
 }
 
 // The label of one of the latest offcuts, which may have left the rack since.
@@ -99,6 +125,8 @@ fn Model.plan(edit self, edit rack: Rack, name: Name) {
   }
 
   @lists[name] = cuttings
+  @lists_issued += 1
+  @record(name, :issued(@lists_issued))
 }
 
 fn Model.shelve(edit self, label: Label, material: Material, length: Length) {
@@ -123,7 +151,37 @@ fn slip_on(bar: Bar, is_offcut: Bool, slip: Slip) -> work.Finding? {
 // One bar as the cutter really cut it. If it's spoiled, that's its first piece.
 data Sawing { label: Label?, steel: Piece, pieces: List<Length>, is_spoiled: Bool }
 
-fn Model.confirm(edit self, edit rack: Rack, name: Name, slips: [Slip], stray: Stray?) {
+// A cutter whose sheet is refused tries again with the current one, if there is one.
+fn Model.hand_in(
+  edit self,
+  edit rack: Rack,
+  name: Name,
+  sheet: Sheet,
+  slips: [Slip],
+  stray: Stray?,
+) {
+  named: ListNumber? = match sheet {
+    :unnamed => none
+    :current => @current_list(name)
+    :recent(age) => max(@lists_issued + 1 - age, 1)
+  }
+
+  if @may_confirm(name, named) { return @confirm(edit rack, name, named, slips, stray) }
+
+  was = copy rack
+  expect confirm(edit rack, name, named, []) fails Refusal(_)
+  expect rack == was
+  if @current_list(name) is some(number) { @confirm(edit rack, name, number, slips, stray) }
+}
+
+fn Model.confirm(
+  edit self,
+  edit rack: Rack,
+  name: Name,
+  named: ListNumber?,
+  slips: [Slip],
+  stray: Stray?,
+) {
   listed = @lists[name]
   saw_width = listed[0].bar.saw_width
   var remarks = List<Remark>(), sawings = List<Sawing>(), lost = List<Label>()
@@ -153,20 +211,25 @@ fn Model.confirm(edit self, edit rack: Rack, name: Name, slips: [Slip], stray: S
     }
 
     if @refusal(label) is some(refusal) {
-      expect confirm(edit rack, name, none, remarks) fails Refusal(given) and given == refusal
+      expect confirm(edit rack, name, named, remarks) fails Refusal(given) and given == refusal
       return
     }
 
     if pieces[0] > @offcuts[label].length {
-      expect confirm(edit rack, name, none, remarks) fails work.BadRemark { problem: :too_much, .. }
+      expect confirm(edit rack, name, named, remarks) fails work.BadRemark {
+        problem: :too_much,
+        ..,
+      }
+
       return
     }
 
     sawings.push(Sawing { label, steel: @offcuts[label], pieces, is_spoiled })
   }
 
-  accounts = confirm(edit rack, name, none, remarks).accounts
+  accounts = confirm(edit rack, name, named, remarks).accounts
   _ = @lists.swap_remove(name)
+  @record(name, :confirmed)
   for label in lost { _ = @offcuts.swap_remove(label) }
   expect accounts.size == sawings.size
   for at, sawing in sawings { @settle(name, sawing, saw_width, accounts[at]) }
@@ -262,16 +325,14 @@ fn Model.take_step(edit self, edit rack: Rack, step: Step) {
 
       if stage_of(rack, id) == :waiting { @plan(edit rack, id.name) }
     }
-    :confirm(id, slips, stray) => if stage_of(rack, id) == :planned {
-      @confirm(edit rack, id.name, slips, stray)
-    }
+    :confirm(id, sheet, slips, stray) => @hand_in(edit rack, id.name, sheet, slips, stray)
     :release(id) => if stage_of(rack, id) == :planned {
       rack.release(id.name)
-      _ = @lists.swap_remove(id.name)
+      @withdraw(id.name)
     }
     :cancel(id) => if stage_of(rack, id) is some(:planned | :waiting) {
       rack.cancel(id.name)
-      _ = @lists.swap_remove(id.name)
+      @withdraw(id.name)
       @owed[id.name] = []
     }
   }
@@ -297,6 +358,7 @@ fn Model.expect_matches(self, rack: Rack) {
   for name, entry in rack.jobs {
     expect (entry.stage() == :finished) == @owed[name].is_empty()
     expect entry.cuttings == (@lists.get(name) else [])
+    expect entry.list_number == @current_list(name)
     var listed = List<Piece>()
     for cutting in entry.cuttings {
       material = cutting.bar.material
@@ -319,7 +381,7 @@ fn Model.add_history(edit self, edit rack: Rack) {
     rack.add_job(name, pieces.map(piece => Need { part: "", piece, quantity: 1, cut: 0 }))
     @owed[name] = pieces
     @plan(edit rack, name)
-    @confirm(edit rack, name, [], none)
+    @confirm(edit rack, name, none, [], none)
   }
 }
 
@@ -339,7 +401,7 @@ test "the rack and the jobs agree with a model after every step" (
   for steel in Steel.all { model.set_stock(edit rack, steel, new_bar) }
   for id in JobName.all {
     if stage_of(rack, id) == :waiting { model.plan(edit rack, id.name) }
-    model.take_step(edit rack, :confirm(id, [], none))
+    model.take_step(edit rack, :confirm(id, :unnamed, [], none))
     model.expect_matches(rack)
   }
 
