@@ -1,8 +1,6 @@
 # Notes
 
 ## Open questions
-- **Should a cutting list have a number to confirm it by?** It has none. If a job is released and
-  planned again while the cutter still works from the old sheet, `confirm` records the new list.
 - **Should a confirmation refuse unlikely lengths?** It doesn't. `--cut 1=450x4`, typed for `4x450`,
   records 450 pieces of 4 mm, and labels an end of 2850 mm that's really 4188.
 
@@ -17,10 +15,16 @@
 7. The rack never forgets: a label's number is used once, and a crash, a refused command or two
    people working at once can't lose or half-save a change.
 8. A cutting list's number is never used twice.
+9. Once a job's list is withdrawn, that name's next confirmation is recorded only if it names the
+   current list, even if the job was forgotten in between.
 
 ## Other rules
 - Each piece costs one saw cut, but a bar's last cut may be partial or not needed. No allowance is
   made for squaring a bar's end.
+- Canceling a job that has no list out withdraws nothing. Nor does a withdrawal count if it was made
+  before lists were numbered.
+- A `--list` that's wrong or needed is reported as that, even if the job is waiting, finished or
+  unknown. Neither message gives the current number. A number too large for 64 bits is a bad argument.
 - Each material has one length of new bar.
 - A cutting list keeps the saw width and bar lengths that it was made with. A new saw width doesn't
   reach lists that are out.

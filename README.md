@@ -67,6 +67,25 @@ cut from, and the confirmation is refused unless that's the job's current list.
 | An offcut wasn't on the rack | `--missing R2` |
 | The cutter disagrees with the advice on a bar's end | `--keep 2` or `--scrap 4` |
 
+### After a list is withdrawn
+
+Once `release` or `cancel` has withdrawn a list, its sheet may still be at the saw. So the next
+confirmation for a job of that name is refused without `--list`, in a dry run too.
+
+A withdrawn list can't be confirmed. If steel was cut from its sheet, record that on the current list:
+1. If the job has no list, plan it. A canceled job needs its file again, and if it's still on
+   record, a new name and a file of just the pieces that it lacked.
+2. `offcuts add` each new bar that was cut, at its full length, to give it a label. If another job
+   now holds an offcut that was cut, release that job.
+3. Confirm with the current list's number. Give `--cut` each label that was cut, with all of its
+   pieces, and `none` for every other bar of the current list that wasn't cut.
+
+Say that the old sheet had 4x450 on a new bar, and list 2 has them on the offcut R1. If the new bar
+is added as R2, this keeps R1 on the rack and labels the real end:
+
+    offcuts add E250 "flat 50x10" 6000
+    offcuts confirm a --list 2 --cut 1=none --cut R2=4x450
+
 ## Other commands
 
 | Command | What it does |

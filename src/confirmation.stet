@@ -29,7 +29,13 @@ spec fn cutter_gave_up(leftover: Leftover, account: Account, remarks: [Remark]) 
 // The job is finished if every piece was cut. Otherwise it waits for a list for the rest.
 // `list` is the number on the cutter's sheet, if that was given.
 pub fn confirm(edit rack: Rack, name: Name, list: ListNumber?, remarks: [Remark]) -> Confirmation {
-  claim if succeeds and list is not none { (old rack).jobs[name].list_number == list }
+  // Rule 9. A confirmation settles its own job's withdrawal, and no other.
+  claim if not (old rack).means_current_list(name, list) { fails and identical(rack, old rack) }
+  claim if succeeds {
+    every other: Name {
+      rack.withdrawn.has(other) == (other != name and (old rack).withdrawn.has(other))
+    }
+  }
 
   // Rule 1, through to the rack. Each account is of a real bar, whose kept leftovers are put there.
   claim if succeeds {
@@ -115,7 +121,7 @@ pub fn confirm(edit rack: Rack, name: Name, list: ListNumber?, remarks: [Remark]
 
   rack.check_list(name, list)
   works = work.as_done(rack, name, remarks)
-  rack.release(name)
+  rack.close_list(name)
 
   uncut = works.filter(done => done.cutting.bar.pieces.is_empty())
   remove_missing(edit rack, uncut)

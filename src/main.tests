@@ -477,6 +477,7 @@ table Change   | arguments: Str {
   measure      | "measure R4 400"
   add          | "add E250 'flat 50x10' 1300"
   release      | "release h1"
+  confirm_list | "confirm h1 --list 1"
   cut_unlisted | "confirm h1 --cut 4=none --cut R4=1200"
 }
 
@@ -703,5 +704,61 @@ test "work from a withdrawn sheet isn't recorded as the list that replaced it" w
         a is finished.
         """,
     )
+  })
+}
+
+test "--list is needed from a withdrawal until that name's next confirmation" with scenarios {
+  with_harrow_planned(() => {
+    _ = output_of("plan h2 harrow.csv")
+    _ = output_of("release h1")
+    expect_refused("confirm h1", 1, list_needed("h1 has no cutting list"))
+    _ = output_of("cancel h1")
+    expect_refused("confirm h1", 1, list_needed("there's no job called h1"))
+    expect output_of("confirm h2").contains("h2 is finished.")
+
+    _ = output_of("plan h1 harrow.csv")
+    _ = output_of("confirm h1 --list 3 --dry-run")
+    expect_refused("confirm h1 --list 3 --missing 9", 1, "bar 9 isn't on the cutting list")
+    expect_refused("confirm h1", 1, list_needed("h1 has a different cutting list now"))
+
+    _ = output_of("confirm h1 --list 3 --cut 1=none")
+    _ = output_of("plan h1")
+    expect output_of("confirm h1").contains("h1 is finished.")
+  })
+}
+
+test "canceling a job that has no list out withdraws nothing" with scenarios {
+  with_unnumbered_list(() => {
+    _ = output_of("confirm a --cut 1=none")
+    _ = output_of("cancel a")
+    _ = output_of("plan a spacers.csv")
+    expect output_of("confirm a").contains("a is finished.")
+  })
+}
+
+test "work from a withdrawn sheet can be recorded as README.md says" with scenarios {
+  with_unnumbered_list(() => {
+    _ = output_of("release a")
+    _ = output_of("plan a")
+    _ = output_of("add E250 'flat 50x10' 6000")
+    expect output_of("confirm a --list 1 --cut 1=none --cut R2=4x450").contains("a is finished.")
+    expect_prints(
+      "list",
+      """
+        Label  Material           mm  Advice
+        R3     E250 flat 50x10  4188  keep: too long to scrap
+        R1     E250 flat 50x10  2000  keep: too long to scrap
+        """,
+    )
+  })
+}
+
+test "a confirmation that races with a new list never records that list" with scenarios {
+  with_unnumbered_list(() => {
+    _ = tasks.map([["release a", "plan a"], ["confirm a"]], commands => {
+      commands.map(command => run_command(command))
+    })
+
+    expect output_of("labels R1").contains("R1   2000 mm")
   })
 }

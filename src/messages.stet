@@ -17,6 +17,7 @@ pub fn refusal(reason: rack.Refusal) -> Text {
     :wrong_stage(job, :waiting) => "{job} has no cutting list: make one with `offcuts plan`"
     :wrong_stage(job, :planned) => "{job} has a cutting list already: see it with `offcuts show`"
     :wrong_stage(job, :finished) => "{job} is finished"
+    :list_needed(job, stage) => "a list was withdrawn, and {standing(job, stage)}: give --list with the number on the sheet that was cut from"
     :wrong_list(job, stage, named) => "list {named} can't be confirmed, since {standing(job, stage)}: check the job with `offcuts show`"
   }
 }

@@ -47,6 +47,10 @@ spec fn list_numbers_differ(jobs: Map<Name, Job>) -> Bool {
   }
 }
 
+pub spec fn has_list(jobs: Map<Name, Job>, name: Name) -> Bool {
+  jobs.get(name) is some(entry) and not entry.cuttings.is_empty()
+}
+
 pub type Stage = waiting | planned | finished
 
 pub fn Job.stage(self) -> Stage {
@@ -66,6 +70,9 @@ pub type Rack {
   // Oldest first.
   pub readonly jobs: Map<Name, Job>,
   pub readonly next_list: ListNumber = 1,
+  // The names that have had a list withdrawn since they were last confirmed. This isn't kept in
+  // the Job, since a canceled job may be forgotten while its sheet is still at the saw.
+  pub readonly withdrawn: Set<Name> = Set(),
 }
   // Rules 1 to 3: an offcut on a cutting list is on the rack, reserved for that one place, and of
   // the material and length that the list says.
@@ -152,6 +159,14 @@ pub type Rack {
     if list_numbers_differ(old @jobs) { list_numbers_differ(@jobs) }
   }
 
+  // Rule 9: a withdrawal is only noted or settled as that job's own list is taken back.
+  claim every method {
+    every name: Name {
+      @withdrawn.has(name) == (old @withdrawn).has(name)
+        or (has_list(old @jobs, name) and not has_list(@jobs, name))
+    }
+  }
+
 pub Rack is Json { is_saved = true }
 
 pub type Refusal =
@@ -163,7 +178,8 @@ pub type Refusal =
   | unknown_job(Name)
   | job_exists(Name)
   | wrong_stage(job: Name, stage: Stage)
-  // The stage is none if there's no such job.
+  // In these two, the stage is none if there's no such job.
+  | list_needed(job: Name, stage: Stage?)
   | wrong_list(job: Name, stage: Stage?, named: ListNumber)
 
 // Rule 2, as the workshop would see it broken: one offcut in two places on its cutting lists.
@@ -314,11 +330,21 @@ pub fn Rack.check_stage(self, name: Name, expected: Stage) {
   if stage != expected { fail Refusal.wrong_stage(name, stage) }
 }
 
-// Refuses a confirmation that names any list but the one that's out for the job.
+// Rule 9: whether a confirmation that gives this number, or none, is of the job's current list.
+pub spec fn Rack.means_current_list(self, name: Name, named: ListNumber?) -> Bool {
+  if named is none { return not @withdrawn.has(name) }
+  @jobs.get(name) is some(entry) and entry.list_number == named
+}
+
 pub fn Rack.check_list(self, name: Name, named: ListNumber?) {
-  number = named else return
+  claim succeeds == @means_current_list(name, named)
+
   entry = @jobs.get(name)
-  if entry?.list_number != number { fail Refusal.wrong_list(name, entry?.stage(), number) }
+  if named is some(number) {
+    if entry?.list_number != number { fail Refusal.wrong_list(name, entry?.stage(), number) }
+  } else if @withdrawn.has(name) {
+    fail Refusal.list_needed(name, entry?.stage())
+  }
 }
 
 pub fn Rack.add_job(edit self, name: Name, needs: [Need]) {
@@ -495,13 +521,30 @@ fn Rack.issue_list(edit self, name: Name, cuttings: [Cutting]) {
 
 // Withdraws a job's cutting list and frees its offcuts. The job waits for another.
 pub fn Rack.release(edit self, name: Name) {
-  claim succeeds == ((old @jobs).get(name) is some(entry) and not entry.cuttings.is_empty())
+  claim succeeds == has_list(old @jobs, name)
   claim if succeeds {
     @jobs.get(name) == Job { ..(old @jobs)[name], cuttings: [], list_number: none }
   }
 
   claim if succeeds { only_frees_offcuts(old self, self, name) }
   claim same_setup(old self, self) and same_jobs_but(old self, self, name)
+  claim if succeeds { @withdrawn.has(name) }
+
+  @close_list(name)
+  @withdrawn.add(name)
+}
+
+// Takes back a job's cutting list and frees its offcuts, so that its work can be recorded. That
+// settles any withdrawal, so call `check_list` first.
+pub fn Rack.close_list(edit self, name: Name) {
+  claim succeeds == has_list(old @jobs, name)
+  claim if succeeds {
+    @jobs.get(name) == Job { ..(old @jobs)[name], cuttings: [], list_number: none }
+  }
+
+  claim if succeeds { only_frees_offcuts(old self, self, name) }
+  claim same_setup(old self, self) and same_jobs_but(old self, self, name)
+  claim if succeeds { not @withdrawn.has(name) }
 
   @check_stage(name, :planned)
   for position, cutting in @jobs[name].cuttings {
@@ -519,9 +562,10 @@ pub fn Rack.release(edit self, name: Name) {
 
   @jobs[name].cuttings = []
   @jobs[name].list_number = none
+  _ = @withdrawn.swap_remove(name)
 }
 
-// Records a bar as cut for a job whose list has been released. An offcut leaves the rack for good.
+// Records a bar as cut for a job whose list has been closed. An offcut leaves the rack for good.
 pub fn Rack.record_cut(edit self, name: Name, cutting: Cutting, ruined: [Length]) -> Delivery {
   require @jobs[name].cuttings.is_empty()
   claim if succeeds {
@@ -555,6 +599,7 @@ pub fn Rack.cancel(edit self, name: Name) {
     == ((old @jobs).get(name) is some(entry) and entry.needs.any(need => need.cut < need.quantity))
   claim if succeeds { only_frees_offcuts(old self, self, name) }
   claim same_setup(old self, self) and same_jobs_but(old self, self, name)
+  claim @withdrawn.has(name) == ((old @withdrawn).has(name) or has_list(old @jobs, name))
 
   if @job(name).stage() == :planned { @release(name) }
   @check_stage(name, :waiting)
