@@ -762,3 +762,46 @@ test "a confirmation that races with a new list never records that list" with sc
     expect output_of("labels R1").contains("R1   2000 mm")
   })
 }
+
+fn backwards(bar: Str, count: Int, length: Int) -> Text {
+  "{bar} has {count}x{length}, but the job asks for no pieces of {length} mm in that steel: did you mean {length}x{count}?"
+}
+
+test "a count and a length that are typed the wrong way round are refused" with scenarios {
+  with_unnumbered_list(() => {
+    for confirm in ["confirm a", "confirm a --dry-run"] {
+      expect_refused("{confirm} --cut 1=450x4", 1, backwards("bar 1", 450, 4))
+    }
+
+    // These wouldn't fit on the bar either, but that isn't the cutter's mistake.
+    expect_refused("confirm a --cut 1=450+1200x4", 1, backwards("bar 1", 1200, 4))
+
+    _ = output_of("plan b spacers.csv")
+    expect_refused("confirm a --cut 1=99x50", 1, backwards("bar 1", 99, 50))
+    expect output_of("confirm a --cut 1=4x450").contains("| R2   4188 mm\n")
+  })
+}
+
+test "more spacers than their length are accepted for a job that asks for them" with scenarios {
+  with_unnumbered_list(() => {
+    _ = output_of("remove R1")
+    _ = output_of("plan b spacers.csv")
+    expect_prints(
+      "confirm b --cut 1=99x50",
+      """
+        Bar  Took    mm  Good pieces  Saw  Left  What to do
+          1  new   6000  99x50        297   753  label R2, keep: a waiting job needs it
+
+        b still needs these. Plan it again, with no file, to cut them.
+        Part  Material         mm  Needed  To cut
+              E250 flat 50x10  50     100       1
+
+        +-----------------------------
+        | R2   753 mm
+        | E250 flat 50x10
+        | from b
+        +-----------------------------
+        """,
+    )
+  })
+}
