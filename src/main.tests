@@ -805,3 +805,42 @@ test "more spacers than their length are accepted for a job that asks for them" 
     )
   })
 }
+
+// Bar 1 is the flat R1, and bar 2 is a new round one. R2 and R3 aren't on the list.
+table Target  | typed: Str | shown: Str | is_flat: Bool {
+  by_number   | "1"        | "bar 1"    | true
+  by_label    | "R1"       | "bar 1"    | true
+  new_bar     | "2"        | "bar 2"    | false
+  stray_flat  | "R2"       | "R2"       | true
+  stray_round | "R3"       | "R3"       | false
+}
+
+// With so few values, counts and lengths often tie, and often match what the job asks for.
+type Tiny = Int where 1 <= it <= 4
+
+test "a --cut is refused just if a term has more pieces than millimeters, of a piece not asked for" (
+  flat: Tiny,
+  round: Tiny,
+  target: Target,
+  terms: [(Tiny, Tiny); 2],
+) with scenarios {
+  in_workshop(() => {
+    rows = "E250,flat 50x10,{flat},1\nEN8,round 25,{round},1"
+    write_file("pins.csv", "grade,section,length,quantity\n{rows}")
+    _ = output_of("add E250 'flat 50x10' 1000")
+    _ = output_of("plan pins pins.csv")
+    _ = output_of("add E250 'flat 50x10' 1000")
+    _ = output_of("add EN8 'round 25' 1000")
+
+    typed = terms.map(((count, length)) => "{count}x{length}").join("+")
+    command = "confirm pins --cut {target.typed}={typed}"
+    asked = if target.is_flat { flat } else { round }
+    if terms.first_where(((count, length)) => count > length and length != asked) is some(term) {
+      expect_refused(command, 1, backwards(target.shown, term.0, term.1))
+    } else {
+      end = (if target == :new_bar { 5000 } else { 1000 })
+        - terms.sum(((count, length)) => count * (length + 3))
+      expect output_of(command).contains("   {end} mm\n")
+    }
+  })
+}
