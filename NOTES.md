@@ -1,8 +1,7 @@
 # Notes
 
 ## Open questions
-- **Should a confirmation refuse unlikely lengths?** It doesn't. `--cut 1=450x4`, typed for `4x450`,
-  records 450 pieces of 4 mm, and labels an end of 2850 mm that's really 4188.
+None.
 
 ## Rules that must always hold
 1. Pieces, saw losses and leftovers add up to each bar's length, in whole millimeters.
@@ -43,6 +42,9 @@
 - An offcut is used even when a new bar that's needed anyway has room for the piece.
 - A few lists are tried, and ranked by fewest new bars, then least steel taken, then longest
   leftovers. Now and then the best calls for one new bar too many, and no slower search is wanted.
+- Each `--cut` term is judged by itself for being typed backwards, and `--spoiled` isn't. A job asks
+  for the piece on any of its rows, even one that's all cut. Over 100,000 pieces on one bar can't be
+  right either way round, and is a bad argument.
 - A piece counts only at its exact length, from whichever bar it came. Any other sound piece is a
   leftover, and gets advice like one. A spoiled piece is always scrap.
 - An offcut that's cut loses its label, and its leftovers get new ones. One that's measured or left

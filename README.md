@@ -67,6 +67,12 @@ cut from, and the confirmation is refused unless that's the job's current list.
 | An offcut wasn't on the rack | `--missing R2` |
 | The cutter disagrees with the advice on a bar's end | `--keep 2` or `--scrap 4` |
 
+A term of `--cut` is the count and then the length. One whose count is greater than its length, such
+as `450x4`, is refused as a slip for `4x450`, unless the job asks for pieces of that length in that
+bar's steel. So `99x50` is accepted for a job of 50 mm spacers. That's also the rule's limit: if the
+job asks for 4 mm pieces too, `450x4` is recorded as typed, and so is `50x99` typed for `99x50`, if it
+fits. If a refused term was true, split it, so that 60 miscut pieces of 48 are `30x48+30x48`.
+
 ### After a list is withdrawn
 
 Once `release` or `cancel` has withdrawn a list, its sheet may still be at the saw. So the next

@@ -37,6 +37,12 @@ pub fn confirm(edit rack: Rack, name: Name, list: ListNumber?, remarks: [Remark]
     }
   }
 
+  claim if succeeds {
+    every remark in remarks {
+      work.is_right_way_round(remark, old rack, (old rack).jobs[name])
+    }
+  }
+
   // Rule 1, through to the rack. Each account is of a real bar, whose kept leftovers are put there.
   claim if succeeds {
     every account in result.accounts {

@@ -135,14 +135,18 @@ fn Model.shelve(edit self, label: Label, material: Material, length: Length) {
   @offcuts[label] = Piece { material, length }
 }
 
+fn cut(lengths: [Length]) -> work.Finding {
+  :cut(lengths.map(length => work.Term { count: 1, length }))
+}
+
 fn slip_on(bar: Bar, is_offcut: Bool, slip: Slip) -> work.Finding? {
   first = bar.pieces[0]
   match slip {
     :no_slip => none
-    :cut_short => :cut([Length(first - 1)] + bar.pieces[1..])
-    :skipped => :cut(bar.pieces[1..])
+    :cut_short => cut([Length(first - 1)] + bar.pieces[1..])
+    :skipped => cut(bar.pieces[1..])
     :spoiled => :spoiled([first])
-    :lost => if is_offcut { :missing } else { :cut([]) }
+    :lost => if is_offcut { :missing } else { cut([]) }
     :kept => if bar.leftover > 0 { :end(:keep) } else { none }
     :scrapped => if bar.leftover > 0 { :end(:scrap) } else { none }
   }
@@ -191,7 +195,7 @@ fn Model.confirm(
     if finding == :missing and cutting.label is some(label) { lost.push(label) }
 
     pieces = match finding {
-      some(:cut(lengths)) => lengths
+      some(:cut(terms)) => terms.map(term => term.length)
       some(:missing) => []
       else => cutting.bar.pieces
     }
@@ -205,7 +209,7 @@ fn Model.confirm(
   if stray is some(Stray { age, is_spoiled }) and @holder(@recent_label(age)) != name {
     label = @recent_label(age)
     pieces: List<Length> = [listed.flat_map(cutting => copy cutting.bar.pieces).min() else 1]
-    remarks.push(Remark { place: :offcut(label), finding: :cut(pieces) })
+    remarks.push(Remark { place: :offcut(label), finding: cut(pieces) })
     if is_spoiled {
       remarks.push(Remark { place: :offcut(label), finding: :spoiled(pieces) })
     }

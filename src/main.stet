@@ -15,7 +15,7 @@ import ./printout
 import ./rack { Rack, Refusal }
 import ./rack_file
 import ./steel { Label, Length, Material, Name, SawWidth }
-import ./work { Place, Remark }
+import ./work { Place, Remark, Term }
 
 // Rule 7: the only way that anything is written is by replacing a file whole, under its lock.
 claim never uses files except [files.read, io.update]
@@ -99,14 +99,14 @@ fn read_place(text: Str) -> Place {
   notation.place(text) else fail BadInput { message: "{text} isn't a bar's number or a label" }
 }
 
-fn read_lengths(text: Str) -> List<Length> {
-  notation.lengths(text)
+fn read_terms(text: Str) -> List<Term> {
+  notation.terms(text)
     else fail BadInput { message: "{text} isn't lengths in mm, such as 3x1200+450" }
 }
 
 fn read_remarks(options: Confirm) -> List<Remark> {
-  options.cut.map(((bar, text)) => remark(bar, :cut(read_lengths(text))))
-    + options.spoiled.map(((bar, text)) => remark(bar, :spoiled(read_lengths(text))))
+  options.cut.map(((bar, text)) => remark(bar, :cut(read_terms(text))))
+    + options.spoiled.map(((bar, text)) => remark(bar, :spoiled(work.lengths_of(read_terms(text)))))
     + options.missing.map(bar => remark(bar, :missing))
     + options.keep.map(bar => remark(bar, :end(:keep)))
     + options.scrap.map(bar => remark(bar, :end(:scrap)))
@@ -236,6 +236,7 @@ fn main() -> u8 {
       Refusal(reason) => report(1, messages.refusal(reason))
       planner.TooLong(piece) => report(1, messages.too_long(piece))
       work.BadRemark(bad) => report(1, messages.bad_remark(bad))
+      work.Backwards(typed) => report(1, messages.backwards(typed))
       BadInput(input) => report(2, input.message)
       rack_file.Problem(problem) => report(3, messages.file_problem(problem))
       io.Error(cause) => report(3, "{cause}")

@@ -844,3 +844,16 @@ test "a --cut is refused just if a term has more pieces than millimeters, of a p
     }
   })
 }
+
+test "a piece is still asked for once it's all cut, and --spoiled isn't second-guessed"
+    with scenarios {
+  with_unnumbered_list(() => {
+    write_file("mixed.csv", "{spacers}E250,flat 50x10,5990,1")
+    _ = output_of("remove R1")
+    _ = output_of("plan b mixed.csv")
+    _ = output_of("confirm b --cut 1=100x50 --cut 2=none")
+    _ = output_of("plan b")
+    record = output_of("confirm b --cut 1=51x50+4x4+4 --spoiled 1=5x4")
+    expect record.count("(miscut)") == 51 and record.count("scrap: spoiled") == 5
+  })
+}

@@ -46,3 +46,8 @@ pub fn too_long(piece: planner.TooLong) -> Text {
 }
 
 pub fn bad_remark(remark: work.BadRemark) -> Text { "{remark.place} {remark.problem.message}" }
+
+pub fn backwards(typed: work.Backwards) -> Text {
+  work.Term { count, length } = typed.term
+  "{typed.place} has {count}x{length}, but the job asks for no pieces of {length} mm in that steel: did you mean {length}x{count}?"
+}

@@ -1,6 +1,6 @@
 // Reads the short forms that people type.
 import ./steel { Label, Length }
-import ./work { Place }
+import ./work { Place, Term }
 
 // Reads a label such as R12.
 pub fn label(text: Str) -> Label? {
@@ -15,19 +15,20 @@ pub fn place(text: Str) -> Place? {
 }
 
 // Reads lengths as a cutting list prints them, such as 4x1200+450, or the word "none".
-pub fn lengths(text: Str) -> List<Length>? {
-  var pieces = List<Length>()
-  if text == "none" { return pieces }
+pub fn terms(text: Str) -> List<Term>? {
+  var found = List<Term>(), pieces = 0
+  if text == "none" { return found }
 
   for term in text.split('+') {
     (count, length) = try repeated_length(term)
 
     // No bar could give more pieces than it has millimeters.
-    if count < 1 or count > steel.max_length - pieces.size { return none }
-    pieces.grow_by(count, length)
+    if count < 1 or count > steel.max_length - pieces { return none }
+    pieces += count
+    found.push(Term { count, length })
   }
 
-  pieces
+  found
 }
 
 fn repeated_length(term: Str) -> (Int, Length)? {
@@ -42,9 +43,10 @@ fn repeated_length(term: Str) -> (Int, Length)? {
 fn number(text: Str) -> Int? { Int.of(try text.trim().parse_digits(10)) }
 
 expect place("3") == :bar(3) and place("R3") == :offcut(3) and place("bar") is none
-expect lengths("2x1200 + 450") == [1200, 1200, 450] and lengths("none") == []
+expect terms("2x1200 + 450") == [Term { count: 2, length: 1200 }, Term { count: 1, length: 450 }]
+expect terms("none") == []
 
-expect lengths(each("", "0", "1200+", "0x500", "x500", "2x", "2x3x4", "1,200", "1.5", "100001x1"))
+expect terms(each("", "0", "1200+", "0x500", "x500", "2x", "2x3x4", "1,200", "1.5", "100001x1"))
   is none
 
 expect label("R12") == 12 and label("r1") == 1

@@ -1,8 +1,9 @@
 // Works out what was really done at the saw, from a cutting list and the cutter's remarks on it.
 import ./bar { Bar }
 import ./cutting_list { Cutting }
-import ./rack { Rack }
-import ./steel { Label, Length, Name }
+import ./job { Piece }
+import ./rack { Job, Rack }
+import ./steel { Label, Length, Material, Name }
 
 // A bar's number on the cutting list, or the label of an offcut, which needn't be on the list.
 pub type Place = bar(Int) | offcut(Label)
@@ -18,8 +19,15 @@ pub Place is Shown {
 
 pub type Choice = keep | scrap
 
+// Pieces of one length as the cutter typed them, such as 4x450.
+pub data Term { count: Size, length: Length }
+
+pub fn lengths_of(terms: [Term]) -> List<Length> {
+  terms.flat_map(term => List.filled(term.count, term.length))
+}
+
 pub type Finding =
-  | cut(List<Length>)      // These came off the bar, in place of what the list says.
+  | cut(List<Term>)        // These came off the bar, in place of what the list says.
   | spoiled(List<Length>)  // These were among its pieces, and are ruined.
   | missing                // The offcut wasn't on the rack.
   | end(Choice)            // The cutter overrules the advice on the bar's end.
@@ -45,6 +53,9 @@ pub table Problem | message: Str {
 }
 
 pub data BadRemark { place: Place, problem: Problem }
+
+// A term whose count and length seem to have been typed the wrong way round.
+pub data Backwards { place: Place, term: Term }
 
 // Whether these are the same steel under the same saw, whatever pieces come off it.
 pub spec fn is_same_bar(a: Cutting, b: Cutting) -> Bool {
@@ -98,6 +109,24 @@ spec fn spoils(finding: Finding, length: Length) -> Bool {
   finding is :spoiled(lengths) and lengths.has(length)
 }
 
+spec fn steel_at(rack: Rack, listed: [Cutting], place: Place) -> Material? {
+  match place {
+    :bar(number) => listed.get(number - 1)?.bar.material
+    :offcut(label) => rack.offcuts.get(label)?.material
+  }
+}
+
+// Whether a remark only has more pieces than millimeters where the job asks for that very piece.
+pub spec fn is_right_way_round(remark: Remark, rack: Rack, entry: Job) -> Bool {
+  :cut(terms) = remark.finding else return true
+  every term in terms {
+    term.count <= term.length or any need in entry.needs {
+      need.piece.length == term.length
+        and need.piece.material == steel_at(rack, entry.cuttings, remark.place)
+    }
+  }
+}
+
 // A bar that has no remarks was cut as listed.
 pub fn as_done(rack: Rack, name: Name, remarks: [Remark]) -> List<Work> {
   claim if succeeds {
@@ -108,6 +137,10 @@ pub fn as_done(rack: Rack, name: Name, remarks: [Remark]) -> List<Work> {
 
   claim if succeeds {
     every done in result { has_grounds(done, remarks) }
+  }
+
+  claim if succeeds {
+    every remark in remarks { is_right_way_round(remark, rack, rack.jobs[name]) }
   }
 
   // No bar of the list is left out, and no bar comes twice.
@@ -124,6 +157,8 @@ pub fn as_done(rack: Rack, name: Name, remarks: [Remark]) -> List<Work> {
   }
 
   rack.check_stage(name, :planned)
+  for remark in remarks { check_terms(remark, rack, name) }
+
   listed = rack.job(name).cuttings
   findings = findings_by_place(listed, remarks).entry_list()
   var works = List<Work>()
@@ -137,6 +172,24 @@ pub fn as_done(rack: Rack, name: Name, remarks: [Remark]) -> List<Work> {
   }
 
   works
+}
+
+// This comes before the pieces are fitted to their bar, since a backwards term often doesn't fit.
+fn check_terms(remark: Remark, rack: Rack, name: Name) {
+  proved require rack.jobs.has(name)
+  claim if succeeds { is_right_way_round(remark, rack, rack.jobs[name]) }
+  claim if (fails Backwards) { not is_right_way_round(remark, rack, rack.jobs[name]) }
+
+  entry = rack.jobs[name]
+  :cut(terms) = remark.finding else return
+  for term in terms {
+    if term.count <= term.length { continue }
+
+    place = as_listed(remark.place, entry.cuttings)
+    material = starting_point(rack, entry.cuttings, place).bar.material
+    piece = Piece { material, length: term.length }
+    if not entry.needs.any(need => need.piece == piece) { fail Backwards { place, term } }
+  }
 }
 
 // The list's bars come first, in their order.
@@ -229,7 +282,7 @@ fn amended(place: Place, listed: Cutting, findings: [Finding]) -> Work {
   var pieces = listed.bar.pieces, spoiled = List<Length>(), end: Choice? = none
   for finding in findings {
     match finding {
-      :cut(lengths) => pieces = lengths
+      :cut(terms) => pieces = lengths_of(terms)
       :spoiled(lengths) => spoiled.extend(lengths)
       :missing => pieces = []
       :end(choice) => end = choice

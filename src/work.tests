@@ -21,6 +21,8 @@ fn done_with(remarks: [(Place, Finding)]) -> List<Work> {
   as_done(rack, "a", remarks.map(((place, finding)) => Remark { place, finding }))
 }
 
+fn cut(lengths: [Length]) -> Finding { :cut(lengths.map(length => Term { count: 1, length })) }
+
 fn leftovers_with(remarks: [(Place, Finding)]) -> List<Int> {
   done_with(remarks).map(work => Int(work.cutting.bar.leftover))
 }
@@ -31,20 +33,20 @@ fn problem_with(remarks: [(Place, Finding)]) -> Problem? {
 }
 
 expect leftovers_with([]) == [97, 994]
-expect leftovers_with([(:bar(2), :cut([2500, 2400, 900]))]) == [97, 191]
-expect leftovers_with([(:offcut(1), :cut([])), (:offcut(3), :cut([900]))]) == [1000, 994, 97]
-expect done_with([(:offcut(2), :cut([900]))]) fails rack.Refusal.reserved(2, "b")
-expect done_with([(:offcut(4), :cut([900]))]) fails rack.Refusal.unknown_offcut(4)
+expect leftovers_with([(:bar(2), cut([2500, 2400, 900]))]) == [97, 191]
+expect leftovers_with([(:offcut(1), cut([])), (:offcut(3), cut([900]))]) == [1000, 994, 97]
+expect done_with([(:offcut(2), cut([900]))]) fails rack.Refusal.reserved(2, "b")
+expect done_with([(:offcut(4), cut([900]))]) fails rack.Refusal.unknown_offcut(4)
 
 test "remarks that can't be true are refused" {
-  expect problem_with([(:bar(each(0, 3)), :cut([]))]) == :not_listed
-  expect problem_with([(:bar(2), :cut([3000, 3000]))]) == :too_much
+  expect problem_with([(:bar(each(0, 3)), cut([]))]) == :not_listed
+  expect problem_with([(:bar(2), cut([3000, 3000]))]) == :too_much
   expect problem_with([(:bar(2), :spoiled([900]))]) == :not_its_piece
   expect problem_with([(:bar(1), :spoiled([900])), (:offcut(1), :spoiled([900]))]) == :not_its_piece
   expect problem_with([(:bar(2), :missing)]) == :new_bar_missing
-  expect problem_with([(:bar(1), :cut([1000])), (:bar(1), :end(:keep))]) == :no_end
-  expect problem_with([(:bar(1), :cut([])), (:bar(1), :end(:scrap))]) == :no_end
+  expect problem_with([(:bar(1), cut([1000])), (:bar(1), :end(:keep))]) == :no_end
+  expect problem_with([(:bar(1), cut([])), (:bar(1), :end(:scrap))]) == :no_end
   expect problem_with([(:bar(1), :end(:keep)), (:bar(1), :end(:scrap))]) == :contradiction
-  expect problem_with([(:bar(1), :cut([800])), (:offcut(1), :cut([900]))]) == :contradiction
-  expect problem_with([(:bar(1), :missing), (:bar(1), :cut([900]))]) == :contradiction
+  expect problem_with([(:bar(1), cut([800])), (:offcut(1), cut([900]))]) == :contradiction
+  expect problem_with([(:bar(1), :missing), (:bar(1), cut([900]))]) == :contradiction
 }
