@@ -40,6 +40,22 @@ awk 'BEGIN { for (n = 0; n < 20; n++) print "E250,flat," 50 + n * 97 ",10000" }'
   run_job largest-quantities 200000
 printf 'E250,coil,%s,10000\n' 1 33333 100000 | run_job longest-bars 30000
 
+# Each of these terms has more pieces than millimeters, and is only asked for on the job's last row.
+# It has a steel of its own, so that bar 1 is a new bar.
+"$PROGRAM" stock E250 wire 100000 > out
+awk 'BEGIN {
+  print "grade,section,length,quantity"
+  for (n = 1; n < 10000; n++) print "E250,wire," 1000 + n % 10 ",1"
+  print "E250,wire,1,10000"
+}' > job.csv
+"$PROGRAM" plan many-terms job.csv > sheet
+"$PROGRAM" release many-terms > out
+"$PROGRAM" plan many-terms > sheet
+list=$(awk 'NR == 1 { print $3 }' sheet)
+terms=$(awk 'BEGIN { for (n = 1; n < 5000; n++) printf "2x1+"; print "2x1" }')
+"$PROGRAM" confirm many-terms --list "$list" --cut "1=$terms" > labels
+grep -qF ' 10000x1 ' labels
+
 # Sixty long offcuts hold two of these pieces each, so the search for a place for all has to give up.
 "$PROGRAM" stock E250 short 1000 > out
 "$PROGRAM" add E250 short $(awk 'BEGIN { for (n = 0; n < 60; n++) print 5000 + n }') > out
