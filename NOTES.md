@@ -23,7 +23,8 @@ None.
 - Canceling a job that has no list out withdraws nothing. Nor does a withdrawal count if it was made
   before lists were numbered.
 - A `--list` that's wrong or needed is reported as that, even if the job is waiting, finished or
-  unknown. Neither message gives the current number. A number too large for 64 bits is a bad argument.
+  unknown. Neither message gives the current number. A number too large for 64 bits is a bad
+  argument.
 - Each material has one length of new bar.
 - A cutting list keeps the saw width and bar lengths that it was made with. A new saw width doesn't
   reach lists that are out.
@@ -53,9 +54,11 @@ None.
 - A reserved offcut can't be measured, removed, or confirmed as cut for another job, until the job
   that holds it is released.
 - The thresholds for keeping or scrapping are those in README.md.
-- A job counts toward the advice from when it's first planned. Pieces that were canceled don't count.
-- The cutter's `--scrap` stands even if a waiting job could use that end. Rule 6 is about the advice.
-- There's no undo, and no warning for `--scrap` or a spoiled piece. The cutter has the steel in hand,
-  and can `add` any sound part.
+- A job counts toward the advice from when it's first planned. Pieces that were canceled don't
+  count.
+- The cutter's `--scrap` stands even if a waiting job could use that end. Rule 6 is about the
+  advice.
+- There's no undo, and no warning for `--scrap` or a spoiled piece. The cutter has the steel in
+  hand, and can `add` any sound part.
 - Advice is worked out again at confirmation, and that's what decides. Nothing that's already on the
   rack is removed because its advice has changed.

@@ -69,16 +69,19 @@ cut from, and the confirmation is refused unless that's the job's current list.
 
 A term of `--cut` is the count and then the length. One whose count is greater than its length, such
 as `450x4`, is refused as a slip for `4x450`, unless the job asks for pieces of that length in that
-bar's steel. So `99x50` is accepted for a job of 50 mm spacers. That's also the rule's limit: if the
-job asks for 4 mm pieces too, `450x4` is recorded as typed, and so is `50x99` typed for `99x50`, if it
-fits. If a refused term was true, split it, so that 60 miscut pieces of 48 are `30x48+30x48`.
+bar's steel. So `99x50` is accepted for a job of 50 mm spacers. If a refused term was true, split
+it, so that 60 miscut pieces of 48 are `30x48+30x48`.
+
+The rule has a limit, since it can't catch every slip. `450x4` is recorded as typed if the job also
+asks for 4 mm pieces of that steel, and so is `50x99`, typed for `99x50`, if it fits on the bar.
 
 ### After a list is withdrawn
 
 Once `release` or `cancel` has withdrawn a list, its sheet may still be at the saw. So the next
-confirmation for a job of that name is refused without `--list`, in a dry run too.
+confirmation for a job of that name is refused without `--list`, in a dry run too. Later ones
+aren't, so throw the old sheet away, or always give `--list`.
 
-A withdrawn list can't be confirmed. If steel was cut from its sheet, record that on the current list:
+A withdrawn list can't be confirmed. Record any work that was done from it on the current list:
 1. If the job has no list, plan it. A canceled job needs its file again, and if it's still on
    record, a new name and a file of just the pieces that it lacked.
 2. `offcuts add` each new bar that was cut, at its full length, to give it a label. If another job
@@ -136,6 +139,12 @@ Proved:
 - Adding, measuring or removing an offcut changes no other offcut and no job. Planning, releasing or
   canceling a job changes no other job, and of the offcuts only which ones that job holds.
 - A rack never gives out a label's number twice, or forgets a job while its leftovers are there.
+- Each new cutting list takes the next number, which stays with that job and those bars. A rack never
+  gives out a list's number twice.
+- A confirmation that gives a number is only recorded if that's the job's current list. Once a list
+  is released or canceled, one that gives none is refused until that name has been confirmed.
+- No confirmation is recorded with a `--cut` term whose count is greater than its length, unless the
+  job asks for that length in that bar's steel.
 - A command saves at most once, by replacing the rack file whole, and a change only succeeds if that
   save did. `--dry-run` and the commands that only show things write no file.
 
@@ -144,7 +153,8 @@ Checked on every call, since neither the planner nor a rack file can be taken on
   free. None of its pieces is on a new bar if it would fit on a free offcut, or on what's left of one
   that the list takes. A list that failed would stop the command, with nothing saved.
 - A rack file is refused if its bars don't add up, its reservations clash, or a cutting list isn't
-  what its job lacks. It's proved that no command makes a rack like that from one that passed.
+  what its job lacks or has a number that's still to be given. It's proved that no command makes a
+  rack like that from one that passed.
 
 Only tested:
 - That the planner finds a list that passes those checks. It needs no more new bars than cutting the
@@ -155,7 +165,9 @@ Only tested:
 - Which of a job's pieces stay on record when it's canceled.
 - The thresholds of the advice, and that jobs stay in order.
 - Reading the command line and job files, and which spellings are one material.
-- All that's printed, including the labels and the advice in `list` and on a cutting list.
-- That the rack file reads back as it was saved, and that `init` never replaces one.
+- All that's printed, including the labels, the number on a sheet, the refusals' messages, and the
+  advice in `list` and on a cutting list.
+- That the rack file reads back as it was saved, that one from before lists were numbered still
+  opens, and that `init` never replaces one.
 - That a refused command saves nothing, and that a crash or two commands at once can't half-save or
   lose a change.
