@@ -178,7 +178,7 @@ pub fn as_done(rack: Rack, name: Name, remarks: [Remark]) -> List<Work> {
 fn check_terms(remark: Remark, rack: Rack, name: Name) {
   proved require rack.jobs.has(name)
   claim if succeeds { is_right_way_round(remark, rack, rack.jobs[name]) }
-  claim if (fails Backwards) { not is_right_way_round(remark, rack, rack.jobs[name]) }
+  claim if is_right_way_round(remark, rack, rack.jobs[name]) { never fails Backwards }
 
   entry = rack.jobs[name]
   :cut(terms) = remark.finding else return
