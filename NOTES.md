@@ -16,6 +16,14 @@ None.
 8. A cutting list's number is never used twice.
 9. Once a job's list is withdrawn, that name's next confirmation is recorded only if it names the
    current list, even if the job was forgotten in between.
+10. A yard count changes only by bars received, counted, added to the rack or confirmed as cut, and
+    is never negative.
+11. No yard bar is promised to two lists: the bars that `show` marks `buy` are exactly those that
+    `yard` says to buy.
+12. No piece is put on a bar to buy if it fits a free yard bar, or what's left of one that the list
+    takes.
+13. An older rack file still opens, and an uncounted material with one length gets the lists that it
+    did before there was a yard.
 
 ## Other rules
 - Each piece costs one saw cut, but a bar's last cut may be partial or not needed. No allowance is
@@ -25,7 +33,15 @@ None.
 - A `--list` that's wrong or needed is reported as that, even if the job is waiting, finished or
   unknown. Neither message gives the current number. A number too large for 64 bits is a bad
   argument.
-- Each material has one length of new bar.
+- The limit of ten stocked lengths is on different ones, and more is a bad argument. Three are
+  printed as `5000 or 5500 or 6000`.
+- In `receive` and `count`, a length by itself is one bar, and terms of one length add up. A count
+  of 0, a number too large for 64 bits and `receive none` are bad arguments.
+- A material that's counted stays counted, even with no bars. One that isn't has no bars in the
+  yard, so `add --from-yard` is refused for it.
+- `add --from-yard` may take a bar that a list relies on, as a confirmation may.
+- `--length` works for an uncounted material too, and its length needn't be stocked. Giving a bar
+  twice is refused even if the lengths agree.
 - A cutting list keeps the saw width and bar lengths that it was made with. A new saw width doesn't
   reach lists that are out.
 - A material has to be stocked before it's used, which catches misspellings. Case, extra spaces and
@@ -38,11 +54,18 @@ None.
 - A job's name is taken exactly as typed, so `Harrow-1` and `harrow-1` are two jobs.
 - A job is planned whole or not at all. Its name can't be used again, unless it was canceled with
   no good piece cut and no leftover on the rack.
-- A piece that's longer than a new bar has to come from an offcut. If the search for a way to place
-  all such pieces finds none in a fraction of a second, the job is refused.
-- An offcut is used even when a new bar that's needed anyway has room for the piece.
-- A few lists are tried, and ranked by fewest new bars, then least steel taken, then longest
-  leftovers. Now and then the best calls for one new bar too many, and no slower search is wanted.
+- A piece that's longer than every stocked length has to come from an offcut or a free yard bar. If
+  the search for a way to place all such pieces finds none in a fraction of a second, the job is
+  refused.
+- An offcut is used even when a new bar that's needed anyway has room for the piece. So is a free
+  yard bar, when a bar to buy has room.
+- A few lists are tried, and ranked by least steel to buy, then least from the yard, then fewest new
+  bars, then least steel taken, then longest leftovers. Now and then the best of them takes more
+  steel than it need, and no slower search is wanted.
+- Without free yard bars, a list never takes more new steel than it would with any one of the
+  stocked lengths alone.
+- When a list is made, none of its new bars could be swapped for a shorter one of its kind, free or
+  to buy, that holds its pieces. A later delivery or `stock` doesn't change its lengths.
 - Each `--cut` term is judged by itself for being typed backwards, and `--spoiled` isn't. A job asks
   for the piece on any of its rows, even one that's all cut. Over 100,000 pieces on one bar can't be
   right either way round, and is a bad argument.
