@@ -3,7 +3,7 @@ fn round() -> Material { Material { grade: "EN8", section: "round 25" } }
 
 fn empty_rack() -> Rack {
   var rack = Rack.new(3)
-  for material in [flat(), round()] { rack.set_stock(material, 6000) }
+  for material in [flat(), round()] { rack.set_stock(material, [6000]) }
   rack
 }
 

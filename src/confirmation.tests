@@ -105,7 +105,7 @@ fn refusal_of(edit rack: Rack, change: fn(edit Rack) fails Refusal) -> Refusal? 
 }
 
 fn Model.set_stock(edit self, edit rack: Rack, steel: Steel, length: Length) {
-  rack.set_stock(steel.material(), length)
+  rack.set_stock(steel.material(), [length])
   @new_bars[steel.material()] = length
 }
 

@@ -29,15 +29,15 @@ data Options {
 Options is cli.Cli { rack as "--rack FILE", command as "COMMAND" }
 
 type Command =
-  | init(saw_width: SawWidth)                          // start a rack, for a saw cut this wide
-  | saw(saw_width: SawWidth)                           // change the width of the saw cut
-  | stock(grade: Text, section: Text, length: Length)  // set the length of a material's new bars
-  | setup                                              // show the saw and the stocked materials
-  | add(grade: Text, section: Text, lengths: Lengths)  // put offcuts on the rack
-  | measure(label: Text, length: Length)               // correct an offcut's length
-  | remove(labels: Labels)                             // take offcuts off the rack
-  | list                                               // show what's on the rack
-  | labels(labels: List<Text>, Reprint)                // print these labels again, or all of them
+  | init(saw_width: SawWidth)                            // start a rack, for a saw cut this wide
+  | saw(saw_width: SawWidth)                             // change the width of the saw cut
+  | stock(grade: Text, section: Text, lengths: Lengths)  // set the lengths that can be bought
+  | setup                                                // show the saw and the stocked materials
+  | add(grade: Text, section: Text, lengths: Lengths)    // put offcuts on the rack
+  | measure(label: Text, length: Length)                 // correct an offcut's length
+  | remove(labels: Labels)                               // take offcuts off the rack
+  | list                                                 // show what's on the rack
+  | labels(labels: List<Text>, Reprint)                  // print these labels again, or all of them
   // plan a new job from a CSV file, or a waiting one
   | plan(job: Name, file: cli.FileOrDash?, Plan)
   | confirm(job: Name, Confirm)  // record the work, and print labels for the leftovers
@@ -173,10 +173,12 @@ fn run(path: Path, command: Command) -> Text {
       rack.set_saw_width(saw_width)
       printout.setup(rack)
     })
-    :stock(grade, section, length) => rack_file.change(path, (edit rack) => {
+    :stock(grade, section, typed) => rack_file.change(path, (edit rack) => {
       material = read_material(rack, grade, section)
-      rack.set_stock(material, length)
-      "New bars of {material} are {length} mm long.\n"
+      lengths = steel.stocked(typed)
+        else fail BadInput { message: "a material can have at most {steel.max_stocked} lengths" }
+      rack.set_stock(material, lengths)
+      "New bars of {material} are {steel.one_of(lengths)} mm long.\n"
     })
     :setup => printout.setup(rack_file.load(path))
     :add(grade, section, lengths) => rack_file.change(path, (edit rack) => {

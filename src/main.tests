@@ -55,6 +55,29 @@ test "the saw and the stock can be changed" with scenarios {
   })
 }
 
+test "a material has up to ten different lengths, which are printed shortest first" with scenarios {
+  in_workshop(() => {
+    ten = "10 9 8 7 6 5 4 3 2 1"
+    expect output_of("stock EN8 'round 25' {ten} 5").contains(" 1 or 2 or 3 or 4 or 5 or 6 or 7 or")
+    expect_refused("stock EN8 'round 25' {ten} 11", 2, "a material can have at most 10 lengths")
+    expect run_command("stock EN8 'round 25' {each("", "6000 0", "6000 100001")}").exit_code == 2
+
+    expect_prints(
+      "stock EN8 'round 25' 6000 5500 6000",
+      "New bars of EN8 round 25 are 5500 or 6000 mm long.",
+    )
+    expect_prints(
+      "setup",
+      """
+        The saw cut is 3 mm wide.
+        Grade  Section      New bar, mm
+        E250   flat 50x10          6000
+        EN8    round 25    5500 or 6000
+        """,
+    )
+  })
+}
+
 test "offcuts are added, measured, listed and removed" with scenarios {
   in_workshop(() => {
     expect_prints("list", "The rack is empty.")
@@ -585,7 +608,7 @@ test "a rack file that was edited to use up the labels or drop a material is ref
     expect_refused("add EN8 'round 25' 500", 1, "the rack file has no label numbers left")
     write_file("rack.json", saved.replace(`"next_list":2`, `"next_list":9223372036854775807`))
     expect_refused("plan h2 harrow.csv", 1, "the rack file has no list numbers left")
-    write_file("rack.json", saved.replace(`"round 25"},5000`, `"round 32"},5000`))
+    write_file("rack.json", saved.replace(`"round 25"},[5000]`, `"round 32"},[5000]`))
     expect_refused(
       "confirm h1",
       1,
@@ -628,6 +651,38 @@ test "a list in an older rack file stays without a number, and can be confirmed"
     expect heading_of("plan b spacers.csv") == "Cutting list 1 for b"
     expect heading_of("show a") == "Cutting list for a"
     expect output_of("confirm a").contains("| R2   4188 mm\n")
+  })
+}
+
+// This was saved while a material had one length. List 2, for job a, holds R1, and list 1 for that
+// job was withdrawn.
+const one_length_rack = `{"saw_width":3,"stock":[[{"grade":"E250","section":"flat 50x10"},6000]],"offcuts":[[1,{"material":{"grade":"E250","section":"flat 50x10"},"length":2000,"reservation":{"job":"a","position":0}}]],"next_label":2,"jobs":{"a":{"needs":[{"part":"","piece":{"material":{"grade":"E250","section":"flat 50x10"},"length":1900},"quantity":1,"cut":0},{"part":"","piece":{"material":{"grade":"E250","section":"flat 50x10"},"length":5000},"quantity":1,"cut":0}],"cuttings":[{"label":1,"bar":{"material":{"grade":"E250","section":"flat 50x10"},"length":2000,"saw_width":3,"pieces":[1900],"saw_loss":3,"leftover":97}},{"bar":{"material":{"grade":"E250","section":"flat 50x10"},"length":6000,"saw_width":3,"pieces":[5000],"saw_loss":3,"leftover":997}}],"list_number":2}},"next_list":3,"withdrawn":["a"]}`
+
+test "a rack file from when a material had one length keeps all that it held" with scenarios {
+  scenarios.run(main, autostart: false, files: [("rack.json", one_length_rack)], () => {
+    sheet = output_of("show a")
+    expect sheet.starts_with("Cutting list 2 for a") and sheet.contains("2  new   6000  5000")
+    expect output_of("saw 3").ends_with("E250   flat 50x10         6000\n")
+    _ = output_of("stock E250 'flat 50x10' 5500 6500")
+    expect output_of("show a") == sheet
+    expect_refused("remove R1", 1, "R1 is reserved for a: confirm or release that job first")
+    expect_refused("confirm a", 1, list_needed("a has a different cutting list now"))
+    expect output_of("confirm a --list 2").contains("| R2   997 mm\n")
+    expect run_command("plan b -", input: spacers).stdout.starts_with("Cutting list 3 for b")
+  })
+}
+
+test "an older rack file that was edited to break a rule is refused" with scenarios {
+  (was, now) = each(
+    (`"job":"a"`, `"job":"b"`),
+    (`"next_label":2`, `"next_label":1`),
+    (`"next_list":3`, `"next_list":2`),
+    (`"flat 50x10"},6000`, `"flat 50x12"},6000`),
+  )
+  damaged = one_length_rack.replace(was, now)
+  scenarios.run(main, autostart: false, files: [("rack.json", damaged)], () => {
+    outcome = run_command("list")
+    expect outcome.exit_code == 3 and outcome.stderr.contains("the rack file is damaged")
   })
 }
 

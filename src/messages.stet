@@ -42,7 +42,7 @@ pub fn file_problem(problem: rack_file.Problem) -> Text {
 }
 
 pub fn too_long(piece: planner.TooLong) -> Text {
-  "a piece of {piece.length} mm doesn't fit: new bars of {piece.material} are {piece.new_bar_length} mm, and no free offcut is left for it"
+  "a piece of {piece.length} mm doesn't fit: new bars of {piece.material} are {steel.one_of(piece.stocked)} mm, and no free offcut is left for it"
 }
 
 pub fn bad_remark(remark: work.BadRemark) -> Text { "{remark.place} {remark.problem.message}" }

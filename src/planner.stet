@@ -3,7 +3,7 @@ import ./bar { Bar }
 import ./cutting_list { Cutting }
 import ./fitting
 import ./packing { Batch, Style }
-import ./steel { Label, Length, Material, SawWidth }
+import ./steel { Label, Length, Material, SawWidth, Stocked }
 
 pub data FreeOffcut { label: Label, length: Length }
 
@@ -12,25 +12,28 @@ pub data Supply {
   material: Material,
   saw_width: SawWidth,
   offcuts: List<FreeOffcut>,
-  new_bar_length: Length,
+  stocked: Stocked,
 }
 
+fn Supply.longest_stocked(self) -> Length { @stocked[@stocked.size - 1] }
+
 // A piece that's longer than a new bar, and that no offcut is left for.
-pub data TooLong { material: Material, length: Length, new_bar_length: Length }
+pub data TooLong { material: Material, length: Length, stocked: Stocked }
 
 // Returns a good list, though not always the best possible.
 pub fn plan(supply: Supply, batches: [Batch]) -> List<Cutting> {
   cheapest(supply, Map(), batches) catch too_long {
     // Pieces that only an offcut can supply may have been crowded out, so they choose first.
-    long = batches.filter(batch => batch.length > supply.new_bar_length)
-    rest = batches.filter(batch => batch.length <= supply.new_bar_length)
+    long = batches.filter(batch => batch.length > supply.longest_stocked())
+    rest = batches.filter(batch => batch.length <= supply.longest_stocked())
     cheapest(supply, place_long_pieces(supply, long) else fail too_long, rest)
   }
 }
 
 // Finds an offcut for each of the pieces that are longer than a new bar.
 fn place_long_pieces(supply: Supply, long: [Batch]) -> Map<Label, List<Length>>? {
-  offcuts = shortest_first(supply.offcuts.filter(offcut => offcut.length > supply.new_bar_length))
+  offcuts =
+    shortest_first(supply.offcuts.filter(offcut => offcut.length > supply.longest_stocked()))
   pieces =
     long.sorted_by(batch => -batch.length).flat_map(batch => List.filled(batch.count, batch.length))
   fitted = try fitting.fit_all(offcuts.map(offcut => offcut.length), pieces, supply.saw_width)
@@ -47,7 +50,7 @@ fn cheapest(supply: Supply, placed: Map<Label, List<Length>>, batches: [Batch]) 
   for offcut_style in Style.all {
     var wanted = batches.sorted_by(batch => -batch.length)
     from_rack = fill_offcuts(supply, placed, edit wanted, offcut_style)
-    if wanted.first() is some(longest) and longest.length > supply.new_bar_length {
+    if wanted.first() is some(longest) and longest.length > supply.longest_stocked() {
       too_long = too_long else longest.length
       continue
     }
@@ -60,7 +63,7 @@ fn cheapest(supply: Supply, placed: Map<Label, List<Length>>, batches: [Batch]) 
   candidates.min_by(cuttings => cost(cuttings)) else fail TooLong {
     material: supply.material,
     length: too_long else panic("each style gives a list or a piece that's too long"),
-    new_bar_length: supply.new_bar_length,
+    stocked: supply.stocked,
   }
 }
 
@@ -100,12 +103,12 @@ fn fill_offcuts(
 }
 
 fn fill_new_bars(supply: Supply, take wanted: List<Batch>, style: Style) -> List<Cutting> {
-  require wanted.all(batch => batch.length <= supply.new_bar_length)
+  require wanted.all(batch => batch.length <= supply.longest_stocked())
 
   var cuttings = List<Cutting>()
   while not wanted.is_empty() {
-    pieces = packing.take_pieces(edit wanted, supply.new_bar_length, supply.saw_width, style)
-    cuttings.push(Cutting { label: none, bar: sawn(supply, supply.new_bar_length, pieces) })
+    pieces = packing.take_pieces(edit wanted, supply.longest_stocked(), supply.saw_width, style)
+    cuttings.push(Cutting { label: none, bar: sawn(supply, supply.longest_stocked(), pieces) })
   }
 
   cuttings

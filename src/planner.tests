@@ -3,7 +3,7 @@ fn supply_of(offcuts: [Length], new_bar_length: Length, saw_width: SawWidth) -> 
   var free = List<FreeOffcut>()
   for at, length in offcuts { free.push(FreeOffcut { label: at + 1, length }) }
   material = Material { grade: "E250", section: "flat 50x10" }
-  Supply { material, saw_width, offcuts: free, new_bar_length }
+  Supply { material, saw_width, offcuts: free, stocked: [new_bar_length] }
 }
 
 fn batches_of(pieces: [Length]) -> List<Batch> {

@@ -67,7 +67,9 @@ pub fn setup(rack: Rack) -> Text {
   if rack.stock.is_empty() { return "{saw}No material is stocked yet.\n" }
 
   var rows: List<List<Text>> = [["Grade", "Section", "New bar, mm"]]
-  for material, length in rack.stock { rows.push([material.grade, material.section, "{length}"]) }
+  for material, lengths in rack.stock {
+    rows.push([material.grade, material.section, steel.one_of(lengths)])
+  }
 
   saw + unicode.format_table(rows, [:left, :left, :right])
 }

@@ -5,7 +5,8 @@ import ./delivery { Delivery }
 import ./job { Need, Piece, uncut_count }
 import ./packing { Batch }
 import ./planner { FreeOffcut, Supply }
-import ./steel { Label, Length, Material, Millimeters, Name, SawWidth }
+import ./rack_v1 { RackV1 }
+import ./steel { Label, Length, Material, Millimeters, Name, SawWidth, Stocked }
 
 // `from_job` is the job that left it over, unless it was added by hand.
 pub data Offcut { material: Material, length: Length, from_job: Name?, reservation: Reservation? }
@@ -63,8 +64,8 @@ pub fn Job.stage(self) -> Stage {
 
 pub type Rack {
   pub readonly saw_width: SawWidth,
-  // The length of a new bar, for each material that the workshop uses.
-  pub readonly stock: Map<Material, Length>,
+  // The lengths that can be bought, for each material that the workshop uses.
+  pub readonly stock: Map<Material, Stocked>,
   pub readonly offcuts: Map<Label, Offcut>,
   pub readonly next_label: Label,
   // Oldest first.
@@ -167,7 +168,23 @@ pub type Rack {
     }
   }
 
-pub Rack is Json { is_saved = true }
+pub Rack is Json {
+  is_saved = true
+  version = 2
+  fn upgrade(take was: RackV1) -> Rack {
+    var stock = Map<Material, Stocked>()
+    for material, length in was.stock { stock[material] = [length] }
+    Rack {
+      saw_width: was.saw_width,
+      stock,
+      offcuts: was.offcuts,
+      next_label: was.next_label,
+      jobs: was.jobs,
+      next_list: was.next_list,
+      withdrawn: was.withdrawn,
+    }
+  }
+}
 
 pub type Refusal =
   | unknown_material(Material)
@@ -246,13 +263,13 @@ pub fn Rack.set_saw_width(edit self, saw_width: SawWidth) {
   @saw_width = saw_width
 }
 
-pub fn Rack.set_stock(edit self, material: Material, length: Length) {
+pub fn Rack.set_stock(edit self, material: Material, lengths: Stocked) {
   claim identical(self, Rack { ..old self, stock: @stock })
   claim every other: Material {
-    @stock.get(other) == if other == material { length } else { (old @stock).get(other) }
+    @stock.get(other) == if other == material { lengths } else { (old @stock).get(other) }
   }
 
-  @stock[material] = length
+  @stock[material] = lengths
 }
 
 // The stock's own spelling of a typed material, if it has one. An exact match comes first, since
@@ -269,7 +286,7 @@ pub fn Rack.as_stocked(self, typed: Material) -> Material {
 }
 
 // A material has to be stocked before it's used, so that a misspelling can't hide its offcuts.
-pub fn Rack.new_bar_length(self, material: Material) -> Length {
+pub fn Rack.stocked(self, material: Material) -> Stocked {
   @stock.get(material) else fail Refusal.unknown_material(material)
 }
 
@@ -293,7 +310,7 @@ pub fn Rack.add(edit self, material: Material, length: Length, from_job: Name? =
 
   claim only_offcut_changes(old self, self, old @next_label)
 
-  _ = @new_bar_length(material)
+  _ = @stocked(material)
   label = @next_label
   @next_label = label.checked_add(1) else fail Refusal.out_of_labels
   @offcuts[label] = Offcut { material, length, from_job, reservation: none }
@@ -452,11 +469,11 @@ fn Rack.supply(self, material: Material) -> Supply {
     }
   }
 
-  claim if @stock.get(material) is some(length) {
+  claim if @stock.get(material) is some(lengths) {
     succeeds
       and result.material == material
       and result.saw_width == @saw_width
-      and result.new_bar_length == length
+      and result.stocked == lengths
   }
 
   var offcuts = List<FreeOffcut>()
@@ -466,7 +483,7 @@ fn Rack.supply(self, material: Material) -> Supply {
     }
   }
 
-  Supply { material, saw_width: @saw_width, offcuts, new_bar_length: @new_bar_length(material) }
+  Supply { material, saw_width: @saw_width, offcuts, stocked: @stocked(material) }
 }
 
 // Gives a job its cutting list. Nothing about the planner is proved, so its choices are checked.

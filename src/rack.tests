@@ -4,7 +4,7 @@ fn flat() -> Material { Material { grade: "E250", section: "flat 50x10" } }
 
 fn stocked_rack() -> Rack {
   var rack = Rack.new(3)
-  rack.set_stock(flat(), 6000)
+  rack.set_stock(flat(), [6000])
   rack
 }
 
@@ -25,7 +25,7 @@ test "an offcut of a material that isn't stocked is refused" {
 test "each of two stocked spellings can still be named" {
   var rack = stocked_rack()
   twins = ["round Ø25", "round ø25"].map(section => Material { ..flat(), section })
-  for material in twins { rack.set_stock(material, 6000) }
+  for material in twins { rack.set_stock(material, [6000]) }
   expect twins.map(material => rack.as_stocked(material)) == twins
 }
 
@@ -55,7 +55,7 @@ test "a reserved offcut isn't offered again, even with room to spare, until it's
 test "an offcut of another grade or section isn't used" {
   var rack = stocked_rack()
   other = each(Material { ..flat(), grade: "EN8" }, Material { ..flat(), section: "flat 50x12" })
-  rack.set_stock(other, 6000)
+  rack.set_stock(other, [6000])
   _ = rack.add(other, 2000)
   expect rack.sources_for("a", needs_of(flat(), 300, 1)) == [none]
 }
@@ -93,7 +93,7 @@ test "no piece is on a new bar if an offcut that was free has room for it" (
   jobs: [List<(Bool, Short)>; 3],
 ) {
   var rack = Rack.new(3), free = Map<Label, Piece>()
-  for material in [flat(), hard()] { rack.set_stock(material, 40) }
+  for material in [flat(), hard()] { rack.set_stock(material, [40]) }
   for offcut in offcuts.map(((is_hard, length)) => piece_of(is_hard, length)) {
     free[rack.add(offcut.material, offcut.length)] = offcut
   }

@@ -10,6 +10,17 @@ pub type Length = Int where 1 <= it <= max_length
 // A length that may be nothing, such as what's left of a bar.
 pub type Millimeters = Int where 0 <= it <= max_length
 
+pub const max_stocked = 10
+
+// The lengths that a material can be bought in, shortest first.
+pub type Stocked = List<Length>
+  where 1 <= it.size <= max_stocked and every at in 1..it.size { it[at - 1] < it[at] }
+
+// Repeats count once.
+pub fn stocked(typed: [Length]) -> Stocked? { Stocked.of(Set.of(typed).keys().sorted()) }
+
+pub fn one_of(lengths: [Length]) -> Text { lengths.map(length => "{length}").join(" or ") }
+
 // The width of the saw's cut. It's 0 for a shear.
 pub type SawWidth = Millimeters
 

@@ -6,7 +6,7 @@ fn done_with(remarks: [(Place, Finding)]) -> List<Work> {
   flat = Material { grade: "E250", section: "flat 50x10" }
   need = Need { part: "", piece: Piece { material: flat, length: 900 }, quantity: 1, cut: 0 }
   var rack = Rack.new(3)
-  rack.set_stock(flat, 6000)
+  rack.set_stock(flat, [6000])
   for _ in 0..3 { _ = rack.add(flat, 1000) }
   rack.add_job("a", [
     need,
