@@ -49,11 +49,24 @@ test "a piece that fits a new bar doesn't crowd out those that only fit an offcu
 type Short = Int where 1 <= it <= 40
 type Narrow = Int where 0 <= it <= 4
 
-// Each piece has to be planned once, and none on a new bar if an offcut has room for it.
+fn holds(length: Length, bar: Bar) -> Bool {
+  Bar.sawn(bar.material, length, bar.saw_width, bar.pieces) is not none
+}
+
+// Each piece has to be planned once, and none on a new bar if an offcut has room for it. New bars
+// come last, longest first, and each is the shortest that holds its pieces.
 fn expect_sound_list(supply: Supply, lengths: [Length]) {
   cuttings = plan(supply, batches_of(lengths))
   expect cuttings.flat_map(cutting => copy cutting.bar.pieces).sorted() == lengths.sorted()
   expect cuttings.all(cutting => not cutting.bar.pieces.is_empty())
+
+  new = cuttings.filter(cutting => cutting.label is none)
+  expect cuttings.last_items(new.size) == new
+  expect new.map(cutting => -cutting.bar.length).is_sorted()
+  for cutting in new {
+    shortest = supply.stocked.first_where(length => holds(length, cutting.bar))
+    expect shortest == cutting.bar.length
+  }
 
   on_new_bars =
     cuttings.filter(cutting => cutting.label is none).flat_map(cutting => copy cutting.bar.pieces)
@@ -78,6 +91,14 @@ test "each piece is planned once, and none is on a new bar if an offcut has room
 // An offcut that's made by joining pieces end to end, so it's known that they can be cut from it.
 data Joined { first: Short, others: [Short?; 2], slack: Narrow }
 
+fn Joined.pieces(self) -> List<Length> {
+  [Length(@first)] + @others.filter_map(other => Length(try other))
+}
+
+fn Joined.length(self, saw_width: SawWidth) -> Length {
+  @pieces().sum(piece => piece + saw_width) - saw_width + @slack
+}
+
 test "a job that can be cut is planned, however short the new bars are" (
   joined: [Joined; 4],
   new_bar_length: Short,
@@ -87,9 +108,8 @@ test "a job that can be cut is planned, however short the new bars are" (
   var pieces = for_new_bars.map(piece => Length(min(piece, new_bar_length)))
   var offcuts = List<Length>()
   for offcut in joined {
-    lengths = [Length(offcut.first)] + offcut.others.filter_map(other => Length(try other))
-    offcuts.push(lengths.sum() + (lengths.size - 1) * saw_width + offcut.slack)
-    pieces.extend(lengths)
+    offcuts.push(offcut.length(saw_width))
+    pieces.extend(offcut.pieces())
   }
 
   expect_sound_list(supply_of(offcuts, new_bar_length, saw_width), pieces)
@@ -116,4 +136,56 @@ test "it never calls for more new bars than the method by hand" (
   cuttings = plan(supply, batches_of(pieces.map(piece => Length(piece))))
   expect cuttings.count(cutting => cutting.label is none)
     <= new_bars_by_hand(offcuts, pieces, saw_width)
+}
+
+fn Supply.stocking(self, lengths: [Length]) -> Supply {
+  Supply { ..self, stocked: steel.stocked(lengths) else panic("there are 1 to 10") }
+}
+
+// The lengths of the bars that are planned, with a 3 mm saw.
+fn bars_for(offcuts: [Length], stocked: [Length], pieces: [Length]) -> List<Length> {
+  supply = supply_of(offcuts, 1, 3).stocking(stocked)
+  plan(supply, batches_of(pieces)).map(cutting => cutting.bar.length)
+}
+
+expect bars_for([], [5500, 6000], [3660, 1830]) == [5500]
+expect bars_for([], [5500, 6000], [3660, 1837]) == [5500]
+expect bars_for([], [5500, 6000], [3660, 1838]) == [6000]
+expect bars_for([], [5500, 6000], [6001]) fails TooLong { length: 6001, .. }
+
+test "the least steel is bought, and then the fewest bars" {
+  expect bars_for([], [2500, 6000], [2400, 2400]) == [2500, 2500]
+  expect bars_for([], [3000, 6000], [2900, 2900]) == [6000]
+}
+
+test "lengths are mixed where that takes less than any one of them" {
+  expect bars_for([], [4000, 6000], [5000, 1990, 1990, 1990, 1990, 990]) == [6000, 4000, 4000]
+}
+
+test "long pieces get the offcuts if that lets a shorter length be bought" {
+  expect bars_for([3800, 4500], [1500, 6000], [2700, 1700, 1700, 1700, 1000]) == [3800, 4500, 1500]
+}
+
+fn new_steel(supply: Supply, pieces: [Length]) -> Int? {
+  cuttings = plan(supply, batches_of(pieces)) catch _ { return none }
+  cuttings.sum(cutting => if cutting.label is none { cutting.bar.length } else { 0 })
+}
+
+test "several lengths never take more new steel than one of them alone" (
+  joined: List<Joined>,
+  stocked: [Short; 3],
+  others: List<Short>,
+  saw_width: Narrow,
+) {
+  lengths = stocked.map(length => Length(length))
+  var pieces = others.map(piece => Length(min(piece, stocked.max() else 1)))
+  offcuts = joined.first_items(3).map(offcut => offcut.length(saw_width))
+  for offcut in joined.first_items(3) { pieces.extend(offcut.pieces()) }
+
+  supply = supply_of(offcuts, 1, saw_width).stocking(lengths)
+  expect_sound_list(supply, pieces)
+  for length in lengths {
+    alone = new_steel(supply.stocking([length]), pieces) else continue
+    expect new_steel(supply, pieces) is some(mixed) and mixed <= alone
+  }
 }

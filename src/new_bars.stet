@@ -1,0 +1,68 @@
+// Ways to choose a length for each new bar, when there are several.
+import ./packing { Batch, Style }
+import ./steel { Length, SawWidth }
+
+// A bar, and the pieces that it has been given.
+pub data Filled { length: Length, pieces: List<Length> }
+
+// Which length to fill next. The pieces then move to the shortest bar that holds them.
+pub type Aim =
+  // The shortest that's this long and holds the longest piece, or else the longest that there is.
+  | at_least(Length)
+  | least_waste  // The one that has the smallest share of it left over.
+
+// Takes pieces out of `wanted`, which is sorted longest first, until none fits on a bar that's
+// left. `bars` is sorted shortest first.
+pub fn fill(
+  edit wanted: List<Batch>,
+  take bars: List<Batch>,
+  saw_width: SawWidth,
+  style: Style,
+  aim: Aim,
+) -> List<Filled> {
+  var filled = List<Filled>()
+  while wanted.last() is some(shortest)
+      and bars.last() is some(longest)
+      and shortest.length <= longest.length {
+    room = match aim {
+      :at_least(least) => {
+        bars[first_of_length(bars, min(max(least, wanted[0].length), longest.length))].length
+      }
+      :least_waste => least_wasteful(wanted, bars, saw_width, style)
+    }
+
+    pieces = packing.take_pieces(edit wanted, room, saw_width, style)
+    at = first_of_length(bars, span(pieces, saw_width))
+    filled.push(Filled { length: bars[at].length, pieces })
+    bars[at].count -= 1
+    if bars[at].count == 0 { _ = bars.remove(at) }
+  }
+
+  filled
+}
+
+// The position of the shortest of these bars that's at least this long.
+fn first_of_length(bars: [Batch], length: Int) -> Int {
+  bars.partition_point(bar => bar.length < length)
+}
+
+// The length that pieces take up, with a cut between each and the next.
+fn span(pieces: [Length], saw_width: SawWidth) -> Int {
+  pieces.sum() + (pieces.size - 1) * saw_width
+}
+
+// Of equally wasteful lengths it prefers the longest, which makes for fewer bars.
+fn least_wasteful(wanted: [Batch], bars: [Batch], saw_width: SawWidth, style: Style) -> Length {
+  var best: Length = 1, best_used = 0
+  for bar in reverse bars[first_of_length(bars, wanted[wanted.size - 1].length)..] {
+    var trial = copy wanted
+    pieces = packing.take_pieces(edit trial, bar.length, saw_width, style)
+    used = pieces.sum()
+    if used * best > best_used * bar.length {
+      best = bar.length
+      best_used = used
+    }
+  }
+
+  best
+}
