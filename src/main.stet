@@ -10,12 +10,14 @@ import ./job { Need }
 import ./job_file
 import ./messages
 import ./notation
+import ./packing { Batch }
 import ./planner
 import ./printout
 import ./rack { Rack, Refusal }
 import ./rack_file
 import ./steel { Label, Length, Material, Name, SawWidth }
 import ./work { Place, Remark, Term }
+import ./yard
 
 // Rule 7: the only way that anything is written is by replacing a file whole, under its lock.
 claim never uses files except [files.read, io.update]
@@ -29,15 +31,18 @@ data Options {
 Options is cli.Cli { rack as "--rack FILE", command as "COMMAND" }
 
 type Command =
-  | init(saw_width: SawWidth)                            // start a rack, for a saw cut this wide
-  | saw(saw_width: SawWidth)                             // change the width of the saw cut
+  | init(saw_width: SawWidth)  // start a rack, for a saw cut this wide
+  | saw(saw_width: SawWidth)  // change the width of the saw cut
   | stock(grade: Text, section: Text, lengths: Lengths)  // set the lengths that can be bought
-  | setup                                                // show the saw and the stocked materials
-  | add(grade: Text, section: Text, lengths: Lengths)    // put offcuts on the rack
-  | measure(label: Text, length: Length)                 // correct an offcut's length
-  | remove(labels: Labels)                               // take offcuts off the rack
-  | list                                                 // show what's on the rack
-  | labels(labels: List<Text>, Reprint)                  // print these labels again, or all of them
+  | setup  // show the saw and the stocked materials
+  | receive(grade: Text, section: Text, bars: Text)  // add a delivery, as in 10x6000+2x5500
+  | count(grade: Text, section: Text, bars: Text)  // replace a material's yard counts, or give none
+  | yard  // show what's in the yard, and what to buy
+  | add(grade: Text, section: Text, lengths: Lengths)  // put offcuts on the rack
+  | measure(label: Text, length: Length)  // correct an offcut's length
+  | remove(labels: Labels)  // take offcuts off the rack
+  | list  // show what's on the rack
+  | labels(labels: List<Text>, Reprint)  // print these labels again, or all of them
   // plan a new job from a CSV file, or a waiting one
   | plan(job: Name, file: cli.FileOrDash?, Plan)
   | confirm(job: Name, Confirm)  // record the work, and print labels for the leftovers
@@ -104,6 +109,10 @@ fn read_terms(text: Str) -> List<Term> {
     else fail BadInput { message: "{text} isn't lengths in mm, such as 3x1200+450" }
 }
 
+fn read_bars(text: Str) -> List<Batch> {
+  notation.bars(text) else fail BadInput { message: "{text} isn't bars, such as 10x6000+2x5500" }
+}
+
 fn read_remarks(options: Confirm) -> List<Remark> {
   options.cut.map(((bar, text)) => remark(bar, :cut(read_terms(text))))
     + options.spoiled.map(((bar, text)) => remark(bar, :spoiled(work.lengths_of(read_terms(text)))))
@@ -148,11 +157,11 @@ fn change_or_try<E>(
 
 spec fn only_looks(command: Command) -> Bool {
   match command {
-    :setup | :list | :labels(_, _) | :show(_) | :jobs => true
+    :setup | :yard | :list | :labels(_, _) | :show(_) | :jobs => true
     :plan(_, _, options) => options.dry_run
     :confirm(_, options) => options.dry_run
     :init(_) | :saw(_) | :stock(_, _, _) | :add(_, _, _) | :measure(_, _) | :remove(_) => false
-    :release(_) | :cancel(_) => false
+    :receive(_, _, _) | :count(_, _, _) | :release(_) | :cancel(_) => false
   }
 }
 
@@ -181,6 +190,17 @@ fn run(path: Path, command: Command) -> Text {
       "New bars of {material} are {steel.one_of(lengths)} mm long.\n"
     })
     :setup => printout.setup(rack_file.load(path))
+    :receive(grade, section, bars) => rack_file.change(path, (edit rack) => {
+      material = read_material(rack, grade, section)
+      rack.receive(material, read_bars(bars))
+      printout.yard(rack, [material])
+    })
+    :count(grade, section, bars) => rack_file.change(path, (edit rack) => {
+      material = read_material(rack, grade, section)
+      rack.recount(material, if bars == "none" { [] } else { read_bars(bars) })
+      printout.yard(rack, [material])
+    })
+    :yard => printout.whole_yard(rack_file.load(path))
     :add(grade, section, lengths) => rack_file.change(path, (edit rack) => {
       material = read_material(rack, grade, section)
       labels = lengths.map(length => rack.add(material, length))
@@ -239,6 +259,7 @@ fn main() -> u8 {
       planner.TooLong(piece) => report(1, messages.too_long(piece))
       work.BadRemark(bad) => report(1, messages.bad_remark(bad))
       work.Backwards(typed) => report(1, messages.backwards(typed))
+      yard.Problem(problem) => report(1, messages.yard_problem(problem))
       BadInput(input) => report(2, input.message)
       rack_file.Problem(problem) => report(3, messages.file_problem(problem))
       io.Error(cause) => report(3, "{cause}")

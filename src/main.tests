@@ -912,3 +912,76 @@ test "a piece is still asked for once it's all cut, and --spoiled isn't second-g
     expect record.count("(miscut)") == 51 and record.count("scrap: spoiled") == 5
   })
 }
+
+const e250 = "E250 'flat 50x10'"
+
+// The rows of a table, without its heading or its padding.
+fn rows_of(command: Str) -> List<Text> {
+  output_of(command).lines()[1..].map(line => line.words().list().join(" "))
+}
+
+test "a delivery adds to the yard, and a count replaces it" with scenarios {
+  in_workshop(() => {
+    expect_prints("yard", "No material is counted yet.")
+    expect rows_of("count en8 'Round 25' none") == ["EN8 round 25 5000 0 0 0"]
+    expect_prints(
+      "receive {e250} 10x6000+2x5500+6000",
+      """
+        Material           mm  In yard  On lists  To buy
+        E250 flat 50x10  6000       11         0       0
+        E250 flat 50x10  5500        2         0       0
+        """,
+    )
+
+    _ = output_of("receive {e250} 3x5500+12000")
+    _ = output_of("stock {e250} 4000")
+    expect rows_of("yard") == [
+      "E250 flat 50x10 12000 1 0 0",
+      "E250 flat 50x10 6000 11 0 0",
+      "E250 flat 50x10 5500 5 0 0",
+      "E250 flat 50x10 4000 0 0 0",
+      "EN8 round 25 5000 0 0 0",
+    ]
+
+    expect rows_of("count {e250} 2x5500")
+      == ["E250 flat 50x10 5500 2 0 0", "E250 flat 50x10 4000 0 0 0"]
+    expect rows_of("count {e250} none") == ["E250 flat 50x10 4000 0 0 0"]
+  })
+}
+
+test "the yard shows what the lists that are out still lack, even of a length that's dropped"
+    with scenarios {
+  with_harrow_planned(() => {
+    _ = output_of("stock {e250} 5500")
+    expect rows_of("receive {e250} 1x6000")
+      == ["E250 flat 50x10 6000 1 2 1", "E250 flat 50x10 5500 0 0 0"]
+    expect rows_of("count {e250} none")[0] == "E250 flat 50x10 6000 0 2 2"
+    expect rows_of("count {e250} 3x6000")[0] == "E250 flat 50x10 6000 3 2 0"
+  })
+}
+
+test "bars that are backwards, too many or malformed are refused" with scenarios {
+  in_workshop(() => {
+    command = "{each("receive", "count")} {e250}"
+    too_many = "the yard can't hold over 10000 bars of one material"
+    for count in [11, 6000, 200_000, Int.max_value()] {
+      message = "{count}x10 has more bars than millimeters: did you mean 10x{count}?"
+      expect_refused("{command} 1x6000+{count}x10", 1, message)
+    }
+
+    expect_refused("{command} 10001x20000", 1, too_many)
+    expect_refused("{command} 5001x6000+5000x5500", 1, too_many)
+    for bars in ["0x6000", "2x", "6000+", "1x100001", "2x5.5", "none+6000"] {
+      expect_refused("{command} {bars}", 2, "{bars} isn't bars, such as 10x6000+2x5500")
+    }
+
+    expect_refused("receive {e250} none", 2, "none isn't bars, such as 10x6000+2x5500")
+    expect run_command("{command.replace("E250", "E205")} 6000").exit_code == 1
+    expect_prints("yard", "No material is counted yet.")
+
+    _ = output_of("{command} 5000x5000+5000x6000")
+    expect_refused("receive {e250} 10", 1, too_many)
+    _ = output_of("receive EN8 'round 25' 10x10")
+    _ = output_of("count {e250} 10000x10000")
+  })
+}

@@ -4,6 +4,7 @@ import ./rack
 import ./rack_file
 import ./steel { Name }
 import ./work
+import ./yard
 
 pub fn refusal(reason: rack.Refusal) -> Text {
   match reason {
@@ -38,6 +39,13 @@ pub fn file_problem(problem: rack_file.Problem) -> Text {
     :missing => "there's no rack file here: name it with --rack, or start one with `offcuts init`"
     :exists => "there's a rack file here already"
     :damaged(reason) => "the rack file is damaged, and has been left as it is: {reason}"
+  }
+}
+
+pub fn yard_problem(problem: yard.Problem) -> Text {
+  match problem {
+    :backwards(term) => "{term.count}x{term.length} has more bars than millimeters: did you mean {term.length}x{term.count}?"
+    :too_many => "the yard can't hold over {yard.max_bars} bars of one material"
   }
 }
 

@@ -1,4 +1,5 @@
 // Reads the short forms that people type.
+import ./packing { Batch }
 import ./steel { Label, Length }
 import ./work { Place, Term }
 
@@ -26,6 +27,18 @@ pub fn terms(text: Str) -> List<Term>? {
     if count < 1 or count > steel.max_length - pieces { return none }
     pieces += count
     found.push(Term { count, length })
+  }
+
+  found
+}
+
+// Reads whole bars, such as 10x6000+2x5500.
+pub fn bars(text: Str) -> List<Batch>? {
+  var found = List<Batch>()
+  for term in text.split('+') {
+    (count, length) = try repeated_length(term)
+    if count < 1 { return none }
+    found.push(Batch { length, count })
   }
 
   found

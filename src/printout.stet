@@ -1,12 +1,13 @@
 // Lays out what the commands print.
 import unicode
 import ./advice { Advice, Demand }
+import ./allotment
 import ./confirmation { Confirmation }
 import ./cutting_list { Cutting }
 import ./job { Need }
 import ./rack { Job, Rack }
 import ./shelving { Account, Leftover }
-import ./steel { Label, Length, Name }
+import ./steel { Label, Length, Material, Name }
 import ./work { Work }
 
 const label_edge = "+-----------------------------\n"
@@ -72,6 +73,34 @@ pub fn setup(rack: Rack) -> Text {
   }
 
   saw + unicode.format_table(rows, [:left, :left, :right])
+}
+
+pub fn whole_yard(rack: Rack) -> Text {
+  if rack.yards.is_empty() { return "No material is counted yet.\n" }
+
+  yard(rack, rack.yards.keys().sorted_by(material => "{material}"))
+}
+
+// A row for each length that's stocked, in the yard or on a list. The materials have to be counted.
+pub fn yard(rack: Rack, materials: [Material]) -> Text {
+  var rows: List<List<Text>> = [["Material", "mm", "In yard", "On lists", "To buy"]]
+  for material in materials {
+    counted = rack.yards[material]
+    on_lists = allotment.tally(allotment.listed(rack.jobs, material))
+    to_buy = allotment.tally(allotment.to_buy(rack.jobs, material, counted))
+    known = Set.of(rack.stock[material] + counted.bars.keys() + on_lists.keys())
+    for length in reverse known.keys().sorted() {
+      rows.push([
+        "{material}",
+        "{length}",
+        "{counted.count(length)}",
+        "{on_lists.get(length) else 0}",
+        "{to_buy.get(length) else 0}",
+      ])
+    }
+  }
+
+  unicode.format_table(rows, [:left, :right, :right, :right, :right])
 }
 
 pub fn jobs(rack: Rack) -> Text {

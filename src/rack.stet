@@ -7,6 +7,7 @@ import ./packing { Batch }
 import ./planner { FreeOffcut, Supply }
 import ./rack_v1 { RackV1 }
 import ./steel { Label, Length, Material, Millimeters, Name, SawWidth, Stocked }
+import ./yard { Yard, bars_among }
 
 // `from_job` is the job that left it over, unless it was added by hand.
 pub data Offcut { material: Material, length: Length, from_job: Name?, reservation: Reservation? }
@@ -74,6 +75,8 @@ pub type Rack {
   // The names that have had a list withdrawn since they were last confirmed. This isn't kept in
   // the Job, since a canceled job may be forgotten while its sheet is still at the saw.
   pub readonly withdrawn: Set<Name> = Set(),
+  // A material is counted if it's here, even with no bars.
+  pub readonly yards: Map<Material, Yard> = Map(),
 }
   // Rules 1 to 3: an offcut on a cutting list is on the rack, reserved for that one place, and of
   // the material and length that the list says.
@@ -100,6 +103,7 @@ pub type Rack {
   }
 
   claim every _, offcut in @offcuts { @stock.has(offcut.material) }
+  claim every material, _ in @yards { @stock.has(material) }
 
   // Rule 7: the next label isn't on any offcut.
   claim every label, _ in @offcuts { label < @next_label }
@@ -210,9 +214,23 @@ pub proof fn no_offcut_is_listed_twice(rack: Rack, a: Name, at_a: Size, b: Name,
   }
 }
 
-// These say what a change leaves alone, for rule 7.
+// These say what a change leaves alone, for rules 7 and 10.
 pub spec fn same_setup(was: Rack, now: Rack) -> Bool {
+  same_saw_and_stock(was, now) and identical(now.yards, was.yards)
+}
+
+pub spec fn same_saw_and_stock(was: Rack, now: Rack) -> Bool {
   now.saw_width == was.saw_width and identical(now.stock, was.stock)
+}
+
+pub spec fn Rack.in_yard(self, material: Material, length: Length) -> Int {
+  if @yards.get(material) is some(yard) { yard.count(length) } else { 0 }
+}
+
+spec fn only_yard_changes(was: Rack, now: Rack, material: Material) -> Bool {
+  identical(now, Rack { ..was, yards: now.yards }) and every other: Material {
+    other == material or now.yards.get(other) == was.yards.get(other)
+  }
 }
 
 pub spec fn same_jobs_but(was: Rack, now: Rack, name: Name) -> Bool {
@@ -288,6 +306,33 @@ pub fn Rack.as_stocked(self, typed: Material) -> Material {
 // A material has to be stocked before it's used, so that a misspelling can't hide its offcuts.
 pub fn Rack.stocked(self, material: Material) -> Stocked {
   @stock.get(material) else fail Refusal.unknown_material(material)
+}
+
+// Adds a delivery to the yard.
+pub fn Rack.receive(edit self, material: Material, terms: [Batch]) {
+  claim if succeeds {
+    @yards.has(material) and every length: Length {
+      @in_yard(material, length) == (old self).in_yard(material, length) + bars_among(terms, length)
+    }
+  }
+
+  claim only_yard_changes(old self, self, material)
+
+  _ = @stocked(material)
+  @yards[material] = (@yards.get(material) else Yard {}).plus(terms)
+}
+
+// Replaces all of a material's counts.
+pub fn Rack.recount(edit self, material: Material, terms: [Batch]) {
+  claim if succeeds {
+    @yards.has(material)
+      and every length: Length { @in_yard(material, length) == bars_among(terms, length) }
+  }
+
+  claim only_yard_changes(old self, self, material)
+
+  _ = @stocked(material)
+  @yards[material] = Yard {}.plus(terms)
 }
 
 pub fn Rack.offcut(self, label: Label) -> Offcut {

@@ -1,0 +1,64 @@
+// Sets the new bars on the cutting lists that are out against those in the yard.
+import ./cutting_list { Cutting, ListNumber }
+import ./rack { Job }
+import ./steel { Length, Material, Name }
+import ./yard { Yard }
+
+// A new bar, at this position on this job's list.
+pub data ListedBar { job: Name, list: ListNumber?, position: Size, length: Length }
+
+pub spec fn is_new_bar(cutting: Cutting, material: Material, length: Length) -> Bool {
+  cutting.label is none and cutting.bar.material == material and cutting.bar.length == length
+}
+
+pub spec fn on_lists(jobs: Map<Name, Job>, material: Material, length: Length) -> Int {
+  jobs.values().sum(entry => entry.cuttings.count(cutting => is_new_bar(cutting, material, length)))
+}
+
+pub spec fn of_length(bars: [ListedBar], length: Length) -> Int {
+  bars.count(bar => bar.length == length)
+}
+
+// A material's new bars, in the order that the yard serves them: by list number, with unnumbered
+// lists first in job order, and each list from the top.
+pub fn listed(jobs: Map<Name, Job>, material: Material) -> List<ListedBar> {
+  claim every length: Length {
+    of_length(result, length) == on_lists(jobs, material, length)
+  }
+
+  var bars = List<ListedBar>()
+  for job, entry in jobs {
+    for position, cutting in entry.cuttings {
+      if cutting.label is none and cutting.bar.material == material {
+        bars.push(ListedBar { job, list: entry.list_number, position, length: cutting.bar.length })
+      }
+    }
+  }
+
+  bars.sorted_by(bar => bar.list else 0)
+}
+
+// The listed bars that the yard has run out of by their turn.
+pub fn to_buy(jobs: Map<Name, Job>, material: Material, yard: Yard) -> List<ListedBar> {
+  // Rule 11: each yard bar serves one listed bar, and none is bought while the yard has one over.
+  claim every length: Length {
+    of_length(result, length) == max(on_lists(jobs, material, length) - yard.count(length), 0)
+  }
+
+  var seen = Map<Length, Int>(), lacking = List<ListedBar>()
+  for bar in listed(jobs, material) {
+    seen.increment(bar.length)
+    if seen[bar.length] > yard.count(bar.length) { lacking.push(bar) }
+  }
+
+  lacking
+}
+
+// How many of these bars there are of each length.
+pub fn tally(bars: [ListedBar]) -> Map<Length, Int> {
+  claim every length: Length { (result.get(length) else 0) == of_length(bars, length) }
+
+  var counts = Map<Length, Int>()
+  for bar in bars { counts.increment(bar.length) }
+  counts
+}
