@@ -38,7 +38,7 @@ type Command =
   | receive(grade: Text, section: Text, bars: Text)  // add a delivery, as in 10x6000+2x5500
   | count(grade: Text, section: Text, bars: Text)  // replace a material's yard counts, or give none
   | yard  // show what's in the yard, and what to buy
-  | add(grade: Text, section: Text, lengths: Lengths)  // put offcuts on the rack
+  | add(grade: Text, section: Text, lengths: Lengths, Add)  // put offcuts on the rack
   | measure(label: Text, length: Length)  // correct an offcut's length
   | remove(labels: Labels)  // take offcuts off the rack
   | list  // show what's on the rack
@@ -50,6 +50,10 @@ type Command =
   | jobs                         // list the jobs
   | release(job: Name)           // withdraw a job's cutting list, and free its offcuts
   | cancel(job: Name)            // give up what hasn't been cut of a job
+
+data Add {
+  from_yard: Bool,  // these are whole bars, to be taken out of the yard
+}
 
 data Reprint {
   job: Name?,  // only the leftovers of this job
@@ -160,7 +164,7 @@ spec fn only_looks(command: Command) -> Bool {
     :setup | :yard | :list | :labels(_, _) | :show(_) | :jobs => true
     :plan(_, _, options) => options.dry_run
     :confirm(_, options) => options.dry_run
-    :init(_) | :saw(_) | :stock(_, _, _) | :add(_, _, _) | :measure(_, _) | :remove(_) => false
+    :init(_) | :saw(_) | :stock(_, _, _) | :add(_, _, _, _) | :measure(_, _) | :remove(_) => false
     :receive(_, _, _) | :count(_, _, _) | :release(_) | :cancel(_) => false
   }
 }
@@ -201,8 +205,12 @@ fn run(path: Path, command: Command) -> Text {
       printout.yard(rack, [material])
     })
     :yard => printout.whole_yard(rack_file.load(path))
-    :add(grade, section, lengths) => rack_file.change(path, (edit rack) => {
+    :add(grade, section, lengths, options) => rack_file.change(path, (edit rack) => {
       material = read_material(rack, grade, section)
+      if options.from_yard {
+        for length in lengths { rack.take_from_yard(material, length) }
+      }
+
       labels = lengths.map(length => rack.add(material, length))
       printout.labels(rack, labels)
     })

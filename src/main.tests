@@ -985,3 +985,20 @@ test "bars that are backwards, too many or malformed are refused" with scenarios
     _ = output_of("count {e250} 10000x10000")
   })
 }
+
+fn too_few(length: Int) -> Text {
+  "the yard has too few {length} mm bars of E250 flat 50x10: record any that came with `offcuts receive`"
+}
+
+test "add --from-yard moves bars to the rack, but only if they're all there" with scenarios {
+  in_workshop(() => {
+    expect_refused("add {e250} 6000 --from-yard", 1, too_few(6000))
+    _ = output_of("count {e250} 2x6000+5500")
+    expect_refused("add {e250} 6000 5000 --from-yard", 1, too_few(5000))
+    expect_refused("add {e250} 5500 5500 --from-yard", 1, too_few(5500))
+
+    expect output_of("add --from-yard {e250} 6000 5500") == output_of("labels R1 R2")
+    _ = output_of("add {e250} 6000")
+    expect rows_of("yard") == ["E250 flat 50x10 6000 1 0 0"]
+  })
+}

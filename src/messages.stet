@@ -11,6 +11,7 @@ pub fn refusal(reason: rack.Refusal) -> Text {
     :unknown_material(material) => "{material} isn't stocked: check its spelling with `offcuts setup`, or add it with `offcuts stock`"
     :unknown_offcut(label) => "R{label} isn't on the rack"
     :reserved(label, job) => "R{label} is reserved for {job}: confirm or release that job first"
+    :not_in_yard(material, length) => "the yard has too few {length} mm bars of {material}: record any that came with `offcuts receive`"
     :out_of_labels => "the rack file has no label numbers left"
     :out_of_list_numbers => "the rack file has no list numbers left"
     :unknown_job(job) => "there's no job called {job}"

@@ -194,6 +194,7 @@ pub type Refusal =
   | unknown_material(Material)
   | unknown_offcut(Label)
   | reserved(label: Label, job: Name)
+  | not_in_yard(Material, Length)
   | out_of_labels
   | out_of_list_numbers
   | unknown_job(Name)
@@ -333,6 +334,25 @@ pub fn Rack.recount(edit self, material: Material, terms: [Batch]) {
 
   _ = @stocked(material)
   @yards[material] = Yard {}.plus(terms)
+}
+
+// Takes a bar out of the yard, even one that a list relies on.
+pub fn Rack.take_from_yard(edit self, material: Material, length: Length) {
+  claim succeeds == ((old self).in_yard(material, length) > 0)
+  claim if succeeds {
+    every other: Length {
+      @in_yard(material, other)
+        == (old self).in_yard(material, other) - if other == length { 1 } else { 0 }
+    }
+  }
+
+  claim only_yard_changes(old self, self, material)
+  claim @yards.has(material) == (old @yards).has(material)
+
+  _ = @stocked(material)
+  if not @yards.has(material) or not @yards[material].take_bar(length) {
+    fail Refusal.not_in_yard(material, length)
+  }
 }
 
 pub fn Rack.offcut(self, label: Label) -> Offcut {

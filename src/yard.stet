@@ -47,3 +47,15 @@ pub fn Yard.plus(self, terms: [Batch]) -> Yard {
 
   Yard { bars }
 }
+
+// Takes out one bar. Returns false if there's none of this length.
+pub fn Yard.take_bar(edit self, length: Length) -> Bool {
+  claim result == ((old self).count(length) > 0)
+  claim every other: Length {
+    @count(other) == (old self).count(other) - if result and other == length { 1 } else { 0 }
+  }
+
+  count = @bars.get(length) else return false
+  if count > 1 { @bars[length] = count - 1 } else { _ = @bars.swap_remove(length) }
+  true
+}
