@@ -1,14 +1,30 @@
 // Records a job's work once the cutter has done it.
 import ./advice { is_awaited }
+import ./allotment { is_new_bar }
 import ./cutting_list { Cutting, ListNumber }
 import ./delivery { Delivery }
 import ./job { Piece, uncut_count }
-import ./rack { Rack, freed_from, same_jobs_but, same_setup }
+import ./rack { Rack, freed_from, same_but_yards, same_jobs_but, same_saw_and_stock, same_setup }
 import ./shelving { Account, Leftover }
-import ./steel { Label, Name }
+import ./steel { Label, Length, Material, Name }
 import ./work { Remark, Work, is_bar_at, was_called_spoiled, was_said }
 
 pub data Confirmation { accounts: List<Account>, uncut: List<Work> }
+
+spec fn as_cut(account: Account) -> Cutting {
+  Cutting { label: account.label, bar: account.delivery.bar }
+}
+
+spec fn loses_new_bars(was: Rack, now: Rack, cuttings: [Cutting]) -> Bool {
+  every material: Material {
+    now.yards.has(material) == was.yards.has(material) and every length: Length {
+      not was.yards.has(material)
+        or now.in_yard(material, length)
+          == was.in_yard(material, length)
+            - cuttings.count(cutting => is_new_bar(cutting, material, length))
+    }
+  }
+}
 
 // Whether this offcut was cut, or wasn't found.
 spec fn took(outcome: Confirmation, label: Label) -> Bool {
@@ -46,10 +62,7 @@ pub fn confirm(edit rack: Rack, name: Name, list: ListNumber?, remarks: [Remark]
   // Rule 1, through to the rack. Each account is of a real bar, whose kept leftovers are put there.
   claim if succeeds {
     every account in result.accounts {
-      is_bar_at(old rack, (old rack).jobs[name].cuttings, account.place, Cutting {
-        label: account.label,
-        bar: account.delivery.bar,
-      })
+      is_bar_at(old rack, (old rack).jobs[name].cuttings, account.place, as_cut(account))
     }
   }
 
@@ -119,8 +132,13 @@ pub fn confirm(edit rack: Rack, name: Name, list: ListNumber?, remarks: [Remark]
     }
   }
 
+  // Rule 10: a counted material's yard loses the new bars that were cut, and no others.
   claim if succeeds {
-    same_setup(old rack, rack) and same_jobs_but(old rack, rack, name)
+    loses_new_bars(old rack, rack, result.accounts.map(account => as_cut(account)))
+  }
+
+  claim if succeeds {
+    same_saw_and_stock(old rack, rack) and same_jobs_but(old rack, rack, name)
   }
 
   claim if succeeds { rack.jobs[name].cuttings.is_empty() }
@@ -132,6 +150,7 @@ pub fn confirm(edit rack: Rack, name: Name, list: ListNumber?, remarks: [Remark]
   uncut = works.filter(done => done.cutting.bar.pieces.is_empty())
   remove_missing(edit rack, uncut)
   sawn = works.filter(done => not done.cutting.bar.pieces.is_empty())
+  take_new_bars(edit rack, sawn.map(done => copy done.cutting))
   deliveries = record_cuts(edit rack, name, sawn)
 
   // Advice comes last, when it's known which pieces the job is still waiting for.
@@ -172,6 +191,18 @@ fn remove_missing(edit rack: Rack, uncut: [Work]) {
 
   for done in uncut {
     if done.is_missing and done.cutting.label is some(label) { rack.remove(label) }
+  }
+}
+
+// A material that isn't counted goes unchecked.
+fn take_new_bars(edit rack: Rack, cuttings: [Cutting]) {
+  claim if succeeds { loses_new_bars(old rack, rack, cuttings) }
+  claim same_but_yards(old rack, rack)
+
+  for cutting in cuttings {
+    if cutting.label is none and rack.yards.has(cutting.bar.material) {
+      rack.take_from_yard(cutting.bar.material, cutting.bar.length)
+    }
   }
 }
 

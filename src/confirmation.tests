@@ -1,6 +1,7 @@
 // Runs a workshop through generated steps, beside a plain model of its steel and its debts.
 import ./bar { Bar }
 import ./job { Need }
+import ./packing { Batch }
 import ./planner
 import ./rack { Refusal }
 import ./steel { Length, Material, SawWidth }
@@ -31,7 +32,10 @@ type Step =
   | measure(Few, Span)
   | remove(Few)
   | saw(Narrow)
-  | stock(Steel, Span)
+  | stock(Steel, Span, Span)
+  | receive(Steel, Span, Few)
+  | count(Steel, (Span, Few)?)
+  | add_from_yard(Steel, Span)
   | order(JobName, (Steel, Span, Few), (Steel, Span, Few))
   | confirm(JobName, Sheet, List<Slip>, Stray?)
   | release(JobName)
@@ -47,9 +51,15 @@ fn piece_length(span: Span) -> Length { span * 250 - saw }
 
 fn offcut_length(span: Span) -> Length { span * 250 - span % 5 }
 
+// The shortest of these are too short for some pieces.
+fn bar_length(span: Span) -> Length { 2000 + span * 250 }
+
 type Model {
   saw_width: SawWidth = saw,
-  new_bars: Map<Material, Length> = Map(),
+  stocked: Map<Material, List<Length>> = Map(),
+  counted: Set<Material> = Set(),
+  // One entry for each bar in the yard.
+  yard: List<Piece> = [],
   offcuts: Map<Label, Piece> = Map(),
   labels_used: Set<Label> = Set(),
   // One entry for each piece that a job lacks.
@@ -104,16 +114,38 @@ fn refusal_of(edit rack: Rack, change: fn(edit Rack) fails Refusal) -> Refusal? 
   none
 }
 
-fn Model.set_stock(edit self, edit rack: Rack, steel: Steel, length: Length) {
-  rack.set_stock(steel.material(), [length])
-  @new_bars[steel.material()] = length
+fn Model.set_stock(edit self, edit rack: Rack, kind: Steel, lengths: [Length]) {
+  rack.set_stock(kind.material(), steel.stocked(lengths) else panic("there are 1 to 10"))
+  @stocked[kind.material()] = lengths
+}
+
+fn Model.receive(edit self, edit rack: Rack, bar: Piece, count: Int) {
+  rack.receive(bar.material, [Batch { length: bar.length, count }])
+  @counted.add(bar.material)
+  @yard.grow_by(count, bar)
+}
+
+// Takes the new bars that were cut. The cutter is refused until any that it lacks are received.
+fn Model.take_from_yard(edit self, edit rack: Rack, bars: [Piece], expect_refused: fn(Rack)) {
+  wanted = bars.filter(bar => @counted.has(bar.material))
+  for bar in wanted {
+    lacking = wanted.count(other => other == bar) - @yard.count(other => other == bar)
+    if lacking > 0 {
+      expect_refused(rack)
+      @receive(edit rack, bar, lacking)
+    }
+  }
+
+  for bar in wanted {
+    _ = @yard.remove(@yard.find(bar) else panic("it has been received"))
+  }
 }
 
 fn Model.plan(edit self, edit rack: Rack, name: Name) {
   var planned = copy rack
   planned.plan(name) catch planner.TooLong(long) {
     expect @owed[name].has(Piece { material: long.material, length: long.length })
-    expect long.length > @new_bars[long.material]
+    expect @stocked[long.material].all(length => length < long.length)
     return
   }
 
@@ -121,7 +153,9 @@ fn Model.plan(edit self, edit rack: Rack, name: Name) {
   cuttings = rack.jobs[name].cuttings
   for cutting in cuttings {
     expect cutting.bar.saw_width == @saw_width
-    if cutting.label is none { expect cutting.bar.length == @new_bars[cutting.bar.material] }
+    if cutting.label is none {
+      expect @stocked[cutting.bar.material].has(cutting.bar.length)
+    }
   }
 
   @lists[name] = cuttings
@@ -231,6 +265,12 @@ fn Model.confirm(
     sawings.push(Sawing { label, steel: @offcuts[label], pieces, is_spoiled })
   }
 
+  new_bars = sawings.filter(sawing => sawing.label is none).map(sawing => copy sawing.steel)
+  @take_from_yard(edit rack, new_bars, short => {
+    var trial = copy short
+    expect confirm(edit trial, name, named, remarks) fails Refusal.not_in_yard(_, _)
+  })
+
   accounts = confirm(edit rack, name, named, remarks).accounts
   _ = @lists.swap_remove(name)
   @record(name, :confirmed)
@@ -312,8 +352,31 @@ fn Model.take_step(edit self, edit rack: Rack, step: Step) {
       rack.set_saw_width(width)
       @saw_width = width
     }
-    // The shortest of these are too short for some pieces.
-    :stock(steel, span) => @set_stock(edit rack, steel, 2000 + span * 250)
+    :stock(steel, one, other) => @set_stock(edit rack, steel, [bar_length(one), bar_length(other)])
+    :receive(steel, span, count) => {
+      @receive(edit rack, Piece { material: steel.material(), length: bar_length(span) }, count)
+    }
+    :count(steel, found) => {
+      material = steel.material()
+      var terms = List<Batch>()
+      @counted.add(material)
+      @yard.retain(bar => bar.material != material)
+      if found is some((span, count)) {
+        terms.push(Batch { length: bar_length(span), count })
+        @yard.grow_by(count, Piece { material, length: bar_length(span) })
+      }
+
+      rack.recount(material, terms)
+    }
+    :add_from_yard(steel, span) => {
+      bar = Piece { material: steel.material(), length: bar_length(span) }
+      refusal = refusal_of(edit rack, (edit it) => it.take_from_yard(bar.material, bar.length))
+      expect (refusal is none) == @yard.has(bar)
+      if @yard.find(bar) is some(at) {
+        _ = @yard.remove(at)
+        @shelve(rack.add(bar.material, bar.length), bar.material, bar.length)
+      }
+    }
     :order(id, first, second) => {
       var needs = List<Need>(), pieces = List<Piece>()
       for (steel, span, quantity) in [first, second] {
@@ -356,6 +419,13 @@ fn Model.expect_matches(self, rack: Rack) {
     expect offcut.reservation.map(held => "{held.job}") == @holder(label)
   }
 
+  var in_yard = List<Piece>()
+  for material, yard in rack.yards {
+    for length, count in yard.bars { in_yard.grow_by(count, Piece { material, length }) }
+  }
+
+  expect Set.of(rack.yards.keys()) == @counted and in_order(in_yard) == in_order(@yard)
+
   for name, pieces in @owed { expect pieces.is_empty() or rack.jobs.has(name) }
 
   var listed_labels = List<Label>()
@@ -394,7 +464,7 @@ test "the rack and the jobs agree with a model after every step" (
   has_history: Bool,
 ) {
   var rack = Rack.new(saw), model = Model {}
-  for steel in Steel.all { model.set_stock(edit rack, steel, new_bar) }
+  for steel in Steel.all { model.set_stock(edit rack, steel, [new_bar]) }
   if has_history { model.add_history(edit rack) }
   for step in steps {
     model.take_step(edit rack, step)
@@ -402,7 +472,7 @@ test "the rack and the jobs agree with a model after every step" (
   }
 
   // Whatever went wrong, one more list finishes each job.
-  for steel in Steel.all { model.set_stock(edit rack, steel, new_bar) }
+  for steel in Steel.all { model.set_stock(edit rack, steel, [new_bar]) }
   for id in JobName.all {
     if stage_of(rack, id) == :waiting { model.plan(edit rack, id.name) }
     model.take_step(edit rack, :confirm(id, :unnamed, [], none))

@@ -502,11 +502,15 @@ table Change   | arguments: Str {
   release      | "release h1"
   confirm_list | "confirm h1 --list 1"
   cut_unlisted | "confirm h1 --cut 4=none --cut R4=1200"
+  receive      | "receive E250 'flat 50x10' 2x6000"
+  count        | "count E250 'flat 50x10' 1x6000"
+  from_yard    | "add E250 'flat 50x10' 6000 --from-yard"
 }
 
 fn with_free_offcut(scene: fn()) {
   with_harrow_planned(() => {
     _ = output_of("add E250 'flat 50x10' 2500")
+    _ = output_of("count E250 'flat 50x10' 2x6000")
     scene()
   })
 }
@@ -1000,5 +1004,31 @@ test "add --from-yard moves bars to the rack, but only if they're all there" wit
     expect output_of("add --from-yard {e250} 6000 5500") == output_of("labels R1 R2")
     _ = output_of("add {e250} 6000")
     expect rows_of("yard") == ["E250 flat 50x10 6000 1 0 0"]
+  })
+}
+
+test "the new bars that are cut leave the yard, and have to be there" with scenarios {
+  with_harrow_planned(() => {
+    _ = output_of("count {e250} 1x6000+5x5500")
+    for confirm in ["confirm h1", "confirm h1 --dry-run", "confirm h1 --spoiled 4=1200"] {
+      expect_refused(confirm, 1, too_few(6000))
+    }
+
+    // Bar 6 is of a material that isn't counted.
+    record = output_of("confirm h1 --cut 4=none")
+    expect record.contains("3  new   6000") and record.contains("6  new   5000")
+    expect rows_of("yard") == ["E250 flat 50x10 6000 0 0 0", "E250 flat 50x10 5500 5 0 0"]
+  })
+}
+
+test "of six jobs that are confirmed at once, only those that the yard has bars for are recorded"
+    with scenarios {
+  in_workshop(() => {
+    write_file("spacers.csv", spacers)
+    for number in 1..=6 { _ = output_of("plan j{number} spacers.csv") }
+    _ = output_of("count {e250} 2x6000")
+    codes = tasks.map([1, 2, 3, 4, 5, 6], number => run_command("confirm j{number}").exit_code)
+    expect codes.sorted() == [0, 0, 1, 1, 1, 1]
+    expect rows_of("yard") == ["E250 flat 50x10 6000 0 4 4"]
   })
 }

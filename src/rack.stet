@@ -228,8 +228,12 @@ pub spec fn Rack.in_yard(self, material: Material, length: Length) -> Int {
   if @yards.get(material) is some(yard) { yard.count(length) } else { 0 }
 }
 
+pub spec fn same_but_yards(was: Rack, now: Rack) -> Bool {
+  identical(now, Rack { ..was, yards: now.yards })
+}
+
 spec fn only_yard_changes(was: Rack, now: Rack, material: Material) -> Bool {
-  identical(now, Rack { ..was, yards: now.yards }) and every other: Material {
+  same_but_yards(was, now) and every other: Material {
     other == material or now.yards.get(other) == was.yards.get(other)
   }
 }
