@@ -67,6 +67,12 @@ pub fn confirm(edit rack: Rack, name: Name, list: ListNumber?, remarks: [Remark]
   }
 
   claim if succeeds {
+    every account in result.accounts {
+      work.has_true_length((old rack).jobs[name].cuttings, remarks, account.place, as_cut(account))
+    }
+  }
+
+  claim if succeeds {
     shelving.gains_what_is_kept(result.accounts, name, old rack, rack)
   }
 

@@ -17,7 +17,7 @@ type JobName = harrow | trailer | tiller
 type Span = Int where 1 <= it <= 12
 type Few = Int where 1 <= it <= 4
 type Narrow = Int where 0 <= it <= 5
-type Slip = no_slip | cut_short | skipped | spoiled | lost | kept | scrapped
+type Slip = no_slip | cut_short | skipped | spoiled | lost | kept | scrapped | longer
 
 // The cutter also takes a recent offcut that isn't on the list, and cuts one of the list's lengths.
 data Stray { age: Few, is_spoiled: Bool }
@@ -181,6 +181,7 @@ fn slip_on(bar: Bar, is_offcut: Bool, slip: Slip) -> work.Finding? {
     :skipped => cut(bar.pieces[1..])
     :spoiled => :spoiled([first])
     :lost => if is_offcut { :missing } else { cut([]) }
+    :longer => if is_offcut { none } else { :length(bar.length + 250) }
     :kept => if bar.leftover > 0 { :end(:keep) } else { none }
     :scrapped => if bar.leftover > 0 { :end(:scrap) } else { none }
   }
@@ -235,7 +236,8 @@ fn Model.confirm(
     }
 
     if pieces.is_empty() { continue }
-    steel = Piece { material: cutting.bar.material, length: cutting.bar.length }
+    length = if finding is some(:length(real)) { real } else { cutting.bar.length }
+    steel = Piece { material: cutting.bar.material, length }
     is_spoiled = finding is some(:spoiled(_))
     sawings.push(Sawing { label: cutting.label, steel, pieces, is_spoiled })
   }

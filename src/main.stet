@@ -64,6 +64,7 @@ data Confirm {
   list: ListNumber?,            // the number on the sheet that was cut from
   cut: List<(Text, Text)>,      // what really came off a bar, as in 2=3x1200+1150 or 2=none
   spoiled: List<(Text, Text)>,  // which of a bar's pieces are ruined, as in 2=1200
+  length: List<(Text, Text)>,   // how long a new bar really was, as in 3=5500
   missing: List<Text>,          // an offcut that wasn't on the rack
   keep: List<Text>,             // keep this bar's end, whatever the advice
   scrap: List<Text>,            // scrap this bar's end, whatever the advice
@@ -74,6 +75,7 @@ Confirm is cli.Cli {
   list as "--list N"
   cut as "--cut BAR=LENGTHS"
   spoiled as "--spoiled BAR=LENGTHS"
+  length as "--length BAR=MM"
   missing as "--missing BAR"
   keep as "--keep BAR"
   scrap as "--scrap BAR"
@@ -108,6 +110,10 @@ fn read_place(text: Str) -> Place {
   notation.place(text) else fail BadInput { message: "{text} isn't a bar's number or a label" }
 }
 
+fn read_length(text: Str) -> Length {
+  notation.millimeters(text) else fail BadInput { message: "{text} isn't a length in mm" }
+}
+
 fn read_terms(text: Str) -> List<Term> {
   notation.terms(text)
     else fail BadInput { message: "{text} isn't lengths in mm, such as 3x1200+450" }
@@ -120,6 +126,7 @@ fn read_bars(text: Str) -> List<Batch> {
 fn read_remarks(options: Confirm) -> List<Remark> {
   options.cut.map(((bar, text)) => remark(bar, :cut(read_terms(text))))
     + options.spoiled.map(((bar, text)) => remark(bar, :spoiled(work.lengths_of(read_terms(text)))))
+    + options.length.map(((bar, text)) => remark(bar, :length(read_length(text))))
     + options.missing.map(bar => remark(bar, :missing))
     + options.keep.map(bar => remark(bar, :end(:keep)))
     + options.scrap.map(bar => remark(bar, :end(:scrap)))

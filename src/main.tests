@@ -1032,3 +1032,46 @@ test "of six jobs that are confirmed at once, only those that the yard has bars 
     expect rows_of("yard") == ["E250 flat 50x10 6000 0 4 4"]
   })
 }
+
+test "--length decides a new bar's sums and leftover, and which bar leaves the yard"
+    with scenarios {
+  with_harrow_planned(() => {
+    _ = output_of("count {e250} 2x6000+5500+7300")
+    remarks = "--length 3=7300 --cut 3=5x1200+450 --length 4=5500 --length 6=1815"
+    record = rows_of("confirm h1 {remarks}")
+    expect record[2..6] == [
+      "3 new 7300 5x1200 + 450 18 832 label R4, keep: too few jobs to tell",
+      "4 new 5500 3 4297 label R5, keep: too long to scrap",
+      "1200 label R6, keep: too few jobs to tell (miscut)",
+      "5 R3 700 2x300 6 94 scrap: fits 0 of 1 recent job",
+    ]
+    expect record[6] == "6 new 1815 6x300 15 0"
+    expect rows_of("yard") == ["E250 flat 50x10 6000 2 0 0"]
+  })
+}
+
+test "a --length that can't be true is refused" with scenarios {
+  with_harrow_planned(() => {
+    confirm = each("confirm h1", "confirm h1 --dry-run")
+    _ = output_of("count {e250} 2x6000")
+    _ = output_of("add {e250} 1300")
+    for (remarks, message) in [
+      ("1=500", "bar 1 is an offcut, and --length is only for new bars"),
+      ("R1=1500", "bar 2 is an offcut, and --length is only for new bars"),
+      ("R4=1300 --cut R4=1200", "R4 is an offcut, and --length is only for new bars"),
+      ("4=6000 --cut 4=none", "bar 4 wasn't cut, so it can't be given a --length"),
+      ("4=6000 --length 4=6000", "bar 4 is given more than one --length"),
+      ("3=5261", "bar 3 is too short for those pieces and their saw cuts"),
+      ("7=6000", "bar 7 isn't on the cutting list"),
+    ] {
+      expect_refused("{confirm} --length {remarks}", 1, message)
+    }
+
+    expect_refused("{confirm} --length 3=5262", 1, too_few(5262))
+    for typed in ["0", "100001", "5.5", "1x5500", "none"] {
+      expect_refused("{confirm} --length 3={typed}", 2, "{typed} isn't a length in mm")
+    }
+
+    expect run_command("{confirm} --length 5500").exit_code == 2
+  })
+}

@@ -15,6 +15,8 @@ pub fn place(text: Str) -> Place? {
   :bar(try number(text))
 }
 
+pub fn millimeters(text: Str) -> Length? { Length.of(try number(text)) }
+
 // Reads lengths as a cutting list prints them, such as 4x1200+450, or the word "none".
 pub fn terms(text: Str) -> List<Term>? {
   var found = List<Term>(), pieces = 0
@@ -47,9 +49,9 @@ pub fn bars(text: Str) -> List<Batch>? {
 fn repeated_length(term: Str) -> (Int, Length)? {
   (first, second) = term.cut('x')
   if second is some(length) {
-    (try number(first), try Length.of(try number(length)))
+    (try number(first), try millimeters(length))
   } else {
-    (1, try Length.of(try number(first)))
+    (1, try millimeters(first))
   }
 }
 

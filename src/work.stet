@@ -30,6 +30,7 @@ pub type Finding =
   | cut(List<Term>)        // These came off the bar, in place of what the list says.
   | spoiled(List<Length>)  // These were among its pieces, and are ruined.
   | missing                // The offcut wasn't on the rack.
+  | length(Length)         // The new bar was really this long.
   | end(Choice)            // The cutter overrules the advice on the bar's end.
 
 pub data Remark { place: Place, finding: Finding }
@@ -50,6 +51,9 @@ pub table Problem | message: Str {
   not_its_piece   | "didn't have that many pieces of the spoiled length"
   new_bar_missing | "is a new bar: if it wasn't cut, give its pieces to --cut as none"
   no_end          | "has no cut end to keep or scrap"
+  offcut_length   | "is an offcut, and --length is only for new bars"
+  uncut_length    | "wasn't cut, so it can't be given a --length"
+  length_twice    | "is given more than one --length"
 }
 
 pub data BadRemark { place: Place, problem: Problem }
@@ -57,11 +61,12 @@ pub data BadRemark { place: Place, problem: Problem }
 // A term whose count and length seem to have been typed the wrong way round.
 pub data Backwards { place: Place, term: Term }
 
-// Whether these are the same steel under the same saw, whatever pieces come off it.
+// Whether these are the same steel under the same saw, whatever pieces come off it. A new bar may
+// turn out to be of another length, which `has_true_length` covers.
 pub spec fn is_same_bar(a: Cutting, b: Cutting) -> Bool {
   a.label == b.label
     and a.bar.material == b.bar.material
-    and a.bar.length == b.bar.length
+    and (a.label is none or a.bar.length == b.bar.length)
     and a.bar.saw_width == b.bar.saw_width
 }
 
@@ -75,6 +80,18 @@ pub spec fn is_bar_at(rack: Rack, listed: [Cutting], place: Place, cutting: Cutt
       and offcut.material == cutting.bar.material
       and offcut.length == cutting.bar.length
   }
+}
+
+// Whether a listed bar is as long as its list says, or as the cutter said that it was.
+pub spec fn has_true_length(
+  listed: [Cutting],
+  remarks: [Remark],
+  place: Place,
+  cutting: Cutting,
+) -> Bool {
+  :bar(number) = place else return true
+  cutting.bar.length == listed.get(number - 1)?.bar.length
+    or was_said(remarks, place, cutting.label, :length(cutting.bar.length))
 }
 
 // Whether a remark names a bar, by its number or by its label.
@@ -140,6 +157,12 @@ pub fn as_done(rack: Rack, name: Name, remarks: [Remark]) -> List<Work> {
   }
 
   claim if succeeds {
+    every done in result {
+      has_true_length(rack.jobs[name].cuttings, remarks, done.place, done.cutting)
+    }
+  }
+
+  claim if succeeds {
     every remark in remarks { is_right_way_round(remark, rack, rack.jobs[name]) }
   }
 
@@ -167,6 +190,7 @@ pub fn as_done(rack: Rack, name: Name, remarks: [Remark]) -> List<Work> {
     invariant every earlier in 0..at { works[earlier].place == findings[earlier].key }
     invariant every done in works { is_bar_at(rack, listed, done.place, done.cutting) }
     invariant every done in works { has_grounds(done, remarks) }
+    invariant every done in works { has_true_length(listed, remarks, done.place, done.cutting) }
 
     works.push(amended(entry.key, starting_point(rack, listed, entry.key), entry.value))
   }
@@ -252,6 +276,7 @@ fn as_listed(place: Place, listed: [Cutting]) -> Place {
 
 fn starting_point(rack: Rack, listed: [Cutting], place: Place) -> Cutting {
   claim if succeeds { is_bar_at(rack, listed, place, result) }
+  claim if succeeds and place is :bar(number) { listed.get(number - 1) == result }
 
   match place {
     :bar(number) => listed.get(number - 1) else fail BadRemark { place, problem: :not_listed }
@@ -269,6 +294,11 @@ fn amended(place: Place, listed: Cutting, findings: [Finding]) -> Work {
     result.place == place and is_same_bar(result.cutting, listed)
   }
 
+  claim if succeeds {
+    result.cutting.bar.length == listed.bar.length
+      or findings.has(:length(result.cutting.bar.length))
+  }
+
   claim if succeeds { result.is_missing == findings.has(:missing) }
   claim if succeeds and result.end is some(choice) { findings.has(:end(choice)) }
   claim if succeeds {
@@ -280,17 +310,31 @@ fn amended(place: Place, listed: Cutting, findings: [Finding]) -> Work {
   if are_contradictory(findings) { fail BadRemark { place, problem: :contradiction } }
 
   var pieces = listed.bar.pieces, spoiled = List<Length>(), end: Choice? = none
+  var real_length: Length? = none
   for finding in findings {
     match finding {
       :cut(terms) => pieces = lengths_of(terms)
       :spoiled(lengths) => spoiled.extend(lengths)
       :missing => pieces = []
+      :length(given) => {
+        if listed.label is not none { fail BadRemark { place, problem: :offcut_length } }
+        if real_length is not none { fail BadRemark { place, problem: :length_twice } }
+        real_length = given
+      }
       :end(choice) => end = choice
     }
   }
 
-  bar = Bar.sawn(listed.bar.material, listed.bar.length, listed.bar.saw_width, pieces)
-    else fail BadRemark { place, problem: :too_much }
+  if real_length is not none and pieces.is_empty() {
+    fail BadRemark { place, problem: :uncut_length }
+  }
+
+  bar = Bar.sawn(
+    listed.bar.material,
+    real_length else listed.bar.length,
+    listed.bar.saw_width,
+    pieces,
+  ) else fail BadRemark { place, problem: :too_much }
   work = Work {
     place,
     cutting: Cutting { ..listed, bar },
