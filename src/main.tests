@@ -1075,3 +1075,98 @@ test "a --length that can't be true is refused" with scenarios {
     expect run_command("{confirm} --length 5500").exit_code == 2
   })
 }
+
+// The Take and mm of each bar on a sheet.
+fn bars_on(command: Str) -> List<Text> {
+  output_of(command).lines().filter_map(line => {
+    words = line.words().list()
+    _ = try (try words.first()).to_int()
+    "{words[1]} {words[2]}"
+  })
+}
+
+test "a delivery or a release turns buy into yard, from the top of the oldest list" with scenarios {
+  with_harrow_planned(() => {
+    _ = output_of("plan h2 harrow.csv")
+    _ = output_of("count {e250} 1x6000")
+    expect bars_on("show h1")
+      == ["R2 500", "R1 1450", "yard 6000", "buy 6000", "R3 700", "new 5000"]
+    expect bars_on("show h2") == ["buy 6000", "buy 6000", "new 5000"]
+
+    _ = output_of("receive {e250} 2x6000")
+    expect bars_on("show h1")[2..4] == ["yard 6000", "yard 6000"]
+    expect bars_on("show h2") == ["yard 6000", "buy 6000", "new 5000"]
+
+    // h1 is still the older job, but now has the newer list.
+    _ = output_of("release h1")
+    expect bars_on("plan h1 --dry-run")[2..4] == ["yard 6000", "buy 6000"]
+    expect bars_on("plan h1")[2..4] == ["yard 6000", "buy 6000"]
+    expect bars_on("show h2") == ["yard 6000", "yard 6000", "new 5000"]
+  })
+}
+
+test "an unnumbered list is served first, and shows buy once its bar has been taken"
+    with scenarios {
+  with_unnumbered_list(() => {
+    _ = output_of("remove R1")
+    _ = output_of("count {e250} 6000")
+    expect bars_on("plan b spacers.csv") == ["buy 6000"] and bars_on("show a") == ["yard 6000"]
+    _ = output_of(each("confirm b", "add {e250} 6000 --from-yard"))
+    expect bars_on("show a") == ["buy 6000"]
+  })
+}
+
+type Crew = a | b | c
+type Few = Int where 1 <= it <= 3
+
+// Lengths are in steps of 2000 mm for a bar, and of 1900 mm for a piece.
+type Errand =
+  | plan(Crew, Few, Few)
+  | confirm(Crew, Few?)
+  | release(Crew)
+  | receive(Few, Few)
+  | count(Few, Few)
+  | stock(Few, Few)
+
+fn Errand.run(self) {
+  command = match self {
+    :plan(crew, size, quantity) => {
+      write_file(
+        "job.csv",
+        "grade,section,length,quantity\nE250,flat 50x10,{size * 1900},{quantity}",
+      )
+      _ = run_command("cancel {crew.name}")
+      "plan {crew.name} job.csv"
+    }
+    :confirm(crew, some(size)) => "confirm {crew.name} --length 1={size * 2000}"
+    :confirm(crew, none) => "confirm {crew.name}"
+    :release(crew) => "release {crew.name}"
+    :receive(count, size) => "receive {e250} {count}x{size * 2000}"
+    :count(count, size) => "count {e250} {count}x{size * 2000}"
+    :stock(one, other) => "stock {e250} {one * 2000} {other * 2000}"
+  }
+
+  // An errand may well be refused, such as confirming a job that has no list.
+  expect run_command(command).exit_code <= 1
+}
+
+test "the sheets never promise more bars than the yard has, and mark buy just what it says to buy" (
+  errands: [Errand; 10],
+) with scenarios {
+  in_workshop(() => {
+    _ = output_of("count {e250} none")
+    for errand in errands { errand.run() }
+
+    names = rows_of("jobs").map(row => "{row.cut(' ').0}")
+    bars = names.flat_map(name => bars_on("show {name}"))
+    rows = rows_of("yard").map(row => row.words().list()[3..].filter_map(cell => cell.to_int()))
+    for row in rows {
+      [length, in_yard, on_lists, to_buy] = row else panic("a row has four numbers")
+      promised = bars.count(bar => bar == "yard {length}")
+      expect promised == min(in_yard, on_lists) and promised + to_buy == on_lists
+      expect bars.count(bar => bar == "buy {length}") == to_buy
+    }
+
+    expect rows.sum(row => row[2]) == bars.count(bar => not bar.starts_with("R"))
+  })
+}

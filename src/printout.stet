@@ -5,7 +5,7 @@ import ./allotment
 import ./confirmation { Confirmation }
 import ./cutting_list { Cutting }
 import ./job { Need }
-import ./rack { Job, Rack }
+import ./rack { Rack }
 import ./shelving { Account, Leftover }
 import ./steel { Label, Length, Material, Name }
 import ./work { Work }
@@ -129,7 +129,7 @@ pub fn job_sheet(rack: Rack, name: Name, is_dry_run: Bool = false) -> Text {
         "Cutting list"
       }
 
-      "{title} for {name}\n\n{parts(entry.needs)}{cutting_tables(rack, entry)}\n{reminder}"
+      "{title} for {name}\n\n{parts(entry.needs)}{cutting_tables(rack, name)}\n{reminder}"
     }
   }
 }
@@ -151,18 +151,23 @@ fn parts(needs: [Need]) -> Text {
 }
 
 // One table for each material. The bars are numbered from 1, through all of the tables.
-fn cutting_tables(rack: Rack, entry: Job) -> Text {
+fn cutting_tables(rack: Rack, name: Name) -> Text {
   var text = "", number = 0
-  for group in entry.cuttings.chunks_by(cutting => copy cutting.bar.material) {
+  for group in rack.job(name).cuttings.chunks_by(cutting => copy cutting.bar.material) {
     material = group[0].bar.material
     demand = Demand.of(rack, material)
+    to_buy = numbers_to_buy(rack, name, material)
     var rows: List<List<Text>> = [["Bar", "Take", "mm", "Cut", "Saw", "Left", "Advice"]]
     for cutting in group {
       number += 1
       bar = cutting.bar
       rows.push([
         "{number}",
-        source(cutting.label),
+        if cutting.label is none and to_buy is some(numbers) {
+          if numbers.has(number) { "buy" } else { "yard" }
+        } else {
+          source(cutting.label)
+        },
         "{bar.length}",
         lengths(bar.pieces),
         "{bar.saw_loss}",
@@ -176,6 +181,12 @@ fn cutting_tables(rack: Rack, entry: Job) -> Text {
   }
 
   text
+}
+
+// The numbers of a list's bars that the yard can't supply, or none if the material isn't counted.
+fn numbers_to_buy(rack: Rack, name: Name, material: Material) -> Set<Int>? {
+  lacking = allotment.to_buy(rack.jobs, material, try rack.yards.get(material))
+  Set.of(lacking.filter(bar => bar.job == name).map(bar => bar.position + 1))
 }
 
 fn steel_needed(cuttings: [Cutting]) -> Text {
