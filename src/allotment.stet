@@ -1,8 +1,9 @@
 // Sets the new bars on the cutting lists that are out against those in the yard.
 import ./cutting_list { Cutting, ListNumber }
+import ./packing { Batch }
 import ./rack { Job }
 import ./steel { Length, Material, Name }
-import ./yard { Yard }
+import ./yard { Yard, bars_among }
 
 // A new bar, at this position on this job's list.
 pub data ListedBar { job: Name, list: ListNumber?, position: Size, length: Length }
@@ -52,6 +53,22 @@ pub fn to_buy(jobs: Map<Name, Job>, material: Material, yard: Yard) -> List<List
   }
 
   lacking
+}
+
+// The yard bars that no list needs, shortest first.
+pub fn free(jobs: Map<Name, Job>, material: Material, yard: Yard) -> List<Batch> {
+  claim every length: Length {
+    bars_among(result, length) == max(yard.count(length) - on_lists(jobs, material, length), 0)
+  }
+
+  needed = tally(listed(jobs, material))
+  var bars = List<Batch>()
+  for length, in_yard in yard.bars {
+    count = in_yard - (needed.get(length) else 0)
+    if count > 0 { bars.push(Batch { length, count }) }
+  }
+
+  bars.sorted_by(bar => bar.length)
 }
 
 // How many of these bars there are of each length.

@@ -141,6 +141,40 @@ fn Model.take_from_yard(edit self, edit rack: Rack, bars: [Piece], expect_refuse
   }
 }
 
+fn new_bars_of(cuttings: [Cutting]) -> List<Bar> {
+  cuttings.filter(cutting => cutting.label is none).map(cutting => copy cutting.bar)
+}
+
+// Takes a bar like this one out of the yard, if it has one.
+fn serve(edit yard: List<Piece>, bar: Bar) -> Bool {
+  _ = yard.remove(yard.find(Piece { material: bar.material, length: bar.length }) else return false)
+  true
+}
+
+// Rule 12, of a list that's served after all those that are out.
+fn Model.expect_yard_first(self, cuttings: [Cutting]) {
+  var room = copy @yard
+  for _, older in @lists {
+    for bar in new_bars_of(older) { _ = serve(edit room, bar) }
+  }
+
+  var to_buy = List<Bar>(), ends = List<Piece>()
+  for bar in new_bars_of(cuttings) {
+    if not serve(edit room, bar) {
+      to_buy.push(bar)
+    } else if Length.of(bar.leftover) is some(length) {
+      ends.push(Piece { material: bar.material, length })
+    }
+  }
+
+  for bar in to_buy {
+    expect @stocked[bar.material].has(bar.length)
+    for free in (room + ends).filter(free => free.material == bar.material) {
+      expect bar.pieces.all(piece => piece > free.length)
+    }
+  }
+}
+
 fn Model.plan(edit self, edit rack: Rack, name: Name) {
   var planned = copy rack
   planned.plan(name) catch planner.TooLong(long) {
@@ -151,12 +185,8 @@ fn Model.plan(edit self, edit rack: Rack, name: Name) {
 
   rack = planned
   cuttings = rack.jobs[name].cuttings
-  for cutting in cuttings {
-    expect cutting.bar.saw_width == @saw_width
-    if cutting.label is none {
-      expect @stocked[cutting.bar.material].has(cutting.bar.length)
-    }
-  }
+  expect cuttings.all(cutting => cutting.bar.saw_width == @saw_width)
+  @expect_yard_first(cuttings)
 
   @lists[name] = cuttings
   @lists_issued += 1

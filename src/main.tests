@@ -1170,3 +1170,143 @@ test "the sheets never promise more bars than the yard has, and mark buy just wh
     expect rows.sum(row => row[2]) == bars.count(bar => not bar.starts_with("R"))
   })
 }
+
+// The rack has a 2000 mm offcut, and was saved before there was a yard.
+const channel_rack = `{"saw_width":3,"stock":[[{"grade":"E250","section":"channel 100x50"},6000]],"offcuts":[[1,{"material":{"grade":"E250","section":"channel 100x50"},"length":2000}]],"next_label":2,"jobs":{},"next_list":1,"withdrawn":[]}`
+
+const channel = "E250 'channel 100x50'"
+
+const rails = """
+  part,grade,section,length,quantity
+  rail,E250,channel 100x50,3660,2
+  cross,E250,channel 100x50,1830,3
+  """
+
+const drawbars = """
+  part,grade,section,length,quantity
+  cross,E250,channel 100x50,1830,3
+  drawbar,E250,channel 100x50,1400,4
+  """
+
+test "two jobs share a yard of one bar, and a delivery of another length is cut" with scenarios {
+  scenarios.run(main, autostart: false, files: [("rack.json", channel_rack)], () => {
+    write_file("a.csv", rails)
+    write_file("b.csv", drawbars)
+    expect_prints(
+      "stock {channel} 6000 5500",
+      "New bars of E250 channel 100x50 are 5500 or 6000 mm long.",
+    )
+    expect_prints(
+      "count {channel} 1x6000",
+      """
+        Material               mm  In yard  On lists  To buy
+        E250 channel 100x50  6000        1         0       0
+        E250 channel 100x50  5500        0         0       0
+        """,
+    )
+
+    expect_prints(
+      "plan a a.csv",
+      """
+        Cutting list 1 for a
+
+        Part   Material               mm  Needed  To cut
+        rail   E250 channel 100x50  3660       2       2
+        cross  E250 channel 100x50  1830       3       3
+
+        E250 channel 100x50: 1 offcut and 2 new bars
+        Bar  Take    mm  Cut          Saw  Left  Advice
+          1  R1    2000  1830           3   167  scrap: fits 0 of 1 recent job
+          2  yard  6000  3660 + 1830    6   504  keep: too few jobs to tell
+          3  buy   5500  3660 + 1830    6     4  scrap: fits 0 of 1 recent job
+
+        Set all leftovers aside until the job is confirmed. The advice may change.
+        """,
+    )
+
+    expect_prints(
+      "plan b b.csv",
+      """
+        Cutting list 2 for b
+
+        Part     Material               mm  Needed  To cut
+        cross    E250 channel 100x50  1830       3       3
+        drawbar  E250 channel 100x50  1400       4       4
+
+        E250 channel 100x50: 0 offcuts and 2 new bars
+        Bar  Take    mm  Cut     Saw  Left  Advice
+          1  buy   6000  4x1400   12   388  keep: too few jobs to tell
+          2  buy   5500  3x1830    9     1  scrap: fits 0 of 2 recent jobs
+
+        Set all leftovers aside until the job is confirmed. The advice may change.
+        """,
+    )
+
+    expect_refused("confirm a", 1, too_few(5500).replace("flat 50x10", "channel 100x50"))
+    expect_prints(
+      "receive {channel} 1x6000",
+      """
+        Material               mm  In yard  On lists  To buy
+        E250 channel 100x50  6000        2         2       0
+        E250 channel 100x50  5500        0         2       2
+        """,
+    )
+
+    expect_prints(
+      "confirm a --length 3=6000",
+      """
+        Bar  Took    mm  Good pieces  Saw  Left  What to do
+          1  R1    2000  1830           3   167  scrap: fits 0 of 2 recent jobs
+          2  new   6000  3660 + 1830    6   504  label R2, keep: too few jobs to tell
+          3  new   6000  3660 + 1830    6   504  label R3, keep: too few jobs to tell
+
+        a is finished.
+
+        +-----------------------------
+        | R2   504 mm
+        | E250 channel 100x50
+        | from a
+        +-----------------------------
+        | R3   504 mm
+        | E250 channel 100x50
+        | from a
+        +-----------------------------
+        """,
+    )
+
+    expect_prints(
+      "yard",
+      """
+        Material               mm  In yard  On lists  To buy
+        E250 channel 100x50  6000        0         1       1
+        E250 channel 100x50  5500        0         1       1
+        """,
+    )
+  })
+}
+
+test "a piece that's longer than the stock needs a yard bar that no list has" with scenarios {
+  in_workshop(() => {
+    write_file("axle.csv", "grade,section,length,quantity\nE250,flat 50x10,7000,1")
+    _ = output_of("stock {e250} 6000 5500")
+    _ = output_of("receive {e250} 12000")
+    expect bars_on("plan a axle.csv") == ["yard 12000"]
+    expect_refused(
+      "plan b axle.csv",
+      1,
+      "a piece of 7000 mm doesn't fit: new bars of E250 flat 50x10 are 5500 or 6000 mm, and no free offcut is left for it",
+    )
+
+    _ = output_of("release a")
+    expect bars_on("plan b axle.csv") == ["yard 12000"]
+  })
+}
+
+test "of six jobs that are planned at once, two get the yard's two bars" with scenarios {
+  in_workshop(() => {
+    write_file("spacers.csv", spacers)
+    _ = output_of("count {e250} 2x7000")
+    bars = tasks.map([1, 2, 3, 4, 5, 6], number => bars_on("plan j{number} spacers.csv")[0])
+    expect bars.count(bar => bar == "yard 7000") == 2 and bars.count(bar => bar == "buy 6000") == 4
+  })
+}

@@ -2,6 +2,9 @@
 import ./packing { Batch, Style }
 import ./steel { Length, SawWidth }
 
+// A yard may hold thousands of lengths, so only this many are compared for each bar.
+const max_trials = steel.max_stocked
+
 // A bar, and the pieces that it has been given.
 pub data Filled { length: Length, pieces: List<Length> }
 
@@ -32,13 +35,20 @@ pub fn fill(
     }
 
     pieces = packing.take_pieces(edit wanted, room, saw_width, style)
-    at = first_of_length(bars, span(pieces, saw_width))
-    filled.push(Filled { length: bars[at].length, pieces })
-    bars[at].count -= 1
-    if bars[at].count == 0 { _ = bars.remove(at) }
+    filled.push(Filled { length: take_shortest(edit bars, span(pieces, saw_width)), pieces })
   }
 
   filled
+}
+
+// Takes out the shortest bar that's at least this long, and returns its length. There has to be
+// one.
+pub fn take_shortest(edit bars: List<Batch>, least: Int) -> Length {
+  at = first_of_length(bars, least)
+  length = bars[at].length
+  bars[at].count -= 1
+  if bars[at].count == 0 { _ = bars.remove(at) }
+  length
 }
 
 // The position of the shortest of these bars that's at least this long.
@@ -53,8 +63,10 @@ fn span(pieces: [Length], saw_width: SawWidth) -> Int {
 
 // Of equally wasteful lengths it prefers the longest, which makes for fewer bars.
 fn least_wasteful(wanted: [Batch], bars: [Batch], saw_width: SawWidth, style: Style) -> Length {
+  usable = bars[first_of_length(bars, wanted[wanted.size - 1].length)..]
   var best: Length = 1, best_used = 0
-  for bar in reverse bars[first_of_length(bars, wanted[wanted.size - 1].length)..] {
+  for from_top in 0..usable.size by usable.size.ceil_div(max_trials) {
+    bar = usable[usable.size - 1 - from_top]
     var trial = copy wanted
     pieces = packing.take_pieces(edit trial, bar.length, saw_width, style)
     used = pieces.sum()

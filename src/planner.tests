@@ -3,7 +3,7 @@ fn supply_of(offcuts: [Length], new_bar_length: Length, saw_width: SawWidth) -> 
   var free = List<FreeOffcut>()
   for at, length in offcuts { free.push(FreeOffcut { label: at + 1, length }) }
   material = Material { grade: "E250", section: "flat 50x10" }
-  Supply { material, saw_width, offcuts: free, stocked: [new_bar_length] }
+  Supply { material, saw_width, offcuts: free, yard: [], stocked: [new_bar_length] }
 }
 
 fn batches_of(pieces: [Length]) -> List<Batch> {
@@ -53,8 +53,34 @@ fn holds(length: Length, bar: Bar) -> Bool {
   Bar.sawn(bar.material, length, bar.saw_width, bar.pieces) is not none
 }
 
+// The yard serves these new bars from the top. No piece that's left to buy for may fit in the yard,
+// and each bar has to be the shortest of its kind that holds its pieces.
+fn expect_yard_first(supply: Supply, new: [Bar]) {
+  var free = supply.yard.flat_map(bar => List.filled(bar.count, bar.length))
+  var from_yard = List<Bar>(), to_buy = List<Bar>()
+  for bar in new {
+    if free.find(bar.length) is some(at) {
+      _ = free.remove(at)
+      from_yard.push(bar)
+    } else {
+      to_buy.push(bar)
+    }
+  }
+
+  for bar in from_yard {
+    expect free.all(length => length >= bar.length or not holds(length, bar))
+  }
+
+  for bar in to_buy {
+    expect supply.stocked.first_where(length => holds(length, bar)) == bar.length
+    for piece in bar.pieces {
+      expect free.all(length => length < piece) and from_yard.all(taken => taken.leftover < piece)
+    }
+  }
+}
+
 // Each piece has to be planned once, and none on a new bar if an offcut has room for it. New bars
-// come last, longest first, and each is the shortest that holds its pieces.
+// come last, longest first.
 fn expect_sound_list(supply: Supply, lengths: [Length]) {
   cuttings = plan(supply, batches_of(lengths))
   expect cuttings.flat_map(cutting => copy cutting.bar.pieces).sorted() == lengths.sorted()
@@ -63,10 +89,7 @@ fn expect_sound_list(supply: Supply, lengths: [Length]) {
   new = cuttings.filter(cutting => cutting.label is none)
   expect cuttings.last_items(new.size) == new
   expect new.map(cutting => -cutting.bar.length).is_sorted()
-  for cutting in new {
-    shortest = supply.stocked.first_where(length => holds(length, cutting.bar))
-    expect shortest == cutting.bar.length
-  }
+  expect_yard_first(supply, new.map(cutting => copy cutting.bar))
 
   on_new_bars =
     cuttings.filter(cutting => cutting.label is none).flat_map(cutting => copy cutting.bar.pieces)
@@ -188,4 +211,62 @@ test "several lengths never take more new steel than one of them alone" (
     alone = new_steel(supply.stocking([length]), pieces) else continue
     expect new_steel(supply, pieces) is some(mixed) and mixed <= alone
   }
+}
+
+fn Supply.with_yard(self, bars: [Length]) -> Supply {
+  Supply { ..self, yard: batches_of(bars).sorted_by(bar => bar.length) }
+}
+
+// The lengths of the bars that are planned, with a 3 mm saw and no offcuts.
+fn bars_with_yard(yard: [Length], stocked: [Length], pieces: [Length]) -> List<Length> {
+  supply = supply_of([], 1, 3).stocking(stocked).with_yard(yard)
+  plan(supply, batches_of(pieces)).map(cutting => cutting.bar.length)
+}
+
+expect bars_with_yard([6000], [5500], [3660, 1830]) == [6000]
+expect bars_with_yard([1000], [6000], [1000, 4000]) == [6000, 1000]
+expect bars_with_yard([999], [6000], [1000, 4000]) == [6000]
+expect bars_with_yard([7000], [6000], [6500]) == [7000]
+expect bars_with_yard([7000], [6000], [6500, 6500]) fails TooLong { length: 6500, .. }
+
+test "the least steel is taken from the yard, and then the fewest bars" {
+  expect bars_with_yard([5500, 6000], [6000], [3660, 1830]) == [5500]
+  expect bars_with_yard([2500, 2500, 6000], [6000], [2400, 2400]) == [2500, 2500]
+  expect bars_with_yard([3000, 3000, 6000], [6000], [2900, 2900]) == [6000]
+}
+
+test "a piece that can be bought for doesn't crowd out those that only fit the yard" {
+  expect bars_with_yard([3800, 4500], [1500], [2700, 1700, 1700, 1700, 1000]) == [4500, 3800, 1500]
+}
+
+test "offcuts come first, then the yard, and no new bar is longer than it need be" (
+  offcuts: List<Short>,
+  yard: List<Short>,
+  stocked: Short,
+  pieces: List<Short>,
+  saw_width: Narrow,
+) {
+  supply = supply_of(offcuts.map(offcut => Length(offcut)), 1, saw_width)
+    .stocking([stocked, 40])
+    .with_yard(yard.map(bar => Length(bar * 2)))
+  expect_sound_list(supply, pieces.map(piece => Length(piece)))
+}
+
+test "a job that the offcuts and the yard can supply is planned, however short the stock is" (
+  joined: [(Joined, Bool); 4],
+  spare: List<Short>,
+  stocked: [Short; 2],
+  to_buy: List<Short>,
+  saw_width: Narrow,
+) {
+  var pieces = to_buy.map(piece => Length(min(piece, stocked[0])))
+  var offcuts = List<Length>(), yard = spare.first_items(3).map(bar => Length(bar))
+  for (bar, is_in_yard) in joined {
+    edit lengths = if is_in_yard { yard } else { offcuts }
+    lengths.push(bar.length(saw_width))
+    pieces.extend(bar.pieces())
+  }
+
+  supply = supply_of(offcuts, 1, saw_width).stocking([stocked[0], stocked[1]]).with_yard(yard)
+  expect_sound_list(supply, pieces)
 }

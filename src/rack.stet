@@ -1,5 +1,6 @@
 // All that the workshop remembers, and every way to change it.
 import json { Json }
+import ./allotment { on_lists }
 import ./cutting_list { Cutting, ListNumber, listed_count, none_would_fit }
 import ./delivery { Delivery }
 import ./job { Need, Piece, uncut_count }
@@ -538,6 +539,14 @@ fn Rack.supply(self, material: Material) -> Supply {
     }
   }
 
+  // Rules 11 and 12: it's offered every yard bar that no list needs, and no other.
+  claim if succeeds {
+    every length: Length {
+      bars_among(result.yard, length)
+        == max(@in_yard(material, length) - on_lists(@jobs, material, length), 0)
+    }
+  }
+
   claim if @stock.get(material) is some(lengths) {
     succeeds
       and result.material == material
@@ -552,7 +561,8 @@ fn Rack.supply(self, material: Material) -> Supply {
     }
   }
 
-  Supply { material, saw_width: @saw_width, offcuts, stocked: @stocked(material) }
+  in_yard = @yards.get(material).map(yard => allotment.free(@jobs, material, yard)) else []
+  Supply { material, saw_width: @saw_width, offcuts, yard: in_yard, stocked: @stocked(material) }
 }
 
 // Gives a job its cutting list. Nothing about the planner is proved, so its choices are checked.
