@@ -35,7 +35,16 @@ pub fn fill(
     }
 
     pieces = packing.take_pieces(edit wanted, room, saw_width, style)
-    filled.push(Filled { length: take_shortest(edit bars, span(pieces, saw_width)), pieces })
+    lengths = bars.size
+    loop {
+      filled.push(Filled { length: take_shortest(edit bars, span(pieces, saw_width)), pieces })
+
+      // A large quantity needn't be packed afresh for each bar, until a length runs out.
+      if bars.size < lengths
+          or not packing.take_again(edit wanted, pieces, longest.length, saw_width) {
+        break
+      }
+    }
   }
 
   filled

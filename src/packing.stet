@@ -40,6 +40,31 @@ pub fn take_pieces(
   pieces.sorted_by(piece => -piece)
 }
 
+// Takes out the pieces that were just taken once more, if more of each are wanted than a bar of
+// this length could hold. No style can tell that from any larger number, so it would choose them
+// again, on this bar or a shorter one.
+pub fn take_again(
+  edit wanted: List<Batch>,
+  pieces: [Length],
+  length: Length,
+  saw_width: SawWidth,
+) -> Bool {
+  runs = pieces.chunks_by(piece => piece)
+  for run in runs {
+    batch = wanted.get(position_of(wanted, run[0])) else return false
+    if batch.length != run[0] or batch.count <= (length + saw_width) / (run[0] + saw_width) {
+      return false
+    }
+  }
+
+  for run in runs { wanted[position_of(wanted, run[0])].count -= run.size }
+  true
+}
+
+fn position_of(wanted: [Batch], length: Length) -> Int {
+  wanted.partition_point(batch => batch.length > length)
+}
+
 table takes_greedily(style: Style, taken: Size) -> Bool {
   :longest_first        | _ => true
   :longest_then_fullest | 0 => true

@@ -40,3 +40,31 @@ fn taken(style: Style) -> List<Length> {
 expect taken(:longest_first) == [510, 400]
 expect taken(:longest_then_fullest) == [510, 250, 230]
 expect taken(:fullest) == [500, 500]
+
+type Many = Int where 1 <= it <= 30
+
+test "pieces are only taken again if packing afresh would choose them" (
+  rows: [(PieceLength, Many); 3],
+  length: BarLength,
+  saw_width: Few,
+  style: Style,
+) {
+  var wanted = Map
+    .of(rows, row => row)
+    .map((piece, count) => Batch { length: piece, count })
+    .sorted_by(batch => -batch.length)
+  pieces = take_pieces(edit wanted, length, saw_width, style)
+  var afresh = copy wanted
+  if take_again(edit wanted, pieces, length, saw_width) {
+    expect take_pieces(edit afresh, length, saw_width, style) == pieces
+  }
+
+  expect wanted == afresh
+}
+
+test "pieces are taken again until a bar could hold all that are left" {
+  var wanted: List<Batch> = [Batch { length: 30, count: 7 }]
+  expect take_again(edit wanted, [30, 30, 30], 96, 3)
+    and take_again(edit wanted, [30, 30, 30], 96, 3)
+  expect not take_again(edit wanted, [30, 30, 30], 96, 3) and wanted[0].count == 1
+}
