@@ -17,17 +17,22 @@ fn choose_bars(bars: [Length], pieces: [Length], saw_width: SawWidth) -> List<In
   // Each piece is charged one saw cut. The last one needs none, so each bar is credited with one.
   var rooms: List<Int> = bars.map(length => length + saw_width)
   var chosen = List<Int>(), bar = 0
+
+  // The room that this piece was last tried in. A yard has many equal bars, and none does better.
+  var tried: Int? = none
   for _ in 0..max_steps {
     piece = pieces.get(chosen.size) else return chosen
     if bar == rooms.size {
       bar = try chosen.pop()
       rooms[bar] += pieces[chosen.size] + saw_width
+      tried = rooms[bar]
       bar += 1
-    } else if piece + saw_width > rooms[bar] {
+    } else if piece + saw_width > rooms[bar] or rooms[bar] == tried {
       bar += 1
     } else {
       rooms[bar] -= piece + saw_width
       chosen.push(bar)
+      tried = none
 
       // Swapping equal pieces changes nothing, so the next of them needn't try earlier bars.
       if pieces.get(chosen.size) != piece { bar = 0 }

@@ -239,6 +239,12 @@ test "a piece that can be bought for doesn't crowd out those that only fit the y
   expect bars_with_yard([3800, 4500], [1500], [2700, 1700, 1700, 1700, 1000]) == [4500, 3800, 1500]
 }
 
+test "the search for a place for long pieces isn't lost among equal yard bars" {
+  lengths: List<Length> = [2400, 1900, 1800, 1000]
+  pieces = lengths.flat_map(length => List.filled(11, length))
+  expect_sound_list(supply_of([], 1500, 3).with_yard(List.filled(11, Length(6500))), pieces)
+}
+
 test "offcuts come first, then the yard, and no new bar is longer than it need be" (
   offcuts: List<Short>,
   yard: List<Short>,
