@@ -12,6 +12,12 @@ pub spec fn is_new_bar(cutting: Cutting, material: Material, length: Length) -> 
   cutting.label is none and cutting.bar.material == material and cutting.bar.length == length
 }
 
+spec fn is_listed(jobs: Map<Name, Job>, material: Material, bar: ListedBar) -> Bool {
+  jobs.get(bar.job) is some(entry)
+    and entry.cuttings.get(bar.position) is some(cutting)
+    and is_new_bar(cutting, material, bar.length)
+}
+
 pub spec fn on_lists(jobs: Map<Name, Job>, material: Material, length: Length) -> Int {
   jobs.values().sum(entry => entry.cuttings.count(cutting => is_new_bar(cutting, material, length)))
 }
@@ -26,6 +32,8 @@ pub fn listed(jobs: Map<Name, Job>, material: Material) -> List<ListedBar> {
   claim every length: Length {
     of_length(result, length) == on_lists(jobs, material, length)
   }
+
+  claim every bar in result { is_listed(jobs, material, bar) }
 
   var bars = List<ListedBar>()
   for job, entry in jobs {
@@ -46,8 +54,16 @@ pub fn to_buy(jobs: Map<Name, Job>, material: Material, yard: Yard) -> List<List
     of_length(result, length) == max(on_lists(jobs, material, length) - yard.count(length), 0)
   }
 
+  claim every bar in result { is_listed(jobs, material, bar) }
+
+  queue = listed(jobs, material)
   var seen = Map<Length, Int>(), lacking = List<ListedBar>()
-  for bar in listed(jobs, material) {
+  for at, bar in queue {
+    invariant every length: Length { (seen.get(length) else 0) == of_length(queue[..at], length) }
+    invariant every length: Length {
+      of_length(lacking, length) == max(of_length(queue[..at], length) - yard.count(length), 0)
+    }
+
     seen.increment(bar.length)
     if seen[bar.length] > yard.count(bar.length) { lacking.push(bar) }
   }
