@@ -5,7 +5,7 @@ set -eu
 # Reads a cutting list, and checks each bar's row and the number of pieces.
 check_sheet() {
   awk -v expected="$1" '
-    $1 ~ /^[0-9]+$/ && $2 ~ /^(new|R[0-9]+)$/ {
+    $1 ~ /^[0-9]+$/ && $2 ~ /^(new|yard|buy|R[0-9]+)$/ {
       total = 0
       for (at = 4; ; at += 2) {
         count = split($at, term, "x") == 2 ? term[1] : 1
@@ -67,6 +67,26 @@ code=0
 "$PROGRAM" plan one-too-many job.csv 2> err || code=$?
 [ "$code" = 1 ]
 grep -qF 'no free offcut is left' err
+
+# The yard is full, of bars that all differ, and there are ten lengths to buy.
+"$PROGRAM" stock E250 angle $(awk 'BEGIN { for (n = 0; n < 10; n++) print 3300 + n * 300 }') > out
+"$PROGRAM" count E250 angle "$(awk 'BEGIN { for (n = 1; n < 10000; n++) printf "%d+", 1000 + n; print 11000 }')" > out
+awk 'BEGIN { for (n = 0; n < 5; n++) print "E250,angle," 500 + n * 397 ",8000" }' |
+  run_job full-yard 40000
+[ "$(grep -c '^ *[0-9]*  buy ' sheet)" = 0 ]
+"$PROGRAM" yard > out
+left=$(awk 'NR > 1 { bars += $4 } END { print bars }' out)
+[ $((left + $(grep -c '^ *[0-9]*  yard ' sheet))) = 10000 ]
+
+# What's left of it can't supply this job, and the sheet and the yard agree on what to buy.
+awk 'BEGIN {
+  print "grade,section,length,quantity"
+  for (n = 0; n < 20; n++) print "E250,angle," 50 + n * 97 ",10000"
+}' > job.csv
+"$PROGRAM" plan shortfall job.csv > sheet
+check_sheet 200000 < sheet
+"$PROGRAM" yard > out
+[ "$(awk 'NR > 1 { bars += $6 } END { print bars }' out)" = "$(grep -c '^ *[0-9]*  buy ' sheet)" ]
 
 "$PROGRAM" list > out
 "$PROGRAM" labels > out
