@@ -183,6 +183,7 @@ test "the least steel is bought, and then the fewest bars" {
 
 test "lengths are mixed where that takes less than any one of them" {
   expect bars_for([], [4000, 6000], [5000, 1990, 1990, 1990, 1990, 990]) == [6000, 4000, 4000]
+  expect bars_for([], [3000, 5000], [2890, 2490, 2490, 1490, 1490]) == [5000, 3000, 3000]
 }
 
 test "long pieces get the offcuts if that lets a shorter length be bought" {
@@ -232,6 +233,7 @@ expect bars_with_yard([7000], [6000], [6500, 6500]) fails TooLong { length: 6500
 test "the least steel is taken from the yard, and then the fewest bars" {
   expect bars_with_yard([5500, 6000], [6000], [3660, 1830]) == [5500]
   expect bars_with_yard([2500, 2500, 6000], [6000], [2400, 2400]) == [2500, 2500]
+  expect bars_with_yard([2000, 3000, 6000], [6000], [1490, 1490, 690, 490, 490]) == [3000, 2000]
   expect bars_with_yard([3000, 3000, 6000], [6000], [2900, 2900]) == [6000]
 }
 
