@@ -61,7 +61,7 @@ None.
   yard bar, when a bar to buy has room.
 - A few lists are tried, and ranked by least steel to buy, then least from the yard, then fewest new
   bars, then least steel taken, then longest leftovers. Now and then the best of them takes more
-  steel than it need, and no slower search is wanted.
+  steel than it has to, and no slower search is wanted.
 - Without free yard bars, a list never takes more new steel than it would with any one of the
   stocked lengths alone.
 - When a list is made, none of its new bars could be swapped for a shorter one of its kind, free or

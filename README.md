@@ -8,8 +8,8 @@ Build it with `stet release -o out/offcuts`, and put `out` on your PATH.
 
 ## A first job
 
-Give the width of the saw cut, the length of each material's new bars, and what's on the rack today.
-It's all kept in `rack.json` in the current folder, or in the file that `--rack` names.
+Give the width of the saw cut, the lengths that each material can be bought in, and what's on the
+rack today. It's all kept in `rack.json` in the current folder, or in the file that `--rack` names.
 
     offcuts init 3
     offcuts stock E250 "flat 50x10" 6000
@@ -51,21 +51,55 @@ Each confirmation says what to do with every leftover, and prints a label for th
 +-----------------------------
 ```
 
+## New bars and the yard
+
+`stock` takes one to ten lengths that can be bought, in place of the earlier ones. The yard holds
+whole, unlabeled bars of any length, up to 10,000 of a material. `receive` adds a delivery, and
+`count` replaces all of a material's counts, or takes `none`.
+
+    offcuts stock E250 "channel 100x50" 5500 6000
+    offcuts count E250 "channel 100x50" 1x6000
+    offcuts receive E250 "channel 100x50" 10x6000+2x5500
+    offcuts yard
+
+```
+Material               mm  In yard  On lists  To buy
+E250 channel 100x50  6000       11         0       0
+E250 channel 100x50  5500        2         0       0
+```
+
+A material is counted from its first `receive` or `count`. Until then its new bars are all planned
+as bars to buy, are marked `new`, and are confirmed without a check.
+
+A list takes offcuts first, then yard bars that no other list needs, and then as little steel to buy
+as the planner can find. Once a material is counted, each of its new bars is marked `yard` or `buy`.
+That's worked out whenever a sheet is printed. The yard serves lists in number order, with
+unnumbered ones first, and each from the top. So after a delivery or a release, `show` may say
+`yard` where the sheet said `buy`. The bars keep their numbers.
+
 ## Confirming
 
 A bar that isn't mentioned was cut as listed. A confirmation can't be undone, so to check one first,
 add `--dry-run`, which works with `plan` too. Add `--list 7`, with the number on the sheet that was
 cut from, and the confirmation is refused unless that's the job's current list.
 
+Each new bar that's cut leaves the yard. If a counted material has too few, the confirmation is
+refused until they've been recorded with `receive`. It may take a bar that an older list relied on,
+and that list then shows `buy`.
+
 | What happened | Add |
 |-|-|
 | Bar 3 gave other pieces than the list says | `--cut 3=3x1200+1150+450`, with all of its pieces |
 | A piece from bar 3 is ruined | `--spoiled 3=1200` |
 | Bar 4 wasn't cut | `--cut 4=none` |
+| New bar 3 was really 5500 mm long | `--length 3=5500` |
 | An offcut that isn't on the list was cut in its place | `--cut 4=none --cut R7=1200` |
-| A new bar that isn't on the list was cut | `offcuts add` it first, and use its label as above |
+| A new bar that isn't on the list was cut | `offcuts add --from-yard` it first, and use its label as above |
 | An offcut wasn't on the rack | `--missing R2` |
 | The cutter disagrees with the advice on a bar's end | `--keep 2` or `--scrap 4` |
+
+`add --from-yard` is refused unless the bars are in the yard, so leave out `--from-yard` for a
+material that isn't counted.
 
 A term of `--cut` is the count and then the length. One whose count is greater than its length, such
 as `450x4`, is refused as a slip for `4x450`, unless the job asks for pieces of that length in that
@@ -84,15 +118,15 @@ aren't, so throw the old sheet away, or always give `--list`.
 A withdrawn list can't be confirmed. Record any work that was done from it on the current list:
 1. If the job has no list, plan it. A canceled job needs its file again, and if it's still on
    record, a new name and a file of just the pieces that it lacked.
-2. `offcuts add` each new bar that was cut, at its full length, to give it a label. If another job
-   now holds an offcut that was cut, release that job.
+2. `offcuts add --from-yard` each new bar that was cut, at its full length, to give it a label. If
+   another job now holds an offcut that was cut, release that job.
 3. Confirm with the current list's number. Give `--cut` each label that was cut, with all of its
    pieces, and `none` for every other bar of the current list that wasn't cut.
 
-Say that the old sheet had 4x450 on a new bar, and list 2 has them on the offcut R1. If the new bar
-is added as R2, this keeps R1 on the rack and labels the real end:
+Say that the old sheet had 4x450 on a new bar, and list 2 has them on the offcut R1. If the steel
+is counted and the new bar is added as R2, this keeps R1 on the rack and labels the real end:
 
-    offcuts add E250 "flat 50x10" 6000
+    offcuts add E250 "flat 50x10" 6000 --from-yard
     offcuts confirm a --list 2 --cut 1=none --cut R2=4x450
 
 ## Other commands
@@ -128,9 +162,18 @@ Proved:
 - A confirmation accounts for each listed bar once, or leaves it uncut. The rack then gains exactly
   the leftovers that are kept, each at its own length, in its bar's material and under a new label.
   It loses only the offcuts that were cut or reported missing, and no other job changes.
+- A confirmed bar is as long as its list says, unless it's a new bar and `--length` gave the length
+  that's recorded.
 - No offcut is on two cutting lists, or twice on one. Each has the grade, section and length that
   its list says. A reserved offcut can't be measured, removed or cut for another job.
-- The planner is offered every free offcut of a material, and no other.
+- The planner is offered every free offcut of a material, and every yard bar beyond what the lists
+  that are out need, and no other.
+- A yard count is never negative. A delivery adds just its bars, a count replaces just that
+  material's, and taking a bar for the rack lowers one count by one. A confirmation lowers a counted
+  material's by exactly the new bars that it records as cut. The other changes to offcuts, jobs, the
+  saw and the stock leave the yard alone.
+- Of each length, as many listed bars are picked out to buy as the lists need beyond what's in the
+  yard. `show` and `yard` both print from that one choice.
 - A piece that's been cut only counts toward a need of its own grade, section and length, and a job
   is only finished when all of its needs are met or canceled.
 - A confirmation scraps nothing that a job waiting for a cutting list could use, unless the cutter
@@ -158,7 +201,12 @@ Checked on every call, since neither the planner nor a rack file can be taken on
 
 Only tested:
 - That the planner finds a list that passes those checks. It needs no more new bars than cutting the
-  longest piece first would, starting from the shortest offcut. That isn't always the fewest.
+  longest piece first would, starting from the shortest offcut, if there's one length and no yard.
+  That isn't always the fewest.
+- That no piece is on a bar to buy while a free yard bar has room, that no new bar could be a
+  shorter one of its kind, and how lists are ranked. So too that without free yard bars, several
+  lengths never take more new steel than one of them alone.
+- Which bars the yard serves first, and that the `buy` marks on the sheets match `yard` as printed.
 - That a true confirmation is accepted, takes the pieces from the list or from `--cut`, and heeds
   every remark. So too that every sound piece that the job lacks is counted, and no spoiled one.
 - That an offcut that isn't on the list is cut with the list's saw width.
@@ -167,7 +215,7 @@ Only tested:
 - Reading the command line and job files, and which spellings are one material.
 - All that's printed, including the labels, the number on a sheet, the refusals' messages, and the
   advice in `list` and on a cutting list.
-- That the rack file reads back as it was saved, that one from before lists were numbered still
-  opens, and that `init` never replaces one.
+- That the rack file reads back as it was saved, that one from before lists were numbered or
+  there was a yard still opens, and that `init` never replaces one.
 - That a refused command saves nothing, and that a crash or two commands at once can't half-save or
   lose a change.

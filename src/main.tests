@@ -799,8 +799,11 @@ test "work from a withdrawn sheet can be recorded as README.md says" with scenar
   with_unnumbered_list(() => {
     _ = output_of("release a")
     _ = output_of("plan a")
-    _ = output_of("add E250 'flat 50x10' 6000")
+    is_counted = each(false, true)
+    if is_counted { _ = output_of("count E250 'flat 50x10' 2x6000") }
+    _ = output_of("add E250 'flat 50x10' 6000 {if is_counted { "--from-yard" } else { "" }}")
     expect output_of("confirm a --list 1 --cut 1=none --cut R2=4x450").contains("a is finished.")
+    expect not is_counted or rows_of("yard") == ["E250 flat 50x10 6000 1 0 0"]
     expect_prints(
       "list",
       """
