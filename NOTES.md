@@ -1,7 +1,10 @@
 # Notes
 
 ## Open questions
-None.
+- What should `--left` do when the pieces and the measured end alone are longer than the bar, as
+  with 4x1200 and an end of 1201 from 6000? The ticket lets an end be more than the sums say, and
+  doesn't list this among its refusals. But no saw loss could make that bar add up (rule 1), so it's
+  refused, with exit 1. A `Saw` of 0 is accepted.
 
 ## Rules that must always hold
 1. Pieces, saw losses and leftovers add up to each bar's length, in whole millimeters.
@@ -24,6 +27,8 @@ None.
     takes.
 13. An older rack file still opens, and an uncounted material with one length gets the lists that it
     did before there was a yard.
+14. A measured end that's kept is on its label and on the rack at exactly the length that I gave.
+15. Measuring an end never changes which pieces count as cut, or any yard count.
 
 ## Other rules
 - Each piece costs one saw cut, but a bar's last cut may be partial or not needed. No allowance is
@@ -42,6 +47,9 @@ None.
 - `add --from-yard` may take a bar that a list relies on, as a confirmation may.
 - `--length` works for an uncounted material too, and its length needn't be stocked. Giving a bar
   twice is refused even if the lengths agree.
+- Whether a bar has an end for `--left` goes by the sums, as it does for `--keep`. So it's refused
+  for a bar whose `Left` works out as 0, and for one that's uncut or missing. So is a bar that's
+  given twice, even if the lengths agree, or once by number and once by label.
 - A cutting list keeps the saw width and bar lengths that it was made with. A new saw width doesn't
   reach lists that are out.
 - A material has to be stocked before it's used, which catches misspellings. Case, extra spaces and
