@@ -93,6 +93,7 @@ and that list then shows `buy`.
 | A piece from bar 3 is ruined | `--spoiled 3=1200` |
 | Bar 4 wasn't cut | `--cut 4=none` |
 | New bar 3 was really 5500 mm long | `--length 3=5500` |
+| Bar 2's end measures 1195 mm, whatever the sums say | `--left 2=1195` |
 | An offcut that isn't on the list was cut in its place | `--cut 4=none --cut R7=1200` |
 | A new bar that isn't on the list was cut | `offcuts add --from-yard` it first, and use its label as above |
 | An offcut wasn't on the rack | `--missing R2` |
@@ -100,6 +101,12 @@ and that list then shows `buy`.
 
 `add --from-yard` is refused unless the bars are in the yard, so leave out `--from-yard` for a
 material that isn't counted.
+
+`--left` is about the end that remains after any `--cut` and `--length`, and never a miscut or
+spoiled piece. The advice, the label and the rack go by the measurement, and `Saw` takes up the
+difference. It's refused if the pieces and that end alone are longer than the bar. If the tape is
+right, the bar was longer than listed, so give a new bar's real `--length`. For an offcut, leave out
+`--left`, `--keep` the end and `measure` it afterwards.
 
 A term of `--cut` is the count and then the length. One whose count is greater than its length, such
 as `450x4`, is refused as a slip for `4x450`, unless the job asks for pieces of that length in that

@@ -46,3 +46,11 @@ pub fn Bar.sawn(material: Material, length: Length, saw_width: SawWidth, pieces:
 
   Bar { material, length, saw_width, pieces, saw_loss, leftover }
 }
+
+// What the saw took, if the bar's end is really this long. Returns none if it can't be.
+pub fn Bar.saw_loss_with(self, end: Millimeters) -> Millimeters? {
+  claim (result is not none) == (@pieces.sum() + end <= @length)
+  claim if result is some(loss) { @pieces.sum() + loss + end == @length }
+
+  Millimeters.of(@saw_loss + @leftover - end)
+}

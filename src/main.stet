@@ -65,6 +65,7 @@ data Confirm {
   cut: List<(Text, Text)>,      // what really came off a bar, as in 2=3x1200+1150 or 2=none
   spoiled: List<(Text, Text)>,  // which of a bar's pieces are ruined, as in 2=1200
   length: List<(Text, Text)>,   // how long a new bar really was, as in 3=5500
+  left: List<(Text, Text)>,     // how long a bar's end measures, as in 2=1195
   missing: List<Text>,          // an offcut that wasn't on the rack
   keep: List<Text>,             // keep this bar's end, whatever the advice
   scrap: List<Text>,            // scrap this bar's end, whatever the advice
@@ -76,6 +77,7 @@ Confirm is cli.Cli {
   cut as "--cut BAR=LENGTHS"
   spoiled as "--spoiled BAR=LENGTHS"
   length as "--length BAR=MM"
+  left as "--left BAR=MM"
   missing as "--missing BAR"
   keep as "--keep BAR"
   scrap as "--scrap BAR"
@@ -127,6 +129,7 @@ fn read_remarks(options: Confirm) -> List<Remark> {
   options.cut.map(((bar, text)) => remark(bar, :cut(read_terms(text))))
     + options.spoiled.map(((bar, text)) => remark(bar, :spoiled(work.lengths_of(read_terms(text)))))
     + options.length.map(((bar, text)) => remark(bar, :length(read_length(text))))
+    + options.left.map(((bar, text)) => remark(bar, :left(read_length(text))))
     + options.missing.map(bar => remark(bar, :missing))
     + options.keep.map(bar => remark(bar, :end(:keep)))
     + options.scrap.map(bar => remark(bar, :end(:scrap)))

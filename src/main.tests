@@ -1313,3 +1313,167 @@ test "of six jobs that are planned at once, two get the yard's two bars" with sc
     expect bars.count(bar => bar == "yard 7000") == 2 and bars.count(bar => bar == "buy 6000") == 4
   })
 }
+
+// Job a has 1200 on R1, which is 1520, 4x1200 on bar 2, and 3660 + 1830 on bar 3, which is counted.
+const braces_rack = `{"stet_version":2,"saw_width":3,"stock":[[{"grade":"E250","section":"flat 50x10"},[6000]],[{"grade":"E250","section":"channel 100x50"},[6000]]],"offcuts":[[1,{"material":{"grade":"E250","section":"flat 50x10"},"length":1520,"reservation":{"job":"a","position":0}}]],"next_label":2,"jobs":{"a":{"needs":[{"part":"brace","piece":{"material":{"grade":"E250","section":"flat 50x10"},"length":1200},"quantity":5,"cut":0},{"part":"rail","piece":{"material":{"grade":"E250","section":"channel 100x50"},"length":3660},"quantity":1,"cut":0},{"part":"cross","piece":{"material":{"grade":"E250","section":"channel 100x50"},"length":1830},"quantity":1,"cut":0}],"cuttings":[{"label":1,"bar":{"material":{"grade":"E250","section":"flat 50x10"},"length":1520,"saw_width":3,"pieces":[1200],"saw_loss":3,"leftover":317}},{"bar":{"material":{"grade":"E250","section":"flat 50x10"},"length":6000,"saw_width":3,"pieces":[1200,1200,1200,1200],"saw_loss":12,"leftover":1188}},{"bar":{"material":{"grade":"E250","section":"channel 100x50"},"length":6000,"saw_width":3,"pieces":[3660,1830],"saw_loss":6,"leftover":504}}],"list_number":1}},"next_list":2,"withdrawn":[],"yards":[[{"grade":"E250","section":"channel 100x50"},{"bars":[[6000,1],[6100,1]]}]]}`
+
+test "a measured end is shown, advised on and labeled at that length" with scenarios {
+  scenarios.run(main, autostart: false, files: [("rack.json", braces_rack)], () => {
+    expect_prints(
+      "confirm a --cut 2=3x1200+1150 --left 2=1195 --dry-run",
+      """
+        DRY RUN: nothing has been saved or reserved.
+
+        Bar  Took    mm  Good pieces  Saw  Left  What to do
+          1  R1    1520  1200           3   317  label R2, keep: too few jobs to tell
+          2  new   6000  3x1200        55  1195  label R3, keep: too few jobs to tell
+                                           1150  label R4, keep: too few jobs to tell (miscut)
+          3  new   6000  3660 + 1830    6   504  label R5, keep: too few jobs to tell
+
+        a still needs these. Plan it again, with no file, to cut them.
+        Part   Material           mm  Needed  To cut
+        brace  E250 flat 50x10  1200       5       1
+        """,
+    )
+    expect_prints(
+      "confirm a --left 1=290 --keep 1 --dry-run",
+      """
+        DRY RUN: nothing has been saved or reserved.
+
+        Bar  Took    mm  Good pieces  Saw  Left  What to do
+          1  R1    1520  1200          30   290  label R2, keep: the cutter's choice
+          2  new   6000  4x1200        12  1188  label R3, keep: too few jobs to tell
+          3  new   6000  3660 + 1830    6   504  label R4, keep: too few jobs to tell
+
+        a is finished.
+        """,
+    )
+
+    expect_refused(
+      "confirm a --cut 2=none --left 2=1100",
+      1,
+      "bar 2 has no cut end to keep or scrap",
+    )
+    expect_refused("confirm a --left 1=310 --left R1=310", 1, "bar 1 is given more than one --left")
+    expect_refused("confirm a --left 1=0", 2, "0 isn't a length in mm")
+
+    expect_prints(
+      "confirm a --left R1=290 --left 2=1190 --length 3=6100 --left 3=580",
+      """
+        Bar  Took    mm  Good pieces  Saw  Left  What to do
+          1  R1    1520  1200          30   290  scrap: fits 0 of 1 recent job
+          2  new   6000  4x1200        10  1190  label R2, keep: too few jobs to tell
+          3  new   6100  3660 + 1830   30   580  label R3, keep: too few jobs to tell
+
+        a is finished.
+
+        +-----------------------------
+        | R2   1190 mm
+        | E250 flat 50x10
+        | from a
+        +-----------------------------
+        | R3   580 mm
+        | E250 channel 100x50
+        | from a
+        +-----------------------------
+        """,
+    )
+    expect_prints(
+      "list",
+      """
+        Label  Material               mm  Advice
+        R3     E250 channel 100x50   580  keep: too few jobs to tell
+        R2     E250 flat 50x10      1190  keep: too few jobs to tell
+        """,
+    )
+    expect_prints(
+      "yard",
+      """
+        Material               mm  In yard  On lists  To buy
+        E250 channel 100x50  6000        1         0       0
+        """,
+    )
+  })
+}
+
+test "an end is kept for a waiting job just if it measures long enough" with scenarios {
+  with_harrow_planned(() => {
+    write_file("pin.csv", "grade,section,length,quantity\nE250,flat 50x10,248,1")
+    _ = output_of("plan pins pin.csv")
+    _ = output_of("release pins")
+    for (remarks, row) in [
+      ("", "3 247 scrap: fits 0 of 2 recent jobs"),
+      ("--left 2=248", "2 248 label R4, keep: a waiting job needs it"),
+      ("--left 2=248 --scrap 2", "2 248 scrap: the cutter's choice"),
+    ] {
+      expect rows_of("confirm h1 --dry-run {remarks}").has("2 R1 1450 1200 {row}")
+    }
+
+    expect rows_of("confirm h1 --left 3=247")[2]
+      == "3 new 6000 4x1200 + 450 503 247 scrap: fits 0 of 2 recent jobs"
+  })
+}
+
+test "--left measures an offcut that isn't on the list, and leaves a spoiled piece as it is"
+    with scenarios {
+  with_harrow_planned(() => {
+    _ = output_of("add {e250} 3000")
+    record = rows_of("confirm h1 --left R4=550 --cut 4=none --cut R4=2x1200 --spoiled R4=1200")
+    expect record[5..7]
+      == ["- R4 3000 1200 50 550 label R7, keep: too few jobs to tell", "1200 scrap: spoiled"]
+    expect output_of("labels R7").contains("| R7   550 mm\n")
+  })
+}
+
+test "a measured end can take all of the saw's loss, and no more" with scenarios {
+  with_harrow_planned(() => {
+    for (remarks, most, row) in [
+      ("--left 2", 250, "2 R1 1450 1200 0 250 scrap: fits 0 of 1 recent job"),
+      ("--left 3", 750, "3 new 6000 4x1200 + 450 0 750 label R4, keep: too few jobs to tell"),
+      (
+        "--length 3=6100 --left 3",
+        850,
+        "3 new 6100 4x1200 + 450 0 850 label R4, keep: too few jobs to tell",
+      ),
+      (
+        "--cut 3=4x1200+500 --left 3",
+        700,
+        "3 new 6000 4x1200 0 700 label R4, keep: a waiting job needs it",
+      ),
+    ] {
+      expect rows_of("confirm h1 --dry-run {remarks}={most}").has(row)
+      expect_refused(
+        "confirm h1 {remarks}={most + 1}",
+        1,
+        "bar {row[..1]} is too short for its pieces and that --left, even with no saw loss",
+      )
+    }
+  })
+}
+
+test "a --left that can't be true is refused" with scenarios {
+  with_harrow_planned(() => {
+    confirm = each("confirm h1", "confirm h1 --dry-run")
+    _ = output_of("add {e250} 1300")
+    for (remarks, message) in [
+      ("1=2 --cut 1=498", "bar 1 has no cut end to keep or scrap"),
+      ("6=3 --length 6=1818", "bar 6 has no cut end to keep or scrap"),
+      ("R1=1400 --cut 2=none", "bar 2 has no cut end to keep or scrap"),
+      ("R4=1300", "R4 has no cut end to keep or scrap"),
+      ("1=40 --missing R2", "bar 1 has remarks that contradict each other"),
+      ("3=700 --left 3=700", "bar 3 is given more than one --left"),
+      ("R4=90 --left r4=80 --cut R4=1200", "R4 is given more than one --left"),
+      ("3=100000", "bar 3 is too short for its pieces and that --left, even with no saw loss"),
+      ("7=100", "bar 7 isn't on the cutting list"),
+      ("R5=100", "R5 isn't on the rack"),
+    ] {
+      expect_refused("{confirm} --left {remarks}", 1, message)
+    }
+
+    for typed in ["0", "-5", "100001", "5.5", "1x700", "none"] {
+      expect_refused("{confirm} --left 3={typed}", 2, "{typed} isn't a length in mm")
+    }
+
+    expect run_command("{confirm} --left 700").exit_code == 2
+  })
+}

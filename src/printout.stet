@@ -251,7 +251,7 @@ fn account_rows(account: Account) -> List<List<Text>> {
     source(account.label),
     "{bar.length}",
     lengths(account.delivery.good),
-    "{bar.saw_loss}",
+    "{account.saw_loss}",
   ]
   if account.leftovers.is_empty() { return [cells + ["0"]] }
 

@@ -2,7 +2,7 @@
 import ./advice { Advice, Demand, is_awaited }
 import ./delivery { Delivery }
 import ./rack { Job, Offcut, Rack, Refusal, same_setup }
-import ./steel { Label, Length, Material, Name }
+import ./steel { Label, Length, Material, Millimeters, Name }
 import ./work { Choice, Place, Work }
 
 // Why a leftover is kept or scrapped.
@@ -25,20 +25,23 @@ pub type Account {
   pub readonly place: Place,
   pub readonly label: Label?,
   pub readonly delivery: Delivery,
+  // These two are as the delivery's bar has them, unless the end was measured.
+  pub readonly end_length: Millimeters,
+  pub readonly saw_loss: Millimeters,
   pub readonly leftovers: List<Leftover>,
 }
   // Rule 1, of the bar as it was really cut.
-  claim @delivery.good.sum() + @delivery.bar.saw_loss + @leftovers.sum(leftover => leftover.length)
+  claim @delivery.good.sum() + @saw_loss + @leftovers.sum(leftover => leftover.length)
     == @delivery.bar.length
-  claim are_leftovers_of(@leftovers, @delivery)
+  claim are_leftovers_of(@leftovers, @delivery, @end_length)
 
 // Whether these are a bar's end, its spare pieces and its spoiled ones, each at its own length.
-spec fn are_leftovers_of(leftovers: [Leftover], delivery: Delivery) -> Bool {
-  ends = if delivery.bar.leftover > 0 { 1 } else { 0 }
+spec fn are_leftovers_of(leftovers: [Leftover], delivery: Delivery, end_length: Int) -> Bool {
+  ends = if end_length > 0 { 1 } else { 0 }
   leftovers.size == ends + delivery.spare.size + delivery.spoiled.size
     and every at, leftover in leftovers {
       if at < ends {
-        leftover.is_end and leftover.length == delivery.bar.leftover
+        leftover.is_end and leftover.length == end_length
       } else if at < ends + delivery.spare.size {
         not leftover.is_end
           and leftover.length == delivery.spare[at - ends]
@@ -136,6 +139,7 @@ pub fn sort_leftovers(
       account.place == sawn[at].place
         and account.label == sawn[at].cutting.label
         and account.delivery == deliveries[at]
+        and account.end_length == sawn[at].end_length()
     }
   }
 
@@ -156,6 +160,7 @@ pub fn sort_leftovers(
       account.place == sawn[earlier].place
         and account.label == sawn[earlier].cutting.label
         and account.delivery == deliveries[earlier]
+        and account.end_length == sawn[earlier].end_length()
     }
 
     invariant only_adds_offcuts(old rack, rack)
@@ -164,8 +169,18 @@ pub fn sort_leftovers(
     done = sawn[at]
     material = delivery.bar.material
     demand = demands.get(material) else fail Refusal.unknown_material(material)
-    leftovers = shelve(edit rack, name, material, leftovers_of(delivery, demand, done.end))
-    accounts.push(Account { place: done.place, label: done.cutting.label, delivery, leftovers })
+    end_length = done.end_length()
+    saw_loss = delivery.bar.saw_loss_with(end_length) else panic("a longer end has been refused")
+    leftovers =
+      shelve(edit rack, name, material, leftovers_of(delivery, end_length, demand, done.end))
+    accounts.push(Account {
+      place: done.place,
+      label: done.cutting.label,
+      delivery,
+      end_length,
+      saw_loss,
+      leftovers,
+    })
   }
 
   accounts
@@ -218,10 +233,15 @@ fn shelve(
   shelved
 }
 
-fn leftovers_of(delivery: Delivery, demand: Demand, end: Choice?) -> List<Leftover> {
+fn leftovers_of(
+  delivery: Delivery,
+  end_length: Millimeters,
+  demand: Demand,
+  end: Choice?,
+) -> List<Leftover> {
   claim result.sum(leftover => leftover.length)
-    == delivery.bar.leftover + delivery.spare.sum() + delivery.spoiled.sum()
-  claim are_leftovers_of(result, delivery)
+    == end_length + delivery.spare.sum() + delivery.spoiled.sum()
+  claim are_leftovers_of(result, delivery, end_length)
   claim every jobs: Map<Name, Job> {
     if demand.covers(jobs, delivery.bar.material) {
       every leftover in result { is_fair(leftover, delivery, end, jobs) }
@@ -229,7 +249,7 @@ fn leftovers_of(delivery: Delivery, demand: Demand, end: Choice?) -> List<Leftov
   }
 
   var leftovers = List<Leftover>()
-  if Length.of(delivery.bar.leftover) is some(length) {
+  if Length.of(end_length) is some(length) {
     decision: Decision = if end is some(choice) {
       :chosen(choice)
     } else {

@@ -3,7 +3,7 @@ import ./bar { Bar }
 import ./cutting_list { Cutting }
 import ./job { Piece }
 import ./rack { Job, Rack }
-import ./steel { Label, Length, Material, Name }
+import ./steel { Label, Length, Material, Millimeters, Name }
 
 // A bar's number on the cutting list, or the label of an offcut, which needn't be on the list.
 pub type Place = bar(Int) | offcut(Label)
@@ -31,6 +31,7 @@ pub type Finding =
   | spoiled(List<Length>)  // These were among its pieces, and are ruined.
   | missing                // The offcut wasn't on the rack.
   | length(Length)         // The new bar was really this long.
+  | left(Length)           // The bar's end measures this long, whatever the sums say.
   | end(Choice)            // The cutter overrules the advice on the bar's end.
 
 pub data Remark { place: Place, finding: Finding }
@@ -42,7 +43,11 @@ pub data Work {
   spoiled: List<Length>,
   is_missing: Bool,
   end: Choice?,
+  // The cutting stays as the sums have it, so that this can't affect its pieces or the yard.
+  measured_end: Length?,
 }
+
+pub fn Work.end_length(self) -> Millimeters { @measured_end else @cutting.bar.leftover }
 
 pub table Problem | message: Str {
   not_listed      | "isn't on the cutting list"
@@ -54,6 +59,8 @@ pub table Problem | message: Str {
   offcut_length   | "is an offcut, and --length is only for new bars"
   uncut_length    | "wasn't cut, so it can't be given a --length"
   length_twice    | "is given more than one --length"
+  left_twice      | "is given more than one --left"
+  left_too_long   | "is too short for its pieces and that --left, even with no saw loss"
 }
 
 pub data BadRemark { place: Place, problem: Problem }
@@ -310,7 +317,7 @@ fn amended(place: Place, listed: Cutting, findings: [Finding]) -> Work {
   if are_contradictory(findings) { fail BadRemark { place, problem: :contradiction } }
 
   var pieces = listed.bar.pieces, spoiled = List<Length>(), end: Choice? = none
-  var real_length: Length? = none
+  var real_length: Length? = none, measured_end: Length? = none
   for finding in findings {
     match finding {
       :cut(terms) => pieces = lengths_of(terms)
@@ -320,6 +327,10 @@ fn amended(place: Place, listed: Cutting, findings: [Finding]) -> Work {
         if listed.label is not none { fail BadRemark { place, problem: :offcut_length } }
         if real_length is not none { fail BadRemark { place, problem: :length_twice } }
         real_length = given
+      }
+      :left(given) => {
+        if measured_end is not none { fail BadRemark { place, problem: :left_twice } }
+        measured_end = given
       }
       :end(choice) => end = choice
     }
@@ -341,6 +352,7 @@ fn amended(place: Place, listed: Cutting, findings: [Finding]) -> Work {
     spoiled,
     is_missing: findings.has(:missing),
     end,
+    measured_end,
   }
 
   if work.problem() is some(problem) { fail BadRemark { place, problem } }
@@ -356,7 +368,11 @@ fn are_contradictory(findings: [Finding]) -> Bool {
 fn Work.problem(self) -> Problem? {
   bar = @cutting.bar
   if @is_missing and @cutting.label is none { return :new_bar_missing }
-  if @end is not none and (bar.pieces.is_empty() or bar.leftover == 0) { return :no_end }
+  has_end = not bar.pieces.is_empty() and bar.leftover > 0
+  if not has_end and (@end is not none or @measured_end is not none) { return :no_end }
+
+  // Rule 1: a longer end comes out of the saw's loss, which can't be less than nothing.
+  if bar.saw_loss_with(@end_length()) is none { return :left_too_long }
   if @spoiled.any(
     length => @spoiled.count(other => other == length) > bar.pieces.count(piece => piece == length)
   ) {
