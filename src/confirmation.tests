@@ -19,6 +19,9 @@ type Few = Int where 1 <= it <= 4
 type Narrow = Int where 0 <= it <= 5
 type Slip = no_slip | cut_short | skipped | spoiled | lost | kept | scrapped | longer
 
+// What the cutter finds a bar's end to be, beside the sums.
+type Tape = unmeasured | shorter(Span) | longer(Narrow)
+
 // The cutter also takes a recent offcut that isn't on the list, and cuts one of the list's lengths.
 data Stray { age: Few, is_spoiled: Bool }
 
@@ -37,7 +40,7 @@ type Step =
   | count(Steel, (Span, Few)?)
   | add_from_yard(Steel, Span)
   | order(JobName, (Steel, Span, Few), (Steel, Span, Few))
-  | confirm(JobName, Sheet, List<Slip>, Stray?)
+  | confirm(JobName, Sheet, List<Slip>, Stray?, List<Tape>)
   | release(JobName)
   | cancel(JobName)
 
@@ -218,7 +221,48 @@ fn slip_on(bar: Bar, is_offcut: Bool, slip: Slip) -> work.Finding? {
 }
 
 // One bar as the cutter really cut it. If it's spoiled, that's its first piece.
-data Sawing { label: Label?, steel: Piece, pieces: List<Length>, is_spoiled: Bool }
+data Sawing {
+  place: work.Place,
+  label: Label?,
+  steel: Piece,
+  pieces: List<Length>,
+  is_spoiled: Bool,
+  measured_end: Length? = none,
+}
+
+fn Sawing.end_by_sums(self, saw_width: SawWidth) -> Int {
+  @steel.length - @pieces.sum(piece => piece + saw_width)
+}
+
+// Returns the remarks that can be true, and expects each of the others to be refused.
+fn measure_ends(
+  edit sawings: List<Sawing>,
+  tapes: [Tape],
+  saw_width: SawWidth,
+  expect_refused: fn(Remark, work.Problem),
+) -> List<Remark> {
+  var remarks = List<Remark>()
+  for at, edit sawing in sawings {
+    sums = sawing.end_by_sums(saw_width)
+    length = Length(match tapes.get(at) else :unmeasured {
+      :unmeasured => continue
+      :shorter(span) => max(sums - span * span * span, 1)
+      :longer(extra) => max(sums + extra, 1)
+    })
+
+    remark = Remark { place: sawing.place, finding: :left(length) }
+    if sums <= 0 {
+      expect_refused(remark, :no_end)
+    } else if sawing.pieces.sum() + length > sawing.steel.length {
+      expect_refused(remark, :left_too_long)
+    } else {
+      sawing.measured_end = length
+      remarks.push(remark)
+    }
+  }
+
+  remarks
+}
 
 // A cutter whose sheet is refused tries again with the current one, if there is one.
 fn Model.hand_in(
@@ -228,6 +272,7 @@ fn Model.hand_in(
   sheet: Sheet,
   slips: [Slip],
   stray: Stray?,
+  tapes: [Tape],
 ) {
   named: ListNumber? = match sheet {
     :unnamed => none
@@ -235,12 +280,12 @@ fn Model.hand_in(
     :recent(age) => max(@lists_issued + 1 - age, 1)
   }
 
-  if @may_confirm(name, named) { return @confirm(edit rack, name, named, slips, stray) }
+  if @may_confirm(name, named) { return @confirm(edit rack, name, named, slips, stray, tapes) }
 
   was = copy rack
   expect confirm(edit rack, name, named, []) fails Refusal(_)
   expect rack == was
-  if @current_list(name) is some(number) { @confirm(edit rack, name, number, slips, stray) }
+  if @current_list(name) is some(number) { @confirm(edit rack, name, number, slips, stray, tapes) }
 }
 
 fn Model.confirm(
@@ -250,6 +295,7 @@ fn Model.confirm(
   named: ListNumber?,
   slips: [Slip],
   stray: Stray?,
+  tapes: [Tape],
 ) {
   listed = @lists[name]
   saw_width = listed[0].bar.saw_width
@@ -269,7 +315,7 @@ fn Model.confirm(
     length = if finding is some(:length(real)) { real } else { cutting.bar.length }
     steel = Piece { material: cutting.bar.material, length }
     is_spoiled = finding is some(:spoiled(_))
-    sawings.push(Sawing { label: cutting.label, steel, pieces, is_spoiled })
+    sawings.push(Sawing { place: :bar(at + 1), label: cutting.label, steel, pieces, is_spoiled })
   }
 
   if stray is some(Stray { age, is_spoiled }) and @holder(@recent_label(age)) != name {
@@ -294,7 +340,13 @@ fn Model.confirm(
       return
     }
 
-    sawings.push(Sawing { label, steel: @offcuts[label], pieces, is_spoiled })
+    sawings.push(Sawing {
+      place: :offcut(label),
+      label,
+      steel: @offcuts[label],
+      pieces,
+      is_spoiled,
+    })
   }
 
   new_bars = sawings.filter(sawing => sawing.label is none).map(sawing => copy sawing.steel)
@@ -303,7 +355,18 @@ fn Model.confirm(
     expect confirm(edit trial, name, named, remarks) fails Refusal.not_in_yard(_, _)
   })
 
-  accounts = confirm(edit rack, name, named, remarks).accounts
+  measurements = measure_ends(edit sawings, tapes, saw_width, (remark, problem) => {
+    var trial = copy rack
+    expect confirm(edit trial, name, named, remarks + [remark]) fails work.BadRemark(bad)
+      and bad == work.BadRemark { place: remark.place, problem }
+  })
+
+  // Rule 15: the jobs and the yard are as they'd be if no end had been measured.
+  var unmeasured = copy rack
+  _ = confirm(edit unmeasured, name, named, remarks)
+  accounts = confirm(edit rack, name, named, measurements + remarks).accounts
+  expect rack.jobs == unmeasured.jobs and rack.yards == unmeasured.yards
+
   _ = @lists.swap_remove(name)
   @record(name, :confirmed)
   for label in lost { _ = @offcuts.swap_remove(label) }
@@ -347,13 +410,13 @@ fn Model.settle(edit self, name: Name, sawing: Sawing, saw_width: SawWidth, acco
     }
   }
 
-  end = sawing.steel.length - sawing.pieces.sum(piece => piece + saw_width)
+  end: Int = sawing.measured_end else sawing.end_by_sums(saw_width)
   if Length.of(end) is some(length) { left_over.push(length) }
 
   expect account.label == sawing.label and account.delivery.good == good
   expect account.delivery.bar.material == material and account.delivery.bar.saw_width == saw_width
   expect account.leftovers.map(leftover => leftover.length).sorted() == left_over.sorted()
-  expect good.sum() + account.delivery.bar.saw_loss + left_over.sum() == sawing.steel.length
+  expect good.sum() + account.saw_loss + left_over.sum() == sawing.steel.length
 
   if sawing.label is some(label) { _ = @offcuts.swap_remove(label) }
   for leftover in account.leftovers {
@@ -424,7 +487,8 @@ fn Model.take_step(edit self, edit rack: Rack, step: Step) {
 
       if stage_of(rack, id) == :waiting { @plan(edit rack, id.name) }
     }
-    :confirm(id, sheet, slips, stray) => @hand_in(edit rack, id.name, sheet, slips, stray)
+    :confirm(id, sheet, slips, stray, tapes) =>
+      @hand_in(edit rack, id.name, sheet, slips, stray, tapes)
     :release(id) => if stage_of(rack, id) == :planned {
       rack.release(id.name)
       @withdraw(id.name)
@@ -487,7 +551,7 @@ fn Model.add_history(edit self, edit rack: Rack) {
     rack.add_job(name, pieces.map(piece => Need { part: "", piece, quantity: 1, cut: 0 }))
     @owed[name] = pieces
     @plan(edit rack, name)
-    @confirm(edit rack, name, none, [], none)
+    @confirm(edit rack, name, none, [], none, [])
   }
 }
 
@@ -507,7 +571,7 @@ test "the rack and the jobs agree with a model after every step" (
   for steel in Steel.all { model.set_stock(edit rack, steel, [new_bar]) }
   for id in JobName.all {
     if stage_of(rack, id) == :waiting { model.plan(edit rack, id.name) }
-    model.take_step(edit rack, :confirm(id, :unnamed, [], none))
+    model.take_step(edit rack, :confirm(id, :unnamed, [], none, []))
     model.expect_matches(rack)
   }
 
