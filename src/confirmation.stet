@@ -7,7 +7,7 @@ import ./job { Piece, uncut_count }
 import ./rack { Rack, freed_from, same_but_yards, same_jobs_but, same_saw_and_stock, same_setup }
 import ./shelving { Account, Leftover }
 import ./steel { Label, Length, Material, Name }
-import ./work { Remark, Work, is_bar_at, was_called_spoiled, was_said }
+import ./work { Remark, Work, is_about, is_bar_at, was_called_spoiled, was_said }
 
 pub data Confirmation { accounts: List<Account>, uncut: List<Work> }
 
@@ -42,6 +42,14 @@ spec fn cutter_gave_up(leftover: Leftover, account: Account, remarks: [Remark]) 
   }
 }
 
+// Whether a bar's end is recorded at this length, and is on the rack at it if it has a label.
+spec fn has_end_of(account: Account, length: Length, rack: Rack) -> Bool {
+  account.leftovers.first() is some(end)
+    and end.is_end
+    and end.length == length
+    and if end.label is some(label) { rack.offcuts.get(label)?.length == length }
+}
+
 // The job is finished if every piece was cut. Otherwise it waits for a list for the rest.
 // `list` is the number on the cutter's sheet, if that was given.
 pub fn confirm(edit rack: Rack, name: Name, list: ListNumber?, remarks: [Remark]) -> Confirmation {
@@ -74,6 +82,25 @@ pub fn confirm(edit rack: Rack, name: Name, list: ListNumber?, remarks: [Remark]
 
   claim if succeeds {
     shelving.gains_what_is_kept(result.accounts, name, old rack, rack)
+  }
+
+  // Rule 14. An end that wasn't measured goes by the sums.
+  claim if succeeds {
+    every remark in remarks {
+      if remark.finding is :left(length) {
+        any account in result.accounts {
+          is_about(remark, account.place, account.label) and has_end_of(account, length, rack)
+        }
+      }
+    }
+  }
+
+  claim if succeeds {
+    every account in result.accounts {
+      account.end_length == account.delivery.bar.leftover
+        or (Length.of(account.end_length) is some(length)
+          and was_said(remarks, account.place, account.label, :left(length)))
+    }
   }
 
   // Every bar of the list is either accounted for or left uncut, and no bar is counted twice.
@@ -175,6 +202,19 @@ pub fn confirm(edit rack: Rack, name: Name, list: ListNumber?, remarks: [Remark]
     if sawn[at].end == :scrap {
       was_said(remarks, account.place, account.label, :end(:scrap))
     }
+  }
+
+  // A bar that's measured was sawn, so it has an account.
+  prove every remark in remarks {
+    if remark.finding is :left(length) {
+      any done in sawn {
+        is_about(remark, done.place, done.cutting.label) and done.measured_end == length
+      }
+    }
+  }
+
+  prove every at, done in sawn {
+    if done.measured_end is some(length) { has_end_of(accounts[at], length, rack) }
   }
 
   Confirmation { accounts, uncut }

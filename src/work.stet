@@ -110,12 +110,22 @@ pub spec fn was_said(remarks: [Remark], place: Place, label: Label?, finding: Fi
   any remark in remarks { is_about(remark, place, label) and remark.finding == finding }
 }
 
-// Nothing is taken for missing, spoiled or overruled unless the cutter said so of that bar.
+// Nothing is taken for missing, spoiled, measured or overruled unless the cutter said so of that
+// bar.
 pub spec fn has_grounds(done: Work, remarks: [Remark]) -> Bool {
   label = done.cutting.label
   (if done.is_missing { was_said(remarks, done.place, label, :missing) })
     and (if done.end is some(choice) { was_said(remarks, done.place, label, :end(choice)) })
+    and (if done.measured_end is some(end) { was_said(remarks, done.place, label, :left(end)) })
     and (every length in done.spoiled { was_called_spoiled(remarks, done.place, label, length) })
+}
+
+// A measured end is on a bar that was cut, and long enough for it and its pieces.
+spec fn has_possible_end(done: Work) -> Bool {
+  bar = done.cutting.bar
+  if done.measured_end is some(end) {
+    not bar.pieces.is_empty() and bar.pieces.sum() + end <= bar.length
+  }
 }
 
 pub spec fn was_called_spoiled(
@@ -173,6 +183,21 @@ pub fn as_done(rack: Rack, name: Name, remarks: [Remark]) -> List<Work> {
     every remark in remarks { is_right_way_round(remark, rack, rack.jobs[name]) }
   }
 
+  // No measurement is dropped, or put on another bar.
+  claim if succeeds {
+    every remark in remarks {
+      if remark.finding is :left(length) {
+        any done in result {
+          is_about(remark, done.place, done.cutting.label) and done.measured_end == length
+        }
+      }
+    }
+  }
+
+  claim if succeeds {
+    every done in result { has_possible_end(done) }
+  }
+
   // No bar of the list is left out, and no bar comes twice.
   claim if succeeds {
     every at, _ in rack.jobs[name].cuttings {
@@ -198,6 +223,10 @@ pub fn as_done(rack: Rack, name: Name, remarks: [Remark]) -> List<Work> {
     invariant every done in works { is_bar_at(rack, listed, done.place, done.cutting) }
     invariant every done in works { has_grounds(done, remarks) }
     invariant every done in works { has_true_length(listed, remarks, done.place, done.cutting) }
+    invariant every done in works { has_possible_end(done) }
+    invariant every earlier in 0..at {
+      is_measured_as(works[earlier].measured_end, findings[earlier].value)
+    }
 
     works.push(amended(entry.key, starting_point(rack, listed, entry.key), entry.value))
   }
@@ -235,6 +264,8 @@ fn findings_by_place(listed: [Cutting], remarks: [Remark]) -> Map<Place, List<Fi
     }
   }
 
+  claim every remark in remarks { is_filed(remark, result, listed) }
+
   var findings = Map<Place, List<Finding>>()
   for at in 0..listed.size {
     invariant findings.size == at
@@ -244,8 +275,9 @@ fn findings_by_place(listed: [Cutting], remarks: [Remark]) -> Map<Place, List<Fi
     findings[:bar(at + 1)] = []
   }
 
-  for remark in remarks {
+  for next, remark in remarks {
     invariant findings.size >= listed.size
+    invariant every said in remarks[..next] { is_filed(said, findings, listed) }
     invariant every at in 0..listed.size { findings.entry_list()[at].key == :bar(at + 1) }
     invariant every place, found in findings {
       every finding in found {
@@ -259,6 +291,12 @@ fn findings_by_place(listed: [Cutting], remarks: [Remark]) -> Map<Place, List<Fi
   }
 
   findings
+}
+
+spec fn is_filed(remark: Remark, findings: Map<Place, List<Finding>>, listed: [Cutting]) -> Bool {
+  any place, found in findings {
+    leads_to(remark.place, place, listed) and found.has(remark.finding)
+  }
 }
 
 spec fn leads_to(named: Place, place: Place, listed: [Cutting]) -> Bool {
@@ -296,6 +334,12 @@ fn starting_point(rack: Rack, listed: [Cutting], place: Place) -> Cutting {
   }
 }
 
+spec fn is_measured_as(measured_end: Length?, findings: [Finding]) -> Bool {
+  (if measured_end is some(length) { findings.has(:left(length)) }) and every finding in findings {
+    if finding is :left(length) { measured_end == length }
+  }
+}
+
 fn amended(place: Place, listed: Cutting, findings: [Finding]) -> Work {
   claim if succeeds {
     result.place == place and is_same_bar(result.cutting, listed)
@@ -304,6 +348,10 @@ fn amended(place: Place, listed: Cutting, findings: [Finding]) -> Work {
   claim if succeeds {
     result.cutting.bar.length == listed.bar.length
       or findings.has(:length(result.cutting.bar.length))
+  }
+
+  claim if succeeds {
+    is_measured_as(result.measured_end, findings) and has_possible_end(result)
   }
 
   claim if succeeds { result.is_missing == findings.has(:missing) }
