@@ -88,5 +88,16 @@ check_sheet 200000 < sheet
 "$PROGRAM" yard > out
 [ "$(awk 'NR > 1 { bars += $6 } END { print bars }' out)" = "$(grep -c '^ *[0-9]*  buy ' sheet)" ]
 
+# Every end of a list of 10,000 bars is measured, each at a length of its own. Half go by label.
+"$PROGRAM" stock E250 tube 100000 > out
+"$PROGRAM" add E250 tube $(awk 'BEGIN { for (n = 0; n < 5000; n++) print 90000 }') > out
+printf 'grade,section,length,quantity\nE250,tube,60000,10000\n' > job.csv
+"$PROGRAM" plan measured job.csv > sheet
+"$PROGRAM" confirm measured \
+  $(awk '$4 == 60000 && $1 ~ /^[0-9]+$/ { print "--left", ($2 == "new" ? $1 : $2) "=" 20000 + $1 }' sheet) > labels
+[ "$(awk '$4 == 60000 && $6 == 20000 + $1 && $4 + $5 + $6 == $3' labels | wc -l)" -eq 10000 ]
+"$PROGRAM" labels --job measured > out
+[ "$(awk '$4 == "mm" && $3 == 30000 - seen { seen++ } END { print seen }' out)" = 10000 ]
+
 "$PROGRAM" list > out
 "$PROGRAM" labels > out
