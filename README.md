@@ -102,11 +102,12 @@ and that list then shows `buy`.
 `add --from-yard` is refused unless the bars are in the yard, so leave out `--from-yard` for a
 material that isn't counted.
 
-`--left` is about the end that remains after any `--cut` and `--length`, and never a miscut or
-spoiled piece. The advice, the label and the rack go by the measurement, and `Saw` takes up the
-difference. It's refused if the pieces and that end alone are longer than the bar. If the tape is
-right, the bar was longer than listed, so give a new bar's real `--length`. For an offcut, leave out
-`--left`, `--keep` the end and `measure` it afterwards.
+`--left` can be given once for each bar that has a cut end, by its number or its label. It's about
+the end that remains after any `--cut` and `--length`, and never a miscut or spoiled piece. The
+advice, the label and the rack go by the measurement, and `Saw` takes up the difference. It's
+refused if the pieces and that end alone are longer than the bar. If the tape is right, the bar was
+longer than listed, so give a new bar's real `--length`. For an offcut, leave out `--left`, `--keep`
+the end and `measure` it afterwards.
 
 A term of `--cut` is the count and then the length. One whose count is greater than its length, such
 as `450x4`, is refused as a slip for `4x450`, unless the job asks for pieces of that length in that
@@ -171,6 +172,8 @@ Proved:
   It loses only the offcuts that were cut or reported missing, and no other job changes.
 - A confirmed bar is as long as its list says, unless it's a new bar and `--length` gave the length
   that's recorded.
+- If a confirmation is recorded, each end that `--left` measured has exactly that length in it, and
+  on the rack if it's kept. Every other end goes by the sums, and no saw loss is negative.
 - No offcut is on two cutting lists, or twice on one. Each has the grade, section and length that
   its list says. A reserved offcut can't be measured, removed or cut for another job.
 - The planner is offered every free offcut of a material, and every yard bar beyond what the lists
@@ -216,6 +219,7 @@ Only tested:
 - Which bars the yard serves first, and that the `buy` marks on the sheets match `yard` as printed.
 - That a true confirmation is accepted, takes the pieces from the list or from `--cut`, and heeds
   every remark. So too that every sound piece that the job lacks is counted, and no spoiled one.
+- That measuring an end changes no piece's count and no yard count, and which `--left` is refused.
 - That an offcut that isn't on the list is cut with the list's saw width.
 - Which of a job's pieces stay on record when it's canceled.
 - The thresholds of the advice, and that jobs stay in order.
