@@ -172,30 +172,30 @@ Proved:
   It loses only the offcuts that were cut or reported missing, and no other job changes.
 - A confirmed bar is as long as its list says, unless it's a new bar and `--length` gave the length
   that's recorded.
-- If a confirmation is recorded, each end that `--left` measured has exactly that length in it, and
-  on the rack if it's kept. Every other end goes by the sums, and no saw loss is negative.
+- An end that's given with `--left` is recorded at exactly that length, and is on the rack at that
+  length if it's kept. The saw loss takes up the difference and is never negative, so a bar that
+  adds up may still have been measured wrongly. Every other end goes by the sums.
 - No offcut is on two cutting lists, or twice on one. Each has the grade, section and length that
   its list says. A reserved offcut can't be measured, removed or cut for another job.
-- The planner is offered every free offcut of a material, and every yard bar beyond what the lists
-  that are out need, and no other.
+- The planner is offered just the material's free offcuts, and the yard bars that no list needs.
+  What it does with them is checked or tested, as below.
 - A yard count is never negative. A delivery adds just its bars, a count replaces just that
   material's, and taking a bar for the rack lowers one count by one. A confirmation lowers a counted
   material's by exactly the new bars that it records as cut. The other changes to offcuts, jobs, the
   saw and the stock leave the yard alone.
-- Of each length, as many listed bars are picked out to buy as the lists need beyond what's in the
-  yard. `show` and `yard` both print from that one choice.
+- The number of bars to buy, of each length, is what the lists need beyond what's in the yard.
 - A piece that's been cut only counts toward a need of its own grade, section and length, and a job
   is only finished when all of its needs are met or canceled.
 - A confirmation scraps nothing that a job waiting for a cutting list could use, unless the cutter
-  asked to scrap that end, or reported a spoiled piece of that length on that bar. The advice is
-  never to keep one leftover and scrap a longer one of the same steel.
+  asked to scrap that end, or reported a spoiled piece of that length on that bar.
+- At any one time, the advice is never to keep a leftover and scrap a longer one of the same steel.
 - Adding, measuring or removing an offcut changes no other offcut and no job. Planning, releasing or
   canceling a job changes no other job, and of the offcuts only which ones that job holds.
 - A rack never gives out a label's number twice, or forgets a job while its leftovers are there.
 - Each new cutting list takes the next number, which stays with that job and those bars. A rack never
   gives out a list's number twice.
-- A confirmation that gives a number is only recorded if that's the job's current list. Once a list
-  is released or canceled, one that gives none is refused until that name has been confirmed.
+- A confirmation with `--list` is only recorded if that's the job's current list. Once a list is
+  released or canceled, the next confirmation under that job's name is refused without `--list`.
 - No confirmation is recorded with a `--cut` term whose count is greater than its length, unless the
   job asks for that length in that bar's steel.
 - A command saves at most once, by replacing the rack file whole, and a change only succeeds if that
@@ -213,10 +213,12 @@ Only tested:
 - That the planner finds a list that passes those checks. It needs no more new bars than cutting the
   longest piece first would, starting from the shortest offcut, if there's one length and no yard.
   That isn't always the fewest.
+- That a new list allows for the saw width that you set, and that each of its new bars is a stocked
+  length or a free yard bar.
 - That no piece is on a bar to buy while a free yard bar has room, that no new bar could be a
   shorter one of its kind, and how lists are ranked. So too that without free yard bars, several
   lengths never take more new steel than one of them alone.
-- Which bars the yard serves first, and that the `buy` marks on the sheets match `yard` as printed.
+- Which bars the yard serves first, and that the `buy` marks on the sheets match `To buy` in `yard`.
 - That a true confirmation is accepted, takes the pieces from the list or from `--cut`, and heeds
   every remark. So too that every sound piece that the job lacks is counted, and no spoiled one.
 - That measuring an end changes no piece's count and no yard count, and which `--left` is refused.
