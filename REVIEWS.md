@@ -49,3 +49,60 @@ has a 3 mm saw, and unless it says otherwise, 6000 mm bars and a job `a` for 4x1
 8. **Ditto marks in a hand-typed job file can drop a row.** If two rows end in a lone `"`, in a
    column that isn't read, such as `note`, CSV makes them one row. The second row's pieces are left
    out with no warning. A spreadsheet saves such marks safely.
+
+## 2027-01-07, at 116d5d5
+
+No bug found. This review looked where the one above didn't, and that one's questions still stand.
+
+### What was tried
+- 200 workshops of 600 steps each, in three materials, through the built program and against a new
+  model. They had many lists out at once, `release`, `cancel`, reused names, `--list`, `--missing`,
+  offcuts that weren't listed, `measure`, `remove`, and changes to the saw, stock and yard under a
+  list. The advice agreed well past 50 jobs. Dry runs matched, and no refusal changed the file.
+- 6,000 jobs with offcuts and two to four stocked lengths, often with over-long pieces. None bought
+  more steel than one length alone would, or more once there were bars in the yard.
+- 300 rack files from three builds from before lists were numbered. Their jobs carried on as they
+  did in those builds, which refuse a newer file and leave it alone.
+- A rack of 20,000 past jobs, 100 materials and 5,000 offcuts. The slowest command took under 2 s.
+- A save that runs out of room, closed input and output, signals during a plan, a rack file that's
+  replaced during one, and the program's own output or rack given as a job.
+- Job names that look like options, numbers or JSON, lengths such as `1,200`, and job files with
+  repeated, blank or missing columns, tabs, inch marks or old Mac line ends.
+- README.md's steps for recording the work from a withdrawn sheet.
+
+### For the owner to decide
+These break no rule in SPEC.md, README.md or NOTES.md, but could hurt. The likeliest are first. Each
+has a 3 mm saw, and unless it says otherwise, 6000 mm bars and a job `a` for 4x1200.
+
+1. **A stocktake while a list is at the saw takes its bars off twice.** The yard has 5x6000. Plan
+   `a`, and let the cutter take its bar. `count … 4x6000`, which is what's standing there, and
+   `confirm a`. `yard` then shows 3 where there are 4, so a bar will be bought for nothing. Should
+   `count` and README.md say to include bars that are taken but not yet confirmed?
+2. **An end is scrapped while another list buys a bar for a piece that it would supply.** After five
+   jobs for 2x2997, count 1x6000, plan `a`, and plan `b` for 1x1100, whose bar is marked `buy`.
+   `confirm a` says of its 1188 end "scrap: fits 1 of 7 recent jobs". Rule 6 only covers jobs that
+   have no list. Should the advice also count pieces that a list has on bars to buy?
+3. **Giving `--cut` only the piece that went wrong labels an end that doesn't exist.** One of the
+   four comes out at 1150, and the cutter types `--cut 1=1150`. The end is labeled 4847 when it's
+   really 1238, and the job asks for all four again. README.md does say to give all of a bar's
+   pieces. Should a bar with fewer pieces than were listed get a line of its own in the output?
+4. **A remark on an offcut that isn't listed leaves the listed one recorded as cut.** A job for
+   1x1200 lists R1, of 1300, and the cutter uses R2, of 1400. `--cut R2=1200`, without
+   `--cut 1=none`, strikes off R1 though it's still there, and labels a spare 1200 that doesn't
+   exist. Likewise `--missing R11`, mistyped for R1, strikes off R11 and finishes the job with
+   nothing cut. The output shows both, but they can't be undone. Should `--missing` be only for
+   listed offcuts, and should an unlisted cut be refused when the job needs none of its pieces?
+5. **`cancel` doesn't mention a list that's out.** If `a` has been cut from R1, of 5000, and is
+   canceled before it's confirmed, the job is forgotten and the next list takes R1 at 5000. The
+   message is "a is canceled, and its offcuts are free." Should it say to throw the sheet away, as
+   `release` does, and how to record what was cut?
+6. **A number of bars by itself is taken for a length.** With 10x6000 in the yard, `count … 12`,
+   meaning twelve bars, replaces them with one bar of 12 mm. A section without its quotes goes the
+   same way: `stock EN8 round 25 5000` stocks `round` in bars of 25 or 5000 mm. Both print what they
+   did. Should a very short new bar be refused?
+7. **`yard` may say to buy a length that can't be bought.** Count 1x7000, plan a job for 1x6500, and
+   then `count … none`. The sheet and `yard` say to buy a 7000, though only 6000 is stocked. Should
+   they say that the job needs planning again?
+8. **A hard link to the rack file becomes a second rack** at the first save, with no warning. The
+   two then give the same offcut, and the same list number, to different jobs. A symbolic link is
+   safe. Should README.md say so?
