@@ -1477,3 +1477,33 @@ test "a --left that can't be true is refused" with scenarios {
     expect run_command("{confirm} --left 700").exit_code == 2
   })
 }
+
+// Plans a new job of flat bar from rows such as "1200,4", and returns its sheet.
+fn plan_flat(name: Str, rows: [Str]) -> Text {
+  lines = rows.map(row => "E250,flat 50x10,{row}\n").join("")
+  write_file("job.csv", "grade,section,length,quantity\n{lines}")
+  output_of("plan {name} job.csv")
+}
+
+test "a bar that was a little long leaves the yard as the bar that was listed" with scenarios {
+  in_workshop(() => {
+    _ = output_of("count {e250} 2x6000")
+    _ = plan_flat("a", ["1200,4"])
+    expect_prints(
+      "confirm a --length 1=6022 --left 1=1210",
+      """
+        Bar  Took    mm  Good pieces  Saw  Left  What to do
+          1  new   6022  4x1200        12  1210  label R1, keep: too few jobs to tell
+
+        a is finished.
+
+        +-----------------------------
+        | R1   1210 mm
+        | E250 flat 50x10
+        | from a
+        +-----------------------------
+        """,
+    )
+    expect rows_of("yard") == ["E250 flat 50x10 6000 1 0 0"]
+  })
+}
