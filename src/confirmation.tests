@@ -129,19 +129,39 @@ fn Model.receive(edit self, edit rack: Rack, bar: Piece, count: Int) {
 }
 
 // Takes the new bars that were cut. The cutter is refused until any that it lacks are received.
-fn Model.take_from_yard(edit self, edit rack: Rack, bars: [Piece], expect_refused: fn(Rack)) {
-  wanted = bars.filter(bar => @counted.has(bar.material))
-  for bar in wanted {
-    lacking = wanted.count(other => other == bar) - @yard.count(other => other == bar)
-    if lacking > 0 {
-      expect_refused(rack)
-      @receive(edit rack, bar, lacking)
+fn Model.take_from_yard(
+  edit self,
+  edit rack: Rack,
+  sawings: [Sawing],
+  expect_refused: fn(Rack, Piece),
+) {
+  wanted = sawings.filter(sawing => sawing.label is none and @counted.has(sawing.steel.material))
+  in_turn = wanted.filter(sawing => sawing.listed_as is none)
+    + wanted.filter(sawing => sawing.listed_as is not none)
+  loop {
+    var yard = copy @yard
+    lacking = @first_lacking(edit yard, in_turn) else {
+      @yard = yard
+      return
     }
+
+    expect_refused(rack, lacking)
+    @receive(edit rack, lacking, 1)
+  }
+}
+
+// Takes these bars out of a yard until it comes to one that isn't there, and returns that one.
+fn Model.first_lacking(self, edit yard: List<Piece>, sawings: [Sawing]) -> Piece? {
+  for sawing in sawings {
+    var bar = copy sawing.steel
+    if not @stocked[bar.material].has(bar.length) and not yard.has(bar) {
+      bar.length = sawing.listed_as else bar.length
+    }
+
+    _ = yard.remove(yard.find(bar) else return sawing.steel)
   }
 
-  for bar in wanted {
-    _ = @yard.remove(@yard.find(bar) else panic("it has been received"))
-  }
+  none
 }
 
 fn new_bars_of(cuttings: [Cutting]) -> List<Bar> {
@@ -227,6 +247,8 @@ data Sawing {
   steel: Piece,
   pieces: List<Length>,
   is_spoiled: Bool,
+  // Its length on the list, if the cutter gave its real one.
+  listed_as: Length? = none,
   measured_end: Length? = none,
 }
 
@@ -315,7 +337,14 @@ fn Model.confirm(
     length = if finding is some(:length(real)) { real } else { cutting.bar.length }
     steel = Piece { material: cutting.bar.material, length }
     is_spoiled = finding is some(:spoiled(_))
-    sawings.push(Sawing { place: :bar(at + 1), label: cutting.label, steel, pieces, is_spoiled })
+    sawings.push(Sawing {
+      place: :bar(at + 1),
+      label: cutting.label,
+      steel,
+      pieces,
+      is_spoiled,
+      listed_as: if finding is some(:length(_)) { cutting.bar.length } else { none },
+    })
   }
 
   if stray is some(Stray { age, is_spoiled }) and @holder(@recent_label(age)) != name {
@@ -349,10 +378,10 @@ fn Model.confirm(
     })
   }
 
-  new_bars = sawings.filter(sawing => sawing.label is none).map(sawing => copy sawing.steel)
-  @take_from_yard(edit rack, new_bars, short => {
+  @take_from_yard(edit rack, sawings, (short, lacking) => {
     var trial = copy short
-    expect confirm(edit trial, name, named, remarks) fails Refusal.not_in_yard(_, _)
+    expect confirm(edit trial, name, named, remarks) fails Refusal(given)
+      and given == :not_in_yard(lacking.material, lacking.length)
   })
 
   measurements = measure_ends(edit sawings, tapes, saw_width, (remark, problem) => {
@@ -576,4 +605,34 @@ test "the rack and the jobs agree with a model after every step" (
   }
 
   expect model.owed.all((_, pieces) => pieces.is_empty())
+}
+
+// A bar that's a few mm off, and was counted either at that length or at the listed one.
+data Odd { is_long: Bool, off: Few, was_measured_for_count: Bool }
+
+test "the yard is left with the bars that are still standing, however the cut ones were counted" (
+  bars: [Odd?; 4],
+  standing: Narrow,
+) {
+  material = Steel.mild.material()
+  var rack = Rack.new(saw)
+  rack.set_stock(material, [new_bar])
+  rack.add_job("a", [
+    Need { part: "", piece: Piece { material, length: 2000 }, quantity: 4, cut: 0 },
+  ])
+  rack.plan("a")
+
+  var counted = List<Length>.filled(standing, new_bar), remarks = List<Remark>()
+  for at, bar in bars {
+    counted.push(new_bar)
+    odd = bar else continue
+    length = Length(if odd.is_long { new_bar + odd.off } else { new_bar - odd.off })
+    remarks.push(Remark { place: :bar(at + 1), finding: :length(length) })
+    if odd.was_measured_for_count { counted[standing + at] = length }
+  }
+
+  rack.recount(material, counted.map(length => Batch { length, count: 1 }))
+  _ = confirm(edit rack, "a", none, remarks)
+  left = rack.yards[material]
+  expect left.count(new_bar) == standing and left.bars.all((length, _) => length == new_bar)
 }
