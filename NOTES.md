@@ -29,6 +29,7 @@
     did before there was a yard.
 14. A measured end that's kept is on its label and on the rack at exactly the length that I gave.
 15. Measuring an end never changes which pieces count as cut, or any yard count.
+16. A confirmation takes exactly one bar from a counted material's yard for each new bar cut.
 
 ## Other rules
 - Each piece costs one saw cut, but a bar's last cut may be partial or not needed. No allowance is
@@ -47,6 +48,8 @@
 - `add --from-yard` may take a bar that a list relies on, as a confirmation may.
 - `--length` works for an uncounted material too, and its length needn't be stocked. Giving a bar
   twice is refused even if the lengths agree.
+- A bar with `--length` waits its turn at the yard even if that's its listed length. A refusal names
+  the real length of the first bar, in that order, that the yard lacks.
 - Whether a bar has an end for `--left` goes by the sums, as it does for `--keep`. So it's refused
   for a bar whose `Left` works out as 0, and for one that's uncut or missing. So is a bar that's
   given twice, even if the lengths agree, or once by number and once by label.

@@ -87,6 +87,11 @@ Each new bar that's cut leaves the yard. If a counted material has too few, the 
 refused until they've been recorded with `receive`. It may take a bar that an older list relied on,
 and that list then shows `buy`.
 
+If a bar's `--length` isn't a stocked length, and the yard has none of it left, the bar comes off its
+listed length's count. So a 6000 that's really 6022 needs no `receive`. Bars without `--length` are
+taken first, then the others in order. The limit is that an unrecorded delivery of an odd length
+passes for the listed bar, and leaves that count one too low. So `receive` it before confirming.
+
 | What happened | Add |
 |-|-|
 | Bar 3 gave other pieces than the list says | `--cut 3=3x1200+1150+450`, with all of its pieces |
@@ -180,9 +185,11 @@ Proved:
 - The planner is offered just the material's free offcuts, and the yard bars that no list needs.
   What it does with them is checked or tested, as below.
 - A yard count is never negative. A delivery adds just its bars, a count replaces just that
-  material's, and taking a bar for the rack lowers one count by one. A confirmation lowers a counted
-  material's by exactly the new bars that it records as cut. The other changes to offcuts, jobs, the
-  saw and the stock leave the yard alone.
+  material's, and taking a bar for the rack lowers one count by one. The other changes to offcuts,
+  jobs, the saw and the stock leave the yard alone, apart from a confirmation.
+- A confirmation takes exactly one bar from a counted material's yard for each new bar that it
+  records as cut. Each comes off its own length's count, unless that length isn't stocked and has
+  run out. The only other counts that can fall are the lengths that such bars were listed at.
 - The number of bars to buy, of each length, is what the lists need beyond what's in the yard.
 - A piece that's been cut only counts toward a need of its own grade, section and length, and a job
   is only finished when all of its needs are met or canceled.
@@ -218,6 +225,7 @@ Only tested:
 - That no piece is on a bar to buy while a free yard bar has room, that no new bar could be a
   shorter one of its kind, and how lists are ranked. So too that without free yard bars, several
   lengths never take more new steel than one of them alone.
+- That a bar of an odd length is accepted for the listed one, and the order that bars are taken in.
 - Which bars the yard serves first, and that the `buy` marks on the sheets match `To buy` in `yard`.
 - That a true confirmation is accepted, takes the pieces from the list or from `--cut`, and heeds
   every remark. So too that every sound piece that the job lacks is counted, and no spoiled one.

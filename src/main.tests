@@ -1070,6 +1070,7 @@ test "a --length that can't be true is refused" with scenarios {
       expect_refused("{confirm} --length {remarks}", 1, message)
     }
 
+    _ = output_of("count {e250} 1x6000")
     expect_refused("{confirm} --length 3=5262", 1, too_few(5262))
     for typed in ["0", "100001", "5.5", "1x5500", "none"] {
       expect_refused("{confirm} --length 3={typed}", 2, "{typed} isn't a length in mm")
@@ -1505,5 +1506,28 @@ test "a bar that was a little long leaves the yard as the bar that was listed" w
         """,
     )
     expect rows_of("yard") == ["E250 flat 50x10 6000 1 0 0"]
+  })
+}
+
+test "an odd --length takes the listed bar last, and only if its own length has run out"
+    with scenarios {
+  in_workshop(() => {
+    confirm = each("confirm a", "confirm a --dry-run")
+    _ = plan_flat("a", ["5000,2"])
+    _ = output_of("stock {e250} 5500 6000")
+    for (bars, remarks, lacking) in [
+      ("2x6000", "--length 1=5500", 5500),
+      ("1x6000", "--length 1=6022", 6022),
+      ("1x6000", "--length 2=6022 --length 1=6030", 6022),
+      ("1x6000", "--length 1=6022 --length 2=6000", 6000),
+      ("2x5500", "--length 1=5500 --length 2=6022", 6022),
+    ] {
+      _ = output_of("count {e250} {bars}")
+      expect_refused("{confirm} {remarks}", 1, too_few(lacking))
+    }
+
+    _ = output_of("count {e250} 3x6000+6022")
+    _ = output_of("confirm a --length 1=6022 --length 2=6022")
+    expect rows_of("yard") == ["E250 flat 50x10 6000 2 0 0", "E250 flat 50x10 5500 0 0 0"]
   })
 }

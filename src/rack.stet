@@ -229,6 +229,10 @@ pub spec fn Rack.in_yard(self, material: Material, length: Length) -> Int {
   if @yards.get(material) is some(yard) { yard.count(length) } else { 0 }
 }
 
+pub spec fn Rack.yard_total(self, material: Material) -> Int {
+  if @yards.get(material) is some(yard) { yard.total() } else { 0 }
+}
+
 pub spec fn same_but_yards(was: Rack, now: Rack) -> Bool {
   identical(now, Rack { ..was, yards: now.yards })
 }
@@ -344,6 +348,7 @@ pub fn Rack.recount(edit self, material: Material, terms: [Batch]) {
 // Takes a bar out of the yard, even one that a list relies on.
 pub fn Rack.take_from_yard(edit self, material: Material, length: Length) {
   claim succeeds == ((old self).in_yard(material, length) > 0)
+  claim if succeeds { @yard_total(material) == (old self).yard_total(material) - 1 }
   claim if succeeds {
     every other: Length {
       @in_yard(material, other)

@@ -43,6 +43,8 @@ pub data Work {
   spoiled: List<Length>,
   is_missing: Bool,
   end: Choice?,
+  // A new bar's length on the list, if the cutter gave its real one.
+  listed_length: Length?,
   // The cutting stays as the sums have it, so that this can't affect its pieces or the yard.
   measured_end: Length?,
 }
@@ -99,6 +101,15 @@ pub spec fn has_true_length(
   :bar(number) = place else return true
   cutting.bar.length == listed.get(number - 1)?.bar.length
     or was_said(remarks, place, cutting.label, :length(cutting.bar.length))
+}
+
+pub spec fn length_on_list(listed: [Cutting], place: Place) -> Length? {
+  :bar(number) = place else return none
+  listed.get(number - 1)?.bar.length
+}
+
+spec fn has_true_listed_length(done: Work, listed: [Cutting]) -> Bool {
+  done.listed_length is none or done.listed_length == length_on_list(listed, done.place)
 }
 
 // Whether a remark names a bar, by its number or by its label.
@@ -180,6 +191,10 @@ pub fn as_done(rack: Rack, name: Name, remarks: [Remark]) -> List<Work> {
   }
 
   claim if succeeds {
+    every done in result { has_true_listed_length(done, rack.jobs[name].cuttings) }
+  }
+
+  claim if succeeds {
     every remark in remarks { is_right_way_round(remark, rack, rack.jobs[name]) }
   }
 
@@ -223,6 +238,7 @@ pub fn as_done(rack: Rack, name: Name, remarks: [Remark]) -> List<Work> {
     invariant every done in works { is_bar_at(rack, listed, done.place, done.cutting) }
     invariant every done in works { has_grounds(done, remarks) }
     invariant every done in works { has_true_length(listed, remarks, done.place, done.cutting) }
+    invariant every done in works { has_true_listed_length(done, listed) }
     invariant every done in works { has_possible_end(done) }
     invariant every earlier in 0..at {
       is_measured_as(works[earlier].measured_end, findings[earlier].value)
@@ -350,6 +366,10 @@ fn amended(place: Place, listed: Cutting, findings: [Finding]) -> Work {
       or findings.has(:length(result.cutting.bar.length))
   }
 
+  claim if succeeds and result.listed_length is some(length) {
+    length == listed.bar.length and listed.label is none
+  }
+
   claim if succeeds {
     is_measured_as(result.measured_end, findings) and has_possible_end(result)
   }
@@ -400,6 +420,7 @@ fn amended(place: Place, listed: Cutting, findings: [Finding]) -> Work {
     spoiled,
     is_missing: findings.has(:missing),
     end,
+    listed_length: if real_length is none { none } else { listed.bar.length },
     measured_end,
   }
 

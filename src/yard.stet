@@ -15,6 +15,8 @@ pub type Problem = backwards(Batch) | too_many
 
 pub fn Yard.count(self, length: Length) -> Int { @bars.get(length) else 0 }
 
+pub spec fn Yard.total(self) -> Int { @bars.values().sum() }
+
 pub spec fn bars_among(terms: [Batch], length: Length) -> Int {
   terms.sum(term => if term.length == length { term.count } else { 0 })
 }
@@ -30,7 +32,7 @@ pub fn Yard.plus(self, terms: [Batch]) -> Yard {
 
   claim succeeds
     == (terms.all(term => term.count <= term.length)
-      and @bars.values().sum() + terms.sum(term => term.count) <= max_bars)
+      and @total() + terms.sum(term => term.count) <= max_bars)
 
   if terms.first_where(term => term.count > term.length) is some(term) {
     fail Problem.backwards(term)
@@ -51,6 +53,7 @@ pub fn Yard.plus(self, terms: [Batch]) -> Yard {
 // Takes out one bar. Returns false if there's none of this length.
 pub fn Yard.take_bar(edit self, length: Length) -> Bool {
   claim result == ((old self).count(length) > 0)
+  claim @total() == (old self).total() - if result { 1 } else { 0 }
   claim every other: Length {
     @count(other) == (old self).count(other) - if result and other == length { 1 } else { 0 }
   }
