@@ -1531,3 +1531,44 @@ test "an odd --length takes the listed bar last, and only if its own length has 
     expect rows_of("yard") == ["E250 flat 50x10 6000 2 0 0", "E250 flat 50x10 5500 0 0 0"]
   })
 }
+
+// After five jobs that left nothing, an end of under 2000 mm is scrap unless a job could use it.
+fn with_past_jobs(scene: fn()) {
+  in_workshop(() => {
+    for number in 1..=5 {
+      _ = plan_flat("p{number}", ["2997,2"])
+      _ = output_of("confirm p{number}")
+    }
+
+    scene()
+  })
+}
+
+test "an end is kept if it would save another job's list a new bar" with scenarios {
+  with_past_jobs(() => {
+    _ = output_of("count {e250} 1x6000")
+    _ = plan_flat("a", ["1200,4"])
+    _ = plan_flat("b", ["1100,1"])
+    expect bars_on("show b") == ["buy 6000"]
+    expect_prints(
+      "confirm a",
+      """
+        Bar  Took    mm  Good pieces  Saw  Left  What to do
+          1  new   6000  4x1200        12  1188  label R1, keep: saves b a new bar
+
+        a is finished.
+
+        +-----------------------------
+        | R1   1188 mm
+        | E250 flat 50x10
+        | from a
+        +-----------------------------
+        """,
+    )
+
+    // No list changes by itself.
+    expect bars_on("show b") == ["buy 6000"]
+    _ = output_of("release b")
+    expect bars_on("plan b") == ["R1 1188"]
+  })
+}
