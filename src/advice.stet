@@ -1,4 +1,5 @@
 // Learns from the jobs on record which leftovers are worth their place on the rack.
+import ./cutting_list { Cutting }
 import ./job { Need }
 import ./rack { Job, Rack }
 import ./steel { Length, Material, Name }
@@ -86,6 +87,21 @@ pub spec fn is_awaited(jobs: Map<Name, Job>, material: Material, length: Length)
   }
 }
 
+// Whether this steel could supply all the pieces of a new bar, with that bar's saw width.
+pub spec fn could_replace(cutting: Cutting, material: Material, length: Length) -> Bool {
+  bar = cutting.bar
+  cutting.label is none
+    and bar.material == material
+    and bar.pieces.sum() + (bar.pieces.size - 1) * bar.saw_width <= length
+}
+
+// Whether this steel would save some job's cutting list a new bar.
+pub spec fn saves_a_bar(jobs: Map<Name, Job>, material: Material, length: Length) -> Bool {
+  any _, entry in jobs {
+    any cutting in entry.cuttings { could_replace(cutting, material, length) }
+  }
+}
+
 pub spec fn Demand.covers(self, jobs: Map<Name, Job>, material: Material) -> Bool {
   every _, entry in jobs { is_covered(@awaited, entry, material) }
 }
@@ -105,6 +121,13 @@ pub proof fn awaited_steel_is_kept(rack: Rack, name: Name, need: Need, length: L
   require need.piece.length <= length
 
   claim Demand.of(rack, need.piece.material).advise(length).is_kept()
+}
+
+// Rule 17: nor what would save a job's list a new bar.
+pub proof fn steel_that_saves_a_bar_is_kept(rack: Rack, material: Material, length: Length) {
+  require saves_a_bar(rack.jobs, material, length)
+
+  claim Demand.of(rack, material).advise(length).is_kept()
 }
 
 // Nobody is told to keep a leftover and scrap a longer one of the same steel.

@@ -1,5 +1,5 @@
 // Records a job's work once the cutter has done it.
-import ./advice { is_awaited }
+import ./advice { is_awaited, saves_a_bar }
 import ./allotment { is_new_bar }
 import ./cutting_list { Cutting, ListNumber }
 import ./delivery { Delivery }
@@ -171,6 +171,18 @@ pub fn confirm(edit rack: Rack, name: Name, list: ListNumber?, remarks: [Remark]
       every leftover in account.leftovers {
         if leftover.label is none
             and is_awaited(rack.jobs, account.delivery.bar.material, leftover.length) {
+          cutter_gave_up(leftover, account, remarks)
+        }
+      }
+    }
+  }
+
+  // Rule 17. Every list that's still out is another job's.
+  claim if succeeds {
+    every account in result.accounts {
+      every leftover in account.leftovers {
+        if leftover.label is none
+            and saves_a_bar(rack.jobs, account.delivery.bar.material, leftover.length) {
           cutter_gave_up(leftover, account, remarks)
         }
       }

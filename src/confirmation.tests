@@ -405,7 +405,7 @@ fn Model.confirm(
   for at, account in accounts { @expect_fair_scrap(sawings[at], account, remarks) }
 }
 
-// Rule 6, for every job that's waiting now that the work is recorded.
+// Rules 6 and 17, for the jobs as they stand now that the work is recorded.
 fn Model.expect_fair_scrap(self, sawing: Sawing, account: Account, remarks: [Remark]) {
   var scrapped = account.leftovers.filter(leftover => leftover.label is none)
   if sawing.is_spoiled {
@@ -421,6 +421,14 @@ fn Model.expect_fair_scrap(self, sawing: Sawing, account: Account, remarks: [Rem
     if @lists.has(name) { continue }
     for piece in pieces.filter(piece => piece.material == sawing.steel.material) {
       expect scrapped.all(leftover => leftover.length < piece.length)
+    }
+  }
+
+  for _, cuttings in @lists {
+    for bar in new_bars_of(cuttings).filter(bar => bar.material == sawing.steel.material) {
+      for leftover in scrapped {
+        expect Bar.sawn(bar.material, leftover.length, bar.saw_width, bar.pieces) is none
+      }
     }
   }
 }
