@@ -30,6 +30,7 @@
 14. A measured end that's kept is on its label and on the rack at exactly the length that I gave.
 15. Measuring an end never changes which pieces count as cut, or any yard count.
 16. A confirmation takes exactly one bar from a counted material's yard for each new bar cut.
+17. I'm never advised to scrap a sound leftover that would save another job's list a new bar.
 
 ## Other rules
 - Each piece costs one saw cut, but a bar's last cut may be partial or not needed. No allowance is
@@ -90,8 +91,10 @@
 - The thresholds for keeping or scrapping are those in README.md.
 - A job counts toward the advice from when it's first planned. Pieces that were canceled don't
   count.
-- The cutter's `--scrap` stands even if a waiting job could use that end. Rule 6 is about the
+- The cutter's `--scrap` stands even if another job could use that end. Rules 6 and 17 are about the
   advice.
+- Each leftover is judged by itself, so several may be kept to save the same bar, and two that could
+  only supply its pieces between them aren't.
 - There's no undo, and no warning for `--scrap` or a spoiled piece. The cutter has the steel in
   hand, and can `add` any sound part.
 - Advice is worked out again at confirmation, and that's what decides. Nothing that's already on the

@@ -164,6 +164,12 @@ A leftover is kept if any of these is true, and otherwise it's scrap:
 - It could have supplied a piece for at least 2 of the last 50 jobs in its material.
 - It's 2000 mm or longer.
 - It's 300 mm or longer, and its material has had fewer than 5 jobs.
+- It could supply all the pieces on one new bar of another job's current list, with that list's saw
+  width. The bar may be marked `new`, `yard` or `buy`. In `list`, every job's list counts.
+
+If only the last is true, the advice is `keep: saves b a new bar`, and names the first such job in
+`jobs`. No list changes by itself. So once the leftover is on the rack, `release` that job and `plan`
+it again, and give `--list` when you confirm it.
 
 ## What's proved, and what's tested
 
@@ -193,9 +199,11 @@ Proved:
 - The number of bars to buy, of each length, is what the lists need beyond what's in the yard.
 - A piece that's been cut only counts toward a need of its own grade, section and length, and a job
   is only finished when all of its needs are met or canceled.
-- A confirmation scraps nothing that a job waiting for a cutting list could use, unless the cutter
-  asked to scrap that end, or reported a spoiled piece of that length on that bar.
-- At any one time, the advice is never to keep a leftover and scrap a longer one of the same steel.
+- A confirmation scraps nothing that a job waiting for a cutting list could use, or that would save
+  another job's list a new bar, unless the cutter asked to scrap that end, or reported a spoiled
+  piece of that length on that bar.
+- Within one sheet, confirmation or `list`, the advice is never to keep a leftover and scrap a longer
+  one of the same steel.
 - Adding, measuring or removing an offcut changes no other offcut and no job. Planning, releasing or
   canceling a job changes no other job, and of the offcuts only which ones that job holds.
 - A rack never gives out a label's number twice, or forgets a job while its leftovers are there.
@@ -232,7 +240,7 @@ Only tested:
 - That measuring an end changes no piece's count and no yard count, and which `--left` is refused.
 - That an offcut that isn't on the list is cut with the list's saw width.
 - Which of a job's pieces stay on record when it's canceled.
-- The thresholds of the advice, and that jobs stay in order.
+- The thresholds of the advice, which job it says is saved a bar, and that jobs stay in order.
 - Reading the command line and job files, and which spellings are one material.
 - All that's printed, including the labels, the number on a sheet, the refusals' messages, and the
   advice in `list` and on a cutting list.

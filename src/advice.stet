@@ -1,4 +1,5 @@
 // Learns from the jobs on record which leftovers are worth their place on the rack.
+import ./bar { span }
 import ./cutting_list { Cutting }
 import ./job { Need }
 import ./rack { Job, Rack }
@@ -23,23 +24,29 @@ pub data Demand {
   shortest_by_job: List<Length>,
   // The uncut pieces of jobs that have no cutting list.
   awaited: List<Length>,
+  // One for each job whose list has a new bar, oldest job first.
+  savings: List<Saving>,
 }
 
-pub table Reason | is_kept: Bool {
-  awaited        | true
-  often_needed   | true
-  long           | true
-  still_learning | true
-  seldom_needed  | false
-}
+// The least steel that could supply all the pieces of one new bar on this job's list.
+pub data Saving { job: Name, length: Int }
+
+pub type Reason =
+  | awaited
+  | often_needed
+  | long
+  | still_learning
+  | saves_bar(job: Name)
+  | seldom_needed
 
 // `served` is how many of the latest `jobs` needed a piece that the leftover could have supplied.
 pub data Advice { reason: Reason, served: Int, jobs: Int }
 
-pub fn Advice.is_kept(self) -> Bool { @reason.is_kept }
+pub fn Advice.is_kept(self) -> Bool { @reason is not :seldom_needed }
 
 pub fn Demand.advise(self, length: Length) -> Advice {
   claim if any piece in @awaited { piece <= length } { result.is_kept() }
+  claim if any saving in @savings { saving.length <= length } { result.is_kept() }
 
   served = @shortest_by_job.count(shortest => shortest <= length)
   jobs = @shortest_by_job.size
@@ -51,6 +58,8 @@ pub fn Demand.advise(self, length: Length) -> Advice {
     :long
   } else if jobs < jobs_to_learn and length >= default_keep_length {
     :still_learning
+  } else if @savings.first_where(saving => saving.length <= length) is some(first) {
+    :saves_bar(first.job)
   } else {
     :seldom_needed
   }
@@ -58,8 +67,9 @@ pub fn Demand.advise(self, length: Length) -> Advice {
   Advice { reason, served, jobs }
 }
 
-pub fn Demand.of(rack: Rack, material: Material) -> Demand {
-  claim result.covers(rack.jobs, material)
+// `sheet` is the job whose cutting list the advice is printed on. That list's bars don't count.
+pub fn Demand.of(rack: Rack, material: Material, sheet: Name? = none) -> Demand {
+  claim result.covers(rack.jobs, material, sheet)
 
   var shortest_by_job = List<Length>(), awaited = List<Length>()
   for _, entry in rack.jobs {
@@ -75,7 +85,33 @@ pub fn Demand.of(rack: Rack, material: Material) -> Demand {
     }
   }
 
-  Demand { shortest_by_job: shortest_by_job.last_items(remembered_jobs), awaited }
+  savings = savings_of(rack.jobs, material, sheet)
+  Demand { shortest_by_job: shortest_by_job.last_items(remembered_jobs), awaited, savings }
+}
+
+fn savings_of(jobs: Map<Name, Job>, material: Material, sheet: Name?) -> List<Saving> {
+  claim every name, entry in jobs { name == sheet or has_savings(result, entry, material) }
+
+  var savings = List<Saving>()
+  for name, entry in jobs {
+    if name != sheet and least_to_save_a_bar(entry.cuttings, material) is some(length) {
+      savings.push(Saving { job: name, length })
+    }
+  }
+
+  savings
+}
+
+fn least_to_save_a_bar(cuttings: [Cutting], material: Material) -> Int? {
+  claim every length: Length {
+    (result is some(least) and least <= length)
+      == any cutting in cuttings { could_replace(cutting, material, length) }
+  }
+
+  cuttings
+    .filter(cutting => cutting.label is none and cutting.bar.material == material)
+    .map(cutting => span(cutting.bar.pieces, cutting.bar.saw_width))
+    .min()
 }
 
 // Whether a job that has no cutting list lacks a piece that this steel could supply.
@@ -102,8 +138,17 @@ pub spec fn saves_a_bar(jobs: Map<Name, Job>, material: Material, length: Length
   }
 }
 
-pub spec fn Demand.covers(self, jobs: Map<Name, Job>, material: Material) -> Bool {
-  every _, entry in jobs { is_covered(@awaited, entry, material) }
+pub spec fn Demand.covers(self, jobs: Map<Name, Job>, material: Material, sheet: Name?) -> Bool {
+  (every _, entry in jobs { is_covered(@awaited, entry, material) })
+    and (every name, entry in jobs { name == sheet or has_savings(@savings, entry, material) })
+}
+
+spec fn has_savings(savings: [Saving], entry: Job, material: Material) -> Bool {
+  every length: Length {
+    if any cutting in entry.cuttings { could_replace(cutting, material, length) } {
+      any saving in savings { saving.length <= length }
+    }
+  }
 }
 
 spec fn is_covered(awaited: [Length], entry: Job, material: Material) -> Bool {
@@ -115,19 +160,32 @@ spec fn is_covered(awaited: [Length], entry: Job, material: Material) -> Bool {
 }
 
 // Rule 6: nobody is told to scrap what a job without a cutting list is waiting for.
-pub proof fn awaited_steel_is_kept(rack: Rack, name: Name, need: Need, length: Length) {
+pub proof fn awaited_steel_is_kept(
+  rack: Rack,
+  sheet: Name?,
+  name: Name,
+  need: Need,
+  length: Length,
+) {
   require rack.jobs.has(name) and rack.jobs[name].cuttings.is_empty()
   require rack.jobs[name].needs.has(need) and need.cut < need.quantity
   require need.piece.length <= length
 
-  claim Demand.of(rack, need.piece.material).advise(length).is_kept()
+  claim Demand.of(rack, need.piece.material, sheet).advise(length).is_kept()
 }
 
-// Rule 17: nor what would save a job's list a new bar.
-pub proof fn steel_that_saves_a_bar_is_kept(rack: Rack, material: Material, length: Length) {
-  require saves_a_bar(rack.jobs, material, length)
+// Rule 17: nor what would save a job's list a new bar, except on that job's own sheet.
+pub proof fn steel_that_saves_a_bar_is_kept(
+  rack: Rack,
+  sheet: Name?,
+  name: Name,
+  cutting: Cutting,
+  length: Length,
+) {
+  require name != sheet and rack.jobs.has(name) and rack.jobs[name].cuttings.has(cutting)
+  require could_replace(cutting, cutting.bar.material, length)
 
-  claim Demand.of(rack, material).advise(length).is_kept()
+  claim Demand.of(rack, cutting.bar.material, sheet).advise(length).is_kept()
 }
 
 // Nobody is told to keep a leftover and scrap a longer one of the same steel.
@@ -139,7 +197,7 @@ pub proof fn longer_is_kept_too(demand: Demand, shorter: Length, longer: Length)
 
 // The demand for each stocked material.
 pub fn demands(rack: Rack) -> Map<Material, Demand> {
-  claim every material, demand in result { demand.covers(rack.jobs, material) }
+  claim every material, demand in result { demand.covers(rack.jobs, material, none) }
 
   Map.of(rack.stock.keys(), material => (material, Demand.of(rack, material)))
 }

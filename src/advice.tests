@@ -1,3 +1,5 @@
+import ./bar { Bar }
+
 fn flat() -> Material { Material { grade: "E250", section: "flat 50x10" } }
 fn round() -> Material { Material { grade: "EN8", section: "round 25" } }
 
@@ -63,4 +65,63 @@ test "a leftover is kept for a waiting job, until that job is planned or cancele
   expect reason_for(rack, 80) == :awaited and reason_for(rack, 79) == :seldom_needed
   if each(true, false) { rack.plan(name) } else { rack.cancel(name) }
   expect reason_for(rack, 80) == :seldom_needed
+}
+
+// Steel this short is scrap unless a job has a use for it.
+type Short = Int where 1 <= it <= 30
+type Narrow = Int where 0 <= it <= 3
+type Position = Int where 0 <= it <= 3
+
+data Order { is_flat: Bool, saw_width: Narrow, length: Short, quantity: Short, is_replanned: Bool }
+
+test "what would be scrap is kept for the first other job that it saves a whole new bar" (
+  orders: [Order; 3],
+  offcut: Short?,
+  own: Position,
+) {
+  var rack = Rack.new(3)
+  for material in [flat(), round()] { rack.set_stock(material, [30]) }
+  if offcut is some(length) { _ = rack.add(flat(), length) }
+  for order in orders {
+    name: Name = "job {rack.jobs.size}"
+    piece = job.Piece {
+      material: if order.is_flat { flat() } else { round() },
+      length: order.length,
+    }
+
+    rack.set_saw_width(order.saw_width)
+    rack.add_job(name, [Need { part: "", piece, quantity: order.quantity, cut: 0 }])
+    rack.plan(name)
+  }
+
+  // This puts the lists in another order than their jobs.
+  for at, name in rack.jobs.keys() {
+    if orders[at].is_replanned {
+      rack.release(name)
+      rack.plan(name)
+    }
+  }
+
+  sheet: Name? = rack.jobs.keys().get(own)
+  demand = Demand.of(rack, flat(), sheet)
+  for length in 1..=30 {
+    saved = rack.jobs.keys().first_where(
+      name => name != sheet and rack.jobs[name].cuttings.any(cutting => {
+        bar = cutting.bar
+        cutting.label is none
+          and bar.material == flat()
+          and Bar.sawn(flat(), length, bar.saw_width, bar.pieces) is not none
+      })
+    )
+
+    given = demand.advise(length)
+    expect given.reason
+      == if given.served >= 2 {
+        :often_needed
+      } else if saved is some(name) {
+        :saves_bar(name)
+      } else {
+        :seldom_needed
+      }
+  }
 }

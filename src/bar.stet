@@ -21,6 +21,11 @@ pub type Bar {
 
 pub Bar is Json
 
+// The length that pieces take up, with a cut between each and the next.
+pub fn span(pieces: [Length], saw_width: SawWidth) -> Int {
+  pieces.sum() + (pieces.size - 1) * saw_width
+}
+
 // Saws these pieces off a bar. Returns none if they don't fit.
 pub fn Bar.sawn(material: Material, length: Length, saw_width: SawWidth, pieces: [Length]) -> Bar? {
   // Pieces fit exactly when there's room for them and for a cut between each and the next.

@@ -386,8 +386,8 @@ test "an end that would be scrap is kept while another job is waiting for it" wi
   with_harrow_planned(() => {
     write_file("pin.csv", "grade,section,length,quantity\nE250,flat 50x10,247,1")
     _ = output_of("plan pins pin.csv")
-    expect output_of("show h1").contains("247  scrap: fits 1 of 2 recent jobs\n")
-    expect output_of("confirm h1 --dry-run").contains("247  scrap: fits 1 of 2 recent jobs\n")
+    expect output_of("show h1").contains("247  keep: saves pins a new bar\n")
+    expect output_of("confirm h1 --dry-run").contains("247  label R4, keep: saves pins a new bar\n")
 
     _ = output_of("release pins")
     expect output_of("show h1").contains("247  keep: a waiting job needs it\n")
@@ -1570,5 +1570,44 @@ test "an end is kept if it would save another job's list a new bar" with scenari
     expect bars_on("show b") == ["buy 6000"]
     _ = output_of("release b")
     expect bars_on("plan b") == ["R1 1188"]
+  })
+}
+
+test "a sheet's advice counts the other jobs' lists, and list counts them all" with scenarios {
+  with_past_jobs(() => {
+    expect plan_flat("a", ["1500,4"]).contains("1491  scrap: fits 0 of 6 recent jobs\n")
+    _ = output_of("add {e250} 1500 1499")
+    expect rows_of("list") == [
+      "R1 E250 flat 50x10 1500 keep: saves a a new bar",
+      "R2 E250 flat 50x10 1499 scrap: fits 0 of 6 recent jobs",
+    ]
+
+    // An end of 1491 holds both of b's pieces only if b's own list has a 1 mm saw.
+    _ = output_of("remove R1 R2")
+    _ = plan_flat("b", ["745,2"])
+    expect output_of("show a").contains("1491  scrap: fits 1 of 7 recent jobs\n")
+    _ = output_of("saw 1")
+    expect output_of("show a").contains("1491  scrap: fits 1 of 7 recent jobs\n")
+    _ = output_of("release b")
+    _ = output_of("plan b")
+    _ = output_of("saw 3")
+    expect output_of("show a").contains("1491  keep: saves b a new bar\n")
+    expect plan_flat("c", ["1500,3"]).contains("1491  keep: saves b a new bar\n")
+  })
+}
+
+test "a miscut or measured end can save a bar too, unless it's spoiled or scrapped" with scenarios {
+  with_past_jobs(() => {
+    _ = plan_flat("a", ["1200,4"])
+    _ = plan_flat("b", ["1190,1"])
+    for (remarks, row) in [
+      ("", "1 new 6000 4x1200 12 1188 scrap: fits 0 of 7 recent jobs"),
+      ("--left 1=1190", "1 new 6000 4x1200 10 1190 label R1, keep: saves b a new bar"),
+      ("--left 1=1190 --scrap 1", "1 new 6000 4x1200 10 1190 scrap: the cutter's choice"),
+      ("--cut 1=3x1200+1199", "1199 label R1, keep: saves b a new bar (miscut)"),
+      ("--spoiled 1=1200", "1200 scrap: spoiled"),
+    ] {
+      expect rows_of("confirm a --dry-run {remarks}").has(row)
+    }
   })
 }

@@ -1,4 +1,5 @@
 // Ways to choose a length for each new bar, when there are several.
+import ./bar { span }
 import ./packing { Batch, Style }
 import ./steel { Length, SawWidth }
 
@@ -63,11 +64,6 @@ pub fn take_shortest(edit bars: List<Batch>, least: Int) -> Length {
 // The position of the shortest of these bars that's at least this long.
 fn first_of_length(bars: [Batch], length: Int) -> Int {
   bars.partition_point(bar => bar.length < length)
-}
-
-// The length that pieces take up, with a cut between each and the next.
-fn span(pieces: [Length], saw_width: SawWidth) -> Int {
-  pieces.sum() + (pieces.size - 1) * saw_width
 }
 
 // Of equally wasteful lengths it prefers the longest, which makes for fewer bars.

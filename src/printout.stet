@@ -59,6 +59,7 @@ fn verdict(given: Advice) -> Text {
     :often_needed => "keep: {evidence}"
     :long => "keep: too long to scrap"
     :still_learning => "keep: too few jobs to tell"
+    :saves_bar(job) => "keep: saves {job} a new bar"
     :seldom_needed => if given.jobs == 0 { "scrap: short" } else { "scrap: {evidence}" }
   }
 }
@@ -155,7 +156,7 @@ fn cutting_tables(rack: Rack, name: Name) -> Text {
   var text = "", number = 0
   for group in rack.job(name).cuttings.chunks_by(cutting => copy cutting.bar.material) {
     material = group[0].bar.material
-    demand = Demand.of(rack, material)
+    demand = Demand.of(rack, material, name)
     to_buy = numbers_to_buy(rack, name, material)
     var rows: List<List<Text>> = [["Bar", "Take", "mm", "Cut", "Saw", "Left", "Advice"]]
     for cutting in group {

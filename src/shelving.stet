@@ -1,5 +1,5 @@
 // Decides what to do with each leftover of a job's bars, and puts those that are kept on the rack.
-import ./advice { Advice, Demand, is_awaited }
+import ./advice { Advice, Demand, is_awaited, saves_a_bar }
 import ./delivery { Delivery }
 import ./rack { Job, Offcut, Rack, Refusal, same_setup }
 import ./steel { Label, Length, Material, Millimeters, Name }
@@ -110,7 +110,7 @@ spec fn only_adds_offcuts(was: Rack, now: Rack) -> Bool {
     }
 }
 
-// Whether a leftover is only scrap because of the cutter, or because no job is waiting for it.
+// Whether a leftover is only scrap because of the cutter, or because no job has a use for it.
 spec fn is_fair(
   leftover: Leftover,
   delivery: Delivery,
@@ -118,7 +118,8 @@ spec fn is_fair(
   jobs: Map<Name, Job>,
 ) -> Bool {
   leftover.decision.is_kept()
-    or not is_awaited(jobs, delivery.bar.material, leftover.length)
+    or not (is_awaited(jobs, delivery.bar.material, leftover.length)
+      or saves_a_bar(jobs, delivery.bar.material, leftover.length))
     or if leftover.is_end {
       end == :scrap
     } else {
@@ -243,7 +244,7 @@ fn leftovers_of(
     == end_length + delivery.spare.sum() + delivery.spoiled.sum()
   claim are_leftovers_of(result, delivery, end_length)
   claim every jobs: Map<Name, Job> {
-    if demand.covers(jobs, delivery.bar.material) {
+    if demand.covers(jobs, delivery.bar.material, none) {
       every leftover in result { is_fair(leftover, delivery, end, jobs) }
     }
   }
