@@ -1611,3 +1611,23 @@ test "a miscut or measured end can save a bar too, unless it's spoiled or scrapp
     }
   })
 }
+
+test "a job whose ditto marks would join two rows is refused" with scenarios {
+  in_workshop(() => {
+    write_file(
+      "d.csv",
+      """
+        grade,section,length,quantity,note
+        E250,flat 50x10,1200,4,drill
+        E250,flat 50x10,900,2,"
+        E250,flat 50x10,450,2,"
+
+        """,
+    )
+    expect_refused(
+      "plan d d.csv {each("", "--dry-run")}",
+      2,
+      `d.csv: line 3: a lone " opens a cell that runs on to a later line: if it's a ditto mark, write the words out`,
+    )
+  })
+}
