@@ -34,3 +34,51 @@ expect problem_in("grade,section,length\n") == "the first line has no column cal
 expect problem_in("") == "the first line has no column called grade"
 
 test "any text is either read or refused" (text: Text) { _ = problem_in_row(text) }
+
+// What's typed in a column that isn't read. Each ~ is the file's separator.
+table Note           | typed: Str         | is_ditto: Bool {
+  blank              | ""                 | false
+  plain              | "drill"            | false
+  empty_quotes       | "\"\""             | false
+  inches             | "\"2\"\"~ bent\""  | false
+  separator_first    | "\" ~ bent\""      | false
+  two_lines          | "\"bend~\ndrill\"" | false
+  quote_first        | "\"\"\"\ndrill\""  | false
+  quote_last         | "\"bend~\"\"\n\""  | false
+  ditto              | "\""               | true
+  ditto_and_spaces   | "\"  "             | true
+  ditto_and_no_break | "\"\u{a0}"         | true
+}
+
+table Separator | sign: Str {
+  comma         | ","
+  semicolon     | ";"
+  tab           | "\t"
+}
+
+data Layout { separator: Separator, is_note_first: Bool, is_from_windows: Bool }
+
+fn Layout.row(self, cells: Str, note: Str) -> Text {
+  row = if @is_note_first { "{note}~{cells}\n" } else { "{cells}~{note}\n" }
+  row.replace("~", @separator.sign).replace("\n", if @is_from_windows { "\r\n" } else { "\n" })
+}
+
+test "every row that's typed is read, or else the job is refused at its first ditto mark" (
+  heading: Note,
+  notes: List<Note>,
+  layout: Layout,
+) {
+  var text = if layout.is_from_windows { "\u{feff}" } else { "" }, ditto_line: Int? = none
+  for at, note in [heading] + notes + [Note.plain] {
+    if note.is_ditto and ditto_line is none { ditto_line = text.count("\n") + 1 }
+    cells = if at == 0 { "grade~section~length~quantity" } else { "EN8~round 25~{at}~1" }
+    text.add(layout.row(cells, note.typed))
+  }
+
+  if ditto_line is some(line) {
+    expect problem_in(text).starts_with("line {line}: a lone \"")
+  } else {
+    expect parse(text).map(need => Int(need.piece.length))
+      == List.filled_by(notes.size + 1, at => at + 1)
+  }
+}
