@@ -33,6 +33,12 @@ Bar  Take    mm  Cut           Saw  Left  Advice
   4  new   6000  1200            3  4797  keep: too long to scrap
 ```
 
+Don't type ditto marks in a job. In CSV, a `"` at the start of a cell takes in everything up to the
+next one, rows and all. So a job is refused, with the line, if a cell opens with a `"` that's
+followed, apart from spaces, by a separator or the line's end, and runs on to a later line. That's
+the rule's limit: any other quoted cell is read as it stands, so a stray `"drill` can still swallow
+the rows down to a later `"`.
+
 The cutter then confirms the work, with any mistakes. Here one 1200 on bar 3 came out at 1150. The
 job waits for the piece that it lacks, so it's planned and confirmed once more.
 
@@ -241,7 +247,8 @@ Only tested:
 - That an offcut that isn't on the list is cut with the list's saw width.
 - Which of a job's pieces stay on record when it's canceled.
 - The thresholds of the advice, which job it says is saved a bar, and that jobs stay in order.
-- Reading the command line and job files, and which spellings are one material.
+- Reading the command line and job files, with their ditto marks, and which spellings are one
+  material.
 - All that's printed, including the labels, the number on a sheet, the refusals' messages, and the
   advice in `list` and on a cutting list.
 - That the rack file reads back as it was saved, that one from before lists were numbered or

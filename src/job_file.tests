@@ -82,3 +82,16 @@ test "every row that's typed is read, or else the job is refused at its first di
       == List.filled_by(notes.size + 1, at => at + 1)
   }
 }
+
+test "a ditto mark is found in a column that's read, and below a cell of two lines" {
+  expect problem_in_row("\",\",300,1\nEN8,\",200,1\nEN8,\",100,1").starts_with("line 3: a lone")
+  expect problem_in_row("\"EN\n8\",\",300,1\nEN8,\",200,1").starts_with("line 3: a lone")
+}
+
+test "an inch mark, or a quote that has no later line to run on to, isn't taken for a ditto mark" {
+  expect problem_in_row("EN8,round 1\",300,1\nEN8,round 2\",200,1").starts_with("an unquoted cell")
+  expect problem_in_row("EN8,round 25,300,\"") == "a quote isn't closed, on line 2"
+}
+
+expect problem_in("grade;section;length;quantity;\"\nEN8;round 25;300;1;drill\n")
+  .starts_with("line 1: a lone")
