@@ -1631,3 +1631,50 @@ test "a job whose ditto marks would join two rows is refused" with scenarios {
     )
   })
 }
+
+// Job c has 1200 on R1, which is 1300. R2 is 1400, and is free.
+fn with_two_offcuts(scene: fn()) {
+  in_workshop(() => {
+    _ = output_of("add {e250} 1300 1400")
+    expect plan_flat("c", ["1200,1"]).contains("1  R1    1300")
+    scene()
+  })
+}
+
+fn surplus(label: Str) -> Text {
+  "{label} gives the job more of a piece than it lacks: give --cut BAR=none for the bar that it replaced, or if the piece was cut twice, --cut for every listed bar that has it"
+}
+
+test "a listed offcut isn't struck off for a remark on one that isn't listed" with scenarios {
+  with_two_offcuts(() => {
+    confirm = each("confirm c", "confirm c --dry-run")
+    expect_refused("{confirm} --cut R2=1200", 1, surplus("R2"))
+    expect_refused(
+      "{confirm} --missing R2",
+      1,
+      "R2 isn't on the cutting list: if it's really gone, take it off the rack with `offcuts remove`",
+    )
+  })
+}
+
+test "a piece that was really cut twice can be recorded" with scenarios {
+  with_two_offcuts(() => {
+    expect_prints(
+      "confirm c --cut 1=1200 --cut R2=1200",
+      """
+        Bar  Took    mm  Good pieces  Saw  Left  What to do
+          1  R1    1300  1200           3    97  scrap: fits 0 of 1 recent job
+          -  R2    1400                 3   197  scrap: fits 0 of 1 recent job
+                                           1200  label R3, keep: too few jobs to tell (miscut)
+
+        c is finished.
+
+        +-----------------------------
+        | R3   1200 mm
+        | E250 flat 50x10
+        | from c
+        +-----------------------------
+        """,
+    )
+  })
+}
