@@ -196,6 +196,12 @@ pub fn confirm(edit rack: Rack, name: Name, list: ListNumber?, remarks: [Remark]
   }
 
   claim if succeeds {
+    every done in result.uncut {
+      if done.is_missing { done.place is :bar(_) }
+    }
+  }
+
+  claim if succeeds {
     every account in result.accounts { not account.delivery.bar.pieces.is_empty() }
   }
 

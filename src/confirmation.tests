@@ -256,6 +256,26 @@ fn Sawing.end_by_sums(self, saw_width: SawWidth) -> Int {
   @steel.length - @pieces.sum(piece => piece + saw_width)
 }
 
+fn Sawing.sound_count(self, piece: Piece) -> Int {
+  if @steel.material != piece.material { return 0 }
+  @pieces[if @is_spoiled { 1 } else { 0 }..].count(length => length == piece.length)
+}
+
+// A --cut that repeats the list, for each bar with this piece that has no --cut or --missing.
+fn unconfirmed_bars(listed: [Cutting], remarks: [Remark], piece: Piece) -> List<Remark> {
+  var answers = List<Remark>()
+  for at, cutting in listed {
+    place = work.Place.bar(at + 1)
+    if cutting.bar.material == piece.material
+        and cutting.bar.pieces.has(piece.length)
+        and not remarks.any(said => said.place == place and said.finding is :cut(_) | :missing) {
+      answers.push(Remark { place, finding: cut(cutting.bar.pieces) })
+    }
+  }
+
+  answers
+}
+
 // Returns the remarks that can be true, and expects each of the others to be refused.
 fn measure_ends(
   edit sawings: List<Sawing>,
@@ -350,6 +370,14 @@ fn Model.confirm(
   if stray is some(Stray { age, is_spoiled }) and @holder(@recent_label(age)) != name {
     label = @recent_label(age)
     pieces: List<Length> = [listed.flat_map(cutting => copy cutting.bar.pieces).min() else 1]
+    var trial = copy rack
+    expect confirm(
+      edit trial,
+      name,
+      named,
+      remarks + [Remark { place: :offcut(label), finding: :missing }],
+    ) fails _
+
     remarks.push(Remark { place: :offcut(label), finding: cut(pieces) })
     if is_spoiled {
       remarks.push(Remark { place: :offcut(label), finding: :spoiled(pieces) })
@@ -376,6 +404,19 @@ fn Model.confirm(
       pieces,
       is_spoiled,
     })
+
+    // A cutter who's asked about a piece too many says that the listed ones were cut as well.
+    piece = Piece { material: @offcuts[label].material, length: pieces[0] }
+    answers = unconfirmed_bars(listed, remarks, piece)
+    if not is_spoiled
+        and not answers.is_empty()
+        and sawings.sum(sawing => sawing.sound_count(piece))
+          > @owed[name].count(owed => owed == piece) {
+      trial = copy rack
+      expect confirm(edit trial, name, named, remarks) fails work.BadRemark(bad)
+        and bad.place == :offcut(label)
+      remarks.extend(answers)
+    }
   }
 
   @take_from_yard(edit rack, sawings, (short, lacking) => {
@@ -643,4 +684,43 @@ test "the yard is left with the bars that are still standing, however the cut on
   _ = confirm(edit rack, "a", none, remarks)
   left = rack.yards[material]
   expect left.count(new_bar) == standing and left.bars.all((length, _) => length == new_bar)
+}
+
+// What became of a listed offcut, when the cutter took another for its pieces.
+type Swap = unswapped | left_alone | lost | spoiled_first
+
+test "an offcut that was swapped for another stays on the rack, or the cutter is asked about it" (
+  swaps: [Swap; 3],
+  is_mentioned: [Bool; 3],
+) {
+  material = Steel.mild.material()
+  var rack = Rack.new(saw), remarks = List<Remark>(), is_any_left_out = false
+  rack.set_stock(material, [new_bar])
+  for _ in swaps { _ = rack.add(material, 1300) }
+  rack.add_job("a", [
+    Need { part: "", piece: Piece { material, length: 1200 }, quantity: 3, cut: 0 },
+  ])
+  rack.plan("a")
+
+  var untouched = List<Label>()
+  for at, swap in swaps {
+    place = work.Place.offcut(at + 1)
+    finding: work.Finding = match swap {
+      :unswapped => continue
+      :left_alone => cut([])
+      :lost => :missing
+      :spoiled_first => :spoiled([1200])
+    }
+
+    if swap == :left_alone { untouched.push(at + 1) }
+    if is_mentioned[at] { remarks.push(Remark { place, finding }) } else { is_any_left_out = true }
+    remarks.push(Remark { place: :offcut(rack.add(material, 1400)), finding: cut([1200]) })
+  }
+
+  if is_any_left_out {
+    expect confirm(edit rack, "a", none, remarks) fails work.BadRemark(_)
+  } else {
+    _ = confirm(edit rack, "a", none, remarks)
+    expect rack.jobs["a"].stage() == :finished and rack.offcuts.keys().sorted() == untouched
+  }
 }
