@@ -83,6 +83,8 @@
 - Each `--cut` term is judged by itself for being typed backwards, and `--spoiled` isn't. A job asks
   for the piece on any of its rows, even one that's all cut. Over 100,000 pieces on one bar can't be
   right either way round, and is a bad argument.
+- An unlisted offcut's piece too many is reported before any bar that the yard lacks. `--spoiled` on
+  a listed bar makes one piece fewer, but doesn't stand for its `--cut`.
 - A piece counts only at its exact length, from whichever bar it came. Any other sound piece is a
   leftover, and gets advice like one. A spoiled piece is always scrap.
 - An offcut that's cut loses its label, and its leftovers get new ones. One that's measured or left

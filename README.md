@@ -107,11 +107,17 @@ passes for the listed bar, and leaves that count one too low. So `receive` it be
 | Bar 2's end measures 1195 mm, whatever the sums say | `--left 2=1195` |
 | An offcut that isn't on the list was cut in its place | `--cut 4=none --cut R7=1200` |
 | A new bar that isn't on the list was cut | `offcuts add --from-yard` it first, and use its label as above |
-| An offcut wasn't on the rack | `--missing R2` |
+| A listed offcut wasn't on the rack | `--missing R2` |
 | The cutter disagrees with the advice on a bar's end | `--keep 2` or `--scrap 4` |
 
 `add --from-yard` is refused unless the bars are in the yard, so leave out `--from-yard` for a
 material that isn't counted.
+
+An unlisted offcut is usually cut in place of a listed bar. So the confirmation is refused if one
+gives a sound piece that the job asks for, and there are then more of those than the job lacks. If
+the piece really was cut twice, give `--cut` or `--missing` for every listed bar that has it, as in
+`--cut 1=1200 --cut R2=1200`. `--missing` is refused for an offcut that isn't on the list, so
+`remove` that one.
 
 `--left` can be given once for each bar that has a cut end, by its number or its label. It's about
 the end that remains after any `--cut` and `--length`, and never a miscut or spoiled piece. The
@@ -140,7 +146,7 @@ A withdrawn list can't be confirmed. Record any work that was done from it on th
 2. `offcuts add --from-yard` each new bar that was cut, at its full length, to give it a label. If
    another job now holds an offcut that was cut, release that job.
 3. Confirm with the current list's number. Give `--cut` each label that was cut, with all of its
-   pieces, and `none` for every other bar of the current list that wasn't cut.
+   pieces. Give it every other bar of the current list too, with `none` if it wasn't cut.
 
 Say that the old sheet had 4x450 on a new bar, and list 2 has them on the offcut R1. If the steel
 is counted and the new bar is added as R2, this keeps R1 on the rack and labels the real end:
@@ -186,7 +192,8 @@ Proved:
 - Pieces, saw losses and leftovers add up to each bar's length, both as planned and as confirmed.
 - A confirmation accounts for each listed bar once, or leaves it uncut. The rack then gains exactly
   the leftovers that are kept, each at its own length, in its bar's material and under a new label.
-  It loses only the offcuts that were cut or reported missing, and no other job changes.
+  It loses only the offcuts that were cut, and the listed ones that were reported missing. No other
+  job changes.
 - A confirmed bar is as long as its list says, unless it's a new bar and `--length` gave the length
   that's recorded.
 - An end that's given with `--left` is recorded at exactly that length, and is on the rack at that
@@ -244,7 +251,8 @@ Only tested:
 - That a true confirmation is accepted, takes the pieces from the list or from `--cut`, and heeds
   every remark. So too that every sound piece that the job lacks is counted, and no spoiled one.
 - That measuring an end changes no piece's count and no yard count, and which `--left` is refused.
-- That an offcut that isn't on the list is cut with the list's saw width.
+- That an offcut that isn't on the list is cut with the list's saw width, and when it's refused for
+  giving a piece too many.
 - Which of a job's pieces stay on record when it's canceled.
 - The thresholds of the advice, which job it says is saved a bar, and that jobs stay in order.
 - Reading the command line and job files, with their ditto marks, and which spellings are one

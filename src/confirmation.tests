@@ -414,7 +414,7 @@ fn Model.confirm(
           > @owed[name].count(owed => owed == piece) {
       trial = copy rack
       expect confirm(edit trial, name, named, remarks) fails work.BadRemark(bad)
-        and bad.place == :offcut(label)
+        and bad == work.BadRemark { place: :offcut(label), problem: :surplus }
       remarks.extend(answers)
     }
   }
@@ -718,7 +718,7 @@ test "an offcut that was swapped for another stays on the rack, or the cutter is
   }
 
   if is_any_left_out {
-    expect confirm(edit rack, "a", none, remarks) fails work.BadRemark(_)
+    expect confirm(edit rack, "a", none, remarks) fails work.BadRemark { problem: :surplus, .. }
   } else {
     _ = confirm(edit rack, "a", none, remarks)
     expect rack.jobs["a"].stage() == :finished and rack.offcuts.keys().sorted() == untouched

@@ -895,7 +895,13 @@ test "a --cut is refused just if a term has more pieces than millimeters, of a p
     _ = output_of("add EN8 'round 25' 1000")
 
     typed = terms.map(((count, length)) => "{count}x{length}").join("+")
-    command = "confirm pins --cut {target.typed}={typed}"
+    listed = if target is :stray_flat | :stray_round {
+      "--cut 1={flat} --cut 2={round}"
+    } else {
+      ""
+    }
+
+    command = "confirm pins --cut {target.typed}={typed} {listed}"
     asked = if target.is_flat { flat } else { round }
     if terms.first_where(((count, length)) => count > length and length != asked) is some(term) {
       expect_refused(command, 1, backwards(target.shown, term.0, term.1))
@@ -1676,5 +1682,39 @@ test "a piece that was really cut twice can be recorded" with scenarios {
         +-----------------------------
         """,
     )
+  })
+}
+
+test "an unlisted offcut is only doubted for a sound piece too many, that a bar is assumed to give"
+    with scenarios {
+  with_harrow_planned(() => {
+    _ = output_of("add {e250} 3000")
+    _ = output_of("add EN8 'round 25' 3000")
+
+    // Bars 2, 3 and 4 have 1200s.
+    for remarks in [
+      "--cut R4=1200 --cut 2=1200 --cut 4=1200",
+      "--cut R4=2x1200 --cut 4=none",
+      "--cut R4=2x1200 --spoiled R4=1200",
+      "--cut R4=2x1200 --cut 2=1200 --cut 3=4x1200+450 --spoiled 4=1200",
+      "--cut R4=1200+450 --cut 4=none",
+    ] {
+      expect_refused("confirm h1 {remarks}", 1, surplus("R4"))
+    }
+
+    for remarks in [
+      "--cut R4=2x1200 --missing R1 --cut 3=4x1200+450 --cut 4=1200",
+      "--cut R4=1200 --spoiled 3=1200",
+      "--cut R4=1200 --spoiled R4=1200",
+      "--cut R4=1199",
+      "--cut R5=1200",
+      "--cut 4=2x1200 --cut R4=450 --cut 1=none",
+    ] {
+      expect output_of("confirm h1 --dry-run {remarks}").ends_with("h1 is finished.\n")
+    }
+
+    // The listed bar that was replaced needn't have been bought.
+    _ = output_of("count {e250} 1x6000")
+    expect_refused("confirm h1 --cut R4=1200", 1, surplus("R4"))
   })
 }

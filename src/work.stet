@@ -1,7 +1,7 @@
 // Works out what was really done at the saw, from a cutting list and the cutter's remarks on it.
 import ./bar { Bar }
 import ./cutting_list { Cutting }
-import ./job { Piece }
+import ./job { Need, Piece }
 import ./rack { Job, Rack }
 import ./steel { Label, Length, Material, Millimeters, Name }
 
@@ -42,6 +42,8 @@ pub data Work {
   cutting: Cutting,
   spoiled: List<Length>,
   is_missing: Bool,
+  // Whether its pieces are taken from the list, for want of a --cut or --missing.
+  is_assumed: Bool,
   end: Choice?,
   // A new bar's length on the list, if the cutter gave its real one.
   listed_length: Length?,
@@ -63,6 +65,8 @@ pub table Problem | message: Str {
   length_twice    | "is given more than one --length"
   left_twice      | "is given more than one --left"
   left_too_long   | "is too short for its pieces and that --left, even with no saw loss"
+  stray_missing   | "isn't on the cutting list: if it's really gone, take it off the rack with `offcuts remove`"
+  surplus         | "gives the job more of a piece than it lacks: give --cut BAR=none for the bar that it replaced, or if the piece was cut twice, --cut for every listed bar that has it"
 }
 
 pub data BadRemark { place: Place, problem: Problem }
@@ -122,10 +126,12 @@ pub spec fn was_said(remarks: [Remark], place: Place, label: Label?, finding: Fi
 }
 
 // Nothing is taken for missing, spoiled, measured or overruled unless the cutter said so of that
-// bar.
+// bar. Only a listed one can be missing.
 pub spec fn has_grounds(done: Work, remarks: [Remark]) -> Bool {
   label = done.cutting.label
-  (if done.is_missing { was_said(remarks, done.place, label, :missing) })
+  (if done.is_missing {
+    done.place is :bar(_) and was_said(remarks, done.place, label, :missing)
+  })
     and (if done.end is some(choice) { was_said(remarks, done.place, label, :end(choice)) })
     and (if done.measured_end is some(end) { was_said(remarks, done.place, label, :left(end)) })
     and (every length in done.spoiled { was_called_spoiled(remarks, done.place, label, length) })
@@ -247,7 +253,42 @@ pub fn as_done(rack: Rack, name: Name, remarks: [Remark]) -> List<Work> {
     works.push(amended(entry.key, starting_point(rack, listed, entry.key), entry.value))
   }
 
+  if surplus_place(works, rack.jobs[name].needs) is some(place) {
+    fail BadRemark { place, problem: :surplus }
+  }
+
   works
+}
+
+// An unlisted offcut that gives a piece too many, while a listed bar is only assumed to have given
+// that piece. It was most likely cut in that bar's place.
+fn surplus_place(works: [Work], needs: [Need]) -> Place? {
+  strays = works.filter(done => done.place is :offcut(_))
+  if strays.is_empty() { return none }
+
+  var sound = Map<Piece, Int>(), assumed = Set<Piece>()
+  for done in works {
+    for piece in done.sound_pieces() { sound.increment(piece) }
+    if done.is_assumed { assumed.extend(done.as_pieces(done.cutting.bar.pieces)) }
+  }
+
+  lacking = job.uncut_pieces(needs)
+  strays.first_where(done => {
+    done.sound_pieces().any(piece => assumed.has(piece) and sound[piece] > lacking[piece])
+  })?.place
+}
+
+fn Work.sound_pieces(self) -> List<Piece> {
+  var lengths = copy @cutting.bar.pieces
+  for length in @spoiled {
+    _ = lengths.swap_remove(lengths.find(length) else panic("it's one of the bar's pieces"))
+  }
+
+  @as_pieces(lengths)
+}
+
+fn Work.as_pieces(self, lengths: [Length]) -> List<Piece> {
+  lengths.map(length => Piece { material: @cutting.bar.material, length })
 }
 
 // This comes before the pieces are fitted to their bar, since a backwards term often doesn't fit.
@@ -375,6 +416,7 @@ fn amended(place: Place, listed: Cutting, findings: [Finding]) -> Work {
   }
 
   claim if succeeds { result.is_missing == findings.has(:missing) }
+  claim if succeeds and result.is_missing { place is :bar(_) }
   claim if succeeds and result.end is some(choice) { findings.has(:end(choice)) }
   claim if succeeds {
     every length in result.spoiled {
@@ -419,6 +461,7 @@ fn amended(place: Place, listed: Cutting, findings: [Finding]) -> Work {
     cutting: Cutting { ..listed, bar },
     spoiled,
     is_missing: findings.has(:missing),
+    is_assumed: not findings.any(finding => finding is :cut(_) | :missing),
     end,
     listed_length: if real_length is none { none } else { listed.bar.length },
     measured_end,
@@ -437,6 +480,7 @@ fn are_contradictory(findings: [Finding]) -> Bool {
 fn Work.problem(self) -> Problem? {
   bar = @cutting.bar
   if @is_missing and @cutting.label is none { return :new_bar_missing }
+  if @is_missing and @place is :offcut(_) { return :stray_missing }
   has_end = not bar.pieces.is_empty() and bar.leftover > 0
   if not has_end and (@end is not none or @measured_end is not none) { return :no_end }
 
