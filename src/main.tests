@@ -1718,3 +1718,16 @@ test "an unlisted offcut is only doubted for a sound piece too many, that a bar 
     expect_refused("confirm h1 --cut R4=1200", 1, surplus("R4"))
   })
 }
+
+fn no_length(number: Int) -> Text {
+  "{number} looks like a number of bars: give their length too, as in {number}x6000, or write 1x{number} for one bar of {number} mm"
+}
+
+test "a number of bars by itself isn't taken for a length" with scenarios {
+  in_workshop(() => {
+    _ = output_of("count {e250} 10x6000")
+    expect_refused("{each("count", "receive")} {e250} 12", 1, no_length(12))
+    expect rows_of("count {e250} 1x12")
+      == ["E250 flat 50x10 6000 0 0 0", "E250 flat 50x10 12 1 0 0"]
+  })
+}
