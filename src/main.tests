@@ -1731,3 +1731,32 @@ test "a number of bars by itself isn't taken for a length" with scenarios {
       == ["E250 flat 50x10 6000 0 0 0", "E250 flat 50x10 12 1 0 0"]
   })
 }
+
+table Typed  | number: Int {
+  least      | 1
+  dozen      | 12
+  just_under | 999
+  meter      | 1000
+  usual      | 6000
+}
+
+test "the yard only gains a bar of under a meter if its count was typed too" (
+  terms: [(Bool, Typed); 3],
+  is_delivery: Bool,
+  is_spaced: Bool,
+) with scenarios {
+  in_workshop(() => {
+    typed = terms.map(((has_count, term)) => "{if has_count { "1x" } else { "" }}{term.number}")
+    bars = typed.join(if is_spaced { " + " } else { "+" })
+    command = "{if is_delivery { "receive" } else { "count" }} {e250} '{bars}'"
+    if terms.first_where(((has_count, term)) => not has_count and term.number < 1000)
+        is some(slip) {
+      expect_refused(command, 1, no_length(slip.1.number))
+    } else {
+      rows = rows_of(command)
+      for (_, term) in terms {
+        expect rows.has("E250 flat 50x10 {term.number} {terms.count(other => other.1 == term)} 0 0")
+      }
+    }
+  })
+}
