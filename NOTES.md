@@ -42,8 +42,8 @@
   argument.
 - The limit of ten stocked lengths is on different ones, and more is a bad argument. Three are
   printed as `5000 or 5500 or 6000`.
-- In `receive` and `count`, a length by itself is one bar, and terms of one length add up. A count
-  of 0, a number too large for 64 bits and `receive none` are bad arguments.
+- In `receive` and `count`, terms of one length add up. A count or a length of 0, even by itself, a
+  number too large for 64 bits and `receive none` are bad arguments.
 - A material that's counted stays counted, even with no bars. One that isn't has no bars in the
   yard, so `add --from-yard` is refused for it.
 - `add --from-yard` may take a bar that a list relies on, as a confirmation may.

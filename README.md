@@ -61,7 +61,9 @@ Each confirmation says what to do with every leftover, and prints a label for th
 
 `stock` takes one to ten lengths that can be bought, in place of the earlier ones. The yard holds
 whole, unlabeled bars of any length, up to 10,000 of a material. `receive` adds a delivery, and
-`count` replaces all of a material's counts, or takes `none`.
+`count` replaces all of a material's counts, or takes `none`. A length by itself is one bar, but one
+under 1000 is refused as a likely number of bars. Write `12x6000` for twelve bars, or `1x12` for one
+of 12 mm.
 
     offcuts stock E250 "channel 100x50" 5500 6000
     offcuts count E250 "channel 100x50" 1x6000

@@ -122,7 +122,10 @@ fn read_terms(text: Str) -> List<Term> {
 }
 
 fn read_bars(text: Str) -> List<Batch> {
-  notation.bars(text) else fail BadInput { message: "{text} isn't bars, such as 10x6000+2x5500" }
+  bars = notation.bars(text)
+    else fail BadInput { message: "{text} isn't bars, such as 10x6000+2x5500" }
+  if notation.lone_count(text) is some(count) { fail yard.Problem.no_length(count) }
+  bars
 }
 
 fn read_remarks(options: Confirm) -> List<Remark> {

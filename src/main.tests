@@ -984,7 +984,7 @@ test "bars that are backwards, too many or malformed are refused" with scenarios
 
     expect_refused("{command} 10001x20000", 1, too_many)
     expect_refused("{command} 5001x6000+5000x5500", 1, too_many)
-    for bars in ["0x6000", "2x", "6000+", "1x100001", "2x5.5", "none+6000"] {
+    for bars in ["0", "0x6000", "12+2x", "2x", "6000+", "1x100001", "2x5.5", "none+6000"] {
       expect_refused("{command} {bars}", 2, "{bars} isn't bars, such as 10x6000+2x5500")
     }
 
@@ -993,7 +993,7 @@ test "bars that are backwards, too many or malformed are refused" with scenarios
     expect_prints("yard", "No material is counted yet.")
 
     _ = output_of("{command} 5000x5000+5000x6000")
-    expect_refused("receive {e250} 10", 1, too_many)
+    expect_refused("receive {e250} 1x10", 1, too_many)
     _ = output_of("receive EN8 'round 25' 10x10")
     _ = output_of("count {e250} 10000x10000")
   })

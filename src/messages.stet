@@ -46,6 +46,7 @@ pub fn file_problem(problem: rack_file.Problem) -> Text {
 pub fn yard_problem(problem: yard.Problem) -> Text {
   match problem {
     :backwards(term) => "{term.count}x{term.length} has more bars than millimeters: did you mean {term.length}x{term.count}?"
+    :no_length(count) => "{count} looks like a number of bars: give their length too, as in {count}x6000, or write 1x{count} for one bar of {count} mm"
     :too_many => "the yard can't hold over {yard.max_bars} bars of one material"
   }
 }

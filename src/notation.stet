@@ -3,6 +3,9 @@ import ./packing { Batch }
 import ./steel { Label, Length }
 import ./work { Place, Term }
 
+// A whole bar that's shorter than this has to be typed with its count, as in 1x12.
+const min_lone_length = 1000
+
 // Reads a label such as R12.
 pub fn label(text: Str) -> Label? {
   digits = try (text.strip_prefix("R") else text.strip_prefix("r"))
@@ -44,6 +47,11 @@ pub fn bars(text: Str) -> List<Batch>? {
   }
 
   found
+}
+
+// The first of these bars that's only a number, and more likely their count than their length.
+pub fn lone_count(text: Str) -> Int? {
+  text.split('+').filter_map(term => number(term)).first_where(lone => lone < min_lone_length)
 }
 
 fn repeated_length(term: Str) -> (Int, Length)? {
