@@ -1,10 +1,7 @@
 # Notes
 
 ## Open questions
-- What should `--left` do when the pieces and the measured end alone are longer than the bar, as
-  with 4x1200 and an end of 1201 from 6000? The ticket lets an end be more than the sums say, and
-  doesn't list this among its refusals. But no saw loss could make that bar add up (rule 1), so it's
-  refused, with exit 1. A `Saw` of 0 is accepted.
+None.
 
 ## Rules that must always hold
 1. Pieces, saw losses and leftovers add up to each bar's length, in whole millimeters.
@@ -54,6 +51,7 @@
 - Whether a bar has an end for `--left` goes by the sums, as it does for `--keep`. So it's refused
   for a bar whose `Left` works out as 0, and for one that's uncut or missing. So is a bar that's
   given twice, even if the lengths agree, or once by number and once by label.
+- A measured end may take all of the saw's loss, so a `Saw` of 0 is accepted.
 - A cutting list keeps the saw width and bar lengths that it was made with. A new saw width doesn't
   reach lists that are out.
 - A material has to be stocked before it's used, which catches misspellings. Case, extra spaces and
