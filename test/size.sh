@@ -99,5 +99,43 @@ printf 'grade,section,length,quantity\nE250,tube,60000,10000\n' > job.csv
 "$PROGRAM" labels --job measured > out
 [ "$(awk '$4 == "mm" && $3 == 30000 - seen { seen++ } END { print seen }' out)" = 10000 ]
 
+# A full yard is cut, and every bar is of an odd length. Each end would save a second list a bar.
+"$PROGRAM" stock E250 rod 6000 > out
+"$PROGRAM" count E250 rod 5000x6000+5000x6000 > out
+printf 'grade,section,length,quantity\nE250,rod,5800,10000\n' > job.csv
+"$PROGRAM" plan odd-bars job.csv > sheet
+printf 'grade,section,length,quantity\nE250,rod,6000,10000\nE250,rod,150,1\n' > job.csv
+"$PROGRAM" plan saved job.csv > sheet
+"$PROGRAM" confirm odd-bars \
+  $(awk 'BEGIN { for (n = 1; n <= 10000; n++) print "--length", n "=" 6001 + n % 50 }') > labels
+[ "$(grep -c 'keep: saves saved a new bar' labels)" = 10000 ]
+"$PROGRAM" yard > out
+[ "$(awk '$2 == "rod" { print $3, $4 }' out)" = '6000 0' ]
+
+# Each of 10,000 unlisted offcuts is cut in place of a new bar.
+"$PROGRAM" stock E250 strip 200 > out
+printf 'grade,section,length,quantity\nE250,strip,150,10000\n' > job.csv
+"$PROGRAM" plan swapped job.csv > sheet
+"$PROGRAM" add E250 strip $(awk 'BEGIN { for (n = 0; n < 10000; n++) print 160 }') > labels
+strays=$(awk '$4 == "mm" { print "--cut", $2 "=150" }' labels)
+code=0
+"$PROGRAM" confirm swapped $strays 2> err || code=$?
+[ "$code" = 1 ]
+grep -qF 'more of a piece than it lacks' err
+"$PROGRAM" confirm swapped $strays \
+  $(awk 'BEGIN { for (n = 1; n <= 10000; n++) print "--cut", n "=none" }') > labels
+grep -qF 'swapped is finished.' labels
+
+# The ditto marks come after 100,000 rows that have quoted cells of two lines.
+awk 'BEGIN {
+  print "grade,section,length,quantity,note"
+  for (n = 0; n < 100000; n++) print "E250,strip,150,1,\"bend,\ndrill\""
+  for (n = 0; n < 2; n++) print "E250,strip,150,1,\""
+}' > job.csv
+code=0
+"$PROGRAM" plan dittos job.csv 2> err || code=$?
+[ "$code" = 2 ]
+grep -qF 'line 200002: a lone' err
+
 "$PROGRAM" list > out
 "$PROGRAM" labels > out
