@@ -61,8 +61,8 @@ None.
   steel, they stay apart, each with its own offcuts.
 - A length is at most 100,000 mm, and a row's quantity at most 10,000. More is taken for a typing
   mistake.
-- A ditto mark is refused in the heading too, and before any bad row is reported. The spaces after it
-  may be of any kind, as may those around a cell.
+- A ditto mark is refused in the heading too. It's reported before any bad row, except an earlier
+  one with a quote in the middle of a cell. The spaces after it may be of any kind.
 - A job's name is taken exactly as typed, so `Harrow-1` and `harrow-1` are two jobs.
 - A job is planned whole or not at all. Its name can't be used again, unless it was canceled with
   no good piece cut and no leftover on the rack.

@@ -95,9 +95,9 @@ Each new bar that's cut leaves the yard. If a counted material has too few, the 
 refused until they've been recorded with `receive`. It may take a bar that an older list relied on,
 and that list then shows `buy`.
 
-If a bar's `--length` isn't a stocked length, and the yard has none of it left, the bar comes off its
-listed length's count. So a 6000 that's really 6022 needs no `receive`. Bars without `--length` are
-taken first, then the others in order. The limit is that an unrecorded delivery of an odd length
+If a bar's `--length` isn't a stocked length, and the yard has none of it left, the bar comes off
+its listed length's count. So a 6000 that's really 6022 needs no `receive`. Bars without `--length`
+are taken first, then the others in order. The limit is that an unrecorded delivery of an odd length
 passes for the listed bar, and leaves that count one too low. So `receive` it before confirming.
 
 | What happened | Add |
@@ -148,7 +148,7 @@ A withdrawn list can't be confirmed. Record any work that was done from it on th
 2. `offcuts add --from-yard` each new bar that was cut, at its full length, to give it a label. If
    another job now holds an offcut that was cut, release that job.
 3. Confirm with the current list's number. Give `--cut` each label that was cut, with all of its
-   pieces. Give it every other bar of the current list too, with `none` if it wasn't cut.
+   pieces. Give every other bar of the current list a `--cut` too, which is `none` if it wasn't cut.
 
 Say that the old sheet had 4x450 on a new bar, and list 2 has them on the offcut R1. If the steel
 is counted and the new bar is added as R2, this keeps R1 on the rack and labels the real end:
@@ -182,8 +182,8 @@ A leftover is kept if any of these is true, and otherwise it's scrap:
   width. The bar may be marked `new`, `yard` or `buy`. In `list`, every job's list counts.
 
 If only the last is true, the advice is `keep: saves b a new bar`, and names the first such job in
-`jobs`. No list changes by itself. So once the leftover is on the rack, `release` that job and `plan`
-it again, and give `--list` when you confirm it.
+`jobs`. No list changes by itself. So once the leftover is on the rack, `release` that job and
+`plan` it again, and give `--list` when you confirm it.
 
 ## What's proved, and what's tested
 
@@ -217,8 +217,8 @@ Proved:
 - A confirmation scraps nothing that a job waiting for a cutting list could use, or that would save
   another job's list a new bar, unless the cutter asked to scrap that end, or reported a spoiled
   piece of that length on that bar.
-- Within one sheet, confirmation or `list`, the advice is never to keep a leftover and scrap a longer
-  one of the same steel.
+- Within one sheet, confirmation or `list`, the advice is never to keep a leftover and scrap a
+  longer one of the same steel.
 - Adding, measuring or removing an offcut changes no other offcut and no job. Planning, releasing or
   canceling a job changes no other job, and of the offcuts only which ones that job holds.
 - A rack never gives out a label's number twice, or forgets a job while its leftovers are there.

@@ -317,6 +317,7 @@ fn remove_missing(edit rack: Rack, uncut: [Work]) {
   }
 }
 
+// What `confirm` claims of each length, in terms of the work that its accounts are made from.
 spec fn loses_right_lengths(was: Rack, now: Rack, sawn: [Work]) -> Bool {
   every material: Material {
     every length: Length {
