@@ -9,25 +9,22 @@ None.
 3. A piece is cut only from the grade and section that the job asked for.
 4. A cutting list has exactly the pieces that the job still needs, and a job isn't finished until
    all of them have been cut. A rack file that says otherwise is refused.
-5. No piece is put on a new bar while a free offcut has room for it.
-6. I'm never told to scrap a sound leftover that a waiting job could use.
-7. The rack never forgets: a label's number is used once, and a crash, a refused command or two
-   people working at once can't lose or half-save a change.
-8. A cutting list's number is never used twice.
+5. Steel in hand comes first. No piece is put on a new bar while a free offcut has room for it, or on
+   a bar to buy if it fits a free yard bar, or what's left of one that the list takes.
+6. I'm never advised to scrap a sound leftover that a waiting job could use, or that would save
+   another job's list a new bar. My own `--scrap` stands even so.
+7. The rack never forgets. A crash, a refused command or two people working at once can't lose or
+   half-save a change, and an older rack file still opens.
+8. A label's number is never used twice, and nor is a cutting list's.
 9. Once a job's list is withdrawn, that name's next confirmation is recorded only if it names the
    current list, even if the job was forgotten in between.
-10. A yard count changes only by bars received, counted, added to the rack or confirmed as cut, and
-    is never negative.
+10. A yard count is never negative, and changes only by bars received, counted, added to the rack or
+    confirmed as cut. A confirmation takes exactly one bar from a counted material's yard for each
+    new bar cut.
 11. No yard bar is promised to two lists: the bars that `show` marks `buy` are exactly those that
     `yard` says to buy.
-12. No piece is put on a bar to buy if it fits a free yard bar, or what's left of one that the list
-    takes.
-13. An older rack file still opens, and an uncounted material with one length gets the lists that it
-    did before there was a yard.
-14. A measured end that's kept is on its label and on the rack at exactly the length that I gave.
-15. Measuring an end never changes which pieces count as cut, or any yard count.
-16. A confirmation takes exactly one bar from a counted material's yard for each new bar cut.
-17. I'm never advised to scrap a sound leftover that would save another job's list a new bar.
+12. A measured end that's kept is on its label and on the rack at exactly the length that I gave.
+    Measuring it never changes which pieces count as cut, or any yard count.
 
 ## Other rules
 - Each piece costs one saw cut, but a bar's last cut may be partial or not needed. No allowance is
@@ -93,8 +90,6 @@ None.
 - The thresholds for keeping or scrapping are those in README.md.
 - A job counts toward the advice from when it's first planned. Pieces that were canceled don't
   count.
-- The cutter's `--scrap` stands even if another job could use that end. Rules 6 and 17 are about the
-  advice.
 - Each leftover is judged by itself, so several may be kept to save the same bar, and two that could
   only supply its pieces between them aren't.
 - There's no undo, and no warning for `--scrap` or a spoiled piece. The cutter has the steel in

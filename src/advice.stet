@@ -174,7 +174,7 @@ pub proof fn awaited_steel_is_kept(
   claim Demand.of(rack, need.piece.material, sheet).advise(length).is_kept()
 }
 
-// Rule 17: nor what would save a job's list a new bar, except on that job's own sheet.
+// Rule 6: nor what would save a job's list a new bar, except on that job's own sheet.
 pub proof fn steel_that_saves_a_bar_is_kept(
   rack: Rack,
   sheet: Name?,

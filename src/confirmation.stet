@@ -112,7 +112,7 @@ pub fn confirm(edit rack: Rack, name: Name, list: ListNumber?, remarks: [Remark]
     shelving.gains_what_is_kept(result.accounts, name, old rack, rack)
   }
 
-  // Rule 14. An end that wasn't measured goes by the sums.
+  // Rule 12. An end that wasn't measured goes by the sums.
   claim if succeeds {
     every remark in remarks {
       if remark.finding is :left(length) {
@@ -177,7 +177,7 @@ pub fn confirm(edit rack: Rack, name: Name, list: ListNumber?, remarks: [Remark]
     }
   }
 
-  // Rule 17. Every list that's still out is another job's.
+  // Rule 6 again, for the lists. Every list that's still out is another job's.
   claim if succeeds {
     every account in result.accounts {
       every leftover in account.leftovers {
@@ -211,7 +211,7 @@ pub fn confirm(edit rack: Rack, name: Name, list: ListNumber?, remarks: [Remark]
     }
   }
 
-  // Rules 10 and 16: a counted material's yard loses one bar for each new bar that was cut.
+  // Rule 10: a counted material's yard loses one bar for each new bar that was cut.
   claim if succeeds {
     loses_new_bars(old rack, rack, result.accounts.map(account => as_cut(account)))
   }

@@ -174,7 +174,7 @@ fn serve(edit yard: List<Piece>, bar: Bar) -> Bool {
   true
 }
 
-// Rule 12, of a list that's served after all those that are out.
+// Rule 5, of a list that's served after all those that are out.
 fn Model.expect_yard_first(self, cuttings: [Cutting]) {
   var room = copy @yard
   for _, older in @lists {
@@ -431,7 +431,7 @@ fn Model.confirm(
       and bad == work.BadRemark { place: remark.place, problem }
   })
 
-  // Rule 15: the jobs and the yard are as they'd be if no end had been measured.
+  // Rule 12: the jobs and the yard are as they'd be if no end had been measured.
   var unmeasured = copy rack
   _ = confirm(edit unmeasured, name, named, remarks)
   accounts = confirm(edit rack, name, named, measurements + remarks).accounts
@@ -446,7 +446,7 @@ fn Model.confirm(
   for at, account in accounts { @expect_fair_scrap(sawings[at], account, remarks) }
 }
 
-// Rules 6 and 17, for the jobs as they stand now that the work is recorded.
+// Rule 6, for the jobs as they stand now that the work is recorded.
 fn Model.expect_fair_scrap(self, sawing: Sawing, account: Account, remarks: [Remark]) {
   var scrapped = account.leftovers.filter(leftover => leftover.label is none)
   if sawing.is_spoiled {

@@ -179,7 +179,7 @@ fn fill_offcuts(
   cuttings
 }
 
-// Rule 12: afterwards no wanted piece fits a free yard bar, or what's left of one that's taken.
+// Rule 5: afterwards no wanted piece fits a free yard bar, or what's left of one that's taken.
 fn fill_yard(
   supply: Supply,
   placed: [Filled],

@@ -106,7 +106,7 @@ pub type Rack {
   claim every _, offcut in @offcuts { @stock.has(offcut.material) }
   claim every material, _ in @yards { @stock.has(material) }
 
-  // Rule 7: the next label isn't on any offcut.
+  // Rule 8: the next label isn't on any offcut.
   claim every label, _ in @offcuts { label < @next_label }
   claim every method { @next_label >= old @next_label }
 
@@ -544,7 +544,7 @@ fn Rack.supply(self, material: Material) -> Supply {
     }
   }
 
-  // Rules 11 and 12: it's offered every yard bar that no list needs, and no other.
+  // Rules 5 and 11: it's offered every yard bar that no list needs, and no other.
   claim if succeeds {
     every length: Length {
       bars_among(result.yard, length)
