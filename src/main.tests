@@ -1760,3 +1760,90 @@ test "the yard only gains a bar of under a meter if its count was typed too" (
     }
   })
 }
+
+test "of several refusals that apply, the same one always comes first" with scenarios {
+  with_harrow_planned(() => {
+    _ = output_of("add {e250} 1300")
+    for (remarks, start) in [
+      // A backwards term comes first, then the list's bars in order, and then any others.
+      ("--length 1=500 --cut 3=1200x4", "bar 3 has 1200x4"),
+      ("--length 1=500 --cut R9=1200x4", "R9 isn't on the rack"),
+      ("--cut 4=9000 --length 2=1450", "bar 2 is an offcut"),
+      ("--cut R9=1200 --missing 4", "bar 4 is a new bar"),
+      // Each of these is about one bar.
+      ("--missing 1 --length 1=500", "bar 1 has remarks that contradict"),
+      ("--missing 4 --spoiled 4=none", "bar 4 has remarks that contradict"),
+      ("--length 1=500 --length 1=500", "bar 1 is an offcut"),
+      ("--left 3=7 --left 3=7 --length 3=9 --length 3=9", "bar 3 is given more than one --length"),
+      ("--cut 3=none --length 3=9 --left 3=7 --left 3=7", "bar 3 is given more than one --left"),
+      ("--cut 1=600 --left 1=7 --left 1=7", "bar 1 is given more than one --left"),
+      ("--cut 3=none --length 3=6000 --keep 3", "bar 3 wasn't cut"),
+      ("--cut 1=600 --keep 1 --spoiled 1=9", "bar 1 is too short for those pieces"),
+      ("--cut 1=500 --left 1=100 --spoiled 1=9", "bar 1 has no cut end"),
+      ("--left 1=100 --spoiled 1=9", "bar 1 is too short for its pieces and that --left"),
+      // A piece too many comes last.
+      ("--cut R4=1200 --spoiled 6=9", "bar 6 didn't have that many pieces"),
+    ] {
+      outcome = run_command("confirm h1 {remarks}")
+      expect outcome.exit_code == 1 and outcome.stderr.starts_with("offcuts: {start}")
+    }
+  })
+}
+
+// This was saved in version 2 of the format. Job h has 450 on R2, 1200 on R1 and 4x1200 on a new
+// bar that the yard lacks. R3 is free.
+const empty_yard_rack = `{"stet_version":2,"saw_width":3,"stock":[[{"grade":"E250","section":"flat 50x10"},[6000]]],"offcuts":[[1,{"material":{"grade":"E250","section":"flat 50x10"},"length":1450,"reservation":{"job":"h","position":1}}],[2,{"material":{"grade":"E250","section":"flat 50x10"},"length":500,"reservation":{"job":"h","position":0}}],[3,{"material":{"grade":"E250","section":"flat 50x10"},"length":1300}]],"next_label":4,"jobs":{"h":{"needs":[{"part":"frame","piece":{"material":{"grade":"E250","section":"flat 50x10"},"length":1200},"quantity":5,"cut":0},{"part":"brace","piece":{"material":{"grade":"E250","section":"flat 50x10"},"length":450},"quantity":1,"cut":0}],"cuttings":[{"label":2,"bar":{"material":{"grade":"E250","section":"flat 50x10"},"length":500,"saw_width":3,"pieces":[450],"saw_loss":3,"leftover":47}},{"label":1,"bar":{"material":{"grade":"E250","section":"flat 50x10"},"length":1450,"saw_width":3,"pieces":[1200],"saw_loss":3,"leftover":247}},{"bar":{"material":{"grade":"E250","section":"flat 50x10"},"length":6000,"saw_width":3,"pieces":[1200,1200,1200,1200],"saw_loss":12,"leftover":1188}}],"list_number":1}},"next_list":2,"withdrawn":[],"yards":[[{"grade":"E250","section":"flat 50x10"},{"bars":[]}]]}`
+
+test "a rack file of version 2 opens, and its job carries on" with scenarios {
+  scenarios.run(main, autostart: false, files: [("rack.json", empty_yard_rack)], () => {
+    expect_refused("confirm h --cut R3=1200", 1, surplus("R3"))
+    expect_refused("confirm h --length 1=500 --cut 3=1200x4", 1, backwards("bar 3", 1200, 4))
+    expect_refused("receive {e250} 6000x2+12", 1, no_length(12))
+    expect_prints(
+      "confirm h --missing R2 --spoiled R1=1200 --scrap 2 --cut 3=none",
+      """
+        Bar  Took    mm  Good pieces  Saw  Left  What to do
+          2  R1    1450                 3   247  scrap: the cutter's choice
+                                           1200  scrap: spoiled
+
+        R2 is missing, and is off the rack.
+        The new bar 3 wasn't cut.
+
+        h still needs these. Plan it again, with no file, to cut them.
+        Part   Material           mm  Needed  To cut
+        frame  E250 flat 50x10  1200       5       5
+        brace  E250 flat 50x10   450       1       1
+        """,
+    )
+
+    expect_prints(
+      "plan h",
+      """
+        Cutting list 2 for h
+
+        Part   Material           mm  Needed  To cut
+        frame  E250 flat 50x10  1200       5       5
+        brace  E250 flat 50x10   450       1       1
+
+        E250 flat 50x10: 1 offcut and 1 new bar
+        Bar  Take    mm  Cut           Saw  Left  Advice
+          1  R3    1300  1200            3    97  scrap: fits 0 of 1 recent job
+          2  buy   6000  4x1200 + 450   15   735  keep: too few jobs to tell
+
+        Set all leftovers aside until the job is confirmed. The advice may change.
+        """,
+    )
+
+    expect_prints("cancel h", "h is canceled, and its offcuts are free.")
+    expect_refused("confirm h", 1, list_needed("there's no job called h"))
+    expect_prints(
+      "labels",
+      """
+        +-----------------------------
+        | R3   1300 mm
+        | E250 flat 50x10
+        +-----------------------------
+        """,
+    )
+  })
+}
