@@ -53,9 +53,9 @@ pub fn Bar.sawn(material: Material, length: Length, saw_width: SawWidth, pieces:
 }
 
 // What the saw took, if the bar's end is really this long. Returns none if it can't be.
-pub fn Bar.saw_loss_with(self, end: Millimeters) -> Millimeters? {
-  claim (result is not none) == (@pieces.sum() + end <= @length)
-  claim if result is some(loss) { @pieces.sum() + loss + end == @length }
+pub fn Bar.saw_loss_with(self, end_length: Millimeters) -> Millimeters? {
+  claim (result is not none) == (@pieces.sum() + end_length <= @length)
+  claim if result is some(loss) { @pieces.sum() + loss + end_length == @length }
 
-  Millimeters.of(@saw_loss + @leftover - end)
+  Millimeters.of(@saw_loss + @leftover - end_length)
 }

@@ -63,7 +63,7 @@ spec fn took(outcome: Confirmation, label: Label) -> Bool {
 // Whether the cutter asked for this leftover to be scrapped, or said that it was spoiled.
 spec fn cutter_gave_up(leftover: Leftover, account: Account, remarks: [Remark]) -> Bool {
   if leftover.is_end {
-    was_said(remarks, account.place, account.label, :end(:scrap))
+    was_said(remarks, account.place, account.label, :end_choice(:scrap))
   } else {
     leftover.decision is :spoiled
       and was_called_spoiled(remarks, account.place, account.label, leftover.length)
@@ -267,8 +267,8 @@ pub fn confirm(edit rack: Rack, name: Name, list: ListNumber?, remarks: [Remark]
   }
 
   prove every at, account in accounts {
-    if sawn[at].end == :scrap {
-      was_said(remarks, account.place, account.label, :end(:scrap))
+    if sawn[at].end_choice == :scrap {
+      was_said(remarks, account.place, account.label, :end_choice(:scrap))
     }
   }
 
@@ -289,9 +289,8 @@ pub fn confirm(edit rack: Rack, name: Name, list: ListNumber?, remarks: [Remark]
   prove loses_right_lengths(old rack, rack, sawn)
   prove every at, done in sawn {
     as_cut(accounts[at]) == done.cutting
-      and (done.listed_length is none
-        or done.listed_length
-          == work.length_on_list((old rack).jobs[name].cuttings, accounts[at].place))
+      and done.listed_length
+        == work.length_on_list((old rack).jobs[name].cuttings, accounts[at].place)
   }
 
   Confirmation { accounts, uncut }
@@ -342,7 +341,7 @@ fn take_new_bars(edit rack: Rack, sawn: [Work]) {
   claim same_but_yards(old rack, rack)
 
   // Bars without --length come first.
-  in_turn = sawn.sorted_by(done => done.listed_length is not none)
+  in_turn = sawn.sorted_by(done => done.is_length_given)
   for at, done in in_turn {
     invariant loses_new_bars(old rack, rack, in_turn[..at].map(taken => taken.cutting))
     invariant loses_right_lengths(old rack, rack, in_turn[..at])
@@ -360,6 +359,8 @@ fn take_new_bars(edit rack: Rack, sawn: [Work]) {
 fn length_as_counted(rack: Rack, done: Work) -> Length {
   bar = done.cutting.bar
   listed = done.listed_length else return bar.length
+  if bar.length == listed { return listed }
+
   yard = rack.yards[bar.material]
   is_known = rack.stock[bar.material].has(bar.length) or yard.count(bar.length) > 0
   if is_known or yard.count(listed) == 0 { bar.length } else { listed }

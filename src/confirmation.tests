@@ -235,8 +235,8 @@ fn slip_on(bar: Bar, is_offcut: Bool, slip: Slip) -> work.Finding? {
     :spoiled => :spoiled([first])
     :lost => if is_offcut { :missing } else { cut([]) }
     :longer => if is_offcut { none } else { :length(bar.length + 250) }
-    :kept => if bar.leftover > 0 { :end(:keep) } else { none }
-    :scrapped => if bar.leftover > 0 { :end(:scrap) } else { none }
+    :kept => if bar.leftover > 0 { :end_choice(:keep) } else { none }
+    :scrapped => if bar.leftover > 0 { :end_choice(:scrap) } else { none }
   }
 }
 
@@ -454,7 +454,7 @@ fn Model.expect_fair_scrap(self, sawing: Sawing, account: Account, remarks: [Rem
     expect at is some(found) and scrapped.remove(found).decision is :spoiled
   }
 
-  if remarks.has(Remark { place: account.place, finding: :end(:scrap) }) {
+  if remarks.has(Remark { place: account.place, finding: :end_choice(:scrap) }) {
     expect scrapped.remove(0).is_end
   }
 

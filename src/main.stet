@@ -134,8 +134,8 @@ fn read_remarks(options: Confirm) -> List<Remark> {
     + options.length.map(((bar, text)) => remark(bar, :length(read_length(text))))
     + options.left.map(((bar, text)) => remark(bar, :left(read_length(text))))
     + options.missing.map(bar => remark(bar, :missing))
-    + options.keep.map(bar => remark(bar, :end(:keep)))
-    + options.scrap.map(bar => remark(bar, :end(:scrap)))
+    + options.keep.map(bar => remark(bar, :end_choice(:keep)))
+    + options.scrap.map(bar => remark(bar, :end_choice(:scrap)))
 }
 
 fn remark(bar: Str, finding: work.Finding) -> Remark { Remark { place: read_place(bar), finding } }

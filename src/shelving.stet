@@ -114,14 +114,14 @@ spec fn only_adds_offcuts(was: Rack, now: Rack) -> Bool {
 spec fn is_fair(
   leftover: Leftover,
   delivery: Delivery,
-  end: Choice?,
+  end_choice: Choice?,
   jobs: Map<Name, Job>,
 ) -> Bool {
   leftover.decision.is_kept()
     or not (is_awaited(jobs, delivery.bar.material, leftover.length)
       or saves_a_bar(jobs, delivery.bar.material, leftover.length))
     or if leftover.is_end {
-      end == :scrap
+      end_choice == :scrap
     } else {
       leftover.decision is :spoiled and delivery.spoiled.has(leftover.length)
     }
@@ -149,7 +149,7 @@ pub fn sort_leftovers(
   claim if succeeds {
     every at, account in result {
       every leftover in account.leftovers {
-        is_fair(leftover, account.delivery, sawn[at].end, rack.jobs)
+        is_fair(leftover, account.delivery, sawn[at].end_choice, rack.jobs)
       }
     }
   }
@@ -173,7 +173,7 @@ pub fn sort_leftovers(
     end_length = done.end_length()
     saw_loss = delivery.bar.saw_loss_with(end_length) else panic("a longer end has been refused")
     leftovers =
-      shelve(edit rack, name, material, leftovers_of(delivery, end_length, demand, done.end))
+      shelve(edit rack, name, material, leftovers_of(delivery, end_length, demand, done.end_choice))
     accounts.push(Account {
       place: done.place,
       label: done.cutting.label,
@@ -238,20 +238,20 @@ fn leftovers_of(
   delivery: Delivery,
   end_length: Millimeters,
   demand: Demand,
-  end: Choice?,
+  end_choice: Choice?,
 ) -> List<Leftover> {
   claim result.sum(leftover => leftover.length)
     == end_length + delivery.spare.sum() + delivery.spoiled.sum()
   claim are_leftovers_of(result, delivery, end_length)
   claim every jobs: Map<Name, Job> {
     if demand.covers(jobs, delivery.bar.material, none) {
-      every leftover in result { is_fair(leftover, delivery, end, jobs) }
+      every leftover in result { is_fair(leftover, delivery, end_choice, jobs) }
     }
   }
 
   var leftovers = List<Leftover>()
   if Length.of(end_length) is some(length) {
-    decision: Decision = if end is some(choice) {
+    decision: Decision = if end_choice is some(choice) {
       :chosen(choice)
     } else {
       :advised(demand.advise(length))

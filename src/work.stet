@@ -32,7 +32,7 @@ pub type Finding =
   | missing                // The offcut wasn't on the rack.
   | length(Length)         // The new bar was really this long.
   | left(Length)           // The bar's end measures this long, whatever the sums say.
-  | end(Choice)            // The cutter overrules the advice on the bar's end.
+  | end_choice(Choice)     // The cutter overrules the advice on the bar's end.
 
 pub data Remark { place: Place, finding: Finding }
 
@@ -44,9 +44,11 @@ pub data Work {
   is_missing: Bool,
   // Whether its pieces are taken from the list, for want of a --cut or --missing.
   is_assumed: Bool,
-  end: Choice?,
-  // A new bar's length on the list, if the cutter gave its real one.
+  end_choice: Choice?,
+  // Its length on the list, or none if it isn't on the list.
   listed_length: Length?,
+  // Whether the cutter gave its real length, which may be the listed one.
+  is_length_given: Bool,
   // The cutting stays as the sums have it, so that this can't affect its pieces or the yard.
   measured_end: Length?,
 }
@@ -112,10 +114,6 @@ pub spec fn length_on_list(listed: [Cutting], place: Place) -> Length? {
   listed.get(number - 1)?.bar.length
 }
 
-spec fn has_true_listed_length(done: Work, listed: [Cutting]) -> Bool {
-  done.listed_length is none or done.listed_length == length_on_list(listed, done.place)
-}
-
 // Whether a remark names a bar, by its number or by its label.
 pub spec fn is_about(remark: Remark, place: Place, label: Label?) -> Bool {
   remark.place == place or (remark.place is :offcut(named) and label == named)
@@ -132,16 +130,20 @@ pub spec fn has_grounds(done: Work, remarks: [Remark]) -> Bool {
   (if done.is_missing {
     done.place is :bar(_) and was_said(remarks, done.place, label, :missing)
   })
-    and (if done.end is some(choice) { was_said(remarks, done.place, label, :end(choice)) })
-    and (if done.measured_end is some(end) { was_said(remarks, done.place, label, :left(end)) })
+    and (if done.end_choice is some(choice) {
+      was_said(remarks, done.place, label, :end_choice(choice))
+    })
+    and (if done.measured_end is some(length) {
+      was_said(remarks, done.place, label, :left(length))
+    })
     and (every length in done.spoiled { was_called_spoiled(remarks, done.place, label, length) })
 }
 
 // A measured end is on a bar that was cut, and long enough for it and its pieces.
 spec fn has_possible_end(done: Work) -> Bool {
   bar = done.cutting.bar
-  if done.measured_end is some(end) {
-    not bar.pieces.is_empty() and bar.pieces.sum() + end <= bar.length
+  if done.measured_end is some(end_length) {
+    not bar.pieces.is_empty() and bar.pieces.sum() + end_length <= bar.length
   }
 }
 
@@ -197,7 +199,9 @@ pub fn as_done(rack: Rack, name: Name, remarks: [Remark]) -> List<Work> {
   }
 
   claim if succeeds {
-    every done in result { has_true_listed_length(done, rack.jobs[name].cuttings) }
+    every done in result {
+      done.listed_length == length_on_list(rack.jobs[name].cuttings, done.place)
+    }
   }
 
   claim if succeeds {
@@ -244,7 +248,7 @@ pub fn as_done(rack: Rack, name: Name, remarks: [Remark]) -> List<Work> {
     invariant every done in works { is_bar_at(rack, listed, done.place, done.cutting) }
     invariant every done in works { has_grounds(done, remarks) }
     invariant every done in works { has_true_length(listed, remarks, done.place, done.cutting) }
-    invariant every done in works { has_true_listed_length(done, listed) }
+    invariant every done in works { done.listed_length == length_on_list(listed, done.place) }
     invariant every done in works { has_possible_end(done) }
     invariant every earlier in 0..at {
       is_measured_as(works[earlier].measured_end, findings[earlier].value)
@@ -272,6 +276,7 @@ fn surplus_place(works: [Work], needs: [Need]) -> Place? {
     if done.is_assumed { assumed.extend(done.as_pieces(done.cutting.bar.pieces)) }
   }
 
+  // An assumed piece is on the list, so by rule 4 the job lacks it, and `lacking` has it.
   lacking = job.uncut_pieces(needs)
   strays.first_where(done => {
     done.sound_pieces().any(piece => assumed.has(piece) and sound[piece] > lacking[piece])
@@ -376,6 +381,7 @@ fn as_listed(place: Place, listed: [Cutting]) -> Place {
   }
 }
 
+// The bar before any remarks: as the list has it, or else a free offcut with no pieces.
 fn starting_point(rack: Rack, listed: [Cutting], place: Place) -> Cutting {
   claim if succeeds { is_bar_at(rack, listed, place, result) }
   claim if succeeds and place is :bar(number) { listed.get(number - 1) == result }
@@ -397,18 +403,16 @@ spec fn is_measured_as(measured_end: Length?, findings: [Finding]) -> Bool {
   }
 }
 
-fn amended(place: Place, listed: Cutting, findings: [Finding]) -> Work {
-  claim if succeeds {
-    result.place == place and is_same_bar(result.cutting, listed)
-  }
+fn amended(place: Place, start: Cutting, findings: [Finding]) -> Work {
+  claim if succeeds { result.place == place and is_same_bar(result.cutting, start) }
 
   claim if succeeds {
-    result.cutting.bar.length == listed.bar.length
+    result.cutting.bar.length == start.bar.length
       or findings.has(:length(result.cutting.bar.length))
   }
 
-  claim if succeeds and result.listed_length is some(length) {
-    length == listed.bar.length and listed.label is none
+  claim if succeeds {
+    result.listed_length == if place is :bar(_) { start.bar.length } else { none }
   }
 
   claim if succeeds {
@@ -417,7 +421,7 @@ fn amended(place: Place, listed: Cutting, findings: [Finding]) -> Work {
 
   claim if succeeds { result.is_missing == findings.has(:missing) }
   claim if succeeds and result.is_missing { place is :bar(_) }
-  claim if succeeds and result.end is some(choice) { findings.has(:end(choice)) }
+  claim if succeeds and result.end_choice is some(choice) { findings.has(:end_choice(choice)) }
   claim if succeeds {
     every length in result.spoiled {
       any finding in findings { spoils(finding, length) }
@@ -426,7 +430,7 @@ fn amended(place: Place, listed: Cutting, findings: [Finding]) -> Work {
 
   if are_contradictory(findings) { fail BadRemark { place, problem: :contradiction } }
 
-  var pieces = listed.bar.pieces, spoiled = List<Length>(), end: Choice? = none
+  var pieces = start.bar.pieces, spoiled = List<Length>(), end_choice: Choice? = none
   var real_length: Length? = none, measured_end: Length? = none
   for finding in findings {
     match finding {
@@ -434,7 +438,7 @@ fn amended(place: Place, listed: Cutting, findings: [Finding]) -> Work {
       :spoiled(lengths) => spoiled.extend(lengths)
       :missing => pieces = []
       :length(given) => {
-        if listed.label is not none { fail BadRemark { place, problem: :offcut_length } }
+        if start.label is not none { fail BadRemark { place, problem: :offcut_length } }
         if real_length is not none { fail BadRemark { place, problem: :length_twice } }
         real_length = given
       }
@@ -442,7 +446,7 @@ fn amended(place: Place, listed: Cutting, findings: [Finding]) -> Work {
         if measured_end is not none { fail BadRemark { place, problem: :left_twice } }
         measured_end = given
       }
-      :end(choice) => end = choice
+      :end_choice(choice) => end_choice = choice
     }
   }
 
@@ -450,20 +454,17 @@ fn amended(place: Place, listed: Cutting, findings: [Finding]) -> Work {
     fail BadRemark { place, problem: :uncut_length }
   }
 
-  bar = Bar.sawn(
-    listed.bar.material,
-    real_length else listed.bar.length,
-    listed.bar.saw_width,
-    pieces,
-  ) else fail BadRemark { place, problem: :too_much }
+  bar = Bar.sawn(start.bar.material, real_length else start.bar.length, start.bar.saw_width, pieces)
+    else fail BadRemark { place, problem: :too_much }
   work = Work {
     place,
-    cutting: Cutting { ..listed, bar },
+    cutting: Cutting { ..start, bar },
     spoiled,
     is_missing: findings.has(:missing),
     is_assumed: not findings.any(finding => finding is :cut(_) | :missing),
-    end,
-    listed_length: if real_length is none { none } else { listed.bar.length },
+    end_choice,
+    listed_length: if place is :bar(_) { start.bar.length } else { none },
+    is_length_given: real_length is not none,
     measured_end,
   }
 
@@ -473,7 +474,7 @@ fn amended(place: Place, listed: Cutting, findings: [Finding]) -> Work {
 
 fn are_contradictory(findings: [Finding]) -> Bool {
   findings.count(finding => finding is :cut(_)) > 1
-    or (findings.has(:end(:keep)) and findings.has(:end(:scrap)))
+    or (findings.has(:end_choice(:keep)) and findings.has(:end_choice(:scrap)))
     or (findings.has(:missing) and findings.any(finding => finding != :missing))
 }
 
@@ -482,7 +483,7 @@ fn Work.problem(self) -> Problem? {
   if @is_missing and @cutting.label is none { return :new_bar_missing }
   if @is_missing and @place is :offcut(_) { return :stray_missing }
   has_end = not bar.pieces.is_empty() and bar.leftover > 0
-  if not has_end and (@end is not none or @measured_end is not none) { return :no_end }
+  if not has_end and (@end_choice is not none or @measured_end is not none) { return :no_end }
 
   // Rule 1: a longer end comes out of the saw's loss, which can't be less than nothing.
   if bar.saw_loss_with(@end_length()) is none { return :left_too_long }

@@ -44,9 +44,10 @@ test "remarks that can't be true are refused" {
   expect problem_with([(:bar(2), :spoiled([900]))]) == :not_its_piece
   expect problem_with([(:bar(1), :spoiled([900])), (:offcut(1), :spoiled([900]))]) == :not_its_piece
   expect problem_with([(:bar(2), :missing)]) == :new_bar_missing
-  expect problem_with([(:bar(1), cut([1000])), (:bar(1), :end(:keep))]) == :no_end
-  expect problem_with([(:bar(1), cut([])), (:bar(1), :end(:scrap))]) == :no_end
-  expect problem_with([(:bar(1), :end(:keep)), (:bar(1), :end(:scrap))]) == :contradiction
+  expect problem_with([(:bar(1), cut([1000])), (:bar(1), :end_choice(:keep))]) == :no_end
+  expect problem_with([(:bar(1), cut([])), (:bar(1), :end_choice(:scrap))]) == :no_end
+  expect problem_with([(:bar(1), :end_choice(:keep)), (:bar(1), :end_choice(:scrap))])
+    == :contradiction
   expect problem_with([(:bar(1), cut([800])), (:offcut(1), cut([900]))]) == :contradiction
   expect problem_with([(:bar(1), :missing), (:bar(1), cut([900]))]) == :contradiction
 }
