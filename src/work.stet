@@ -55,19 +55,20 @@ pub data Work {
 
 pub fn Work.end_length(self) -> Millimeters { @measured_end else @cutting.bar.leftover }
 
+// In the order that they're looked for.
 pub table Problem | message: Str {
   not_listed      | "isn't on the cutting list"
   contradiction   | "has remarks that contradict each other"
-  too_much        | "is too short for those pieces and their saw cuts"
-  not_its_piece   | "didn't have that many pieces of the spoiled length"
-  new_bar_missing | "is a new bar: if it wasn't cut, give its pieces to --cut as none"
-  no_end          | "has no cut end to keep or scrap"
   offcut_length   | "is an offcut, and --length is only for new bars"
-  uncut_length    | "wasn't cut, so it can't be given a --length"
   length_twice    | "is given more than one --length"
   left_twice      | "is given more than one --left"
-  left_too_long   | "is too short for its pieces and that --left, even with no saw loss"
+  new_bar_missing | "is a new bar: if it wasn't cut, give its pieces to --cut as none"
   stray_missing   | "isn't on the cutting list: if it's really gone, take it off the rack with `offcuts remove`"
+  uncut_length    | "wasn't cut, so it can't be given a --length"
+  too_much        | "is too short for those pieces and their saw cuts"
+  no_end          | "has no cut end to keep or scrap"
+  left_too_long   | "is too short for its pieces and that --left, even with no saw loss"
+  not_its_piece   | "didn't have that many pieces of the spoiled length"
   surplus         | "gives the job more of a piece than it lacks: give --cut BAR=none for the bar that it replaced, or if the piece was cut twice, --cut for every listed bar that has it"
 }
 
@@ -180,7 +181,10 @@ pub spec fn is_right_way_round(remark: Remark, rack: Rack, entry: Job) -> Bool {
   }
 }
 
-// A bar that has no remarks was cut as listed.
+// A bar that has no remarks was cut as listed. Remarks are refused in three rounds:
+// 1. A backwards term on any bar, by `refuse_backwards_terms`.
+// 2. Each bar in turn, the list's first, by `starting_point` and then `Report.checked_bar`.
+// 3. A piece too many, by `refuse_surplus`, which needs all of the bars.
 pub fn as_done(rack: Rack, name: Name, remarks: [Remark]) -> List<Work> {
   claim if succeeds {
     rack.jobs.has(name) and every done in result {
@@ -237,7 +241,7 @@ pub fn as_done(rack: Rack, name: Name, remarks: [Remark]) -> List<Work> {
   }
 
   rack.check_stage(name, :planned)
-  for remark in remarks { check_terms(remark, rack, name) }
+  for remark in remarks { refuse_backwards_terms(remark, rack, name) }
 
   listed = rack.job(name).cuttings
   findings = findings_by_place(listed, remarks).entry_list()
@@ -257,47 +261,12 @@ pub fn as_done(rack: Rack, name: Name, remarks: [Remark]) -> List<Work> {
     works.push(amended(entry.key, starting_point(rack, listed, entry.key), entry.value))
   }
 
-  if surplus_place(works, rack.jobs[name].needs) is some(place) {
-    fail BadRemark { place, problem: :surplus }
-  }
-
+  refuse_surplus(works, rack.jobs[name].needs)
   works
 }
 
-// An unlisted offcut that gives a piece too many, while a listed bar is only assumed to have given
-// that piece. It was most likely cut in that bar's place.
-fn surplus_place(works: [Work], needs: [Need]) -> Place? {
-  strays = works.filter(done => done.place is :offcut(_))
-  if strays.is_empty() { return none }
-
-  var sound = Map<Piece, Int>(), assumed = Set<Piece>()
-  for done in works {
-    for piece in done.sound_pieces() { sound.increment(piece) }
-    if done.is_assumed { assumed.extend(done.as_pieces(done.cutting.bar.pieces)) }
-  }
-
-  // An assumed piece is on the list, so by rule 4 the job lacks it, and `lacking` has it.
-  lacking = job.uncut_pieces(needs)
-  strays.first_where(done => {
-    done.sound_pieces().any(piece => assumed.has(piece) and sound[piece] > lacking[piece])
-  })?.place
-}
-
-fn Work.sound_pieces(self) -> List<Piece> {
-  var lengths = copy @cutting.bar.pieces
-  for length in @spoiled {
-    _ = lengths.swap_remove(lengths.find(length) else panic("it's one of the bar's pieces"))
-  }
-
-  @as_pieces(lengths)
-}
-
-fn Work.as_pieces(self, lengths: [Length]) -> List<Piece> {
-  lengths.map(length => Piece { material: @cutting.bar.material, length })
-}
-
 // This comes before the pieces are fitted to their bar, since a backwards term often doesn't fit.
-fn check_terms(remark: Remark, rack: Rack, name: Name) {
+fn refuse_backwards_terms(remark: Remark, rack: Rack, name: Name) {
   proved require rack.jobs.has(name)
   claim if succeeds { is_right_way_round(remark, rack, rack.jobs[name]) }
   claim if is_right_way_round(remark, rack, rack.jobs[name]) { never fails Backwards }
@@ -428,70 +397,130 @@ fn amended(place: Place, start: Cutting, findings: [Finding]) -> Work {
     }
   }
 
-  if are_contradictory(findings) { fail BadRemark { place, problem: :contradiction } }
+  report = Report.of(findings)
+  bar = report.checked_bar(place, start) catch Problem(problem) {
+    fail BadRemark { place, problem }
+  }
 
-  var pieces = start.bar.pieces, spoiled = List<Length>(), end_choice: Choice? = none
-  var real_length: Length? = none, measured_end: Length? = none
+  Work {
+    place,
+    cutting: Cutting { ..start, bar },
+    spoiled: report.spoiled,
+    is_missing: report.is_missing,
+    is_assumed: report.cuts.is_empty() and not report.is_missing,
+    end_choice: report.end_choices.first(),
+    listed_length: if place is :bar(_) { start.bar.length } else { none },
+    is_length_given: not report.lengths.is_empty(),
+    measured_end: report.measured_ends.first(),
+  }
+}
+
+// All that the cutter said of one bar, by kind. It may not make sense.
+data Report {
+  cuts: List<List<Length>> = [],
+  spoiled: List<Length> = [],
+  lengths: List<Length> = [],
+  measured_ends: List<Length> = [],
+  end_choices: List<Choice> = [],
+  is_missing: Bool,
+  // Any other remark than --missing says that the bar was there.
+  is_seen: Bool,
+}
+
+fn Report.of(findings: [Finding]) -> Report {
+  claim every length: Length {
+    result.measured_ends.has(length) == findings.has(:left(length))
+  }
+
+  var report = Report {
+    is_missing: findings.has(:missing),
+    is_seen: findings.any(finding => finding != :missing),
+  }
+
   for finding in findings {
     match finding {
-      :cut(terms) => pieces = lengths_of(terms)
-      :spoiled(lengths) => spoiled.extend(lengths)
-      :missing => pieces = []
-      :length(given) => {
-        if start.label is not none { fail BadRemark { place, problem: :offcut_length } }
-        if real_length is not none { fail BadRemark { place, problem: :length_twice } }
-        real_length = given
-      }
-      :left(given) => {
-        if measured_end is not none { fail BadRemark { place, problem: :left_twice } }
-        measured_end = given
-      }
-      :end_choice(choice) => end_choice = choice
+      :cut(terms) => report.cuts.push(lengths_of(terms))
+      :spoiled(lengths) => report.spoiled.extend(lengths)
+      :length(length) => report.lengths.push(length)
+      :left(length) => report.measured_ends.push(length)
+      :end_choice(choice) => report.end_choices.push(choice)
+      :missing => {}
     }
   }
 
-  if real_length is not none and pieces.is_empty() {
-    fail BadRemark { place, problem: :uncut_length }
-  }
-
-  bar = Bar.sawn(start.bar.material, real_length else start.bar.length, start.bar.saw_width, pieces)
-    else fail BadRemark { place, problem: :too_much }
-  work = Work {
-    place,
-    cutting: Cutting { ..start, bar },
-    spoiled,
-    is_missing: findings.has(:missing),
-    is_assumed: not findings.any(finding => finding is :cut(_) | :missing),
-    end_choice,
-    listed_length: if place is :bar(_) { start.bar.length } else { none },
-    is_length_given: real_length is not none,
-    measured_end,
-  }
-
-  if work.problem() is some(problem) { fail BadRemark { place, problem } }
-  work
+  report
 }
 
-fn are_contradictory(findings: [Finding]) -> Bool {
-  findings.count(finding => finding is :cut(_)) > 1
-    or (findings.has(:end_choice(:keep)) and findings.has(:end_choice(:scrap)))
-    or (findings.has(:missing) and findings.any(finding => finding != :missing))
-}
+// The bar as it was really sawn. Every refusal that's about one bar's remarks is here, in order.
+fn Report.checked_bar(self, place: Place, start: Cutting) -> Bar {
+  if @is_contradictory() { fail Problem.contradiction }
+  if not @lengths.is_empty() and start.label is not none { fail Problem.offcut_length }
+  if @lengths.size > 1 { fail Problem.length_twice }
+  if @measured_ends.size > 1 { fail Problem.left_twice }
+  if @is_missing and start.label is none { fail Problem.new_bar_missing }
+  if @is_missing and place is :offcut(_) { fail Problem.stray_missing }
 
-fn Work.problem(self) -> Problem? {
-  bar = @cutting.bar
-  if @is_missing and @cutting.label is none { return :new_bar_missing }
-  if @is_missing and @place is :offcut(_) { return :stray_missing }
-  has_end = not bar.pieces.is_empty() and bar.leftover > 0
-  if not has_end and (@end_choice is not none or @measured_end is not none) { return :no_end }
+  pieces: [Length] = if @is_missing { [] } else { @cuts.first() else start.bar.pieces }
+  if not @lengths.is_empty() and pieces.is_empty() { fail Problem.uncut_length }
+
+  length = @lengths.first() else start.bar.length
+  bar = Bar.sawn(start.bar.material, length, start.bar.saw_width, pieces) else fail Problem.too_much
+  has_end = not pieces.is_empty() and bar.leftover > 0
+  if not has_end and not (@end_choices.is_empty() and @measured_ends.is_empty()) {
+    fail Problem.no_end
+  }
 
   // Rule 1: a longer end comes out of the saw's loss, which can't be less than nothing.
-  if bar.saw_loss_with(@end_length()) is none { return :left_too_long }
-  if @spoiled.any(
-    length => @spoiled.count(other => other == length) > bar.pieces.count(piece => piece == length)
-  ) {
-    return :not_its_piece
+  if @measured_ends.any(end_length => bar.saw_loss_with(end_length) is none) {
+    fail Problem.left_too_long
   }
 
-  none
+  if not are_among(@spoiled, pieces) { fail Problem.not_its_piece }
+  bar
+}
+
+fn Report.is_contradictory(self) -> Bool {
+  @cuts.size > 1
+    or (@end_choices.has(:keep) and @end_choices.has(:scrap))
+    or (@is_missing and @is_seen)
+}
+
+fn are_among(some_pieces: [Length], pieces: [Length]) -> Bool {
+  some_pieces.all(
+    length => some_pieces.count(other => other == length) <= pieces.count(piece => piece == length)
+  )
+}
+
+// Refuses an unlisted offcut that gives a piece too many, while a listed bar is only assumed to
+// have given that piece. It was most likely cut in that bar's place.
+fn refuse_surplus(works: [Work], needs: [Need]) {
+  strays = works.filter(done => done.place is :offcut(_))
+  if strays.is_empty() { return }
+
+  var sound = Map<Piece, Int>(), assumed = Set<Piece>()
+  for done in works {
+    for piece in done.sound_pieces() { sound.increment(piece) }
+    if done.is_assumed { assumed.extend(done.as_pieces(done.cutting.bar.pieces)) }
+  }
+
+  // An assumed piece is on the list, so by rule 4 the job lacks it, and `lacking` has it.
+  lacking = job.uncut_pieces(needs)
+  for done in strays {
+    if done.sound_pieces().any(piece => assumed.has(piece) and sound[piece] > lacking[piece]) {
+      fail BadRemark { place: done.place, problem: :surplus }
+    }
+  }
+}
+
+fn Work.sound_pieces(self) -> List<Piece> {
+  var lengths = copy @cutting.bar.pieces
+  for length in @spoiled {
+    _ = lengths.swap_remove(lengths.find(length) else panic("it's one of the bar's pieces"))
+  }
+
+  @as_pieces(lengths)
+}
+
+fn Work.as_pieces(self, lengths: [Length]) -> List<Piece> {
+  lengths.map(length => Piece { material: @cutting.bar.material, length })
 }
