@@ -1,13 +1,13 @@
 // Records a job's work once the cutter has done it.
 import ./advice { is_awaited, saves_a_bar }
-import ./allotment { is_new_bar }
 import ./cutting_list { Cutting, ListNumber }
 import ./delivery { Delivery }
 import ./job { Piece, uncut_count }
-import ./rack { Rack, freed_from, same_but_yards, same_jobs_but, same_saw_and_stock, same_setup }
+import ./rack { Rack, freed_from, same_jobs_but, same_saw_and_stock, same_setup }
 import ./shelving { Account, Leftover }
-import ./steel { Label, Length, Material, Name }
+import ./steel { Label, Length, Name }
 import ./work { Remark, Work, is_about, is_bar_at, was_called_spoiled, was_said }
+import ./yard_accounting { CutBar }
 
 pub data Confirmation { accounts: List<Account>, uncut: List<Work> }
 
@@ -15,43 +15,8 @@ spec fn as_cut(account: Account) -> Cutting {
   Cutting { label: account.label, bar: account.delivery.bar }
 }
 
-// Whether each counted material's yard loses one bar for each of its new bars that's cut.
-spec fn loses_new_bars(was: Rack, now: Rack, cuttings: [Cutting]) -> Bool {
-  every material: Material {
-    now.yards.has(material) == was.yards.has(material)
-      and if was.yards.has(material) {
-        now.yard_total(material)
-          == was.yard_total(material)
-            - cuttings.count(cutting => cutting.label is none and cutting.bar.material == material)
-      }
-  }
-}
-
-// How many more bars of this length the yard loses than are cut.
-spec fn extra_loss(
-  was: Rack,
-  now: Rack,
-  cuttings: [Cutting],
-  material: Material,
-  length: Length,
-) -> Int {
-  if not was.yards.has(material) { return 0 }
-  was.in_yard(material, length)
-    - now.in_yard(material, length)
-    - cuttings.count(cutting => is_new_bar(cutting, material, length))
-}
-
-// Whether a length isn't stocked, and the yard has none of it left.
-spec fn is_odd(rack: Rack, material: Material, length: Length) -> Bool {
-  rack.stock.get(material) is some(stocked)
-    and not stocked.has(length)
-    and rack.in_yard(material, length) == 0
-}
-
-spec fn is_odd_bar(rack: Rack, cutting: Cutting, material: Material) -> Bool {
-  cutting.label is none
-    and cutting.bar.material == material
-    and is_odd(rack, material, cutting.bar.length)
+spec fn as_cut_bar(account: Account, listed: [Cutting]) -> CutBar {
+  CutBar { cutting: as_cut(account), listed_length: work.length_on_list(listed, account.place) }
 }
 
 // Whether this offcut was cut, or wasn't found.
@@ -211,31 +176,13 @@ pub fn confirm(edit rack: Rack, name: Name, list: ListNumber?, remarks: [Remark]
     }
   }
 
-  // Rule 10: a counted material's yard loses one bar for each new bar that was cut.
+  // Rule 10.
   claim if succeeds {
-    loses_new_bars(old rack, rack, result.accounts.map(account => as_cut(account)))
-  }
-
-  // Each is of the length that was cut, but for an odd one, which may be of its listed length.
-  claim if succeeds {
-    every material: Material {
-      every length: Length {
-        extra = extra_loss(
-          old rack,
-          rack,
-          result.accounts.map(account => as_cut(account)),
-          material,
-          length,
-        )
-        (if extra < 0 { is_odd(rack, material, length) })
-          and if extra > 0 {
-            any account in result.accounts {
-              is_odd_bar(rack, as_cut(account), material)
-                and work.length_on_list((old rack).jobs[name].cuttings, account.place) == length
-            }
-          }
-      }
-    }
+    yard_accounting.loses_new_bars(
+      old rack,
+      rack,
+      result.accounts.map(account => as_cut_bar(account, (old rack).jobs[name].cuttings)),
+    )
   }
 
   claim if succeeds {
@@ -251,7 +198,7 @@ pub fn confirm(edit rack: Rack, name: Name, list: ListNumber?, remarks: [Remark]
   uncut = works.filter(done => done.cutting.bar.pieces.is_empty())
   remove_missing(edit rack, uncut)
   sawn = works.filter(done => not done.cutting.bar.pieces.is_empty())
-  take_new_bars(edit rack, sawn)
+  yard_accounting.take_new_bars(edit rack, sawn)
   deliveries = record_cuts(edit rack, name, sawn)
 
   // Advice comes last, when it's known which pieces the job is still waiting for.
@@ -285,13 +232,8 @@ pub fn confirm(edit rack: Rack, name: Name, list: ListNumber?, remarks: [Remark]
     if done.measured_end is some(length) { has_end_of(accounts[at], length, rack) }
   }
 
-  prove accounts.map(account => as_cut(account)) == sawn.map(done => done.cutting)
-  prove loses_right_lengths(old rack, rack, sawn)
-  prove every at, done in sawn {
-    as_cut(accounts[at]) == done.cutting
-      and done.listed_length
-        == work.length_on_list((old rack).jobs[name].cuttings, accounts[at].place)
-  }
+  prove accounts.map(account => as_cut_bar(account, (old rack).jobs[name].cuttings))
+    == sawn.map(done => yard_accounting.cut_bar_of(done))
 
   Confirmation { accounts, uncut }
 }
@@ -314,56 +256,6 @@ fn remove_missing(edit rack: Rack, uncut: [Work]) {
   for done in uncut {
     if done.is_missing and done.cutting.label is some(label) { rack.remove(label) }
   }
-}
-
-// What `confirm` claims of each length, in terms of the work that its accounts are made from.
-spec fn loses_right_lengths(was: Rack, now: Rack, sawn: [Work]) -> Bool {
-  every material: Material {
-    every length: Length {
-      extra = extra_loss(was, now, sawn.map(done => done.cutting), material, length)
-      (if extra < 0 { is_odd(now, material, length) })
-        and if extra > 0 {
-          any done in sawn {
-            is_odd_bar(now, done.cutting, material) and done.listed_length == length
-          }
-        }
-    }
-  }
-}
-
-// A material that isn't counted goes unchecked.
-fn take_new_bars(edit rack: Rack, sawn: [Work]) {
-  claim if succeeds {
-    loses_new_bars(old rack, rack, sawn.map(done => done.cutting))
-  }
-
-  claim if succeeds { loses_right_lengths(old rack, rack, sawn) }
-  claim same_but_yards(old rack, rack)
-
-  // Bars without --length come first.
-  in_turn = sawn.sorted_by(done => done.is_length_given)
-  for at, done in in_turn {
-    invariant loses_new_bars(old rack, rack, in_turn[..at].map(taken => taken.cutting))
-    invariant loses_right_lengths(old rack, rack, in_turn[..at])
-    invariant same_but_yards(old rack, rack)
-
-    material = done.cutting.bar.material
-    if done.cutting.label is none and rack.yards.has(material) {
-      rack.take_from_yard(material, length_as_counted(rack, done))
-    }
-  }
-}
-
-// A bar that's a little off was most likely counted at its listed length. If the yard has neither,
-// it's the real length that has to be received.
-fn length_as_counted(rack: Rack, done: Work) -> Length {
-  bar = done.cutting.bar
-  listed = done.listed_length else return bar.length
-  if bar.length == listed { return listed }
-
-  yard = rack.yards[bar.material]
-  is_known = rack.stock[bar.material].has(bar.length) or yard.count(bar.length) > 0
-  if is_known or yard.count(listed) == 0 { bar.length } else { listed }
 }
 
 fn record_cuts(edit rack: Rack, name: Name, sawn: [Work]) -> List<Delivery> {
