@@ -114,8 +114,13 @@ fn least_to_save_a_bar(cuttings: [Cutting], material: Material) -> Int? {
     .min()
 }
 
+// Rule 6: whether this steel is of use to a job, so that it mustn't be advised as scrap.
+pub spec fn is_wanted(jobs: Map<Name, Job>, material: Material, length: Length) -> Bool {
+  is_awaited(jobs, material, length) or saves_a_bar(jobs, material, length)
+}
+
 // Whether a job that has no cutting list lacks a piece that this steel could supply.
-pub spec fn is_awaited(jobs: Map<Name, Job>, material: Material, length: Length) -> Bool {
+spec fn is_awaited(jobs: Map<Name, Job>, material: Material, length: Length) -> Bool {
   any _, entry in jobs {
     entry.cuttings.is_empty() and any need in entry.needs {
       need.cut < need.quantity and need.piece.material == material and need.piece.length <= length
@@ -132,7 +137,7 @@ pub spec fn could_replace(cutting: Cutting, material: Material, length: Length) 
 }
 
 // Whether this steel would save some job's cutting list a new bar.
-pub spec fn saves_a_bar(jobs: Map<Name, Job>, material: Material, length: Length) -> Bool {
+spec fn saves_a_bar(jobs: Map<Name, Job>, material: Material, length: Length) -> Bool {
   any _, entry in jobs {
     any cutting in entry.cuttings { could_replace(cutting, material, length) }
   }

@@ -1,5 +1,5 @@
 // Decides what to do with each leftover of a job's bars, and puts those that are kept on the rack.
-import ./advice { Advice, Demand, is_awaited, saves_a_bar }
+import ./advice { Advice, Demand, is_wanted }
 import ./delivery { Delivery }
 import ./rack { Job, Offcut, Rack, Refusal, same_setup }
 import ./steel { Label, Length, Material, Millimeters, Name }
@@ -111,15 +111,14 @@ spec fn only_adds_offcuts(was: Rack, now: Rack) -> Bool {
 }
 
 // Whether a leftover is only scrap because of the cutter, or because no job has a use for it.
-spec fn is_fair(
+pub spec fn is_fair(
   leftover: Leftover,
   delivery: Delivery,
   end_choice: Choice?,
   jobs: Map<Name, Job>,
 ) -> Bool {
   leftover.decision.is_kept()
-    or not (is_awaited(jobs, delivery.bar.material, leftover.length)
-      or saves_a_bar(jobs, delivery.bar.material, leftover.length))
+    or not is_wanted(jobs, delivery.bar.material, leftover.length)
     or if leftover.is_end {
       end_choice == :scrap
     } else {

@@ -140,6 +140,17 @@ pub spec fn has_grounds(done: Work, remarks: [Remark]) -> Bool {
     and (every length in done.spoiled { was_called_spoiled(remarks, done.place, label, length) })
 }
 
+// No measurement is dropped, or put on another bar.
+pub spec fn has_every_measurement(works: [Work], remarks: [Remark]) -> Bool {
+  every remark in remarks {
+    if remark.finding is :left(length) {
+      any done in works {
+        is_about(remark, done.place, done.cutting.label) and done.measured_end == length
+      }
+    }
+  }
+}
+
 // A measured end is on a bar that was cut, and long enough for it and its pieces.
 spec fn has_possible_end(done: Work) -> Bool {
   bar = done.cutting.bar
@@ -170,8 +181,12 @@ spec fn steel_at(rack: Rack, listed: [Cutting], place: Place) -> Material? {
   }
 }
 
+pub spec fn are_right_way_round(remarks: [Remark], rack: Rack, entry: Job) -> Bool {
+  every remark in remarks { is_right_way_round(remark, rack, entry) }
+}
+
 // Whether a remark only has more pieces than millimeters where the job asks for that very piece.
-pub spec fn is_right_way_round(remark: Remark, rack: Rack, entry: Job) -> Bool {
+spec fn is_right_way_round(remark: Remark, rack: Rack, entry: Job) -> Bool {
   :cut(terms) = remark.finding else return true
   every term in terms {
     term.count <= term.length or any need in entry.needs {
@@ -208,21 +223,9 @@ pub fn as_done(rack: Rack, name: Name, remarks: [Remark]) -> List<Work> {
     }
   }
 
-  claim if succeeds {
-    every remark in remarks { is_right_way_round(remark, rack, rack.jobs[name]) }
-  }
+  claim if succeeds { are_right_way_round(remarks, rack, rack.jobs[name]) }
 
-  // No measurement is dropped, or put on another bar.
-  claim if succeeds {
-    every remark in remarks {
-      if remark.finding is :left(length) {
-        any done in result {
-          is_about(remark, done.place, done.cutting.label) and done.measured_end == length
-        }
-      }
-    }
-  }
-
+  claim if succeeds { has_every_measurement(result, remarks) }
   claim if succeeds {
     every done in result { has_possible_end(done) }
   }
