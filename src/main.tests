@@ -6,11 +6,31 @@ import server/scenarios {
   write_file,
 }
 
+// The workshop's two materials, as arguments.
+const e250 = "E250 'flat 50x10'"
+const en8 = "EN8 'round 25'"
+
 // Runs a command that has to succeed, and returns what it printed.
 fn output_of(command: Str) -> Text {
   outcome = run_command(command)
   expect outcome == CommandResult { stdout: outcome.stdout }
   outcome.stdout
+}
+
+// The rows of a table, without its heading or its padding.
+fn rows_of(command: Str) -> List<Text> {
+  output_of(command).lines()[1..].map(line => line.words().list().join(" "))
+}
+
+fn heading_of(command: Str) -> Text { output_of(command).lines()[0] }
+
+// The Take and mm of each bar on a sheet.
+fn bars_on(command: Str) -> List<Text> {
+  output_of(command).lines().filter_map(line => {
+    words = line.words().list()
+    _ = try (try words.first()).to_int()
+    "{words[1]} {words[2]}"
+  })
 }
 
 fn expect_prints(command: Str, lines: Str) { expect output_of(command) == "{lines}\n" }
@@ -29,12 +49,29 @@ const harrow = """
   tine,EN8,round 25,300,8
   """
 
+// Writes a job of flat bar, from rows such as "1200,4".
+fn write_flat_job(file: Str, rows: [Str]) {
+  lines = rows.map(row => "E250,flat 50x10,{row}\n").join("")
+  write_file(file, "grade,section,length,quantity\n{lines}")
+}
+
+// Plans a new job of flat bar, and returns its sheet.
+fn plan_flat(name: Str, rows: [Str]) -> Text {
+  write_flat_job("job.csv", rows)
+  output_of("plan {name} job.csv")
+}
+
+// A machine that has only this rack file.
+fn with_rack_file(saved: Str, scene: fn()) {
+  scenarios.run(main, autostart: false, files: [("rack.json", saved)], scene)
+}
+
 // A workshop with a 3 mm saw and two materials, whose rack is empty.
 fn in_workshop(scene: fn()) {
   scenarios.run(main, autostart: false, files: [("harrow.csv", harrow)], () => {
     _ = output_of("init 3")
-    _ = output_of("stock E250 'flat 50x10' 6000")
-    _ = output_of("stock EN8 'round 25' 5000")
+    _ = output_of("stock {e250} 6000")
+    _ = output_of("stock {en8} 5000")
     scene()
   })
 }
@@ -58,12 +95,12 @@ test "the saw and the stock can be changed" with scenarios {
 test "a material has up to ten different lengths, which are printed shortest first" with scenarios {
   in_workshop(() => {
     ten = "10 9 8 7 6 5 4 3 2 1"
-    expect output_of("stock EN8 'round 25' {ten} 5").contains(" 1 or 2 or 3 or 4 or 5 or 6 or 7 or")
-    expect_refused("stock EN8 'round 25' {ten} 11", 2, "a material can have at most 10 lengths")
-    expect run_command("stock EN8 'round 25' {each("", "6000 0", "6000 100001")}").exit_code == 2
+    expect output_of("stock {en8} {ten} 5").contains(" 1 or 2 or 3 or 4 or 5 or 6 or 7 or")
+    expect_refused("stock {en8} {ten} 11", 2, "a material can have at most 10 lengths")
+    expect run_command("stock {en8} {each("", "6000 0", "6000 100001")}").exit_code == 2
 
     expect_prints(
-      "stock EN8 'round 25' 6000 5500 6000",
+      "stock {en8} 6000 5500 6000",
       "New bars of EN8 round 25 are 5500 or 6000 mm long.",
     )
     expect_prints(
@@ -91,7 +128,7 @@ test "offcuts are added, measured, listed and removed" with scenarios {
       +-----------------------------
       """
 
-    expect_prints("add EN8 'round 25' 700 400", labels)
+    expect_prints("add {en8} 700 400", labels)
     expect_prints("labels", labels)
     _ = output_of("add e250 'Flat 50 x 10' 900 1300")
     expect output_of("measure R3 1450") == output_of("labels r3")
@@ -110,7 +147,7 @@ test "offcuts are added, measured, listed and removed" with scenarios {
 
 test "a refused command changes nothing" with scenarios {
   in_workshop(() => {
-    _ = output_of("add EN8 'round 25' 700")
+    _ = output_of("add {en8} 700")
     expect_refused("remove R1 R2", 1, "R2 isn't on the rack")
     expect_refused("remove 1", 2, "1 isn't a label, such as R12")
     expect_refused("init 4", 3, "there's a rack file here already")
@@ -120,7 +157,7 @@ test "a refused command changes nothing" with scenarios {
       "EN8 round 52 isn't stocked: check its spelling with `offcuts setup`, or add it with `offcuts stock`",
     )
 
-    expect run_command("add EN8 'round 25' {each("0", "-5", "12.5", "100001")}").exit_code == 2
+    expect run_command("add {en8} {each("0", "-5", "12.5", "100001")}").exit_code == 2
   })
 }
 
@@ -142,11 +179,11 @@ test "--rack names another rack, which has to be started first" with scenarios {
 
 test "a damaged rack file is reported, and never overwritten" with scenarios {
   in_workshop(() => {
-    _ = output_of("add EN8 'round 25' 700")
+    _ = output_of("add {en8} 700")
     saved = read_file("rack.json") else panic("the rack was saved")
     damaged = each("", saved.first_bytes(40), saved.replace(`"next_label":2`, `"next_label":1`))
     write_file("rack.json", damaged)
-    outcome = run_command("add EN8 'round 25' 500")
+    outcome = run_command("add {en8} 500")
     expect outcome.exit_code == 3 and outcome.stderr.contains("the rack file is damaged")
     expect read_file("rack.json") == damaged
   })
@@ -155,8 +192,8 @@ test "a damaged rack file is reported, and never overwritten" with scenarios {
 // R1 and R2 are flat, and R3 is round.
 fn with_offcuts(scene: fn()) {
   in_workshop(() => {
-    _ = output_of("add E250 'flat 50x10' 1450 500")
-    _ = output_of("add EN8 'round 25' 700")
+    _ = output_of("add {e250} 1450 500")
+    _ = output_of("add {en8} 700")
     scene()
   })
 }
@@ -366,7 +403,7 @@ test "confirming uses up the offcuts, and labels the leftovers that are kept" wi
     )
 
     expect output_of("labels") == output_of("labels R5 R4 R6")
-    _ = output_of("add EN8 'round 25' 100")
+    _ = output_of("add {en8} 100")
     expect output_of("labels --job h1") == output_of("labels R5 R4 R6")
     expect_refused(each("confirm h1", "plan h1", "cancel h1"), 1, "h1 is finished")
   })
@@ -384,8 +421,7 @@ test "the next job is cut from the last one's leftovers" with scenarios {
 
 test "an end that would be scrap is kept while another job is waiting for it" with scenarios {
   with_harrow_planned(() => {
-    write_file("pin.csv", "grade,section,length,quantity\nE250,flat 50x10,247,1")
-    _ = output_of("plan pins pin.csv")
+    _ = plan_flat("pins", ["247,1"])
     expect output_of("show h1").contains("247  keep: saves pins a new bar\n")
     expect output_of("confirm h1 --dry-run").contains("247  label R4, keep: saves pins a new bar\n")
 
@@ -440,8 +476,8 @@ test "mistakes are accounted for, and the next list makes up what they cost" wit
 
 test "an offcut that was taken by mistake counts only if it's the right steel" with scenarios {
   with_harrow_planned(() => {
-    _ = output_of("add E250 'flat 50x10' 1300")
-    _ = output_of("add EN8 'round 25' 1300")
+    _ = output_of("add {e250} 1300")
+    _ = output_of("add {en8} 1300")
     right = output_of("confirm h1 --cut 4=none --cut R4=1200 --dry-run")
     expect right.contains("The new bar 4 wasn't cut.") and right.contains("h1 is finished.")
 
@@ -462,14 +498,13 @@ test "canceling a job that's partly cut keeps what was cut on record" with scena
 test "a canceled job whose pieces were all miscut still has its leftovers and its name"
     with scenarios {
   in_workshop(() => {
-    write_file("bar.csv", "grade,section,length,quantity\nE250,flat 50x10,1200,2")
-    _ = output_of("plan h1 bar.csv")
+    _ = plan_flat("h1", ["1200,2"])
     _ = output_of("confirm h1 --cut 1=2x1150")
     _ = output_of("cancel h1")
     expect output_of("labels --job h1").count("from h1") == 3
     expect_prints("jobs", "Job  Pieces  Cut  Status\nh1        0    0  finished")
     expect_refused(
-      "plan h1 bar.csv",
+      "plan h1 job.csv",
       1,
       "there's a job called h1 already: leave out the file to plan what it still needs, or name a new job",
     )
@@ -498,19 +533,19 @@ table Change   | arguments: Str {
   cancel       | "cancel h1"
   remove       | "remove R4"
   measure      | "measure R4 400"
-  add          | "add E250 'flat 50x10' 1300"
+  add          | "add {e250} 1300"
   release      | "release h1"
   confirm_list | "confirm h1 --list 1"
   cut_unlisted | "confirm h1 --cut 4=none --cut R4=1200"
-  receive      | "receive E250 'flat 50x10' 2x6000"
-  count        | "count E250 'flat 50x10' 1x6000"
-  from_yard    | "add E250 'flat 50x10' 6000 --from-yard"
+  receive      | "receive {e250} 2x6000"
+  count        | "count {e250} 1x6000"
+  from_yard    | "add {e250} 6000 --from-yard"
 }
 
 fn with_free_offcut(scene: fn()) {
   with_harrow_planned(() => {
-    _ = output_of("add E250 'flat 50x10' 2500")
-    _ = output_of("count E250 'flat 50x10' 2x6000")
+    _ = output_of("add {e250} 2500")
+    _ = output_of("count {e250} 2x6000")
     scene()
   })
 }
@@ -609,7 +644,7 @@ test "a rack file that was edited to use up the labels or drop a material is ref
     _ = output_of("plan h1 harrow.csv")
     saved = read_file("rack.json") else panic("the rack was saved")
     write_file("rack.json", saved.replace(`"next_label":1`, `"next_label":9223372036854775807`))
-    expect_refused("add EN8 'round 25' 500", 1, "the rack file has no label numbers left")
+    expect_refused("add {en8} 500", 1, "the rack file has no label numbers left")
     write_file("rack.json", saved.replace(`"next_list":2`, `"next_list":9223372036854775807`))
     expect_refused("plan h2 harrow.csv", 1, "the rack file has no list numbers left")
     write_file("rack.json", saved.replace(`"round 25"},[5000]`, `"round 32"},[5000]`))
@@ -620,8 +655,6 @@ test "a rack file that was edited to use up the labels or drop a material is ref
     )
   })
 }
-
-fn heading_of(command: Str) -> Text { output_of(command).lines()[0] }
 
 test "lists are numbered through the whole rack, and only those that are saved" with scenarios {
   in_workshop(() => {
@@ -641,18 +674,9 @@ test "lists are numbered through the whole rack, and only those that are saved" 
 // This was saved before lists had numbers. Job a has 4x450 on a new bar, and R1 is free.
 const unnumbered_rack = `{"saw_width":3,"stock":[[{"grade":"E250","section":"flat 50x10"},6000]],"offcuts":[[1,{"material":{"grade":"E250","section":"flat 50x10"},"length":2000}]],"next_label":2,"jobs":{"a":{"needs":[{"part":"","piece":{"material":{"grade":"E250","section":"flat 50x10"},"length":450},"quantity":4,"cut":0}],"cuttings":[{"bar":{"material":{"grade":"E250","section":"flat 50x10"},"length":6000,"saw_width":3,"pieces":[450,450,450,450],"saw_loss":12,"leftover":4188}}]}}}`
 
-const spacers = "grade,section,length,quantity\nE250,flat 50x10,50,100\n"
-
-fn with_unnumbered_list(scene: fn()) {
-  scenarios.run(main, autostart: false, files: [("rack.json", unnumbered_rack)], () => {
-    write_file("spacers.csv", spacers)
-    scene()
-  })
-}
-
 test "a list in an older rack file stays without a number, and can be confirmed" with scenarios {
-  with_unnumbered_list(() => {
-    expect heading_of("plan b spacers.csv") == "Cutting list 1 for b"
+  with_rack_file(unnumbered_rack, () => {
+    expect plan_flat("b", ["50,100"]).starts_with("Cutting list 1 for b\n")
     expect heading_of("show a") == "Cutting list for a"
     expect output_of("confirm a").contains("| R2   4188 mm\n")
   })
@@ -663,16 +687,16 @@ test "a list in an older rack file stays without a number, and can be confirmed"
 const one_length_rack = `{"saw_width":3,"stock":[[{"grade":"E250","section":"flat 50x10"},6000]],"offcuts":[[1,{"material":{"grade":"E250","section":"flat 50x10"},"length":2000,"reservation":{"job":"a","position":0}}]],"next_label":2,"jobs":{"a":{"needs":[{"part":"","piece":{"material":{"grade":"E250","section":"flat 50x10"},"length":1900},"quantity":1,"cut":0},{"part":"","piece":{"material":{"grade":"E250","section":"flat 50x10"},"length":5000},"quantity":1,"cut":0}],"cuttings":[{"label":1,"bar":{"material":{"grade":"E250","section":"flat 50x10"},"length":2000,"saw_width":3,"pieces":[1900],"saw_loss":3,"leftover":97}},{"bar":{"material":{"grade":"E250","section":"flat 50x10"},"length":6000,"saw_width":3,"pieces":[5000],"saw_loss":3,"leftover":997}}],"list_number":2}},"next_list":3,"withdrawn":["a"]}`
 
 test "a rack file from when a material had one length keeps all that it held" with scenarios {
-  scenarios.run(main, autostart: false, files: [("rack.json", one_length_rack)], () => {
+  with_rack_file(one_length_rack, () => {
     sheet = output_of("show a")
     expect sheet.starts_with("Cutting list 2 for a") and sheet.contains("2  new   6000  5000")
     expect output_of("saw 3").ends_with("E250   flat 50x10         6000\n")
-    _ = output_of("stock E250 'flat 50x10' 5500 6500")
+    _ = output_of("stock {e250} 5500 6500")
     expect output_of("show a") == sheet
     expect_refused("remove R1", 1, "R1 is reserved for a: confirm or release that job first")
     expect_refused("confirm a", 1, list_needed("a has a different cutting list now"))
     expect output_of("confirm a --list 2").contains("| R2   997 mm\n")
-    expect run_command("plan b -", input: spacers).stdout.starts_with("Cutting list 3 for b")
+    expect plan_flat("b", ["50,100"]).starts_with("Cutting list 3 for b")
   })
 }
 
@@ -684,7 +708,7 @@ test "an older rack file that was edited to break a rule is refused" with scenar
     (`"flat 50x10"},6000`, `"flat 50x12"},6000`),
   )
   damaged = one_length_rack.replace(was, now)
-  scenarios.run(main, autostart: false, files: [("rack.json", damaged)], () => {
+  with_rack_file(damaged, () => {
     outcome = run_command("list")
     expect outcome.exit_code == 3 and outcome.stderr.contains("the rack file is damaged")
   })
@@ -712,7 +736,7 @@ test "--list has to be the number of that job's current list" with scenarios {
 }
 
 test "no number names a list that has none" with scenarios {
-  with_unnumbered_list(() => {
+  with_rack_file(unnumbered_rack, () => {
     expect_refused("confirm a --list 1", 1, wrong_list(1, "a has a different cutting list now"))
   })
 }
@@ -731,8 +755,8 @@ fn list_needed(reason: Str) -> Text {
 }
 
 test "work from a withdrawn sheet isn't recorded as the list that replaced it" with scenarios {
-  with_unnumbered_list(() => {
-    write_file("a.csv", "grade,section,length,quantity\nE250,flat 50x10,450,4")
+  with_rack_file(unnumbered_rack, () => {
+    write_flat_job("a.csv", ["450,4"])
     (withdraw, plan_again) = each(("release a", "plan a"), ("cancel a", "plan a a.csv"))
     _ = output_of(withdraw)
     expect_prints(plan_again, """
@@ -752,7 +776,7 @@ test "work from a withdrawn sheet isn't recorded as the list that replaced it" w
       expect_refused(confirm, 1, list_needed("a has a different cutting list now"))
     }
 
-    expect heading_of("plan b spacers.csv") == "Cutting list 2 for b"
+    expect plan_flat("b", ["50,100"]).starts_with("Cutting list 2 for b\n")
     expect_refused("confirm a --list 2", 1, wrong_list(2, "a has a different cutting list now"))
     expect_prints(
       "confirm a --list 1",
@@ -787,21 +811,21 @@ test "--list is needed from a withdrawal until that name's next confirmation" wi
 }
 
 test "canceling a job that has no list out withdraws nothing" with scenarios {
-  with_unnumbered_list(() => {
+  with_rack_file(unnumbered_rack, () => {
     _ = output_of("confirm a --cut 1=none")
     _ = output_of("cancel a")
-    _ = output_of("plan a spacers.csv")
+    _ = plan_flat("a", ["50,100"])
     expect output_of("confirm a").contains("a is finished.")
   })
 }
 
 test "work from a withdrawn sheet can be recorded as README.md says" with scenarios {
-  with_unnumbered_list(() => {
+  with_rack_file(unnumbered_rack, () => {
     _ = output_of("release a")
     _ = output_of("plan a")
     is_counted = each(false, true)
-    if is_counted { _ = output_of("count E250 'flat 50x10' 2x6000") }
-    _ = output_of("add E250 'flat 50x10' 6000 {if is_counted { "--from-yard" } else { "" }}")
+    if is_counted { _ = output_of("count {e250} 2x6000") }
+    _ = output_of("add {e250} 6000 {if is_counted { "--from-yard" } else { "" }}")
     expect output_of("confirm a --list 1 --cut 1=none --cut R2=4x450").contains("a is finished.")
     expect not is_counted or rows_of("yard") == ["E250 flat 50x10 6000 1 0 0"]
     expect_prints(
@@ -816,7 +840,7 @@ test "work from a withdrawn sheet can be recorded as README.md says" with scenar
 }
 
 test "a confirmation that races with a new list never records that list" with scenarios {
-  with_unnumbered_list(() => {
+  with_rack_file(unnumbered_rack, () => {
     _ = tasks.map([["release a", "plan a"], ["confirm a"]], commands => {
       commands.map(command => run_command(command))
     })
@@ -830,7 +854,7 @@ fn backwards(bar: Str, count: Int, length: Int) -> Text {
 }
 
 test "a count and a length that are typed the wrong way round are refused" with scenarios {
-  with_unnumbered_list(() => {
+  with_rack_file(unnumbered_rack, () => {
     for confirm in ["confirm a", "confirm a --dry-run"] {
       expect_refused("{confirm} --cut 1=450x4", 1, backwards("bar 1", 450, 4))
     }
@@ -838,16 +862,16 @@ test "a count and a length that are typed the wrong way round are refused" with 
     // These wouldn't fit on the bar either, but that isn't the cutter's mistake.
     expect_refused("confirm a --cut 1=450+1200x4", 1, backwards("bar 1", 1200, 4))
 
-    _ = output_of("plan b spacers.csv")
+    _ = plan_flat("b", ["50,100"])
     expect_refused("confirm a --cut 1=99x50", 1, backwards("bar 1", 99, 50))
     expect output_of("confirm a --cut 1=4x450").contains("| R2   4188 mm\n")
   })
 }
 
 test "more spacers than their length are accepted for a job that asks for them" with scenarios {
-  with_unnumbered_list(() => {
+  with_rack_file(unnumbered_rack, () => {
     _ = output_of("remove R1")
-    _ = output_of("plan b spacers.csv")
+    _ = plan_flat("b", ["50,100"])
     expect_prints(
       "confirm b --cut 1=99x50",
       """
@@ -889,10 +913,10 @@ test "a --cut is refused just if a term has more pieces than millimeters, of a p
   in_workshop(() => {
     rows = "E250,flat 50x10,{flat},1\nEN8,round 25,{round},1"
     write_file("pins.csv", "grade,section,length,quantity\n{rows}")
-    _ = output_of("add E250 'flat 50x10' 1000")
+    _ = output_of("add {e250} 1000")
     _ = output_of("plan pins pins.csv")
-    _ = output_of("add E250 'flat 50x10' 1000")
-    _ = output_of("add EN8 'round 25' 1000")
+    _ = output_of("add {e250} 1000")
+    _ = output_of("add {en8} 1000")
 
     typed = terms.map(((count, length)) => "{count}x{length}").join("+")
     listed = if target is :stray_flat | :stray_round {
@@ -915,22 +939,14 @@ test "a --cut is refused just if a term has more pieces than millimeters, of a p
 
 test "a piece is still asked for once it's all cut, and --spoiled isn't second-guessed"
     with scenarios {
-  with_unnumbered_list(() => {
-    write_file("mixed.csv", "{spacers}E250,flat 50x10,5990,1")
+  with_rack_file(unnumbered_rack, () => {
     _ = output_of("remove R1")
-    _ = output_of("plan b mixed.csv")
+    _ = plan_flat("b", ["50,100", "5990,1"])
     _ = output_of("confirm b --cut 1=100x50 --cut 2=none")
     _ = output_of("plan b")
     record = output_of("confirm b --cut 1=51x50+4x4+4 --spoiled 1=5x4")
     expect record.count("(miscut)") == 51 and record.count("scrap: spoiled") == 5
   })
-}
-
-const e250 = "E250 'flat 50x10'"
-
-// The rows of a table, without its heading or its padding.
-fn rows_of(command: Str) -> List<Text> {
-  output_of(command).lines()[1..].map(line => line.words().list().join(" "))
 }
 
 test "a delivery adds to the yard, and a count replaces it" with scenarios {
@@ -994,7 +1010,7 @@ test "bars that are backwards, too many or malformed are refused" with scenarios
 
     _ = output_of("{command} 5000x5000+5000x6000")
     expect_refused("receive {e250} 1x10", 1, too_many)
-    _ = output_of("receive EN8 'round 25' 10x10")
+    _ = output_of("receive {en8} 10x10")
     _ = output_of("count {e250} 10000x10000")
   })
 }
@@ -1033,8 +1049,7 @@ test "the new bars that are cut leave the yard, and have to be there" with scena
 test "of six jobs that are confirmed at once, only those that the yard has bars for are recorded"
     with scenarios {
   in_workshop(() => {
-    write_file("spacers.csv", spacers)
-    for number in 1..=6 { _ = output_of("plan j{number} spacers.csv") }
+    for number in 1..=6 { _ = plan_flat("j{number}", ["50,100"]) }
     _ = output_of("count {e250} 2x6000")
     codes = tasks.map([1, 2, 3, 4, 5, 6], number => run_command("confirm j{number}").exit_code)
     expect codes.sorted() == [0, 0, 1, 1, 1, 1]
@@ -1086,15 +1101,6 @@ test "a --length that can't be true is refused" with scenarios {
   })
 }
 
-// The Take and mm of each bar on a sheet.
-fn bars_on(command: Str) -> List<Text> {
-  output_of(command).lines().filter_map(line => {
-    words = line.words().list()
-    _ = try (try words.first()).to_int()
-    "{words[1]} {words[2]}"
-  })
-}
-
 test "a delivery or a release turns buy into yard, from the top of the oldest list" with scenarios {
   with_harrow_planned(() => {
     _ = output_of("plan h2 harrow.csv")
@@ -1117,9 +1123,10 @@ test "a delivery or a release turns buy into yard, from the top of the oldest li
 
 test "an unnumbered list is served first, and shows buy once its bar has been taken"
     with scenarios {
-  with_unnumbered_list(() => {
+  with_rack_file(unnumbered_rack, () => {
     _ = output_of("remove R1")
     _ = output_of("count {e250} 6000")
+    write_flat_job("spacers.csv", ["50,100"])
     expect bars_on("plan b spacers.csv") == ["buy 6000"] and bars_on("show a") == ["yard 6000"]
     _ = output_of(each("confirm b", "add {e250} 6000 --from-yard"))
     expect bars_on("show a") == ["buy 6000"]
@@ -1141,10 +1148,7 @@ type Errand =
 fn Errand.run(self) {
   command = match self {
     :plan(crew, size, quantity) => {
-      write_file(
-        "job.csv",
-        "grade,section,length,quantity\nE250,flat 50x10,{size * 1900},{quantity}",
-      )
+      write_flat_job("job.csv", ["{size * 1900},{quantity}"])
       _ = run_command("cancel {crew.name}")
       "plan {crew.name} job.csv"
     }
@@ -1199,7 +1203,7 @@ const drawbars = """
   """
 
 test "two jobs share a yard of one bar, and a delivery of another length is cut" with scenarios {
-  scenarios.run(main, autostart: false, files: [("rack.json", channel_rack)], () => {
+  with_rack_file(channel_rack, () => {
     write_file("a.csv", rails)
     write_file("b.csv", drawbars)
     expect_prints(
@@ -1297,7 +1301,7 @@ test "two jobs share a yard of one bar, and a delivery of another length is cut"
 
 test "a piece that's longer than the stock needs a yard bar that no list has" with scenarios {
   in_workshop(() => {
-    write_file("axle.csv", "grade,section,length,quantity\nE250,flat 50x10,7000,1")
+    write_flat_job("axle.csv", ["7000,1"])
     _ = output_of("stock {e250} 6000 5500")
     _ = output_of("receive {e250} 12000")
     expect bars_on("plan a axle.csv") == ["yard 12000"]
@@ -1314,7 +1318,7 @@ test "a piece that's longer than the stock needs a yard bar that no list has" wi
 
 test "of six jobs that are planned at once, two get the yard's two bars" with scenarios {
   in_workshop(() => {
-    write_file("spacers.csv", spacers)
+    write_flat_job("spacers.csv", ["50,100"])
     _ = output_of("count {e250} 2x7000")
     bars = tasks.map([1, 2, 3, 4, 5, 6], number => bars_on("plan j{number} spacers.csv")[0])
     expect bars.count(bar => bar == "yard 7000") == 2 and bars.count(bar => bar == "buy 6000") == 4
@@ -1325,7 +1329,7 @@ test "of six jobs that are planned at once, two get the yard's two bars" with sc
 const braces_rack = `{"stet_version":2,"saw_width":3,"stock":[[{"grade":"E250","section":"flat 50x10"},[6000]],[{"grade":"E250","section":"channel 100x50"},[6000]]],"offcuts":[[1,{"material":{"grade":"E250","section":"flat 50x10"},"length":1520,"reservation":{"job":"a","position":0}}]],"next_label":2,"jobs":{"a":{"needs":[{"part":"brace","piece":{"material":{"grade":"E250","section":"flat 50x10"},"length":1200},"quantity":5,"cut":0},{"part":"rail","piece":{"material":{"grade":"E250","section":"channel 100x50"},"length":3660},"quantity":1,"cut":0},{"part":"cross","piece":{"material":{"grade":"E250","section":"channel 100x50"},"length":1830},"quantity":1,"cut":0}],"cuttings":[{"label":1,"bar":{"material":{"grade":"E250","section":"flat 50x10"},"length":1520,"saw_width":3,"pieces":[1200],"saw_loss":3,"leftover":317}},{"bar":{"material":{"grade":"E250","section":"flat 50x10"},"length":6000,"saw_width":3,"pieces":[1200,1200,1200,1200],"saw_loss":12,"leftover":1188}},{"bar":{"material":{"grade":"E250","section":"channel 100x50"},"length":6000,"saw_width":3,"pieces":[3660,1830],"saw_loss":6,"leftover":504}}],"list_number":1}},"next_list":2,"withdrawn":[],"yards":[[{"grade":"E250","section":"channel 100x50"},{"bars":[[6000,1],[6100,1]]}]]}`
 
 test "a measured end is shown, advised on and labeled at that length" with scenarios {
-  scenarios.run(main, autostart: false, files: [("rack.json", braces_rack)], () => {
+  with_rack_file(braces_rack, () => {
     expect_prints(
       "confirm a --cut 2=3x1200+1150 --left 2=1195 --dry-run",
       """
@@ -1405,8 +1409,7 @@ test "a measured end is shown, advised on and labeled at that length" with scena
 
 test "an end is kept for a waiting job just if it measures long enough" with scenarios {
   with_harrow_planned(() => {
-    write_file("pin.csv", "grade,section,length,quantity\nE250,flat 50x10,248,1")
-    _ = output_of("plan pins pin.csv")
+    _ = plan_flat("pins", ["248,1"])
     _ = output_of("release pins")
     for (remarks, row) in [
       ("", "3 247 scrap: fits 0 of 2 recent jobs"),
@@ -1483,13 +1486,6 @@ test "a --left that can't be true is refused" with scenarios {
 
     expect run_command("{confirm} --left 700").exit_code == 2
   })
-}
-
-// Plans a new job of flat bar from rows such as "1200,4", and returns its sheet.
-fn plan_flat(name: Str, rows: [Str]) -> Text {
-  lines = rows.map(row => "E250,flat 50x10,{row}\n").join("")
-  write_file("job.csv", "grade,section,length,quantity\n{lines}")
-  output_of("plan {name} job.csv")
 }
 
 test "a bar that was a little long leaves the yard as the bar that was listed" with scenarios {
@@ -1689,7 +1685,7 @@ test "an unlisted offcut is only doubted for a sound piece too many, that a bar 
     with scenarios {
   with_harrow_planned(() => {
     _ = output_of("add {e250} 3000")
-    _ = output_of("add EN8 'round 25' 3000")
+    _ = output_of("add {en8} 3000")
 
     // Bars 2, 3 and 4 have 1200s.
     for remarks in [
@@ -1795,7 +1791,7 @@ test "of several refusals that apply, the same one always comes first" with scen
 const empty_yard_rack = `{"stet_version":2,"saw_width":3,"stock":[[{"grade":"E250","section":"flat 50x10"},[6000]]],"offcuts":[[1,{"material":{"grade":"E250","section":"flat 50x10"},"length":1450,"reservation":{"job":"h","position":1}}],[2,{"material":{"grade":"E250","section":"flat 50x10"},"length":500,"reservation":{"job":"h","position":0}}],[3,{"material":{"grade":"E250","section":"flat 50x10"},"length":1300}]],"next_label":4,"jobs":{"h":{"needs":[{"part":"frame","piece":{"material":{"grade":"E250","section":"flat 50x10"},"length":1200},"quantity":5,"cut":0},{"part":"brace","piece":{"material":{"grade":"E250","section":"flat 50x10"},"length":450},"quantity":1,"cut":0}],"cuttings":[{"label":2,"bar":{"material":{"grade":"E250","section":"flat 50x10"},"length":500,"saw_width":3,"pieces":[450],"saw_loss":3,"leftover":47}},{"label":1,"bar":{"material":{"grade":"E250","section":"flat 50x10"},"length":1450,"saw_width":3,"pieces":[1200],"saw_loss":3,"leftover":247}},{"bar":{"material":{"grade":"E250","section":"flat 50x10"},"length":6000,"saw_width":3,"pieces":[1200,1200,1200,1200],"saw_loss":12,"leftover":1188}}],"list_number":1}},"next_list":2,"withdrawn":[],"yards":[[{"grade":"E250","section":"flat 50x10"},{"bars":[]}]]}`
 
 test "a rack file of version 2 opens, and its job carries on" with scenarios {
-  scenarios.run(main, autostart: false, files: [("rack.json", empty_yard_rack)], () => {
+  with_rack_file(empty_yard_rack, () => {
     expect_refused("confirm h --cut R3=1200", 1, surplus("R3"))
     expect_refused("confirm h --length 1=500 --cut 3=1200x4", 1, backwards("bar 3", 1200, 4))
     expect_refused("receive {e250} 6000x2+12", 1, no_length(12))
