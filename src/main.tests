@@ -682,6 +682,18 @@ test "a list in an older rack file stays without a number, and can be confirmed"
   })
 }
 
+test "withdrawing a list that has no number makes --list needed too" with scenarios {
+  with_rack_file(unnumbered_rack, () => {
+    write_flat_job("a.csv", ["450,4"])
+    (withdraw, plan_again) = each(("release a", "plan a"), ("cancel a", "plan a a.csv"))
+    _ = output_of(withdraw)
+    expect heading_of(plan_again) == "Cutting list 1 for a"
+    expect_refused("confirm a", 1, list_needed("a has a different cutting list now"))
+    expect rows_of("confirm a --list 1")[0]
+      == "1 R1 2000 4x450 12 188 scrap: fits 0 of 1 recent job"
+  })
+}
+
 // This was saved while a material had one length. List 2, for job a, holds R1, and list 1 for that
 // job was withdrawn.
 const one_length_rack = `{"saw_width":3,"stock":[[{"grade":"E250","section":"flat 50x10"},6000]],"offcuts":[[1,{"material":{"grade":"E250","section":"flat 50x10"},"length":2000,"reservation":{"job":"a","position":0}}]],"next_label":2,"jobs":{"a":{"needs":[{"part":"","piece":{"material":{"grade":"E250","section":"flat 50x10"},"length":1900},"quantity":1,"cut":0},{"part":"","piece":{"material":{"grade":"E250","section":"flat 50x10"},"length":5000},"quantity":1,"cut":0}],"cuttings":[{"label":1,"bar":{"material":{"grade":"E250","section":"flat 50x10"},"length":2000,"saw_width":3,"pieces":[1900],"saw_loss":3,"leftover":97}},{"bar":{"material":{"grade":"E250","section":"flat 50x10"},"length":6000,"saw_width":3,"pieces":[5000],"saw_loss":3,"leftover":997}}],"list_number":2}},"next_list":3,"withdrawn":["a"]}`
@@ -754,13 +766,21 @@ fn list_needed(reason: Str) -> Text {
   "a list was withdrawn, and {reason}: give --list with the number on the sheet that was cut from"
 }
 
+// List 1, for job a in job.csv, has 4x450 on a new bar. R1 came later, and is 2000 mm and free.
+fn with_late_offcut(scene: fn()) {
+  in_workshop(() => {
+    _ = plan_flat("a", ["450,4"])
+    _ = output_of("add {e250} 2000")
+    scene()
+  })
+}
+
 test "work from a withdrawn sheet isn't recorded as the list that replaced it" with scenarios {
-  with_rack_file(unnumbered_rack, () => {
-    write_flat_job("a.csv", ["450,4"])
-    (withdraw, plan_again) = each(("release a", "plan a"), ("cancel a", "plan a a.csv"))
+  with_late_offcut(() => {
+    (withdraw, plan_again) = each(("release a", "plan a"), ("cancel a", "plan a job.csv"))
     _ = output_of(withdraw)
     expect_prints(plan_again, """
-      Cutting list 1 for a
+      Cutting list 2 for a
 
       Part  Material          mm  Needed  To cut
             E250 flat 50x10  450       4       4
@@ -776,10 +796,10 @@ test "work from a withdrawn sheet isn't recorded as the list that replaced it" w
       expect_refused(confirm, 1, list_needed("a has a different cutting list now"))
     }
 
-    expect plan_flat("b", ["50,100"]).starts_with("Cutting list 2 for b\n")
-    expect_refused("confirm a --list 2", 1, wrong_list(2, "a has a different cutting list now"))
+    expect plan_flat("b", ["50,100"]).starts_with("Cutting list 3 for b\n")
+    expect_refused("confirm a --list 3", 1, wrong_list(3, "a has a different cutting list now"))
     expect_prints(
-      "confirm a --list 1",
+      "confirm a --list 2",
       """
         Bar  Took    mm  Good pieces  Saw  Left  What to do
           1  R1    2000  4x450         12   188  scrap: fits 1 of 2 recent jobs
@@ -811,7 +831,7 @@ test "--list is needed from a withdrawal until that name's next confirmation" wi
 }
 
 test "canceling a job that has no list out withdraws nothing" with scenarios {
-  with_rack_file(unnumbered_rack, () => {
+  with_late_offcut(() => {
     _ = output_of("confirm a --cut 1=none")
     _ = output_of("cancel a")
     _ = plan_flat("a", ["50,100"])
@@ -820,13 +840,13 @@ test "canceling a job that has no list out withdraws nothing" with scenarios {
 }
 
 test "work from a withdrawn sheet can be recorded as README.md says" with scenarios {
-  with_rack_file(unnumbered_rack, () => {
+  with_late_offcut(() => {
     _ = output_of("release a")
     _ = output_of("plan a")
     is_counted = each(false, true)
     if is_counted { _ = output_of("count {e250} 2x6000") }
     _ = output_of("add {e250} 6000 {if is_counted { "--from-yard" } else { "" }}")
-    expect output_of("confirm a --list 1 --cut 1=none --cut R2=4x450").contains("a is finished.")
+    expect output_of("confirm a --list 2 --cut 1=none --cut R2=4x450").contains("a is finished.")
     expect not is_counted or rows_of("yard") == ["E250 flat 50x10 6000 1 0 0"]
     expect_prints(
       "list",
@@ -840,7 +860,7 @@ test "work from a withdrawn sheet can be recorded as README.md says" with scenar
 }
 
 test "a confirmation that races with a new list never records that list" with scenarios {
-  with_rack_file(unnumbered_rack, () => {
+  with_late_offcut(() => {
     _ = tasks.map([["release a", "plan a"], ["confirm a"]], commands => {
       commands.map(command => run_command(command))
     })
@@ -854,7 +874,7 @@ fn backwards(bar: Str, count: Int, length: Int) -> Text {
 }
 
 test "a count and a length that are typed the wrong way round are refused" with scenarios {
-  with_rack_file(unnumbered_rack, () => {
+  with_late_offcut(() => {
     for confirm in ["confirm a", "confirm a --dry-run"] {
       expect_refused("{confirm} --cut 1=450x4", 1, backwards("bar 1", 450, 4))
     }
@@ -869,21 +889,20 @@ test "a count and a length that are typed the wrong way round are refused" with 
 }
 
 test "more spacers than their length are accepted for a job that asks for them" with scenarios {
-  with_rack_file(unnumbered_rack, () => {
-    _ = output_of("remove R1")
+  in_workshop(() => {
     _ = plan_flat("b", ["50,100"])
     expect_prints(
       "confirm b --cut 1=99x50",
       """
         Bar  Took    mm  Good pieces  Saw  Left  What to do
-          1  new   6000  99x50        297   753  label R2, keep: a waiting job needs it
+          1  new   6000  99x50        297   753  label R1, keep: a waiting job needs it
 
         b still needs these. Plan it again, with no file, to cut them.
         Part  Material         mm  Needed  To cut
               E250 flat 50x10  50     100       1
 
         +-----------------------------
-        | R2   753 mm
+        | R1   753 mm
         | E250 flat 50x10
         | from b
         +-----------------------------
@@ -939,8 +958,7 @@ test "a --cut is refused just if a term has more pieces than millimeters, of a p
 
 test "a piece is still asked for once it's all cut, and --spoiled isn't second-guessed"
     with scenarios {
-  with_rack_file(unnumbered_rack, () => {
-    _ = output_of("remove R1")
+  in_workshop(() => {
     _ = plan_flat("b", ["50,100", "5990,1"])
     _ = output_of("confirm b --cut 1=100x50 --cut 2=none")
     _ = output_of("plan b")
@@ -1325,11 +1343,27 @@ test "of six jobs that are planned at once, two get the yard's two bars" with sc
   })
 }
 
-// Job a has 1200 on R1, which is 1520, 4x1200 on bar 2, and 3660 + 1830 on bar 3, which is counted.
-const braces_rack = `{"stet_version":2,"saw_width":3,"stock":[[{"grade":"E250","section":"flat 50x10"},[6000]],[{"grade":"E250","section":"channel 100x50"},[6000]]],"offcuts":[[1,{"material":{"grade":"E250","section":"flat 50x10"},"length":1520,"reservation":{"job":"a","position":0}}]],"next_label":2,"jobs":{"a":{"needs":[{"part":"brace","piece":{"material":{"grade":"E250","section":"flat 50x10"},"length":1200},"quantity":5,"cut":0},{"part":"rail","piece":{"material":{"grade":"E250","section":"channel 100x50"},"length":3660},"quantity":1,"cut":0},{"part":"cross","piece":{"material":{"grade":"E250","section":"channel 100x50"},"length":1830},"quantity":1,"cut":0}],"cuttings":[{"label":1,"bar":{"material":{"grade":"E250","section":"flat 50x10"},"length":1520,"saw_width":3,"pieces":[1200],"saw_loss":3,"leftover":317}},{"bar":{"material":{"grade":"E250","section":"flat 50x10"},"length":6000,"saw_width":3,"pieces":[1200,1200,1200,1200],"saw_loss":12,"leftover":1188}},{"bar":{"material":{"grade":"E250","section":"channel 100x50"},"length":6000,"saw_width":3,"pieces":[3660,1830],"saw_loss":6,"leftover":504}}],"list_number":1}},"next_list":2,"withdrawn":[],"yards":[[{"grade":"E250","section":"channel 100x50"},{"bars":[[6000,1],[6100,1]]}]]}`
+const braces = """
+  part,grade,section,length,quantity
+  brace,E250,flat 50x10,1200,5
+  rail,E250,channel 100x50,3660,1
+  cross,E250,channel 100x50,1830,1
+  """
+
+// Job a has 1200 on R1, 4x1200 on bar 2, and 3660 + 1830 on bar 3, whose steel is counted.
+fn with_braces_planned(scene: fn()) {
+  in_workshop(() => {
+    _ = output_of("stock {channel} 6000")
+    _ = output_of("add {e250} 1520")
+    write_file("braces.csv", braces)
+    expect bars_on("plan a braces.csv") == ["R1 1520", "new 6000", "new 6000"]
+    _ = output_of("count {channel} 6000+6100")
+    scene()
+  })
+}
 
 test "a measured end is shown, advised on and labeled at that length" with scenarios {
-  with_rack_file(braces_rack, () => {
+  with_braces_planned(() => {
     expect_prints(
       "confirm a --cut 2=3x1200+1150 --left 2=1195 --dry-run",
       """
