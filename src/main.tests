@@ -1,46 +1,11 @@
-// These tests run the real main on a simulated machine.
-import tasks
+// Helpers for the tests in commands/, which run the real main on a simulated machine.
 import unicode
-import server/scenarios {
-  CommandResult, check_all_or_nothing, check_concurrent, read_file, run_command, start_command,
-  write_file,
-}
+import server/scenarios { CommandResult, read_file, run_command, write_file }
 
-// The workshop's two materials, as arguments.
-const e250 = "E250 'flat 50x10'"
-const en8 = "EN8 'round 25'"
-
-// Runs a command that has to succeed, and returns what it printed.
-fn output_of(command: Str) -> Text {
-  outcome = run_command(command)
-  expect outcome == CommandResult { stdout: outcome.stdout }
-  outcome.stdout
-}
-
-// The rows of a table, without its heading or its padding.
-fn rows_of(command: Str) -> List<Text> {
-  output_of(command).lines()[1..].map(line => line.words().list().join(" "))
-}
-
-fn heading_of(command: Str) -> Text { output_of(command).lines()[0] }
-
-// The Take and mm of each bar on a sheet.
-fn bars_on(command: Str) -> List<Text> {
-  output_of(command).lines().filter_map(line => {
-    words = line.words().list()
-    _ = try (try words.first()).to_int()
-    "{words[1]} {words[2]}"
-  })
-}
-
-fn expect_prints(command: Str, lines: Str) { expect output_of(command) == "{lines}\n" }
-
-// Expects a command to fail in this way, and to leave the rack as it was.
-fn expect_refused(command: Str, exit_code: u8, message: Str) {
-  saved = read_file("rack.json")
-  expect run_command(command) == CommandResult { exit_code, stderr: "offcuts: {message}\n" }
-  expect read_file("rack.json") == saved
-}
+// Materials, as they're typed in a command.
+pub const e250 = "E250 'flat 50x10'"
+pub const en8 = "EN8 'round 25'"
+const channel = "E250 'channel 100x50'"
 
 const harrow = """
   part,grade,section,length,quantity
@@ -49,31 +14,113 @@ const harrow = """
   tine,EN8,round 25,300,8
   """
 
+// Runs a command that has to succeed, and returns what it printed.
+pub fn output_of(command: Str) -> Text {
+  outcome = run_command(command)
+  expect outcome == CommandResult { stdout: outcome.stdout }
+  outcome.stdout
+}
+
+// The rows of a table, without its heading or its padding.
+pub fn rows_of(command: Str) -> List<Text> {
+  output_of(command).lines()[1..].map(line => line.words().list().join(" "))
+}
+
+pub fn heading_of(command: Str) -> Text { output_of(command).lines()[0] }
+
+// The Take and mm of each bar on a sheet.
+pub fn bars_on(command: Str) -> List<Text> {
+  output_of(command).lines().filter_map(line => {
+    words = line.words().list()
+    _ = try (try words.first()).to_int()
+    "{words[1]} {words[2]}"
+  })
+}
+
+pub fn expect_prints(command: Str, lines: Str) { expect output_of(command) == "{lines}\n" }
+
+// Expects a command to fail in this way, and to leave the rack as it was.
+pub fn expect_refused(command: Str, exit_code: u8, message: Str) {
+  saved = read_file("rack.json")
+  expect run_command(command) == CommandResult { exit_code, stderr: "offcuts: {message}\n" }
+  expect read_file("rack.json") == saved
+}
+
 // Writes a job of flat bar, from rows such as "1200,4".
-fn write_flat_job(file: Str, rows: [Str]) {
+pub fn write_flat_job(file: Str, rows: [Str]) {
   lines = rows.map(row => "E250,flat 50x10,{row}\n").join("")
   write_file(file, "grade,section,length,quantity\n{lines}")
 }
 
 // Plans a new job of flat bar, and returns its sheet.
-fn plan_flat(name: Str, rows: [Str]) -> Text {
+pub fn plan_flat(name: Str, rows: [Str]) -> Text {
   write_flat_job("job.csv", rows)
   output_of("plan {name} job.csv")
 }
 
 // A machine that has only this rack file.
-fn with_rack_file(saved: Str, scene: fn()) {
+pub fn with_rack_file(saved: Str, scene: fn()) {
   scenarios.run(main, autostart: false, files: [("rack.json", saved)], scene)
 }
 
 // A workshop with a 3 mm saw and two materials, whose rack is empty.
-fn in_workshop(scene: fn()) {
+pub fn in_workshop(scene: fn()) {
   scenarios.run(main, autostart: false, files: [("harrow.csv", harrow)], () => {
     _ = output_of("init 3")
     _ = output_of("stock {e250} 6000")
     _ = output_of("stock {en8} 5000")
     scene()
   })
+}
+
+// R1 and R2 are flat, and R3 is round.
+fn with_offcuts(scene: fn()) {
+  in_workshop(() => {
+    _ = output_of("add {e250} 1450 500")
+    _ = output_of("add {en8} 700")
+    scene()
+  })
+}
+
+pub fn with_harrow_planned(scene: fn()) {
+  with_offcuts(() => {
+    _ = output_of("plan h1 harrow.csv")
+    scene()
+  })
+}
+
+// List 1, for job a in job.csv, has 4x450 on a new bar. R1 came later, and is 2000 mm and free.
+pub fn with_late_offcut(scene: fn()) {
+  in_workshop(() => {
+    _ = plan_flat("a", ["450,4"])
+    _ = output_of("add {e250} 2000")
+    scene()
+  })
+}
+
+// These are the refusals that tests in several files expect.
+pub fn wrong_list(number: Int, reason: Str) -> Text {
+  "list {number} can't be confirmed, since {reason}: check the job with `offcuts show`"
+}
+
+pub fn list_needed(reason: Str) -> Text {
+  "a list was withdrawn, and {reason}: give --list with the number on the sheet that was cut from"
+}
+
+pub fn backwards(bar: Str, count: Int, length: Int) -> Text {
+  "{bar} has {count}x{length}, but the job asks for no pieces of {length} mm in that steel: did you mean {length}x{count}?"
+}
+
+pub fn surplus(label: Str) -> Text {
+  "{label} gives the job more of a piece than it lacks: give --cut BAR=none for the bar that it replaced, or if the piece was cut twice, --cut for every listed bar that has it"
+}
+
+fn too_few(length: Int) -> Text {
+  "the yard has too few {length} mm bars of E250 flat 50x10: record any that came with `offcuts receive`"
+}
+
+pub fn no_length(number: Int) -> Text {
+  "{number} looks like a number of bars: give their length too, as in {number}x6000, or write 1x{number} for one bar of {number} mm"
 }
 
 test "the saw and the stock can be changed" with scenarios {
@@ -158,43 +205,6 @@ test "a refused command changes nothing" with scenarios {
     )
 
     expect run_command("add {en8} {each("0", "-5", "12.5", "100001")}").exit_code == 2
-  })
-}
-
-test "--rack names another rack, which has to be started first" with scenarios {
-  in_workshop(() => {
-    expect_refused(
-      "--rack yard.json {each("list", "saw 2")}",
-      3,
-      "there's no rack file here: name it with --rack, or start one with `offcuts init`",
-    )
-
-    _ = output_of("--rack yard.json init 0")
-    expect_prints(
-      "setup --rack yard.json",
-      "The saw cut is 0 mm wide.\nNo material is stocked yet.",
-    )
-  })
-}
-
-test "a damaged rack file is reported, and never overwritten" with scenarios {
-  in_workshop(() => {
-    _ = output_of("add {en8} 700")
-    saved = read_file("rack.json") else panic("the rack was saved")
-    damaged = each("", saved.first_bytes(40), saved.replace(`"next_label":2`, `"next_label":1`))
-    write_file("rack.json", damaged)
-    outcome = run_command("add {en8} 500")
-    expect outcome.exit_code == 3 and outcome.stderr.contains("the rack file is damaged")
-    expect read_file("rack.json") == damaged
-  })
-}
-
-// R1 and R2 are flat, and R3 is round.
-fn with_offcuts(scene: fn()) {
-  in_workshop(() => {
-    _ = output_of("add {e250} 1450 500")
-    _ = output_of("add {en8} 700")
-    scene()
   })
 }
 
@@ -364,13 +374,6 @@ test "a job that can't be planned in full reserves nothing" with scenarios {
   })
 }
 
-fn with_harrow_planned(scene: fn()) {
-  with_offcuts(() => {
-    _ = output_of("plan h1 harrow.csv")
-    scene()
-  })
-}
-
 test "confirming uses up the offcuts, and labels the leftovers that are kept" with scenarios {
   with_harrow_planned(() => {
     expect_prints(
@@ -406,31 +409,6 @@ test "confirming uses up the offcuts, and labels the leftovers that are kept" wi
     _ = output_of("add {en8} 100")
     expect output_of("labels --job h1") == output_of("labels R5 R4 R6")
     expect_refused(each("confirm h1", "plan h1", "cancel h1"), 1, "h1 is finished")
-  })
-}
-
-test "the next job is cut from the last one's leftovers" with scenarios {
-  with_harrow_planned(() => {
-    _ = output_of("confirm h1")
-    sheet = output_of("plan h2 harrow.csv")
-    expect sheet.contains("E250 flat 50x10: 2 offcuts and 1 new bar\n")
-    expect sheet.contains("EN8 round 25: 1 offcut and 0 new bars\n")
-    expect sheet.contains("758  keep: fits 2 of 2 recent jobs\n")
-  })
-}
-
-test "an end that would be scrap is kept while another job is waiting for it" with scenarios {
-  with_harrow_planned(() => {
-    _ = plan_flat("pins", ["247,1"])
-    expect output_of("show h1").contains("247  keep: saves pins a new bar\n")
-    expect output_of("confirm h1 --dry-run").contains("247  label R4, keep: saves pins a new bar\n")
-
-    _ = output_of("release pins")
-    expect output_of("show h1").contains("247  keep: a waiting job needs it\n")
-    record = output_of("confirm h1")
-    expect record.contains("247  label R4, keep: a waiting job needs it\n")
-    expect record.contains(" 47  scrap: fits 0 of 2 recent jobs\n")
-    expect output_of("plan pins").contains("1 offcut and 0 new bars")
   })
 }
 
@@ -525,104 +503,6 @@ test "a confirmation with a bad remark records nothing" with scenarios {
   })
 }
 
-// R4 is free, and every one of these plans would take it.
-table Change   | arguments: Str {
-  plan_one     | "plan h2 harrow.csv"
-  plan_another | "plan h3 harrow.csv"
-  confirm      | "confirm h1 --spoiled 3=1200"
-  cancel       | "cancel h1"
-  remove       | "remove R4"
-  measure      | "measure R4 400"
-  add          | "add {e250} 1300"
-  release      | "release h1"
-  confirm_list | "confirm h1 --list 1"
-  cut_unlisted | "confirm h1 --cut 4=none --cut R4=1200"
-  receive      | "receive {e250} 2x6000"
-  count        | "count {e250} 1x6000"
-  from_yard    | "add {e250} 6000 --from-yard"
-}
-
-fn with_free_offcut(scene: fn()) {
-  with_harrow_planned(() => {
-    _ = output_of("add {e250} 2500")
-    _ = output_of("count {e250} 2x6000")
-    scene()
-  })
-}
-
-test "two commands at once act as if one ran after the other" (first: Change, second: Change)
-    with scenarios {
-  with_free_offcut(() => check_concurrent(first.arguments, second.arguments))
-}
-
-test "of six jobs that are planned at once, one gets the offcut and all are saved" with scenarios {
-  with_free_offcut(() => {
-    sheets = tasks.map([2, 3, 4, 5, 6, 7], number => output_of("plan h{number} harrow.csv"))
-    expect sheets.count(sheet => sheet.contains("R4")) == 1
-    expect output_of("jobs").count("planned") == 7
-    for number in 2..=7 {
-      expect sheets.count(sheet => sheet.contains("list {number} for")) == 1
-    }
-  })
-}
-
-test "whatever fails, a plan is saved whole or not at all" with scenarios {
-  with_free_offcut(() => check_all_or_nothing(Change.plan_one.arguments))
-}
-
-test "whatever fails, a confirmation is saved whole or not at all" with scenarios {
-  with_free_offcut(() => check_all_or_nothing(Change.confirm.arguments))
-}
-
-test "labels that were lost on the way to the printer can be printed again" with scenarios {
-  with_harrow_planned(() => {
-    process = start_command("confirm h1")
-    process.close_output()
-    expect process.wait_for_exit(1m) == 4
-    expect output_of("labels --job h1").count("from h1") == 3
-  })
-}
-
-test "a rack file that was edited to break a rule is refused" with scenarios {
-  with_harrow_planned(() => {
-    saved = read_file("rack.json") else panic("the rack was saved")
-    (was, now) = each(
-      (`"leftover":47`, `"leftover":48`),
-      (`"job":"h1"`, `"job":"h2"`),
-      (`"label":2`, `"label":1`),
-      (`"next_list":2`, `"next_list":1`),
-    )
-    expect saved.contains(was)
-    write_file("rack.json", saved.replace(was, now))
-    outcome = run_command("plan h2 harrow.csv")
-    expect outcome.exit_code == 3 and outcome.stderr.contains("the rack file is damaged")
-  })
-}
-
-test "a rack file whose cutting list isn't what its job lacks is refused" with scenarios {
-  with_harrow_planned(() => {
-    saved = read_file("rack.json") else panic("the rack was saved")
-    (was, now) = each(
-      (`"quantity":6`, `"quantity":7`),
-      (`"quantity":6`, `"quantity":5`),
-      (`"quantity":6,"cut":0`, `"quantity":6,"cut":1`),
-      (`"length":450},"quantity"`, `"length":451},"quantity"`),
-      (`"round 25"},"length":300}`, `"round 32"},"length":300}`),
-      (
-        `"pieces":[1200],"saw_loss":3,"leftover":4797`,
-        `"pieces":[1199],"saw_loss":3,"leftover":4798`,
-      ),
-    )
-    expect saved.contains(was)
-    write_file("rack.json", saved.replace(was, now))
-    expect_refused(
-      each("show h1", "confirm h1"),
-      3,
-      "the rack file is damaged, and has been left as it is: the cutting list for h1 isn't what that job lacks",
-    )
-  })
-}
-
 // The advice goes by the latest jobs, so the file has to keep their order.
 test "jobs stay in the order that they came, and a name isn't used twice" with scenarios {
   in_workshop(() => {
@@ -634,24 +514,6 @@ test "jobs stay in the order that they came, and a name isn't used twice" with s
       "plan a harrow.csv",
       1,
       "there's a job called a already: leave out the file to plan what it still needs, or name a new job",
-    )
-  })
-}
-
-test "a rack file that was edited to use up the labels or drop a material is refused"
-    with scenarios {
-  in_workshop(() => {
-    _ = output_of("plan h1 harrow.csv")
-    saved = read_file("rack.json") else panic("the rack was saved")
-    write_file("rack.json", saved.replace(`"next_label":1`, `"next_label":9223372036854775807`))
-    expect_refused("add {en8} 500", 1, "the rack file has no label numbers left")
-    write_file("rack.json", saved.replace(`"next_list":2`, `"next_list":9223372036854775807`))
-    expect_refused("plan h2 harrow.csv", 1, "the rack file has no list numbers left")
-    write_file("rack.json", saved.replace(`"round 25"},[5000]`, `"round 32"},[5000]`))
-    expect_refused(
-      "confirm h1",
-      1,
-      "EN8 round 25 isn't stocked: check its spelling with `offcuts setup`, or add it with `offcuts stock`",
     )
   })
 }
@@ -671,65 +533,6 @@ test "lists are numbered through the whole rack, and only those that are saved" 
   })
 }
 
-// This was saved before lists had numbers. Job a has 4x450 on a new bar, and R1 is free.
-const unnumbered_rack = `{"saw_width":3,"stock":[[{"grade":"E250","section":"flat 50x10"},6000]],"offcuts":[[1,{"material":{"grade":"E250","section":"flat 50x10"},"length":2000}]],"next_label":2,"jobs":{"a":{"needs":[{"part":"","piece":{"material":{"grade":"E250","section":"flat 50x10"},"length":450},"quantity":4,"cut":0}],"cuttings":[{"bar":{"material":{"grade":"E250","section":"flat 50x10"},"length":6000,"saw_width":3,"pieces":[450,450,450,450],"saw_loss":12,"leftover":4188}}]}}}`
-
-test "a list in an older rack file stays without a number, and can be confirmed" with scenarios {
-  with_rack_file(unnumbered_rack, () => {
-    expect plan_flat("b", ["50,100"]).starts_with("Cutting list 1 for b\n")
-    expect heading_of("show a") == "Cutting list for a"
-    expect output_of("confirm a").contains("| R2   4188 mm\n")
-  })
-}
-
-test "withdrawing a list that has no number makes --list needed too" with scenarios {
-  with_rack_file(unnumbered_rack, () => {
-    write_flat_job("a.csv", ["450,4"])
-    (withdraw, plan_again) = each(("release a", "plan a"), ("cancel a", "plan a a.csv"))
-    _ = output_of(withdraw)
-    expect heading_of(plan_again) == "Cutting list 1 for a"
-    expect_refused("confirm a", 1, list_needed("a has a different cutting list now"))
-    expect rows_of("confirm a --list 1")[0]
-      == "1 R1 2000 4x450 12 188 scrap: fits 0 of 1 recent job"
-  })
-}
-
-// This was saved while a material had one length. List 2, for job a, holds R1, and list 1 for that
-// job was withdrawn.
-const one_length_rack = `{"saw_width":3,"stock":[[{"grade":"E250","section":"flat 50x10"},6000]],"offcuts":[[1,{"material":{"grade":"E250","section":"flat 50x10"},"length":2000,"reservation":{"job":"a","position":0}}]],"next_label":2,"jobs":{"a":{"needs":[{"part":"","piece":{"material":{"grade":"E250","section":"flat 50x10"},"length":1900},"quantity":1,"cut":0},{"part":"","piece":{"material":{"grade":"E250","section":"flat 50x10"},"length":5000},"quantity":1,"cut":0}],"cuttings":[{"label":1,"bar":{"material":{"grade":"E250","section":"flat 50x10"},"length":2000,"saw_width":3,"pieces":[1900],"saw_loss":3,"leftover":97}},{"bar":{"material":{"grade":"E250","section":"flat 50x10"},"length":6000,"saw_width":3,"pieces":[5000],"saw_loss":3,"leftover":997}}],"list_number":2}},"next_list":3,"withdrawn":["a"]}`
-
-test "a rack file from when a material had one length keeps all that it held" with scenarios {
-  with_rack_file(one_length_rack, () => {
-    sheet = output_of("show a")
-    expect sheet.starts_with("Cutting list 2 for a") and sheet.contains("2  new   6000  5000")
-    expect output_of("saw 3").ends_with("E250   flat 50x10         6000\n")
-    _ = output_of("stock {e250} 5500 6500")
-    expect output_of("show a") == sheet
-    expect_refused("remove R1", 1, "R1 is reserved for a: confirm or release that job first")
-    expect_refused("confirm a", 1, list_needed("a has a different cutting list now"))
-    expect output_of("confirm a --list 2").contains("| R2   997 mm\n")
-    expect plan_flat("b", ["50,100"]).starts_with("Cutting list 3 for b")
-  })
-}
-
-test "an older rack file that was edited to break a rule is refused" with scenarios {
-  (was, now) = each(
-    (`"job":"a"`, `"job":"b"`),
-    (`"next_label":2`, `"next_label":1`),
-    (`"next_list":3`, `"next_list":2`),
-    (`"flat 50x10"},6000`, `"flat 50x12"},6000`),
-  )
-  damaged = one_length_rack.replace(was, now)
-  with_rack_file(damaged, () => {
-    outcome = run_command("list")
-    expect outcome.exit_code == 3 and outcome.stderr.contains("the rack file is damaged")
-  })
-}
-
-fn wrong_list(number: Int, reason: Str) -> Text {
-  "list {number} can't be confirmed, since {reason}: check the job with `offcuts show`"
-}
-
 test "--list has to be the number of that job's current list" with scenarios {
   with_harrow_planned(() => {
     confirm = each("confirm", "confirm --dry-run")
@@ -747,31 +550,12 @@ test "--list has to be the number of that job's current list" with scenarios {
   })
 }
 
-test "no number names a list that has none" with scenarios {
-  with_rack_file(unnumbered_rack, () => {
-    expect_refused("confirm a --list 1", 1, wrong_list(1, "a has a different cutting list now"))
-  })
-}
-
 test "--list takes one whole number from 1 up" with scenarios {
   with_harrow_planned(() => {
     saved = read_file("rack.json")
     number = each("0", "-1", "1.0", "one", "R1", "''", "", "2 --list 1")
     expect run_command("confirm h1 --list {number}").exit_code == 2
     expect read_file("rack.json") == saved
-  })
-}
-
-fn list_needed(reason: Str) -> Text {
-  "a list was withdrawn, and {reason}: give --list with the number on the sheet that was cut from"
-}
-
-// List 1, for job a in job.csv, has 4x450 on a new bar. R1 came later, and is 2000 mm and free.
-fn with_late_offcut(scene: fn()) {
-  in_workshop(() => {
-    _ = plan_flat("a", ["450,4"])
-    _ = output_of("add {e250} 2000")
-    scene()
   })
 }
 
@@ -857,20 +641,6 @@ test "work from a withdrawn sheet can be recorded as README.md says" with scenar
         """,
     )
   })
-}
-
-test "a confirmation that races with a new list never records that list" with scenarios {
-  with_late_offcut(() => {
-    _ = tasks.map([["release a", "plan a"], ["confirm a"]], commands => {
-      commands.map(command => run_command(command))
-    })
-
-    expect output_of("labels R1").contains("R1   2000 mm")
-  })
-}
-
-fn backwards(bar: Str, count: Int, length: Int) -> Text {
-  "{bar} has {count}x{length}, but the job asks for no pieces of {length} mm in that steel: did you mean {length}x{count}?"
 }
 
 test "a count and a length that are typed the wrong way round are refused" with scenarios {
@@ -1033,10 +803,6 @@ test "bars that are backwards, too many or malformed are refused" with scenarios
   })
 }
 
-fn too_few(length: Int) -> Text {
-  "the yard has too few {length} mm bars of E250 flat 50x10: record any that came with `offcuts receive`"
-}
-
 test "add --from-yard moves bars to the rack, but only if they're all there" with scenarios {
   in_workshop(() => {
     expect_refused("add {e250} 6000 --from-yard", 1, too_few(6000))
@@ -1061,17 +827,6 @@ test "the new bars that are cut leave the yard, and have to be there" with scena
     record = output_of("confirm h1 --cut 4=none")
     expect record.contains("3  new   6000") and record.contains("6  new   5000")
     expect rows_of("yard") == ["E250 flat 50x10 6000 0 0 0", "E250 flat 50x10 5500 5 0 0"]
-  })
-}
-
-test "of six jobs that are confirmed at once, only those that the yard has bars for are recorded"
-    with scenarios {
-  in_workshop(() => {
-    for number in 1..=6 { _ = plan_flat("j{number}", ["50,100"]) }
-    _ = output_of("count {e250} 2x6000")
-    codes = tasks.map([1, 2, 3, 4, 5, 6], number => run_command("confirm j{number}").exit_code)
-    expect codes.sorted() == [0, 0, 1, 1, 1, 1]
-    expect rows_of("yard") == ["E250 flat 50x10 6000 0 4 4"]
   })
 }
 
@@ -1139,19 +894,8 @@ test "a delivery or a release turns buy into yard, from the top of the oldest li
   })
 }
 
-test "an unnumbered list is served first, and shows buy once its bar has been taken"
-    with scenarios {
-  with_rack_file(unnumbered_rack, () => {
-    _ = output_of("remove R1")
-    _ = output_of("count {e250} 6000")
-    write_flat_job("spacers.csv", ["50,100"])
-    expect bars_on("plan b spacers.csv") == ["buy 6000"] and bars_on("show a") == ["yard 6000"]
-    _ = output_of(each("confirm b", "add {e250} 6000 --from-yard"))
-    expect bars_on("show a") == ["buy 6000"]
-  })
-}
-
 type Crew = a | b | c
+
 type Few = Int where 1 <= it <= 3
 
 // Lengths are in steps of 2000 mm for a bar, and of 1900 mm for a piece.
@@ -1205,8 +949,6 @@ test "the sheets never promise more bars than the yard has, and mark buy just wh
 
 // The rack has a 2000 mm offcut, and was saved before there was a yard.
 const channel_rack = `{"saw_width":3,"stock":[[{"grade":"E250","section":"channel 100x50"},6000]],"offcuts":[[1,{"material":{"grade":"E250","section":"channel 100x50"},"length":2000}]],"next_label":2,"jobs":{},"next_list":1,"withdrawn":[]}`
-
-const channel = "E250 'channel 100x50'"
 
 const rails = """
   part,grade,section,length,quantity
@@ -1334,15 +1076,6 @@ test "a piece that's longer than the stock needs a yard bar that no list has" wi
   })
 }
 
-test "of six jobs that are planned at once, two get the yard's two bars" with scenarios {
-  in_workshop(() => {
-    write_flat_job("spacers.csv", ["50,100"])
-    _ = output_of("count {e250} 2x7000")
-    bars = tasks.map([1, 2, 3, 4, 5, 6], number => bars_on("plan j{number} spacers.csv")[0])
-    expect bars.count(bar => bar == "yard 7000") == 2 and bars.count(bar => bar == "buy 6000") == 4
-  })
-}
-
 const braces = """
   part,grade,section,length,quantity
   brace,E250,flat 50x10,1200,5
@@ -1438,23 +1171,6 @@ test "a measured end is shown, advised on and labeled at that length" with scena
         E250 channel 100x50  6000        1         0       0
         """,
     )
-  })
-}
-
-test "an end is kept for a waiting job just if it measures long enough" with scenarios {
-  with_harrow_planned(() => {
-    _ = plan_flat("pins", ["248,1"])
-    _ = output_of("release pins")
-    for (remarks, row) in [
-      ("", "3 247 scrap: fits 0 of 2 recent jobs"),
-      ("--left 2=248", "2 248 label R4, keep: a waiting job needs it"),
-      ("--left 2=248 --scrap 2", "2 248 scrap: the cutter's choice"),
-    ] {
-      expect rows_of("confirm h1 --dry-run {remarks}").has("2 R1 1450 1200 {row}")
-    }
-
-    expect rows_of("confirm h1 --left 3=247")[2]
-      == "3 new 6000 4x1200 + 450 503 247 scrap: fits 0 of 2 recent jobs"
   })
 }
 
@@ -1568,86 +1284,6 @@ test "an odd --length takes the listed bar last, and only if its own length has 
   })
 }
 
-// After five jobs that left nothing, an end of under 2000 mm is scrap unless a job could use it.
-fn with_past_jobs(scene: fn()) {
-  in_workshop(() => {
-    for number in 1..=5 {
-      _ = plan_flat("p{number}", ["2997,2"])
-      _ = output_of("confirm p{number}")
-    }
-
-    scene()
-  })
-}
-
-test "an end is kept if it would save another job's list a new bar" with scenarios {
-  with_past_jobs(() => {
-    _ = output_of("count {e250} 1x6000")
-    _ = plan_flat("a", ["1200,4"])
-    _ = plan_flat("b", ["1100,1"])
-    expect bars_on("show b") == ["buy 6000"]
-    expect_prints(
-      "confirm a",
-      """
-        Bar  Took    mm  Good pieces  Saw  Left  What to do
-          1  new   6000  4x1200        12  1188  label R1, keep: saves b a new bar
-
-        a is finished.
-
-        +-----------------------------
-        | R1   1188 mm
-        | E250 flat 50x10
-        | from a
-        +-----------------------------
-        """,
-    )
-
-    // No list changes by itself.
-    expect bars_on("show b") == ["buy 6000"]
-    _ = output_of("release b")
-    expect bars_on("plan b") == ["R1 1188"]
-  })
-}
-
-test "a sheet's advice counts the other jobs' lists, and list counts them all" with scenarios {
-  with_past_jobs(() => {
-    expect plan_flat("a", ["1500,4"]).contains("1491  scrap: fits 0 of 6 recent jobs\n")
-    _ = output_of("add {e250} 1500 1499")
-    expect rows_of("list") == [
-      "R1 E250 flat 50x10 1500 keep: saves a a new bar",
-      "R2 E250 flat 50x10 1499 scrap: fits 0 of 6 recent jobs",
-    ]
-
-    // An end of 1491 holds both of b's pieces only if b's own list has a 1 mm saw.
-    _ = output_of("remove R1 R2")
-    _ = plan_flat("b", ["745,2"])
-    expect output_of("show a").contains("1491  scrap: fits 1 of 7 recent jobs\n")
-    _ = output_of("saw 1")
-    expect output_of("show a").contains("1491  scrap: fits 1 of 7 recent jobs\n")
-    _ = output_of("release b")
-    _ = output_of("plan b")
-    _ = output_of("saw 3")
-    expect output_of("show a").contains("1491  keep: saves b a new bar\n")
-    expect plan_flat("c", ["1500,3"]).contains("1491  keep: saves b a new bar\n")
-  })
-}
-
-test "a miscut or measured end can save a bar too, unless it's spoiled or scrapped" with scenarios {
-  with_past_jobs(() => {
-    _ = plan_flat("a", ["1200,4"])
-    _ = plan_flat("b", ["1190,1"])
-    for (remarks, row) in [
-      ("", "1 new 6000 4x1200 12 1188 scrap: fits 0 of 7 recent jobs"),
-      ("--left 1=1190", "1 new 6000 4x1200 10 1190 label R1, keep: saves b a new bar"),
-      ("--left 1=1190 --scrap 1", "1 new 6000 4x1200 10 1190 scrap: the cutter's choice"),
-      ("--cut 1=3x1200+1199", "1199 label R1, keep: saves b a new bar (miscut)"),
-      ("--spoiled 1=1200", "1200 scrap: spoiled"),
-    ] {
-      expect rows_of("confirm a --dry-run {remarks}").has(row)
-    }
-  })
-}
-
 test "a job whose ditto marks would join two rows is refused" with scenarios {
   in_workshop(() => {
     write_file(
@@ -1675,10 +1311,6 @@ fn with_two_offcuts(scene: fn()) {
     expect plan_flat("c", ["1200,1"]).contains("1  R1    1300")
     scene()
   })
-}
-
-fn surplus(label: Str) -> Text {
-  "{label} gives the job more of a piece than it lacks: give --cut BAR=none for the bar that it replaced, or if the piece was cut twice, --cut for every listed bar that has it"
 }
 
 test "a listed offcut isn't struck off for a remark on one that isn't listed" with scenarios {
@@ -1749,10 +1381,6 @@ test "an unlisted offcut is only doubted for a sound piece too many, that a bar 
   })
 }
 
-fn no_length(number: Int) -> Text {
-  "{number} looks like a number of bars: give their length too, as in {number}x6000, or write 1x{number} for one bar of {number} mm"
-}
-
 test "a number of bars by itself isn't taken for a length" with scenarios {
   in_workshop(() => {
     _ = output_of("count {e250} 10x6000")
@@ -1817,63 +1445,5 @@ test "of several refusals that apply, the same one always comes first" with scen
       outcome = run_command("confirm h1 {remarks}")
       expect outcome.exit_code == 1 and outcome.stderr.starts_with("offcuts: {start}")
     }
-  })
-}
-
-// This was saved in version 2 of the format. Job h has 450 on R2, 1200 on R1 and 4x1200 on a new
-// bar that the yard lacks. R3 is free.
-const empty_yard_rack = `{"stet_version":2,"saw_width":3,"stock":[[{"grade":"E250","section":"flat 50x10"},[6000]]],"offcuts":[[1,{"material":{"grade":"E250","section":"flat 50x10"},"length":1450,"reservation":{"job":"h","position":1}}],[2,{"material":{"grade":"E250","section":"flat 50x10"},"length":500,"reservation":{"job":"h","position":0}}],[3,{"material":{"grade":"E250","section":"flat 50x10"},"length":1300}]],"next_label":4,"jobs":{"h":{"needs":[{"part":"frame","piece":{"material":{"grade":"E250","section":"flat 50x10"},"length":1200},"quantity":5,"cut":0},{"part":"brace","piece":{"material":{"grade":"E250","section":"flat 50x10"},"length":450},"quantity":1,"cut":0}],"cuttings":[{"label":2,"bar":{"material":{"grade":"E250","section":"flat 50x10"},"length":500,"saw_width":3,"pieces":[450],"saw_loss":3,"leftover":47}},{"label":1,"bar":{"material":{"grade":"E250","section":"flat 50x10"},"length":1450,"saw_width":3,"pieces":[1200],"saw_loss":3,"leftover":247}},{"bar":{"material":{"grade":"E250","section":"flat 50x10"},"length":6000,"saw_width":3,"pieces":[1200,1200,1200,1200],"saw_loss":12,"leftover":1188}}],"list_number":1}},"next_list":2,"withdrawn":[],"yards":[[{"grade":"E250","section":"flat 50x10"},{"bars":[]}]]}`
-
-test "a rack file of version 2 opens, and its job carries on" with scenarios {
-  with_rack_file(empty_yard_rack, () => {
-    expect_refused("confirm h --cut R3=1200", 1, surplus("R3"))
-    expect_refused("confirm h --length 1=500 --cut 3=1200x4", 1, backwards("bar 3", 1200, 4))
-    expect_refused("receive {e250} 6000x2+12", 1, no_length(12))
-    expect_prints(
-      "confirm h --missing R2 --spoiled R1=1200 --scrap 2 --cut 3=none",
-      """
-        Bar  Took    mm  Good pieces  Saw  Left  What to do
-          2  R1    1450                 3   247  scrap: the cutter's choice
-                                           1200  scrap: spoiled
-
-        R2 is missing, and is off the rack.
-        The new bar 3 wasn't cut.
-
-        h still needs these. Plan it again, with no file, to cut them.
-        Part   Material           mm  Needed  To cut
-        frame  E250 flat 50x10  1200       5       5
-        brace  E250 flat 50x10   450       1       1
-        """,
-    )
-
-    expect_prints(
-      "plan h",
-      """
-        Cutting list 2 for h
-
-        Part   Material           mm  Needed  To cut
-        frame  E250 flat 50x10  1200       5       5
-        brace  E250 flat 50x10   450       1       1
-
-        E250 flat 50x10: 1 offcut and 1 new bar
-        Bar  Take    mm  Cut           Saw  Left  Advice
-          1  R3    1300  1200            3    97  scrap: fits 0 of 1 recent job
-          2  buy   6000  4x1200 + 450   15   735  keep: too few jobs to tell
-
-        Set all leftovers aside until the job is confirmed. The advice may change.
-        """,
-    )
-
-    expect_prints("cancel h", "h is canceled, and its offcuts are free.")
-    expect_refused("confirm h", 1, list_needed("there's no job called h"))
-    expect_prints(
-      "labels",
-      """
-        +-----------------------------
-        | R3   1300 mm
-        | E250 flat 50x10
-        +-----------------------------
-        """,
-    )
   })
 }
