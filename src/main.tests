@@ -5,9 +5,9 @@ import server/scenarios { CommandResult, read_file, run_command, write_file }
 // Materials, as they're typed in a command.
 pub const e250 = "E250 'flat 50x10'"
 pub const en8 = "EN8 'round 25'"
-const channel = "E250 'channel 100x50'"
+pub const channel = "E250 'channel 100x50'"
 
-const harrow = """
+pub const harrow = """
   part,grade,section,length,quantity
   frame,E250,flat 50x10,1200,6
   brace,E250,flat 50x10,450,2
@@ -115,7 +115,7 @@ pub fn surplus(label: Str) -> Text {
   "{label} gives the job more of a piece than it lacks: give --cut BAR=none for the bar that it replaced, or if the piece was cut twice, --cut for every listed bar that has it"
 }
 
-fn too_few(length: Int) -> Text {
+pub fn too_few(length: Int) -> Text {
   "the yard has too few {length} mm bars of E250 flat 50x10: record any that came with `offcuts receive`"
 }
 
@@ -374,97 +374,6 @@ test "a job that can't be planned in full reserves nothing" with scenarios {
   })
 }
 
-test "confirming uses up the offcuts, and labels the leftovers that are kept" with scenarios {
-  with_harrow_planned(() => {
-    expect_prints(
-      "confirm h1",
-      """
-        Bar  Took    mm  Good pieces   Saw  Left  What to do
-          1  R2     500  450             3    47  scrap: fits 0 of 1 recent job
-          2  R1    1450  1200            3   247  scrap: fits 0 of 1 recent job
-          3  new   6000  4x1200 + 450   15   735  label R4, keep: too few jobs to tell
-          4  new   6000  1200            3  4797  label R5, keep: too long to scrap
-          5  R3     700  2x300           6    94  scrap: fits 0 of 1 recent job
-          6  new   5000  6x300          18  3182  label R6, keep: too long to scrap
-
-        h1 is finished.
-
-        +-----------------------------
-        | R4   735 mm
-        | E250 flat 50x10
-        | from h1
-        +-----------------------------
-        | R5   4797 mm
-        | E250 flat 50x10
-        | from h1
-        +-----------------------------
-        | R6   3182 mm
-        | EN8 round 25
-        | from h1
-        +-----------------------------
-        """,
-    )
-
-    expect output_of("labels") == output_of("labels R5 R4 R6")
-    _ = output_of("add {en8} 100")
-    expect output_of("labels --job h1") == output_of("labels R5 R4 R6")
-    expect_refused(each("confirm h1", "plan h1", "cancel h1"), 1, "h1 is finished")
-  })
-}
-
-test "a dry run of confirm saves nothing, and prints no labels" with scenarios {
-  with_harrow_planned(() => {
-    saved = read_file("rack.json")
-    preview = output_of("confirm h1 --dry-run")
-    expect preview.starts_with("DRY RUN") and preview.ends_with("h1 is finished.\n")
-    expect read_file("rack.json") == saved
-  })
-}
-
-test "mistakes are accounted for, and the next list makes up what they cost" with scenarios {
-  with_harrow_planned(() => {
-    remarks =
-      "--missing R2 --cut 3=3x1200+1250+450 --scrap 4 --cut 5=none --spoiled 6=2x300 --keep 2"
-    expect output_of("confirm h1 {remarks}").cut_text("\n+--").0 == """
-      Bar  Took    mm  Good pieces   Saw  Left  What to do
-        2  R1    1450  1200            3   247  label R4, keep: the cutter's choice
-        3  new   6000  3x1200 + 450   15   685  label R5, keep: a waiting job needs it
-                                          1250  label R6, keep: a waiting job needs it (miscut)
-        4  new   6000  1200            3  4797  scrap: the cutter's choice
-        6  new   5000  4x300          18  3182  label R7, keep: a waiting job needs it
-                                           300  scrap: spoiled
-                                           300  scrap: spoiled
-
-      R2 is missing, and is off the rack.
-      R3 wasn't cut, and keeps its label.
-
-      h1 still needs these. Plan it again, with no file, to cut them.
-      Part   Material           mm  Needed  To cut
-      frame  E250 flat 50x10  1200       6       1
-      brace  E250 flat 50x10   450       2       1
-      tine   EN8 round 25      300       8       4
-
-      """
-
-    expect_refused("confirm h1", 1, "h1 has no cutting list: make one with `offcuts plan`")
-    expect output_of("plan h1").count("2 offcuts and 0 new bars") == 2
-    expect output_of("confirm h1").contains("h1 is finished.")
-  })
-}
-
-test "an offcut that was taken by mistake counts only if it's the right steel" with scenarios {
-  with_harrow_planned(() => {
-    _ = output_of("add {e250} 1300")
-    _ = output_of("add {en8} 1300")
-    right = output_of("confirm h1 --cut 4=none --cut R4=1200 --dry-run")
-    expect right.contains("The new bar 4 wasn't cut.") and right.contains("h1 is finished.")
-
-    wrong = output_of("confirm h1 --cut 4=none --cut R5=1200")
-    expect wrong.contains("frame  E250 flat 50x10  1200       6       1\n")
-    expect wrong.contains("| R8   1200 mm\n| EN8 round 25\n")
-  })
-}
-
 test "canceling a job that's partly cut keeps what was cut on record" with scenarios {
   with_harrow_planned(() => {
     _ = output_of("confirm h1 --cut 5=none --cut 6=300")
@@ -489,20 +398,6 @@ test "a canceled job whose pieces were all miscut still has its leftovers and it
   })
 }
 
-test "a confirmation with a bad remark records nothing" with scenarios {
-  with_harrow_planned(() => {
-    expect_refused(
-      "confirm h1 --cut 1=450+48",
-      1,
-      "bar 1 is too short for those pieces and their saw cuts",
-    )
-    expect_refused("confirm h1 --missing 7", 1, "bar 7 isn't on the cutting list")
-    expect_refused("confirm h1 --cut 1=4.5", 2, "4.5 isn't lengths in mm, such as 3x1200+450")
-    expect_refused("confirm h1 --keep first", 2, "first isn't a bar's number or a label")
-    expect_refused("confirm h2", 1, "there's no job called h2")
-  })
-}
-
 // The advice goes by the latest jobs, so the file has to keep their order.
 test "jobs stay in the order that they came, and a name isn't used twice" with scenarios {
   in_workshop(() => {
@@ -515,225 +410,6 @@ test "jobs stay in the order that they came, and a name isn't used twice" with s
       1,
       "there's a job called a already: leave out the file to plan what it still needs, or name a new job",
     )
-  })
-}
-
-test "lists are numbered through the whole rack, and only those that are saved" with scenarios {
-  in_workshop(() => {
-    write_file("long.csv", "{harrow}\naxle,EN8,round 25,5001,1")
-    expect heading_of("plan h1 harrow.csv") == "Cutting list 1 for h1"
-    expect output_of("plan h2 harrow.csv --dry-run").contains("\nCutting list for h2\n")
-    expect run_command("plan h2 long.csv").exit_code == 1
-    expect heading_of("plan h2 harrow.csv") == "Cutting list 2 for h2"
-    _ = output_of("cancel h2")
-    expect heading_of("plan h2 harrow.csv") == "Cutting list 3 for h2"
-    expect heading_of("show h1") == "Cutting list 1 for h1"
-    _ = output_of("confirm h1 --cut 1=none")
-    expect heading_of("plan h1") == "Cutting list 4 for h1"
-  })
-}
-
-test "--list has to be the number of that job's current list" with scenarios {
-  with_harrow_planned(() => {
-    confirm = each("confirm", "confirm --dry-run")
-    _ = output_of("plan h2 harrow.csv")
-    for number in [2, 3] {
-      message = wrong_list(number, "h1 has a different cutting list now")
-      expect_refused("{confirm} h1 --list {number}", 1, message)
-    }
-
-    _ = output_of("confirm h1 --list 1 --cut 1=none")
-    expect_refused("{confirm} h1 --list 1", 1, wrong_list(1, "h1 has no cutting list"))
-    expect output_of("confirm h2 --list 2").contains("h2 is finished.")
-    expect_refused("{confirm} h2 --list 2", 1, wrong_list(2, "h2 is finished"))
-    expect_refused("{confirm} h3 --list 2", 1, wrong_list(2, "there's no job called h3"))
-  })
-}
-
-test "--list takes one whole number from 1 up" with scenarios {
-  with_harrow_planned(() => {
-    saved = read_file("rack.json")
-    number = each("0", "-1", "1.0", "one", "R1", "''", "", "2 --list 1")
-    expect run_command("confirm h1 --list {number}").exit_code == 2
-    expect read_file("rack.json") == saved
-  })
-}
-
-test "work from a withdrawn sheet isn't recorded as the list that replaced it" with scenarios {
-  with_late_offcut(() => {
-    (withdraw, plan_again) = each(("release a", "plan a"), ("cancel a", "plan a job.csv"))
-    _ = output_of(withdraw)
-    expect_prints(plan_again, """
-      Cutting list 2 for a
-
-      Part  Material          mm  Needed  To cut
-            E250 flat 50x10  450       4       4
-
-      E250 flat 50x10: 1 offcut and 0 new bars
-      Bar  Take    mm  Cut    Saw  Left  Advice
-        1  R1    2000  4x450   12   188  scrap: fits 0 of 1 recent job
-
-      Set all leftovers aside until the job is confirmed. The advice may change.
-      """)
-
-    for confirm in ["confirm a", "confirm a --dry-run"] {
-      expect_refused(confirm, 1, list_needed("a has a different cutting list now"))
-    }
-
-    expect plan_flat("b", ["50,100"]).starts_with("Cutting list 3 for b\n")
-    expect_refused("confirm a --list 3", 1, wrong_list(3, "a has a different cutting list now"))
-    expect_prints(
-      "confirm a --list 2",
-      """
-        Bar  Took    mm  Good pieces  Saw  Left  What to do
-          1  R1    2000  4x450         12   188  scrap: fits 1 of 2 recent jobs
-
-        a is finished.
-        """,
-    )
-  })
-}
-
-test "--list is needed from a withdrawal until that name's next confirmation" with scenarios {
-  with_harrow_planned(() => {
-    _ = output_of("plan h2 harrow.csv")
-    _ = output_of("release h1")
-    expect_refused("confirm h1", 1, list_needed("h1 has no cutting list"))
-    _ = output_of("cancel h1")
-    expect_refused("confirm h1", 1, list_needed("there's no job called h1"))
-    expect output_of("confirm h2").contains("h2 is finished.")
-
-    _ = output_of("plan h1 harrow.csv")
-    _ = output_of("confirm h1 --list 3 --dry-run")
-    expect_refused("confirm h1 --list 3 --missing 9", 1, "bar 9 isn't on the cutting list")
-    expect_refused("confirm h1", 1, list_needed("h1 has a different cutting list now"))
-
-    _ = output_of("confirm h1 --list 3 --cut 1=none")
-    _ = output_of("plan h1")
-    expect output_of("confirm h1").contains("h1 is finished.")
-  })
-}
-
-test "canceling a job that has no list out withdraws nothing" with scenarios {
-  with_late_offcut(() => {
-    _ = output_of("confirm a --cut 1=none")
-    _ = output_of("cancel a")
-    _ = plan_flat("a", ["50,100"])
-    expect output_of("confirm a").contains("a is finished.")
-  })
-}
-
-test "work from a withdrawn sheet can be recorded as README.md says" with scenarios {
-  with_late_offcut(() => {
-    _ = output_of("release a")
-    _ = output_of("plan a")
-    is_counted = each(false, true)
-    if is_counted { _ = output_of("count {e250} 2x6000") }
-    _ = output_of("add {e250} 6000 {if is_counted { "--from-yard" } else { "" }}")
-    expect output_of("confirm a --list 2 --cut 1=none --cut R2=4x450").contains("a is finished.")
-    expect not is_counted or rows_of("yard") == ["E250 flat 50x10 6000 1 0 0"]
-    expect_prints(
-      "list",
-      """
-        Label  Material           mm  Advice
-        R3     E250 flat 50x10  4188  keep: too long to scrap
-        R1     E250 flat 50x10  2000  keep: too long to scrap
-        """,
-    )
-  })
-}
-
-test "a count and a length that are typed the wrong way round are refused" with scenarios {
-  with_late_offcut(() => {
-    for confirm in ["confirm a", "confirm a --dry-run"] {
-      expect_refused("{confirm} --cut 1=450x4", 1, backwards("bar 1", 450, 4))
-    }
-
-    // These wouldn't fit on the bar either, but that isn't the cutter's mistake.
-    expect_refused("confirm a --cut 1=450+1200x4", 1, backwards("bar 1", 1200, 4))
-
-    _ = plan_flat("b", ["50,100"])
-    expect_refused("confirm a --cut 1=99x50", 1, backwards("bar 1", 99, 50))
-    expect output_of("confirm a --cut 1=4x450").contains("| R2   4188 mm\n")
-  })
-}
-
-test "more spacers than their length are accepted for a job that asks for them" with scenarios {
-  in_workshop(() => {
-    _ = plan_flat("b", ["50,100"])
-    expect_prints(
-      "confirm b --cut 1=99x50",
-      """
-        Bar  Took    mm  Good pieces  Saw  Left  What to do
-          1  new   6000  99x50        297   753  label R1, keep: a waiting job needs it
-
-        b still needs these. Plan it again, with no file, to cut them.
-        Part  Material         mm  Needed  To cut
-              E250 flat 50x10  50     100       1
-
-        +-----------------------------
-        | R1   753 mm
-        | E250 flat 50x10
-        | from b
-        +-----------------------------
-        """,
-    )
-  })
-}
-
-// Bar 1 is the flat R1, and bar 2 is a new round one. R2 and R3 aren't on the list.
-table Target  | typed: Str | shown: Str | is_flat: Bool {
-  by_number   | "1"        | "bar 1"    | true
-  by_label    | "R1"       | "bar 1"    | true
-  new_bar     | "2"        | "bar 2"    | false
-  stray_flat  | "R2"       | "R2"       | true
-  stray_round | "R3"       | "R3"       | false
-}
-
-// With so few values, counts and lengths often tie, and often match what the job asks for.
-type Tiny = Int where 1 <= it <= 4
-
-test "a --cut is refused just if a term has more pieces than millimeters, of a piece not asked for" (
-  flat: Tiny,
-  round: Tiny,
-  target: Target,
-  terms: [(Tiny, Tiny); 2],
-) with scenarios {
-  in_workshop(() => {
-    rows = "E250,flat 50x10,{flat},1\nEN8,round 25,{round},1"
-    write_file("pins.csv", "grade,section,length,quantity\n{rows}")
-    _ = output_of("add {e250} 1000")
-    _ = output_of("plan pins pins.csv")
-    _ = output_of("add {e250} 1000")
-    _ = output_of("add {en8} 1000")
-
-    typed = terms.map(((count, length)) => "{count}x{length}").join("+")
-    listed = if target is :stray_flat | :stray_round {
-      "--cut 1={flat} --cut 2={round}"
-    } else {
-      ""
-    }
-
-    command = "confirm pins --cut {target.typed}={typed} {listed}"
-    asked = if target.is_flat { flat } else { round }
-    if terms.first_where(((count, length)) => count > length and length != asked) is some(term) {
-      expect_refused(command, 1, backwards(target.shown, term.0, term.1))
-    } else {
-      end = (if target == :new_bar { 5000 } else { 1000 })
-        - terms.sum(((count, length)) => count * (length + 3))
-      expect output_of(command).contains("   {end} mm\n")
-    }
-  })
-}
-
-test "a piece is still asked for once it's all cut, and --spoiled isn't second-guessed"
-    with scenarios {
-  in_workshop(() => {
-    _ = plan_flat("b", ["50,100", "5990,1"])
-    _ = output_of("confirm b --cut 1=100x50 --cut 2=none")
-    _ = output_of("plan b")
-    record = output_of("confirm b --cut 1=51x50+4x4+4 --spoiled 1=5x4")
-    expect record.count("(miscut)") == 51 and record.count("scrap: spoiled") == 5
   })
 }
 
@@ -827,50 +503,6 @@ test "the new bars that are cut leave the yard, and have to be there" with scena
     record = output_of("confirm h1 --cut 4=none")
     expect record.contains("3  new   6000") and record.contains("6  new   5000")
     expect rows_of("yard") == ["E250 flat 50x10 6000 0 0 0", "E250 flat 50x10 5500 5 0 0"]
-  })
-}
-
-test "--length decides a new bar's sums and leftover, and which bar leaves the yard"
-    with scenarios {
-  with_harrow_planned(() => {
-    _ = output_of("count {e250} 2x6000+5500+7300")
-    remarks = "--length 3=7300 --cut 3=5x1200+450 --length 4=5500 --length 6=1815"
-    record = rows_of("confirm h1 {remarks}")
-    expect record[2..6] == [
-      "3 new 7300 5x1200 + 450 18 832 label R4, keep: too few jobs to tell",
-      "4 new 5500 3 4297 label R5, keep: too long to scrap",
-      "1200 label R6, keep: too few jobs to tell (miscut)",
-      "5 R3 700 2x300 6 94 scrap: fits 0 of 1 recent job",
-    ]
-    expect record[6] == "6 new 1815 6x300 15 0"
-    expect rows_of("yard") == ["E250 flat 50x10 6000 2 0 0"]
-  })
-}
-
-test "a --length that can't be true is refused" with scenarios {
-  with_harrow_planned(() => {
-    confirm = each("confirm h1", "confirm h1 --dry-run")
-    _ = output_of("count {e250} 2x6000")
-    _ = output_of("add {e250} 1300")
-    for (remarks, message) in [
-      ("1=500", "bar 1 is an offcut, and --length is only for new bars"),
-      ("R1=1500", "bar 2 is an offcut, and --length is only for new bars"),
-      ("R4=1300 --cut R4=1200", "R4 is an offcut, and --length is only for new bars"),
-      ("4=6000 --cut 4=none", "bar 4 wasn't cut, so it can't be given a --length"),
-      ("4=6000 --length 4=6000", "bar 4 is given more than one --length"),
-      ("3=5261", "bar 3 is too short for those pieces and their saw cuts"),
-      ("7=6000", "bar 7 isn't on the cutting list"),
-    ] {
-      expect_refused("{confirm} --length {remarks}", 1, message)
-    }
-
-    _ = output_of("count {e250} 1x6000")
-    expect_refused("{confirm} --length 3=5262", 1, too_few(5262))
-    for typed in ["0", "100001", "5.5", "1x5500", "none"] {
-      expect_refused("{confirm} --length 3={typed}", 2, "{typed} isn't a length in mm")
-    }
-
-    expect run_command("{confirm} --length 5500").exit_code == 2
   })
 }
 
@@ -1076,214 +708,6 @@ test "a piece that's longer than the stock needs a yard bar that no list has" wi
   })
 }
 
-const braces = """
-  part,grade,section,length,quantity
-  brace,E250,flat 50x10,1200,5
-  rail,E250,channel 100x50,3660,1
-  cross,E250,channel 100x50,1830,1
-  """
-
-// Job a has 1200 on R1, 4x1200 on bar 2, and 3660 + 1830 on bar 3, whose steel is counted.
-fn with_braces_planned(scene: fn()) {
-  in_workshop(() => {
-    _ = output_of("stock {channel} 6000")
-    _ = output_of("add {e250} 1520")
-    write_file("braces.csv", braces)
-    expect bars_on("plan a braces.csv") == ["R1 1520", "new 6000", "new 6000"]
-    _ = output_of("count {channel} 6000+6100")
-    scene()
-  })
-}
-
-test "a measured end is shown, advised on and labeled at that length" with scenarios {
-  with_braces_planned(() => {
-    expect_prints(
-      "confirm a --cut 2=3x1200+1150 --left 2=1195 --dry-run",
-      """
-        DRY RUN: nothing has been saved or reserved.
-
-        Bar  Took    mm  Good pieces  Saw  Left  What to do
-          1  R1    1520  1200           3   317  label R2, keep: too few jobs to tell
-          2  new   6000  3x1200        55  1195  label R3, keep: too few jobs to tell
-                                           1150  label R4, keep: too few jobs to tell (miscut)
-          3  new   6000  3660 + 1830    6   504  label R5, keep: too few jobs to tell
-
-        a still needs these. Plan it again, with no file, to cut them.
-        Part   Material           mm  Needed  To cut
-        brace  E250 flat 50x10  1200       5       1
-        """,
-    )
-    expect_prints(
-      "confirm a --left 1=290 --keep 1 --dry-run",
-      """
-        DRY RUN: nothing has been saved or reserved.
-
-        Bar  Took    mm  Good pieces  Saw  Left  What to do
-          1  R1    1520  1200          30   290  label R2, keep: the cutter's choice
-          2  new   6000  4x1200        12  1188  label R3, keep: too few jobs to tell
-          3  new   6000  3660 + 1830    6   504  label R4, keep: too few jobs to tell
-
-        a is finished.
-        """,
-    )
-
-    expect_refused(
-      "confirm a --cut 2=none --left 2=1100",
-      1,
-      "bar 2 has no cut end to keep or scrap",
-    )
-    expect_refused("confirm a --left 1=310 --left R1=310", 1, "bar 1 is given more than one --left")
-    expect_refused("confirm a --left 1=0", 2, "0 isn't a length in mm")
-
-    expect_prints(
-      "confirm a --left R1=290 --left 2=1190 --length 3=6100 --left 3=580",
-      """
-        Bar  Took    mm  Good pieces  Saw  Left  What to do
-          1  R1    1520  1200          30   290  scrap: fits 0 of 1 recent job
-          2  new   6000  4x1200        10  1190  label R2, keep: too few jobs to tell
-          3  new   6100  3660 + 1830   30   580  label R3, keep: too few jobs to tell
-
-        a is finished.
-
-        +-----------------------------
-        | R2   1190 mm
-        | E250 flat 50x10
-        | from a
-        +-----------------------------
-        | R3   580 mm
-        | E250 channel 100x50
-        | from a
-        +-----------------------------
-        """,
-    )
-    expect_prints(
-      "list",
-      """
-        Label  Material               mm  Advice
-        R3     E250 channel 100x50   580  keep: too few jobs to tell
-        R2     E250 flat 50x10      1190  keep: too few jobs to tell
-        """,
-    )
-    expect_prints(
-      "yard",
-      """
-        Material               mm  In yard  On lists  To buy
-        E250 channel 100x50  6000        1         0       0
-        """,
-    )
-  })
-}
-
-test "--left measures an offcut that isn't on the list, and leaves a spoiled piece as it is"
-    with scenarios {
-  with_harrow_planned(() => {
-    _ = output_of("add {e250} 3000")
-    record = rows_of("confirm h1 --left R4=550 --cut 4=none --cut R4=2x1200 --spoiled R4=1200")
-    expect record[5..7]
-      == ["- R4 3000 1200 50 550 label R7, keep: too few jobs to tell", "1200 scrap: spoiled"]
-    expect output_of("labels R7").contains("| R7   550 mm\n")
-  })
-}
-
-test "a measured end can take all of the saw's loss, and no more" with scenarios {
-  with_harrow_planned(() => {
-    for (remarks, most, row) in [
-      ("--left 2", 250, "2 R1 1450 1200 0 250 scrap: fits 0 of 1 recent job"),
-      ("--left 3", 750, "3 new 6000 4x1200 + 450 0 750 label R4, keep: too few jobs to tell"),
-      (
-        "--length 3=6100 --left 3",
-        850,
-        "3 new 6100 4x1200 + 450 0 850 label R4, keep: too few jobs to tell",
-      ),
-      (
-        "--cut 3=4x1200+500 --left 3",
-        700,
-        "3 new 6000 4x1200 0 700 label R4, keep: a waiting job needs it",
-      ),
-    ] {
-      expect rows_of("confirm h1 --dry-run {remarks}={most}").has(row)
-      expect_refused(
-        "confirm h1 {remarks}={most + 1}",
-        1,
-        "bar {row[..1]} is too short for its pieces and that --left, even with no saw loss",
-      )
-    }
-  })
-}
-
-test "a --left that can't be true is refused" with scenarios {
-  with_harrow_planned(() => {
-    confirm = each("confirm h1", "confirm h1 --dry-run")
-    _ = output_of("add {e250} 1300")
-    for (remarks, message) in [
-      ("1=2 --cut 1=498", "bar 1 has no cut end to keep or scrap"),
-      ("6=3 --length 6=1818", "bar 6 has no cut end to keep or scrap"),
-      ("R1=1400 --cut 2=none", "bar 2 has no cut end to keep or scrap"),
-      ("R4=1300", "R4 has no cut end to keep or scrap"),
-      ("1=40 --missing R2", "bar 1 has remarks that contradict each other"),
-      ("3=700 --left 3=700", "bar 3 is given more than one --left"),
-      ("R4=90 --left r4=80 --cut R4=1200", "R4 is given more than one --left"),
-      ("3=100000", "bar 3 is too short for its pieces and that --left, even with no saw loss"),
-      ("7=100", "bar 7 isn't on the cutting list"),
-      ("R5=100", "R5 isn't on the rack"),
-    ] {
-      expect_refused("{confirm} --left {remarks}", 1, message)
-    }
-
-    for typed in ["0", "-5", "100001", "5.5", "1x700", "none"] {
-      expect_refused("{confirm} --left 3={typed}", 2, "{typed} isn't a length in mm")
-    }
-
-    expect run_command("{confirm} --left 700").exit_code == 2
-  })
-}
-
-test "a bar that was a little long leaves the yard as the bar that was listed" with scenarios {
-  in_workshop(() => {
-    _ = output_of("count {e250} 2x6000")
-    _ = plan_flat("a", ["1200,4"])
-    expect_prints(
-      "confirm a --length 1=6022 --left 1=1210",
-      """
-        Bar  Took    mm  Good pieces  Saw  Left  What to do
-          1  new   6022  4x1200        12  1210  label R1, keep: too few jobs to tell
-
-        a is finished.
-
-        +-----------------------------
-        | R1   1210 mm
-        | E250 flat 50x10
-        | from a
-        +-----------------------------
-        """,
-    )
-    expect rows_of("yard") == ["E250 flat 50x10 6000 1 0 0"]
-  })
-}
-
-test "an odd --length takes the listed bar last, and only if its own length has run out"
-    with scenarios {
-  in_workshop(() => {
-    confirm = each("confirm a", "confirm a --dry-run")
-    _ = plan_flat("a", ["5000,2"])
-    _ = output_of("stock {e250} 5500 6000")
-    for (bars, remarks, lacking) in [
-      ("2x6000", "--length 1=5500", 5500),
-      ("1x6000", "--length 1=6022", 6022),
-      ("1x6000", "--length 2=6022 --length 1=6030", 6022),
-      ("1x6000", "--length 1=6022 --length 2=6000", 6000),
-      ("2x5500", "--length 1=5500 --length 2=6022", 6022),
-    ] {
-      _ = output_of("count {e250} {bars}")
-      expect_refused("{confirm} {remarks}", 1, too_few(lacking))
-    }
-
-    _ = output_of("count {e250} 3x6000+6022")
-    _ = output_of("confirm a --length 1=6022 --length 2=6022")
-    expect rows_of("yard") == ["E250 flat 50x10 6000 2 0 0", "E250 flat 50x10 5500 0 0 0"]
-  })
-}
-
 test "a job whose ditto marks would join two rows is refused" with scenarios {
   in_workshop(() => {
     write_file(
@@ -1301,83 +725,6 @@ test "a job whose ditto marks would join two rows is refused" with scenarios {
       2,
       `d.csv: line 3: a lone " opens a cell that runs on to a later line: if it's a ditto mark, write the words out`,
     )
-  })
-}
-
-// Job c has 1200 on R1, which is 1300. R2 is 1400, and is free.
-fn with_two_offcuts(scene: fn()) {
-  in_workshop(() => {
-    _ = output_of("add {e250} 1300 1400")
-    expect plan_flat("c", ["1200,1"]).contains("1  R1    1300")
-    scene()
-  })
-}
-
-test "a listed offcut isn't struck off for a remark on one that isn't listed" with scenarios {
-  with_two_offcuts(() => {
-    confirm = each("confirm c", "confirm c --dry-run")
-    expect_refused("{confirm} --cut R2=1200", 1, surplus("R2"))
-    expect_refused(
-      "{confirm} --missing R2",
-      1,
-      "R2 isn't on the cutting list: if it's really gone, take it off the rack with `offcuts remove`",
-    )
-  })
-}
-
-test "a piece that was really cut twice can be recorded" with scenarios {
-  with_two_offcuts(() => {
-    expect_prints(
-      "confirm c --cut 1=1200 --cut R2=1200",
-      """
-        Bar  Took    mm  Good pieces  Saw  Left  What to do
-          1  R1    1300  1200           3    97  scrap: fits 0 of 1 recent job
-          -  R2    1400                 3   197  scrap: fits 0 of 1 recent job
-                                           1200  label R3, keep: too few jobs to tell (miscut)
-
-        c is finished.
-
-        +-----------------------------
-        | R3   1200 mm
-        | E250 flat 50x10
-        | from c
-        +-----------------------------
-        """,
-    )
-  })
-}
-
-test "an unlisted offcut is only doubted for a sound piece too many, that a bar is assumed to give"
-    with scenarios {
-  with_harrow_planned(() => {
-    _ = output_of("add {e250} 3000")
-    _ = output_of("add {en8} 3000")
-
-    // Bars 2, 3 and 4 have 1200s.
-    for remarks in [
-      "--cut R4=1200 --cut 2=1200 --cut 4=1200",
-      "--cut R4=2x1200 --cut 4=none",
-      "--cut R4=2x1200 --spoiled R4=1200",
-      "--cut R4=2x1200 --cut 2=1200 --cut 3=4x1200+450 --spoiled 4=1200",
-      "--cut R4=1200+450 --cut 4=none",
-    ] {
-      expect_refused("confirm h1 {remarks}", 1, surplus("R4"))
-    }
-
-    for remarks in [
-      "--cut R4=2x1200 --missing R1 --cut 3=4x1200+450 --cut 4=1200",
-      "--cut R4=1200 --spoiled 3=1200",
-      "--cut R4=1200 --spoiled R4=1200",
-      "--cut R4=1199",
-      "--cut R5=1200",
-      "--cut 4=2x1200 --cut R4=450 --cut 1=none",
-    ] {
-      expect output_of("confirm h1 --dry-run {remarks}").ends_with("h1 is finished.\n")
-    }
-
-    // The listed bar that was replaced needn't have been bought.
-    _ = output_of("count {e250} 1x6000")
-    expect_refused("confirm h1 --cut R4=1200", 1, surplus("R4"))
   })
 }
 
@@ -1415,35 +762,6 @@ test "the yard only gains a bar of under a meter if its count was typed too" (
       for (_, term) in terms {
         expect rows.has("E250 flat 50x10 {term.number} {terms.count(other => other.1 == term)} 0 0")
       }
-    }
-  })
-}
-
-test "of several refusals that apply, the same one always comes first" with scenarios {
-  with_harrow_planned(() => {
-    _ = output_of("add {e250} 1300")
-    for (remarks, start) in [
-      // A backwards term comes first, then the list's bars in order, and then any others.
-      ("--length 1=500 --cut 3=1200x4", "bar 3 has 1200x4"),
-      ("--length 1=500 --cut R9=1200x4", "R9 isn't on the rack"),
-      ("--cut 4=9000 --length 2=1450", "bar 2 is an offcut"),
-      ("--cut R9=1200 --missing 4", "bar 4 is a new bar"),
-      // Each of these is about one bar.
-      ("--missing 1 --length 1=500", "bar 1 has remarks that contradict"),
-      ("--missing 4 --spoiled 4=none", "bar 4 has remarks that contradict"),
-      ("--length 1=500 --length 1=500", "bar 1 is an offcut"),
-      ("--left 3=7 --left 3=7 --length 3=9 --length 3=9", "bar 3 is given more than one --length"),
-      ("--cut 3=none --length 3=9 --left 3=7 --left 3=7", "bar 3 is given more than one --left"),
-      ("--cut 1=600 --left 1=7 --left 1=7", "bar 1 is given more than one --left"),
-      ("--cut 3=none --length 3=6000 --keep 3", "bar 3 wasn't cut"),
-      ("--cut 1=600 --keep 1 --spoiled 1=9", "bar 1 is too short for those pieces"),
-      ("--cut 1=500 --left 1=100 --spoiled 1=9", "bar 1 has no cut end"),
-      ("--left 1=100 --spoiled 1=9", "bar 1 is too short for its pieces and that --left"),
-      // A piece too many comes last.
-      ("--cut R4=1200 --spoiled 6=9", "bar 6 didn't have that many pieces"),
-    ] {
-      outcome = run_command("confirm h1 {remarks}")
-      expect outcome.exit_code == 1 and outcome.stderr.starts_with("offcuts: {start}")
     }
   })
 }
