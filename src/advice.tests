@@ -1,6 +1,6 @@
 import ./bar { Bar }
+import ./samples { flat, need_of }
 
-fn flat() -> Material { Material { grade: "E250", section: "flat 50x10" } }
 fn round() -> Material { Material { grade: "EN8", section: "round 25" } }
 
 fn empty_rack() -> Rack {
@@ -11,9 +11,7 @@ fn empty_rack() -> Rack {
 
 fn add_waiting_job(edit rack: Rack, material: Material, length: Length) -> Name {
   name = "job {rack.jobs.size}"
-  rack.add_job(name, [
-    Need { part: "", piece: job.Piece { material, length }, quantity: 9, cut: 0 },
-  ])
+  rack.add_job(name, [need_of(material, length, 9)])
   name
 }
 
@@ -84,13 +82,9 @@ test "what would be scrap is kept for the first other job that it saves a whole 
   if offcut is some(length) { _ = rack.add(flat(), length) }
   for order in orders {
     name: Name = "job {rack.jobs.size}"
-    piece = job.Piece {
-      material: if order.is_flat { flat() } else { round() },
-      length: order.length,
-    }
-
+    material = if order.is_flat { flat() } else { round() }
     rack.set_saw_width(order.saw_width)
-    rack.add_job(name, [Need { part: "", piece, quantity: order.quantity, cut: 0 }])
+    rack.add_job(name, [need_of(material, order.length, order.quantity)])
     rack.plan(name)
   }
 

@@ -1,6 +1,8 @@
+import ./samples { flat }
+
 // The saw loss and the leftover, with a 3 mm saw.
 fn remains(length: Length, pieces: [Length]) -> (Int, Int)? {
-  bar = try Bar.sawn(Material { grade: "E250", section: "flat 50x10" }, length, 3, pieces)
+  bar = try Bar.sawn(flat(), length, 3, pieces)
   (bar.saw_loss, bar.leftover)
 }
 

@@ -4,6 +4,7 @@ import ./job { Need }
 import ./packing { Batch }
 import ./planner
 import ./rack { Refusal }
+import ./samples { cut, need_of }
 import ./steel { Length, Material, SawWidth }
 
 // With so few values, steps often meet on the same job, steel and length.
@@ -220,10 +221,6 @@ fn Model.shelve(edit self, label: Label, material: Material, length: Length) {
   expect not @labels_used.has(label)
   @labels_used.add(label)
   @offcuts[label] = Piece { material, length }
-}
-
-fn cut(lengths: [Length]) -> work.Finding {
-  :cut(lengths.map(length => work.Term { count: 1, length }))
 }
 
 fn slip_on(bar: Bar, is_offcut: Bool, slip: Slip) -> work.Finding? {
@@ -554,7 +551,7 @@ fn Model.take_step(edit self, edit rack: Rack, step: Step) {
       var needs = List<Need>(), pieces = List<Piece>()
       for (steel, span, quantity) in [first, second] {
         piece = Piece { material: steel.material(), length: piece_length(span) }
-        needs.push(Need { part: "", piece, quantity, cut: 0 })
+        needs.push(need_of(piece.material, piece.length, quantity))
         pieces.grow_by(quantity, piece)
       }
 
@@ -626,7 +623,7 @@ fn Model.add_history(edit self, edit rack: Rack) {
   pieces = Steel.all.map(steel => Piece { material: steel.material(), length: new_bar })
   for number in 1..=5 {
     name: Name = "past {number}"
-    rack.add_job(name, pieces.map(piece => Need { part: "", piece, quantity: 1, cut: 0 }))
+    rack.add_job(name, pieces.map(piece => need_of(piece.material, piece.length, 1)))
     @owed[name] = pieces
     @plan(edit rack, name)
     @confirm(edit rack, name, none, [], none, [])
@@ -666,9 +663,7 @@ test "the yard is left with the bars that are still standing, however the cut on
   material = Steel.mild.material()
   var rack = Rack.new(saw)
   rack.set_stock(material, [new_bar])
-  rack.add_job("a", [
-    Need { part: "", piece: Piece { material, length: 2000 }, quantity: 4, cut: 0 },
-  ])
+  rack.add_job("a", [need_of(material, 2000, 4)])
   rack.plan("a")
 
   var counted = List<Length>.filled(standing, new_bar), remarks = List<Remark>()
@@ -697,9 +692,7 @@ test "an offcut that was swapped for another stays on the rack, or the cutter is
   var rack = Rack.new(saw), remarks = List<Remark>(), is_any_left_out = false
   rack.set_stock(material, [new_bar])
   for _ in swaps { _ = rack.add(material, 1300) }
-  rack.add_job("a", [
-    Need { part: "", piece: Piece { material, length: 1200 }, quantity: 3, cut: 0 },
-  ])
+  rack.add_job("a", [need_of(material, 1200, 3)])
   rack.plan("a")
 
   var untouched = List<Label>()

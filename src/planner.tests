@@ -1,9 +1,10 @@
+import ./samples { flat }
+
 // Offcuts are labelled from 1, in the order that they're given.
 fn supply_of(offcuts: [Length], new_bar_length: Length, saw_width: SawWidth) -> Supply {
   var free = List<FreeOffcut>()
   for at, length in offcuts { free.push(FreeOffcut { label: at + 1, length }) }
-  material = Material { grade: "E250", section: "flat 50x10" }
-  Supply { material, saw_width, offcuts: free, yard: [], stocked: [new_bar_length] }
+  Supply { material: flat(), saw_width, offcuts: free, yard: [], stocked: [new_bar_length] }
 }
 
 fn batches_of(pieces: [Length]) -> List<Batch> {
@@ -165,29 +166,39 @@ fn Supply.stocking(self, lengths: [Length]) -> Supply {
   Supply { ..self, stocked: steel.stocked(lengths) else panic("there are 1 to 10") }
 }
 
+fn Supply.with_yard(self, bars: [Length]) -> Supply {
+  Supply { ..self, yard: batches_of(bars).sorted_by(bar => bar.length) }
+}
+
 // The lengths of the bars that are planned, with a 3 mm saw.
-fn bars_for(offcuts: [Length], stocked: [Length], pieces: [Length]) -> List<Length> {
-  supply = supply_of(offcuts, 1, 3).stocking(stocked)
+fn bars_for(
+  stocked: [Length],
+  pieces: [Length],
+  offcuts: [Length] = [],
+  yard: [Length] = [],
+) -> List<Length> {
+  supply = supply_of(offcuts, 1, 3).stocking(stocked).with_yard(yard)
   plan(supply, batches_of(pieces)).map(cutting => cutting.bar.length)
 }
 
-expect bars_for([], [5500, 6000], [3660, 1830]) == [5500]
-expect bars_for([], [5500, 6000], [3660, 1837]) == [5500]
-expect bars_for([], [5500, 6000], [3660, 1838]) == [6000]
-expect bars_for([], [5500, 6000], [6001]) fails TooLong { length: 6001, .. }
+expect bars_for([5500, 6000], [3660, 1830]) == [5500]
+expect bars_for([5500, 6000], [3660, 1837]) == [5500]
+expect bars_for([5500, 6000], [3660, 1838]) == [6000]
+expect bars_for([5500, 6000], [6001]) fails TooLong { length: 6001, .. }
 
 test "the least steel is bought, and then the fewest bars" {
-  expect bars_for([], [2500, 6000], [2400, 2400]) == [2500, 2500]
-  expect bars_for([], [3000, 6000], [2900, 2900]) == [6000]
+  expect bars_for([2500, 6000], [2400, 2400]) == [2500, 2500]
+  expect bars_for([3000, 6000], [2900, 2900]) == [6000]
 }
 
 test "lengths are mixed where that takes less than any one of them" {
-  expect bars_for([], [4000, 6000], [5000, 1990, 1990, 1990, 1990, 990]) == [6000, 4000, 4000]
-  expect bars_for([], [3000, 5000], [2890, 2490, 2490, 1490, 1490]) == [5000, 3000, 3000]
+  expect bars_for([4000, 6000], [5000, 1990, 1990, 1990, 1990, 990]) == [6000, 4000, 4000]
+  expect bars_for([3000, 5000], [2890, 2490, 2490, 1490, 1490]) == [5000, 3000, 3000]
 }
 
 test "long pieces get the offcuts if that lets a shorter length be bought" {
-  expect bars_for([3800, 4500], [1500, 6000], [2700, 1700, 1700, 1700, 1000]) == [3800, 4500, 1500]
+  expect bars_for([1500, 6000], [2700, 1700, 1700, 1700, 1000], offcuts: [3800, 4500])
+    == [3800, 4500, 1500]
 }
 
 fn new_steel(supply: Supply, pieces: [Length]) -> Int? {
@@ -214,31 +225,21 @@ test "several lengths never take more new steel than one of them alone" (
   }
 }
 
-fn Supply.with_yard(self, bars: [Length]) -> Supply {
-  Supply { ..self, yard: batches_of(bars).sorted_by(bar => bar.length) }
-}
-
-// The lengths of the bars that are planned, with a 3 mm saw and no offcuts.
-fn bars_with_yard(yard: [Length], stocked: [Length], pieces: [Length]) -> List<Length> {
-  supply = supply_of([], 1, 3).stocking(stocked).with_yard(yard)
-  plan(supply, batches_of(pieces)).map(cutting => cutting.bar.length)
-}
-
-expect bars_with_yard([6000], [5500], [3660, 1830]) == [6000]
-expect bars_with_yard([1000], [6000], [1000, 4000]) == [6000, 1000]
-expect bars_with_yard([999], [6000], [1000, 4000]) == [6000]
-expect bars_with_yard([7000], [6000], [6500]) == [7000]
-expect bars_with_yard([7000], [6000], [6500, 6500]) fails TooLong { length: 6500, .. }
+expect bars_for([5500], [3660, 1830], yard: [6000]) == [6000]
+expect bars_for([6000], [1000, 4000], yard: [1000]) == [6000, 1000]
+expect bars_for([6000], [1000, 4000], yard: [999]) == [6000]
+expect bars_for([6000], [6500], yard: [7000]) == [7000]
+expect bars_for([6000], [6500, 6500], yard: [7000]) fails TooLong { length: 6500, .. }
 
 test "the least steel is taken from the yard, and then the fewest bars" {
-  expect bars_with_yard([5500, 6000], [6000], [3660, 1830]) == [5500]
-  expect bars_with_yard([2500, 2500, 6000], [6000], [2400, 2400]) == [2500, 2500]
-  expect bars_with_yard([2000, 3000, 6000], [6000], [1490, 1490, 690, 490, 490]) == [3000, 2000]
-  expect bars_with_yard([3000, 3000, 6000], [6000], [2900, 2900]) == [6000]
+  expect bars_for([6000], [3660, 1830], yard: [5500, 6000]) == [5500]
+  expect bars_for([6000], [2400, 2400], yard: [2500, 2500, 6000]) == [2500, 2500]
+  expect bars_for([6000], [1490, 1490, 690, 490, 490], yard: [2000, 3000, 6000]) == [3000, 2000]
+  expect bars_for([6000], [2900, 2900], yard: [3000, 3000, 6000]) == [6000]
 }
 
 test "a piece that can be bought for doesn't crowd out those that only fit the yard" {
-  expect bars_with_yard([3800, 4500], [1500], [2700, 1700, 1700, 1700, 1000]) == [4500, 3800, 1500]
+  expect bars_for([1500], [2700, 1700, 1700, 1700, 1000], yard: [3800, 4500]) == [4500, 3800, 1500]
 }
 
 test "the search for a place for long pieces isn't lost among equal yard bars" {

@@ -1,6 +1,5 @@
 import ./bar { Bar }
-
-fn flat() -> Material { Material { grade: "E250", section: "flat 50x10" } }
+import ./samples { flat, hard, need_of }
 
 fn stocked_rack() -> Rack {
   var rack = Rack.new(3)
@@ -29,10 +28,6 @@ test "each of two stocked spellings can still be named" {
   expect twins.map(material => rack.as_stocked(material)) == twins
 }
 
-fn needs_of(material: Material, length: Length, quantity: job.Quantity) -> List<Need> {
-  [Need { part: "", piece: Piece { material, length }, quantity, cut: 0 }]
-}
-
 // Plans a new job, and returns the label of each of its bars.
 fn Rack.sources_for(edit self, name: Name, needs: [Need]) -> List<Label?> {
   @add_job(name, needs)
@@ -43,28 +38,28 @@ fn Rack.sources_for(edit self, name: Name, needs: [Need]) -> List<Label?> {
 test "a reserved offcut isn't offered again, even with room to spare, until it's freed" {
   var rack = stocked_rack()
   _ = rack.add(flat(), 2000)
-  expect rack.sources_for("a", needs_of(flat(), 300, 1)) == [1]
-  expect rack.sources_for("b", needs_of(flat(), 300, 1)) == [none]
+  expect rack.sources_for("a", [need_of(flat(), 300, 1)]) == [1]
+  expect rack.sources_for("b", [need_of(flat(), 300, 1)]) == [none]
   expect rack.remove(1) fails :reserved(1, "a")
   expect rack.measure(1, 100) fails :reserved(1, "a")
 
   if each(true, false) { rack.release("a") } else { rack.cancel("a") }
-  expect rack.sources_for("c", needs_of(flat(), 300, 1)) == [1]
+  expect rack.sources_for("c", [need_of(flat(), 300, 1)]) == [1]
 }
 
 test "an offcut of another grade or section isn't used" {
   var rack = stocked_rack()
-  other = each(Material { ..flat(), grade: "EN8" }, Material { ..flat(), section: "flat 50x12" })
+  other = each(hard(), Material { ..flat(), section: "flat 50x12" })
   rack.set_stock(other, [6000])
   _ = rack.add(other, 2000)
-  expect rack.sources_for("a", needs_of(flat(), 300, 1)) == [none]
+  expect rack.sources_for("a", [need_of(flat(), 300, 1)]) == [none]
 }
 
 test "a released job can be planned again, and a canceled one is forgotten" {
   var rack = stocked_rack()
-  _ = rack.sources_for("a", needs_of(flat(), 300, 1))
+  _ = rack.sources_for("a", [need_of(flat(), 300, 1)])
   expect rack.plan("a") fails :wrong_stage("a", :planned)
-  expect rack.add_job("a", needs_of(flat(), 500, 1)) fails :job_exists("a")
+  expect rack.add_job("a", [need_of(flat(), 500, 1)]) fails :job_exists("a")
   rack.release("a")
   expect rack.release("a") fails :wrong_stage("a", :waiting)
   rack.plan("a")
@@ -76,10 +71,8 @@ test "an offcut is used however short it is, and however many are on the rack be
   var rack = stocked_rack()
   length = each(1, 199, 6000, steel.max_length)
   for _ in 0..300 { _ = rack.add(flat(), length) }
-  expect rack.sources_for("a", needs_of(flat(), length, 300)).count(label => label is none) == 0
+  expect rack.sources_for("a", [need_of(flat(), length, 300)]).count(label => label is none) == 0
 }
-
-fn hard() -> Material { Material { ..flat(), grade: "EN8" } }
 
 // Short lengths make exact fits and near misses common.
 type Short = Int where 1 <= it <= 40
@@ -102,8 +95,7 @@ test "no piece is on a new bar if an offcut that was free has room for it" (
     if rows.is_empty() { continue }
     name: Name = "job {at}"
     pieces = rows.map(((is_hard, length)) => piece_of(is_hard, length))
-    taken =
-      rack.sources_for(name, pieces.map(piece => Need { part: "", piece, quantity: 1, cut: 0 }))
+    taken = rack.sources_for(name, pieces.map(piece => need_of(piece.material, piece.length, 1)))
     cuttings = rack.job(name).cuttings
     for label, offcut in free {
       used = cuttings.filter(cutting => cutting.label == label)
@@ -127,7 +119,7 @@ test "the check on the planner catches a piece that an offcut has just room for"
   expect not rack.uses_offcuts_first([cutting_of(none, 6000, [900, 500])])
   expect rack.uses_offcuts_first([cutting_of(none, 6000, [900, 501])])
 
-  _ = rack.sources_for("a", needs_of(flat(), 300, 1))
+  _ = rack.sources_for("a", [need_of(flat(), 300, 1)])
   listed = cutting_of(1, 500, [300])
   expect not rack.uses_offcuts_first([listed, cutting_of(none, 6000, [197])])
   expect rack.uses_offcuts_first([listed, cutting_of(none, 6000, [198])])

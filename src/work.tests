@@ -1,27 +1,19 @@
-import ./job { Need, Piece }
-import ./steel { Material }
+import ./samples { cut, flat, need_of }
 
 // Job a has 900 on bar 1, which is R1, and 2x2500 on bar 2. Job b holds R2, and R3 is free.
 fn done_with(remarks: [(Place, Finding)]) -> List<Work> {
-  flat = Material { grade: "E250", section: "flat 50x10" }
-  need = Need { part: "", piece: Piece { material: flat, length: 900 }, quantity: 1, cut: 0 }
   var rack = Rack.new(3)
-  rack.set_stock(flat, [6000])
-  for _ in 0..3 { _ = rack.add(flat, 1000) }
-  rack.add_job("a", [
-    need,
-    Need { ..need, piece: Piece { material: flat, length: 2500 }, quantity: 2 },
-  ])
+  rack.set_stock(flat(), [6000])
+  for _ in 0..3 { _ = rack.add(flat(), 1000) }
+  rack.add_job("a", [need_of(flat(), 900, 1), need_of(flat(), 2500, 2)])
   rack.plan("a")
-  rack.add_job("b", [need])
+  rack.add_job("b", [need_of(flat(), 900, 1)])
   rack.plan("b")
 
   // The job's list was made for the old saw, and so is its work.
   rack.set_saw_width(50)
   as_done(rack, "a", remarks.map(((place, finding)) => Remark { place, finding }))
 }
-
-fn cut(lengths: [Length]) -> Finding { :cut(lengths.map(length => Term { count: 1, length })) }
 
 fn leftovers_with(remarks: [(Place, Finding)]) -> List<Int> {
   done_with(remarks).map(work => Int(work.cutting.bar.leftover))

@@ -22,37 +22,46 @@ test "--rack names another rack, which has to be started first" with scenarios {
   })
 }
 
+fn saved_rack() -> Text { read_file("rack.json") else panic("the rack was saved") }
+
+fn write_edited(saved: Str, was: Str, now: Str) {
+  expect saved.contains(was)
+  write_file("rack.json", saved.replace(was, now))
+}
+
+// Expects a command to refuse the rack file, and to leave it as it was.
+fn expect_damaged(command: Str) {
+  damaged = saved_rack()
+  outcome = run_command(command)
+  expect outcome.exit_code == 3 and outcome.stderr.contains("the rack file is damaged")
+  expect saved_rack() == damaged
+}
+
 test "a damaged rack file is reported, and never overwritten" with scenarios {
   in_workshop(() => {
     _ = output_of("add {en8} 700")
-    saved = read_file("rack.json") else panic("the rack was saved")
+    saved = saved_rack()
     damaged = each("", saved.first_bytes(40), saved.replace(`"next_label":2`, `"next_label":1`))
     write_file("rack.json", damaged)
-    outcome = run_command("add {en8} 500")
-    expect outcome.exit_code == 3 and outcome.stderr.contains("the rack file is damaged")
-    expect read_file("rack.json") == damaged
+    expect_damaged("add {en8} 500")
   })
 }
 
 test "a rack file that was edited to break a rule is refused" with scenarios {
   with_harrow_planned(() => {
-    saved = read_file("rack.json") else panic("the rack was saved")
     (was, now) = each(
       (`"leftover":47`, `"leftover":48`),
       (`"job":"h1"`, `"job":"h2"`),
       (`"label":2`, `"label":1`),
       (`"next_list":2`, `"next_list":1`),
     )
-    expect saved.contains(was)
-    write_file("rack.json", saved.replace(was, now))
-    outcome = run_command("plan h2 harrow.csv")
-    expect outcome.exit_code == 3 and outcome.stderr.contains("the rack file is damaged")
+    write_edited(saved_rack(), was, now)
+    expect_damaged("plan h2 harrow.csv")
   })
 }
 
 test "a rack file whose cutting list isn't what its job lacks is refused" with scenarios {
   with_harrow_planned(() => {
-    saved = read_file("rack.json") else panic("the rack was saved")
     (was, now) = each(
       (`"quantity":6`, `"quantity":7`),
       (`"quantity":6`, `"quantity":5`),
@@ -64,8 +73,7 @@ test "a rack file whose cutting list isn't what its job lacks is refused" with s
         `"pieces":[1199],"saw_loss":3,"leftover":4798`,
       ),
     )
-    expect saved.contains(was)
-    write_file("rack.json", saved.replace(was, now))
+    write_edited(saved_rack(), was, now)
     expect_refused(
       each("show h1", "confirm h1"),
       3,
@@ -78,12 +86,12 @@ test "a rack file that was edited to use up the labels or drop a material is ref
     with scenarios {
   in_workshop(() => {
     _ = output_of("plan h1 harrow.csv")
-    saved = read_file("rack.json") else panic("the rack was saved")
-    write_file("rack.json", saved.replace(`"next_label":1`, `"next_label":9223372036854775807`))
+    saved = saved_rack()
+    write_edited(saved, `"next_label":1`, `"next_label":9223372036854775807`)
     expect_refused("add {en8} 500", 1, "the rack file has no label numbers left")
-    write_file("rack.json", saved.replace(`"next_list":2`, `"next_list":9223372036854775807`))
+    write_edited(saved, `"next_list":2`, `"next_list":9223372036854775807`)
     expect_refused("plan h2 harrow.csv", 1, "the rack file has no list numbers left")
-    write_file("rack.json", saved.replace(`"round 25"},[5000]`, `"round 32"},[5000]`))
+    write_edited(saved, `"round 25"},[5000]`, `"round 32"},[5000]`)
     expect_refused(
       "confirm h1",
       1,
@@ -158,11 +166,7 @@ test "an older rack file that was edited to break a rule is refused" with scenar
     (`"next_list":3`, `"next_list":2`),
     (`"flat 50x10"},6000`, `"flat 50x12"},6000`),
   )
-  damaged = one_length_rack.replace(was, now)
-  with_rack_file(damaged, () => {
-    outcome = run_command("list")
-    expect outcome.exit_code == 3 and outcome.stderr.contains("the rack file is damaged")
-  })
+  with_rack_file(one_length_rack.replace(was, now), () => expect_damaged("list"))
 }
 
 // This was saved in version 2 of the format. Job h has 450 on R2, 1200 on R1 and 4x1200 on a new

@@ -1,0 +1,17 @@
+// Values that the tests of several modules start from.
+import ./job { Need, Piece, Quantity }
+import ./steel { Length, Material }
+import ./work { Finding, Term }
+
+pub fn flat() -> Material { Material { grade: "E250", section: "flat 50x10" } }
+
+// The same section in another grade.
+pub fn hard() -> Material { Material { ..flat(), grade: "EN8" } }
+
+// A job's row, of which nothing has been cut.
+pub fn need_of(material: Material, length: Length, quantity: Quantity) -> Need {
+  Need { part: "", piece: Piece { material, length }, quantity, cut: 0 }
+}
+
+// A --cut that gives these pieces one by one.
+pub fn cut(lengths: [Length]) -> Finding { :cut(lengths.map(length => Term { count: 1, length })) }
