@@ -129,42 +129,6 @@ fn Model.receive(edit self, edit rack: Rack, bar: Piece, count: Int) {
   @yard.grow_by(count, bar)
 }
 
-// Takes the new bars that were cut. The cutter is refused until any that it lacks are received.
-fn Model.take_from_yard(
-  edit self,
-  edit rack: Rack,
-  sawings: [Sawing],
-  expect_refused: fn(Rack, Piece),
-) {
-  wanted = sawings.filter(sawing => sawing.label is none and @counted.has(sawing.steel.material))
-  in_turn = wanted.filter(sawing => sawing.listed_as is none)
-    + wanted.filter(sawing => sawing.listed_as is not none)
-  loop {
-    var yard = copy @yard
-    lacking = @first_lacking(edit yard, in_turn) else {
-      @yard = yard
-      return
-    }
-
-    expect_refused(rack, lacking)
-    @receive(edit rack, lacking, 1)
-  }
-}
-
-// Takes these bars out of a yard until it comes to one that isn't there, and returns that one.
-fn Model.first_lacking(self, edit yard: List<Piece>, sawings: [Sawing]) -> Piece? {
-  for sawing in sawings {
-    var bar = copy sawing.steel
-    if not @stocked[bar.material].has(bar.length) and not yard.has(bar) {
-      bar.length = sawing.listed_as else bar.length
-    }
-
-    _ = yard.remove(yard.find(bar) else return sawing.steel)
-  }
-
-  none
-}
-
 fn new_bars_of(cuttings: [Cutting]) -> List<Bar> {
   cuttings.filter(cutting => cutting.label is none).map(cutting => copy cutting.bar)
 }
@@ -258,14 +222,108 @@ fn Sawing.sound_count(self, piece: Piece) -> Int {
   @pieces[if @is_spoiled { 1 } else { 0 }..].count(length => length == piece.length)
 }
 
+// A confirmation that the cutter hands in, beside what really happened at the saw.
+data Shift {
+  name: Name,
+  named: ListNumber?,
+  listed: List<Cutting>,
+  remarks: List<Remark> = [],
+  sawings: List<Sawing> = [],
+  lost: List<Label> = [],
+}
+
+fn Shift.saw_width(self) -> SawWidth { @listed[0].bar.saw_width }
+
+// Confirms on a copy of the rack, with any further remarks, and returns the copy.
+fn Shift.tried_on(self, take rack: Rack, more: [Remark] = []) -> Rack {
+  _ = confirm(edit rack, @name, @named, @remarks + more)
+  rack
+}
+
+fn Shift.cut_listed_bars(edit self, slips: [Slip]) {
+  for at, cutting in copy @listed {
+    place = work.Place.bar(at + 1)
+    finding = slip_on(cutting.bar, cutting.label is not none, slips.get(at) else :no_slip)
+    if finding is some(found) { @remarks.push(Remark { place, finding: found }) }
+    if finding == :missing and cutting.label is some(label) { @lost.push(label) }
+    if sawing_of(place, cutting, finding) is some(sawing) { @sawings.push(sawing) }
+  }
+}
+
+// How a listed bar was cut, or none if it wasn't.
+fn sawing_of(place: work.Place, cutting: Cutting, finding: work.Finding?) -> Sawing? {
+  pieces = match finding {
+    some(:cut(terms)) => terms.map(term => term.length)
+    some(:missing) => []
+    else => cutting.bar.pieces
+  }
+
+  if pieces.is_empty() { return none }
+  length = if finding is some(:length(real)) { real } else { cutting.bar.length }
+  Sawing {
+    place,
+    label: cutting.label,
+    steel: Piece { material: cutting.bar.material, length },
+    pieces,
+    is_spoiled: finding is some(:spoiled(_)),
+    listed_as: if finding is some(:length(_)) { cutting.bar.length } else { none },
+  }
+}
+
+// Cuts the list's shortest piece from another offcut. Returns false if that has to be refused.
+fn Model.cut_stray(self, edit rack: Rack, edit shift: Shift, stray: Stray) -> Bool {
+  label = @recent_label(stray.age)
+  if @holder(label) == shift.name { return true }
+
+  place = work.Place.offcut(label)
+  expect shift.tried_on(rack, [Remark { place, finding: :missing }]) fails _
+
+  pieces: List<Length> = [shift.listed.flat_map(cutting => copy cutting.bar.pieces).min() else 1]
+  shift.remarks.push(Remark { place, finding: cut(pieces) })
+  if stray.is_spoiled {
+    shift.remarks.push(Remark { place, finding: :spoiled(pieces) })
+  }
+
+  if @refusal(label) is some(refusal) {
+    expect confirm(edit rack, shift.name, shift.named, shift.remarks) fails Refusal(given)
+      and given == refusal
+    return false
+  }
+
+  steel = @offcuts[label]
+  if pieces[0] > steel.length {
+    expect confirm(edit rack, shift.name, shift.named, shift.remarks) fails work.BadRemark(bad)
+      and bad.problem == :too_much
+    return false
+  }
+
+  shift.sawings.push(Sawing { place, label, steel, pieces, is_spoiled: stray.is_spoiled })
+  if not stray.is_spoiled {
+    @answer_for_surplus(rack, edit shift, place, Piece { ..steel, length: pieces[0] })
+  }
+
+  true
+}
+
+// A cutter who's asked about a piece too many says that the listed ones were cut as well.
+fn Model.answer_for_surplus(self, rack: Rack, edit shift: Shift, place: work.Place, piece: Piece) {
+  answers = shift.unconfirmed_bars(piece)
+  sound = shift.sawings.sum(sawing => sawing.sound_count(piece))
+  if answers.is_empty() or sound <= @owed[shift.name].count(owed => owed == piece) { return }
+
+  expect shift.tried_on(rack) fails work.BadRemark(bad)
+    and bad == work.BadRemark { place, problem: :surplus }
+  shift.remarks.extend(answers)
+}
+
 // A --cut that repeats the list, for each bar with this piece that has no --cut or --missing.
-fn unconfirmed_bars(listed: [Cutting], remarks: [Remark], piece: Piece) -> List<Remark> {
+fn Shift.unconfirmed_bars(self, piece: Piece) -> List<Remark> {
   var answers = List<Remark>()
-  for at, cutting in listed {
+  for at, cutting in @listed {
     place = work.Place.bar(at + 1)
     if cutting.bar.material == piece.material
         and cutting.bar.pieces.has(piece.length)
-        and not remarks.any(said => said.place == place and said.finding is :cut(_) | :missing) {
+        and not @remarks.any(said => said.place == place and said.finding is :cut(_) | :missing) {
       answers.push(Remark { place, finding: cut(cutting.bar.pieces) })
     }
   }
@@ -273,16 +331,44 @@ fn unconfirmed_bars(listed: [Cutting], remarks: [Remark], piece: Piece) -> List<
   answers
 }
 
+// Takes the new bars that were cut. The cutter is refused until any that it lacks are received.
+fn Model.take_from_yard(edit self, edit rack: Rack, shift: Shift) {
+  wanted =
+    shift.sawings.filter(sawing => sawing.label is none and @counted.has(sawing.steel.material))
+  in_turn = wanted.filter(sawing => sawing.listed_as is none)
+    + wanted.filter(sawing => sawing.listed_as is not none)
+  loop {
+    var yard = copy @yard
+    lacking = @first_lacking(edit yard, in_turn) else {
+      @yard = yard
+      return
+    }
+
+    expect shift.tried_on(rack) fails Refusal(given)
+      and given == :not_in_yard(lacking.material, lacking.length)
+    @receive(edit rack, lacking, 1)
+  }
+}
+
+// Takes these bars out of a yard until it comes to one that isn't there, and returns that one.
+fn Model.first_lacking(self, edit yard: List<Piece>, sawings: [Sawing]) -> Piece? {
+  for sawing in sawings {
+    var bar = copy sawing.steel
+    if not @stocked[bar.material].has(bar.length) and not yard.has(bar) {
+      bar.length = sawing.listed_as else bar.length
+    }
+
+    _ = yard.remove(yard.find(bar) else return sawing.steel)
+  }
+
+  none
+}
+
 // Returns the remarks that can be true, and expects each of the others to be refused.
-fn measure_ends(
-  edit sawings: List<Sawing>,
-  tapes: [Tape],
-  saw_width: SawWidth,
-  expect_refused: fn(Remark, work.Problem),
-) -> List<Remark> {
-  var remarks = List<Remark>()
-  for at, edit sawing in sawings {
-    sums = sawing.end_by_sums(saw_width)
+fn Shift.measure_ends(edit self, rack: Rack, tapes: [Tape]) -> List<Remark> {
+  var measurements = List<Remark>()
+  for at, sawing in copy @sawings {
+    sums = sawing.end_by_sums(@saw_width())
     length = Length(match tapes.get(at) else :unmeasured {
       :unmeasured => continue
       :shorter(span) => max(sums - span * span * span, 1)
@@ -291,16 +377,21 @@ fn measure_ends(
 
     remark = Remark { place: sawing.place, finding: :left(length) }
     if sums <= 0 {
-      expect_refused(remark, :no_end)
+      @expect_refused(rack, remark, :no_end)
     } else if sawing.pieces.sum() + length > sawing.steel.length {
-      expect_refused(remark, :left_too_long)
+      @expect_refused(rack, remark, :left_too_long)
     } else {
-      sawing.measured_end = length
-      remarks.push(remark)
+      @sawings[at].measured_end = length
+      measurements.push(remark)
     }
   }
 
-  remarks
+  measurements
+}
+
+fn Shift.expect_refused(self, rack: Rack, remark: Remark, problem: work.Problem) {
+  expect @tried_on(rack, [remark]) fails work.BadRemark(bad)
+    and bad == work.BadRemark { place: remark.place, problem }
 }
 
 // A cutter whose sheet is refused tries again with the current one, if there is one.
@@ -336,111 +427,31 @@ fn Model.confirm(
   stray: Stray?,
   tapes: [Tape],
 ) {
-  listed = @lists[name]
-  saw_width = listed[0].bar.saw_width
-  var remarks = List<Remark>(), sawings = List<Sawing>(), lost = List<Label>()
-  for at, cutting in listed {
-    finding = slip_on(cutting.bar, cutting.label is not none, slips.get(at) else :no_slip)
-    if finding is some(found) { remarks.push(Remark { place: :bar(at + 1), finding: found }) }
-    if finding == :missing and cutting.label is some(label) { lost.push(label) }
-
-    pieces = match finding {
-      some(:cut(terms)) => terms.map(term => term.length)
-      some(:missing) => []
-      else => cutting.bar.pieces
-    }
-
-    if pieces.is_empty() { continue }
-    length = if finding is some(:length(real)) { real } else { cutting.bar.length }
-    steel = Piece { material: cutting.bar.material, length }
-    is_spoiled = finding is some(:spoiled(_))
-    sawings.push(Sawing {
-      place: :bar(at + 1),
-      label: cutting.label,
-      steel,
-      pieces,
-      is_spoiled,
-      listed_as: if finding is some(:length(_)) { cutting.bar.length } else { none },
-    })
-  }
-
-  if stray is some(Stray { age, is_spoiled }) and @holder(@recent_label(age)) != name {
-    label = @recent_label(age)
-    pieces: List<Length> = [listed.flat_map(cutting => copy cutting.bar.pieces).min() else 1]
-    var trial = copy rack
-    expect confirm(
-      edit trial,
-      name,
-      named,
-      remarks + [Remark { place: :offcut(label), finding: :missing }],
-    ) fails _
-
-    remarks.push(Remark { place: :offcut(label), finding: cut(pieces) })
-    if is_spoiled {
-      remarks.push(Remark { place: :offcut(label), finding: :spoiled(pieces) })
-    }
-
-    if @refusal(label) is some(refusal) {
-      expect confirm(edit rack, name, named, remarks) fails Refusal(given) and given == refusal
-      return
-    }
-
-    if pieces[0] > @offcuts[label].length {
-      expect confirm(edit rack, name, named, remarks) fails work.BadRemark {
-        problem: :too_much,
-        ..,
-      }
-
-      return
-    }
-
-    sawings.push(Sawing {
-      place: :offcut(label),
-      label,
-      steel: @offcuts[label],
-      pieces,
-      is_spoiled,
-    })
-
-    // A cutter who's asked about a piece too many says that the listed ones were cut as well.
-    piece = Piece { material: @offcuts[label].material, length: pieces[0] }
-    answers = unconfirmed_bars(listed, remarks, piece)
-    if not is_spoiled
-        and not answers.is_empty()
-        and sawings.sum(sawing => sawing.sound_count(piece))
-          > @owed[name].count(owed => owed == piece) {
-      trial = copy rack
-      expect confirm(edit trial, name, named, remarks) fails work.BadRemark(bad)
-        and bad == work.BadRemark { place: :offcut(label), problem: :surplus }
-      remarks.extend(answers)
-    }
-  }
-
-  @take_from_yard(edit rack, sawings, (short, lacking) => {
-    var trial = copy short
-    expect confirm(edit trial, name, named, remarks) fails Refusal(given)
-      and given == :not_in_yard(lacking.material, lacking.length)
-  })
-
-  measurements = measure_ends(edit sawings, tapes, saw_width, (remark, problem) => {
-    var trial = copy rack
-    expect confirm(edit trial, name, named, remarks + [remark]) fails work.BadRemark(bad)
-      and bad == work.BadRemark { place: remark.place, problem }
-  })
+  var shift = Shift { name, named, listed: @lists[name] }
+  shift.cut_listed_bars(slips)
+  if stray is some(taken) and not @cut_stray(edit rack, edit shift, taken) { return }
+  @take_from_yard(edit rack, shift)
+  measurements = shift.measure_ends(rack, tapes)
 
   // Rule 12: the jobs and the yard are as they'd be if no end had been measured.
-  var unmeasured = copy rack
-  _ = confirm(edit unmeasured, name, named, remarks)
-  accounts = confirm(edit rack, name, named, measurements + remarks).accounts
+  unmeasured = shift.tried_on(rack)
+  accounts = confirm(edit rack, name, named, measurements + shift.remarks).accounts
   expect rack.jobs == unmeasured.jobs and rack.yards == unmeasured.yards
 
-  _ = @lists.swap_remove(name)
-  @record(name, :confirmed)
-  for label in lost { _ = @offcuts.swap_remove(label) }
-  expect accounts.size == sawings.size
-  for at, sawing in sawings { @settle(name, sawing, saw_width, accounts[at]) }
+  @close(shift, accounts)
+}
 
-  for at, account in accounts { @expect_fair_scrap(sawings[at], account, remarks) }
+// Records the work in the model, and compares that with the accounts that were given of it.
+fn Model.close(edit self, shift: Shift, accounts: [Account]) {
+  _ = @lists.swap_remove(shift.name)
+  @record(shift.name, :confirmed)
+  for label in shift.lost { _ = @offcuts.swap_remove(label) }
+  expect accounts.size == shift.sawings.size
+  for at, sawing in shift.sawings { @settle(shift.name, sawing, shift.saw_width(), accounts[at]) }
+
+  for at, account in accounts {
+    @expect_fair_scrap(shift.sawings[at], account, shift.remarks)
+  }
 }
 
 // Rule 6, for the jobs as they stand now that the work is recorded.
