@@ -4,3 +4,5 @@ stet 55 sha384:26ddffcae810c9e652173bd82c143449b901fbec22662ef3d37be99e9c436ea6b
 limits src/main.stet
   may read $2
   may edit $--rack, rack.json
+  // A list only goes out once it has passed the checks on the planner.
+  only src/planning may use src/rack.Rack.issue_list

@@ -1,4 +1,5 @@
 import ./bar { Bar }
+import ./planning
 import ./samples { flat, need_of }
 
 fn round() -> Material { Material { grade: "EN8", section: "round 25" } }
@@ -18,7 +19,7 @@ fn add_waiting_job(edit rack: Rack, material: Material, length: Length) -> Name 
 fn add_jobs(edit rack: Rack, count: Int, material: Material, length: Length) {
   for _ in 0..count {
     name = add_waiting_job(edit rack, material, length)
-    rack.plan(name)
+    planning.plan_job(edit rack, name)
   }
 }
 
@@ -61,7 +62,7 @@ test "a leftover is kept for a waiting job, until that job is planned or cancele
   var rack = empty_rack()
   name = add_waiting_job(edit rack, flat(), 80)
   expect reason_for(rack, 80) == :awaited and reason_for(rack, 79) == :seldom_needed
-  if each(true, false) { rack.plan(name) } else { rack.cancel(name) }
+  if each(true, false) { planning.plan_job(edit rack, name) } else { rack.cancel(name) }
   expect reason_for(rack, 80) == :seldom_needed
 }
 
@@ -85,14 +86,14 @@ test "what would be scrap is kept for the first other job that it saves a whole 
     material = if order.is_flat { flat() } else { round() }
     rack.set_saw_width(order.saw_width)
     rack.add_job(name, [need_of(material, order.length, order.quantity)])
-    rack.plan(name)
+    planning.plan_job(edit rack, name)
   }
 
   // This puts the lists in another order than their jobs.
   for at, name in rack.jobs.keys() {
     if orders[at].is_replanned {
       rack.release(name)
-      rack.plan(name)
+      planning.plan_job(edit rack, name)
     }
   }
 

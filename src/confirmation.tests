@@ -3,6 +3,7 @@ import ./bar { Bar }
 import ./job { Need }
 import ./packing { Batch }
 import ./planner
+import ./planning
 import ./rack { Refusal }
 import ./samples { cut, need_of }
 import ./steel { Length, Material, SawWidth }
@@ -165,7 +166,7 @@ fn Model.expect_yard_first(self, cuttings: [Cutting]) {
 
 fn Model.plan(edit self, edit rack: Rack, name: Name) {
   var planned = copy rack
-  planned.plan(name) catch planner.TooLong(long) {
+  planning.plan_job(edit planned, name) catch planner.TooLong(long) {
     expect @owed[name].has(Piece { material: long.material, length: long.length })
     expect @stocked[long.material].all(length => length < long.length)
     return
@@ -675,7 +676,7 @@ test "the yard is left with the bars that are still standing, however the cut on
   var rack = Rack.new(saw)
   rack.set_stock(material, [new_bar])
   rack.add_job("a", [need_of(material, 2000, 4)])
-  rack.plan("a")
+  planning.plan_job(edit rack, "a")
 
   var counted = List<Length>.filled(standing, new_bar), remarks = List<Remark>()
   for at, bar in bars {
@@ -704,7 +705,7 @@ test "an offcut that was swapped for another stays on the rack, or the cutter is
   rack.set_stock(material, [new_bar])
   for _ in swaps { _ = rack.add(material, 1300) }
   rack.add_job("a", [need_of(material, 1200, 3)])
-  rack.plan("a")
+  planning.plan_job(edit rack, "a")
 
   var untouched = List<Label>()
   for at, swap in swaps {

@@ -12,6 +12,7 @@ import ./messages
 import ./notation
 import ./packing { Batch }
 import ./planner
+import ./planning
 import ./printout
 import ./rack { Rack, Refusal }
 import ./rack_file
@@ -246,7 +247,7 @@ fn run(path: Path, command: Command) -> Text {
       needs = file.map(named => read_job(named))
       change_or_try(path, options.dry_run, (edit rack) => {
         if needs is some(rows) { rack.add_job(name, with_stocked_spellings(rack, rows)) }
-        rack.plan(name)
+        planning.plan_job(edit rack, name)
         printout.job_sheet(rack, name, options.dry_run)
       })
     }

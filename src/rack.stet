@@ -1,13 +1,11 @@
 // All that the workshop remembers, and every way to change it.
 import json { Json }
-import ./allotment { on_lists }
-import ./cutting_list { Cutting, ListNumber, listed_count, none_would_fit }
+import ./cutting_list { Cutting, ListNumber, listed_count }
 import ./delivery { Delivery }
 import ./job { Need, Piece, uncut_count }
 import ./packing { Batch }
-import ./planner { FreeOffcut, Supply }
 import ./rack_v1 { RackV1 }
-import ./steel { Label, Length, Material, Millimeters, Name, SawWidth, Stocked }
+import ./steel { Label, Length, Material, Name, SawWidth, Stocked }
 import ./yard { Yard, bars_among }
 
 // `from_job` is the job that left it over, unless it was added by hand.
@@ -259,7 +257,7 @@ spec fn only_frees_offcuts(was: Rack, now: Rack, name: Name) -> Bool {
     and (every label, offcut in was.offcuts { now.offcuts.get(label) == freed_from(offcut, name) })
 }
 
-spec fn only_reserves_offcuts(was: Rack, now: Rack, name: Name) -> Bool {
+pub spec fn only_reserves_offcuts(was: Rack, now: Rack, name: Name) -> Bool {
   (every label, _ in was.offcuts { now.offcuts.has(label) })
     and (every label, offcut in now.offcuts { was.offcuts.get(label) == freed_from(offcut, name) })
 }
@@ -451,132 +449,30 @@ pub fn Rack.add_job(edit self, name: Name, needs: [Need]) {
   @jobs[name] = Job { needs, cuttings: [] }
 }
 
-// Makes a cutting list for what a waiting job still needs, and reserves its offcuts.
-pub fn Rack.plan(edit self, name: Name) {
-  // Rules 3 and 4: the list has as many of each material and length as the job lacks.
-  claim if succeeds {
-    every piece: Piece {
-      listed_count(@jobs[name].cuttings, piece) == uncut_count(@jobs[name].needs, piece)
-    }
-  }
-
-  // Rule 5: no piece is on a new bar that would fit on an offcut that's still free, or on what's
-  // left of one that the list takes.
-  claim if succeeds {
-    every _, offcut in @offcuts {
-      if offcut.reservation is none {
-        none_would_fit(@jobs[name].cuttings, offcut.material, offcut.length)
-      }
-    }
-  }
-
-  claim if succeeds {
-    every cutting in @jobs[name].cuttings {
-      if cutting.label is not none {
-        none_would_fit(@jobs[name].cuttings, cutting.bar.material, cutting.bar.leftover)
-      }
-    }
-  }
-
-  // Rule 8: the list takes the next number.
-  claim if succeeds {
-    @jobs[name].list_number == old @next_list and @next_list == old @next_list + 1
-  }
-
-  // Rule 2: it only takes offcuts that were free.
-  claim if succeeds { only_reserves_offcuts(old self, self, name) }
-  claim if succeeds { @jobs[name].needs == (old @jobs)[name].needs }
-  claim same_setup(old self, self) and same_jobs_but(old self, self, name)
-
-  @check_stage(name, :waiting)
-  var cuttings = List<Cutting>()
-  for material, batches in batches_by_material(@jobs[name].needs) {
-    cuttings.append(planner.plan(@supply(material), batches))
-  }
-
-  @issue_list(name, cuttings)
-  if not @uses_offcuts_first(cuttings) { panic("the planner passed over an offcut that had room") }
-}
-
-// Whether every piece on a list's new bars is too long for the rack. It looks at the rack itself,
-// and not at what the planner was offered.
-fn Rack.uses_offcuts_first(self, cuttings: [Cutting]) -> Bool {
-  shortest = cutting_list.shortest_on_new_bars(cuttings)
-  @offcuts.all((_, offcut) => {
-    offcut.reservation is not none or is_too_short(shortest, offcut.material, offcut.length)
-  })
-    and cuttings.all(cutting => {
-      cutting.label is none or is_too_short(shortest, cutting.bar.material, cutting.bar.leftover)
-    })
-}
-
-fn is_too_short(shortest: Map<Material, Length>, material: Material, room: Millimeters) -> Bool {
-  piece = shortest.get(material) else return true
-  room < piece
-}
-
-fn batches_by_material(needs: [Need]) -> Map<Material, List<Batch>> {
-  var batches = Map<Material, List<Batch>>()
-  for piece, count in job.uncut_pieces(needs) {
-    batches.get_or_insert(piece.material, []).push(Batch { length: piece.length, count })
-  }
-
-  batches
-}
-
-// What the planner is offered.
-fn Rack.supply(self, material: Material) -> Supply {
-  // Rules 2, 3 and 5: it's offered every free offcut of the material, and no other.
-  claim if succeeds {
-    every label, offcut in @offcuts {
-      if offcut.material == material and offcut.reservation is none {
-        result.offcuts.has(FreeOffcut { label, length: offcut.length })
-      }
-    }
-  }
-
-  claim if succeeds {
-    every offered in result.offcuts {
-      @offcuts.get(offered.label) is some(offcut)
-        and offcut.material == material
-        and offcut.length == offered.length
+// Whether each offcut on a list is free, is as the list has it, and is only there once.
+pub spec fn Rack.can_reserve(self, cuttings: [Cutting]) -> Bool {
+  every at, cutting in cuttings {
+    if cutting.label is some(label) {
+      @offcuts.get(label) is some(offcut)
         and offcut.reservation is none
+        and offcut.material == cutting.bar.material
+        and offcut.length == cutting.bar.length
+        and every earlier in 0..at { cuttings[earlier].label != label }
     }
   }
-
-  // Rules 5 and 11: it's offered every yard bar that no list needs, and no other.
-  claim if succeeds {
-    every length: Length {
-      bars_among(result.yard, length)
-        == max(@in_yard(material, length) - on_lists(@jobs, material, length), 0)
-    }
-  }
-
-  claim if @stock.get(material) is some(lengths) {
-    succeeds
-      and result.material == material
-      and result.saw_width == @saw_width
-      and result.stocked == lengths
-  }
-
-  var offcuts = List<FreeOffcut>()
-  for label, offcut in @offcuts {
-    if offcut.material == material and offcut.reservation is none {
-      offcuts.push(FreeOffcut { label, length: offcut.length })
-    }
-  }
-
-  in_yard = @yards.get(material).map(yard => allotment.free(@jobs, material, yard)) else []
-  Supply { material, saw_width: @saw_width, offcuts, yard: in_yard, stocked: @stocked(material) }
 }
 
-// Gives a job its cutting list. Nothing about the planner is proved, so its choices are checked.
-fn Rack.issue_list(edit self, name: Name, cuttings: [Cutting]) {
+// Gives a job its cutting list, under the next number, and reserves its offcuts.
+pub fn Rack.issue_list(edit self, name: Name, cuttings: [Cutting]) {
   require @jobs[name].cuttings.is_empty() and not cuttings.is_empty()
-  claim if succeeds { only_reserves_offcuts(old self, self, name) }
+  proved require @can_reserve(cuttings)
+  proved require every piece: Piece {
+    listed_count(cuttings, piece) == uncut_count(@jobs[name].needs, piece)
+  }
 
-  if not cutting_list.is_exact(cuttings, @jobs[name].needs) {
-    panic("the planner lost a piece, or made one up")
+  claim if succeeds { only_reserves_offcuts(old self, self, name) }
+  claim if succeeds {
+    @jobs[name].cuttings == cuttings and @jobs[name].needs == (old @jobs)[name].needs
   }
 
   number = @next_list
@@ -606,13 +502,6 @@ fn Rack.issue_list(edit self, name: Name, cuttings: [Cutting]) {
     }
 
     label = cutting.label else continue
-    offcut = @offcuts[label]
-    if offcut.reservation is not none
-        or offcut.material != cutting.bar.material
-        or offcut.length != cutting.bar.length {
-      panic("the planner chose an offcut that it wasn't offered")
-    }
-
     @offcuts[label].reservation = Reservation { job: name, position }
   }
 

@@ -1,3 +1,4 @@
+import ./planning
 import ./samples { cut, flat, need_of }
 
 // Job a has 900 on bar 1, which is R1, and 2x2500 on bar 2. Job b holds R2, and R3 is free.
@@ -6,9 +7,9 @@ fn done_with(remarks: [(Place, Finding)]) -> List<Work> {
   rack.set_stock(flat(), [6000])
   for _ in 0..3 { _ = rack.add(flat(), 1000) }
   rack.add_job("a", [need_of(flat(), 900, 1), need_of(flat(), 2500, 2)])
-  rack.plan("a")
+  planning.plan_job(edit rack, "a")
   rack.add_job("b", [need_of(flat(), 900, 1)])
-  rack.plan("b")
+  planning.plan_job(edit rack, "b")
 
   // The job's list was made for the old saw, and so is its work.
   rack.set_saw_width(50)
