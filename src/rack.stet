@@ -520,7 +520,7 @@ pub fn Rack.release(edit self, name: Name) {
   claim same_setup(old self, self) and same_jobs_but(old self, self, name)
   claim if succeeds { @withdrawn.has(name) }
 
-  @close_list(name)
+  @take_back_list(name)
   @withdrawn.add(name)
 }
 
@@ -536,6 +536,11 @@ pub fn Rack.close_list(edit self, name: Name) {
   claim same_setup(old self, self) and same_jobs_but(old self, self, name)
   claim if succeeds { not @withdrawn.has(name) }
 
+  @take_back_list(name)
+  _ = @withdrawn.swap_remove(name)
+}
+
+fn Rack.take_back_list(edit self, name: Name) {
   @check_stage(name, :planned)
   for position, cutting in @jobs[name].cuttings {
     invariant every label: Label { @offcuts.has(label) == (old @offcuts).has(label) }
@@ -552,7 +557,6 @@ pub fn Rack.close_list(edit self, name: Name) {
 
   @jobs[name].cuttings = []
   @jobs[name].list_number = none
-  _ = @withdrawn.swap_remove(name)
 }
 
 // Records a bar as cut for a job whose list has been closed. An offcut leaves the rack for good.
