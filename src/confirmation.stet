@@ -3,7 +3,7 @@ import ./advice { is_wanted }
 import ./cutting_list { Cutting, ListNumber }
 import ./delivery { Delivery }
 import ./job { Piece, uncut_count }
-import ./rack { Job, Rack, freed_from, same_jobs_but, same_saw_and_stock, same_setup }
+import ./rack { Job, Rack, freed_from, same_jobs_but, same_saw_and_stock, same_saw_stock_and_yards }
 import ./shelving { Account, Leftover }
 import ./steel { Label, Length, Name }
 import ./work { Remark, Work, is_about, is_bar_at, was_called_spoiled, was_said }
@@ -89,7 +89,7 @@ fn remove_missing(edit rack: Rack, uncut: [Work]) {
   }
 
   claim identical(rack.jobs, (old rack).jobs)
-  claim same_setup(old rack, rack) and rack.next_label == (old rack).next_label
+  claim same_saw_stock_and_yards(old rack, rack) and rack.next_label == (old rack).next_label
 
   for done in uncut {
     if done.is_missing and done.cutting.label is some(label) { rack.remove(label) }
@@ -127,7 +127,7 @@ fn record_cuts(edit rack: Rack, name: Name, sawn: [Work]) -> List<Delivery> {
     }
   }
 
-  claim same_setup(old rack, rack) and rack.next_label == (old rack).next_label
+  claim same_saw_stock_and_yards(old rack, rack) and rack.next_label == (old rack).next_label
   claim same_jobs_but(old rack, rack, name)
     and rack.jobs.has(name)
     and rack.jobs[name].cuttings.is_empty()

@@ -5,7 +5,7 @@ import ./cutting_list { Cutting, listed_count, none_would_fit }
 import ./job { Need, Piece, uncut_count }
 import ./packing { Batch }
 import ./planner { FreeOffcut, Supply }
-import ./rack { Rack, only_reserves_offcuts, same_jobs_but, same_setup }
+import ./rack { Rack, only_reserves_offcuts, same_jobs_but, same_saw_stock_and_yards }
 import ./steel { Label, Length, Material, Millimeters, Name }
 import ./yard { bars_among }
 
@@ -45,7 +45,7 @@ pub fn plan_job(edit rack: Rack, name: Name) {
   // Rule 2: it only takes offcuts that were free.
   claim if succeeds { only_reserves_offcuts(old rack, rack, name) }
   claim if succeeds { rack.jobs[name].needs == (old rack).jobs[name].needs }
-  claim same_setup(old rack, rack) and same_jobs_but(old rack, rack, name)
+  claim same_saw_stock_and_yards(old rack, rack) and same_jobs_but(old rack, rack, name)
 
   rack.check_stage(name, :waiting)
   var cuttings = List<Cutting>()

@@ -215,7 +215,7 @@ pub proof fn no_offcut_is_listed_twice(rack: Rack, a: Name, at_a: Size, b: Name,
 }
 
 // These say what a change leaves alone, for rules 7 and 10.
-pub spec fn same_setup(was: Rack, now: Rack) -> Bool {
+pub spec fn same_saw_stock_and_yards(was: Rack, now: Rack) -> Bool {
   same_saw_and_stock(was, now) and identical(now.yards, was.yards)
 }
 
@@ -246,7 +246,7 @@ pub spec fn same_jobs_but(was: Rack, now: Rack, name: Name) -> Bool {
 }
 
 spec fn only_offcut_changes(was: Rack, now: Rack, label: Label) -> Bool {
-  same_setup(was, now) and identical(now.jobs, was.jobs) and every other: Label {
+  same_saw_stock_and_yards(was, now) and identical(now.jobs, was.jobs) and every other: Label {
     other == label or now.offcuts.get(other) == was.offcuts.get(other)
   }
 }
@@ -517,7 +517,7 @@ pub fn Rack.release(edit self, name: Name) {
   }
 
   claim if succeeds { only_frees_offcuts(old self, self, name) }
-  claim same_setup(old self, self) and same_jobs_but(old self, self, name)
+  claim same_saw_stock_and_yards(old self, self) and same_jobs_but(old self, self, name)
   claim if succeeds { @withdrawn.has(name) }
 
   @take_back_list(name)
@@ -533,7 +533,7 @@ pub fn Rack.close_list(edit self, name: Name) {
   }
 
   claim if succeeds { only_frees_offcuts(old self, self, name) }
-  claim same_setup(old self, self) and same_jobs_but(old self, self, name)
+  claim same_saw_stock_and_yards(old self, self) and same_jobs_but(old self, self, name)
   claim if succeeds { not @withdrawn.has(name) }
 
   @take_back_list(name)
@@ -579,7 +579,7 @@ pub fn Rack.record_cut(edit self, name: Name, cutting: Cutting, ruined: [Length]
     }
   }
 
-  claim same_setup(old self, self) and @next_label == old @next_label
+  claim same_saw_stock_and_yards(old self, self) and @next_label == old @next_label
   claim same_jobs_but(old self, self, name) and @jobs.has(name) and @jobs[name].cuttings.is_empty()
 
   if cutting.label is some(label) { @remove(label) }
@@ -592,7 +592,7 @@ pub fn Rack.cancel(edit self, name: Name) {
   claim succeeds
     == ((old @jobs).get(name) is some(entry) and entry.needs.any(need => need.cut < need.quantity))
   claim if succeeds { only_frees_offcuts(old self, self, name) }
-  claim same_setup(old self, self) and same_jobs_but(old self, self, name)
+  claim same_saw_stock_and_yards(old self, self) and same_jobs_but(old self, self, name)
   claim @withdrawn.has(name) == ((old @withdrawn).has(name) or has_list(old @jobs, name))
 
   if @job(name).stage() == :planned { @release(name) }

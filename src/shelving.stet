@@ -1,7 +1,7 @@
 // Decides what to do with each leftover of a job's bars, and puts those that are kept on the rack.
 import ./advice { Advice, Demand, is_wanted }
 import ./delivery { Delivery }
-import ./rack { Job, Offcut, Rack, Refusal, same_setup }
+import ./rack { Job, Offcut, Rack, Refusal, same_saw_stock_and_yards }
 import ./steel { Label, Length, Material, Millimeters, Name }
 import ./work { Choice, Place, Work }
 
@@ -102,7 +102,7 @@ pub spec fn gains_what_is_kept(accounts: [Account], name: Name, was: Rack, now: 
 }
 
 spec fn only_adds_offcuts(was: Rack, now: Rack) -> Bool {
-  same_setup(was, now)
+  same_saw_stock_and_yards(was, now)
     and identical(now.jobs, was.jobs)
     and now.next_label >= was.next_label
     and every label: Label {
