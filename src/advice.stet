@@ -1,6 +1,6 @@
 // Learns from the jobs on record which leftovers are worth their place on the rack.
 import ./bar { span }
-import ./cutting_list { Cutting }
+import ./cutting_list { Cutting, is_new_bar }
 import ./job { Need }
 import ./rack { Job, Rack }
 import ./steel { Length, Material, Name }
@@ -109,7 +109,7 @@ fn least_to_save_a_bar(cuttings: [Cutting], material: Material) -> Int? {
   }
 
   cuttings
-    .filter(cutting => cutting.label is none and cutting.bar.material == material)
+    .filter(cutting => cutting.is_new() and cutting.bar.material == material)
     .map(cutting => span(cutting.bar.pieces, cutting.bar.saw_width))
     .min()
 }
@@ -131,7 +131,7 @@ spec fn is_awaited(jobs: Map<Name, Job>, material: Material, length: Length) -> 
 // Whether this steel could supply all the pieces of a new bar, with that bar's saw width.
 pub spec fn could_replace(cutting: Cutting, material: Material, length: Length) -> Bool {
   bar = cutting.bar
-  cutting.label is none
+  is_new_bar(cutting)
     and bar.material == material
     and bar.pieces.sum() + (bar.pieces.size - 1) * bar.saw_width <= length
 }

@@ -1,5 +1,5 @@
 // Sets the new bars on the cutting lists that are out against those in the yard.
-import ./cutting_list { Cutting, ListNumber }
+import ./cutting_list { Cutting, ListNumber, is_new_bar }
 import ./packing { Batch }
 import ./rack { Job }
 import ./steel { Length, Material, Name }
@@ -8,18 +8,19 @@ import ./yard { Yard, bars_among }
 // A new bar, at this position on this job's list.
 pub data ListedBar { job: Name, list: ListNumber?, position: Size, length: Length }
 
-pub spec fn is_new_bar(cutting: Cutting, material: Material, length: Length) -> Bool {
-  cutting.label is none and cutting.bar.material == material and cutting.bar.length == length
+pub spec fn is_new_bar_of(cutting: Cutting, material: Material, length: Length) -> Bool {
+  is_new_bar(cutting) and cutting.bar.material == material and cutting.bar.length == length
 }
 
 spec fn is_listed(jobs: Map<Name, Job>, material: Material, bar: ListedBar) -> Bool {
   jobs.get(bar.job) is some(entry)
     and entry.cuttings.get(bar.position) is some(cutting)
-    and is_new_bar(cutting, material, bar.length)
+    and is_new_bar_of(cutting, material, bar.length)
 }
 
 pub spec fn on_lists(jobs: Map<Name, Job>, material: Material, length: Length) -> Int {
-  jobs.values().sum(entry => entry.cuttings.count(cutting => is_new_bar(cutting, material, length)))
+  jobs.values()
+    .sum(entry => entry.cuttings.count(cutting => is_new_bar_of(cutting, material, length)))
 }
 
 pub spec fn of_length(bars: [ListedBar], length: Length) -> Int {
@@ -38,7 +39,7 @@ pub fn listed(jobs: Map<Name, Job>, material: Material) -> List<ListedBar> {
   var bars = List<ListedBar>()
   for job, entry in jobs {
     for position, cutting in entry.cuttings {
-      if cutting.label is none and cutting.bar.material == material {
+      if cutting.is_new() and cutting.bar.material == material {
         bars.push(ListedBar { job, list: entry.list_number, position, length: cutting.bar.length })
       }
     }

@@ -6,8 +6,13 @@ import ./steel { Label, Length, Material }
 // The number at the head of a cutting list, which tells its sheet from any other.
 pub type ListNumber = Int where it >= 1
 
-// One bar of a cutting list. It's a new bar if it has no label.
+// One bar of a cutting list. Only an offcut has a label.
 pub data Cutting { label: Label?, bar: Bar }
+
+// Claims use this, and code uses `is_new`, so that one slip can't change both.
+pub spec fn is_new_bar(cutting: Cutting) -> Bool { cutting.label is none }
+
+pub fn Cutting.is_new(self) -> Bool { @label is none }
 
 pub spec fn count_among(material: Material, lengths: [Length], piece: Piece) -> Int {
   if material == piece.material { lengths.count(length => length == piece.length) } else { 0 }
@@ -54,7 +59,7 @@ fn tally(edit counts: Map<Piece, Int>, bar: Bar) {
 // Whether each piece of this material that's on a new bar is longer than `room`.
 pub spec fn none_would_fit(cuttings: [Cutting], material: Material, room: Int) -> Bool {
   every cutting in cuttings {
-    if cutting.label is none and cutting.bar.material == material {
+    if is_new_bar(cutting) and cutting.bar.material == material {
       every piece in cutting.bar.pieces { piece > room }
     }
   }
@@ -63,7 +68,7 @@ pub spec fn none_would_fit(cuttings: [Cutting], material: Material, room: Int) -
 // The shortest piece of each material that's on a new bar.
 pub fn shortest_on_new_bars(cuttings: [Cutting]) -> Map<Material, Length> {
   claim every cutting in cuttings {
-    if cutting.label is none {
+    if is_new_bar(cutting) {
       every piece in cutting.bar.pieces {
         result.get(cutting.bar.material) is some(shortest) and shortest <= piece
       }
@@ -72,7 +77,7 @@ pub fn shortest_on_new_bars(cuttings: [Cutting]) -> Map<Material, Length> {
 
   var shortest = Map<Material, Length>()
   for cutting in cuttings {
-    if cutting.label is none and cutting.bar.pieces.min() is some(piece) {
+    if cutting.is_new() and cutting.bar.pieces.min() is some(piece) {
       material = cutting.bar.material
       shortest[material] = min(piece, shortest.get(material) else piece)
     }

@@ -1,7 +1,7 @@
 // Offers the planner the steel that's free, and checks its list before the rack takes it. Nothing
 // about the planner itself is proved.
 import ./allotment { on_lists }
-import ./cutting_list { Cutting, listed_count, none_would_fit }
+import ./cutting_list { Cutting, is_new_bar, listed_count, none_would_fit }
 import ./job { Need, Piece, uncut_count }
 import ./packing { Batch }
 import ./planner { FreeOffcut, Supply }
@@ -30,7 +30,7 @@ pub fn plan_job(edit rack: Rack, name: Name) {
 
   claim if succeeds {
     every cutting in rack.jobs[name].cuttings {
-      if cutting.label is not none {
+      if not is_new_bar(cutting) {
         none_would_fit(rack.jobs[name].cuttings, cutting.bar.material, cutting.bar.leftover)
       }
     }
@@ -100,7 +100,7 @@ fn uses_offcuts_first(rack: Rack, cuttings: [Cutting]) -> Bool {
     offcut.reservation is not none or is_too_short(shortest, offcut.material, offcut.length)
   })
     and cuttings.all(cutting => {
-      cutting.label is none or is_too_short(shortest, cutting.bar.material, cutting.bar.leftover)
+      cutting.is_new() or is_too_short(shortest, cutting.bar.material, cutting.bar.leftover)
     })
 }
 

@@ -164,7 +164,7 @@ fn cutting_tables(rack: Rack, name: Name) -> Text {
       bar = cutting.bar
       rows.push([
         "{number}",
-        if cutting.label is none and to_buy is some(numbers) {
+        if cutting.is_new() and to_buy is some(numbers) {
           if numbers.has(number) { "buy" } else { "yard" }
         } else {
           source(cutting.label)
@@ -191,7 +191,7 @@ fn numbers_to_buy(rack: Rack, name: Name, material: Material) -> Set<Int>? {
 }
 
 fn steel_needed(cuttings: [Cutting]) -> Text {
-  new_bars = cuttings.count(cutting => cutting.label is none)
+  new_bars = cuttings.count(cutting => cutting.is_new())
   from_rack = cuttings.size - new_bars
   "{from_rack.with_noun("offcut", "offcuts")} and {new_bars.with_noun("new bar", "new bars")}"
 }

@@ -1,6 +1,6 @@
 // Works out what was really done at the saw, from a cutting list and the cutter's remarks on it.
 import ./bar { Bar }
-import ./cutting_list { Cutting }
+import ./cutting_list { Cutting, is_new_bar }
 import ./job { Need, Piece }
 import ./rack { Job, Rack }
 import ./steel { Label, Length, Material, Millimeters, Name }
@@ -82,7 +82,7 @@ pub data Backwards { place: Place, term: Term }
 pub spec fn is_same_bar(a: Cutting, b: Cutting) -> Bool {
   a.label == b.label
     and a.bar.material == b.bar.material
-    and (a.label is none or a.bar.length == b.bar.length)
+    and (is_new_bar(a) or a.bar.length == b.bar.length)
     and a.bar.saw_width == b.bar.saw_width
 }
 
@@ -457,10 +457,10 @@ fn Report.of(findings: [Finding]) -> Report {
 // The bar as it was really sawn. Every refusal that's about one bar's remarks is here, in order.
 fn Report.checked_bar(self, place: Place, start: Cutting) -> Bar {
   if @is_contradictory() { fail Problem.contradiction }
-  if not @lengths.is_empty() and start.label is not none { fail Problem.offcut_length }
+  if not @lengths.is_empty() and not start.is_new() { fail Problem.offcut_length }
   if @lengths.size > 1 { fail Problem.length_twice }
   if @measured_ends.size > 1 { fail Problem.left_twice }
-  if @is_missing and start.label is none { fail Problem.new_bar_missing }
+  if @is_missing and start.is_new() { fail Problem.new_bar_missing }
   if @is_missing and place is :offcut(_) { fail Problem.stray_missing }
 
   pieces: [Length] = if @is_missing { [] } else { @cuts.first() else start.bar.pieces }

@@ -1,6 +1,6 @@
 // Takes the new bars that a confirmation records as cut out of the yard.
-import ./allotment { is_new_bar }
-import ./cutting_list { Cutting }
+import ./allotment { is_new_bar_of }
+import ./cutting_list { Cutting, is_new_bar }
 import ./rack { Rack, same_but_yards }
 import ./steel { Length, Material }
 import ./work { Work }
@@ -24,7 +24,7 @@ pub fn take_new_bars(edit rack: Rack, sawn: [Work]) {
     // Without this step, the proof takes ten times as long.
     prove cut[at] == cut_bar_of(done)
     material = done.cutting.bar.material
-    if done.cutting.label is none and rack.yards.has(material) {
+    if done.cutting.is_new() and rack.yards.has(material) {
       rack.take_from_yard(material, length_as_counted(rack, done))
     }
   }
@@ -60,7 +60,7 @@ spec fn loses_right_number(was: Rack, now: Rack, cut: [CutBar]) -> Bool {
       and if was.yards.has(material) {
         now.yard_total(material)
           == was.yard_total(material)
-            - cut.count(bar => bar.cutting.label is none and bar.cutting.bar.material == material)
+            - cut.count(bar => is_new_bar(bar.cutting) and bar.cutting.bar.material == material)
       }
   }
 }
@@ -85,7 +85,7 @@ spec fn extra_loss(was: Rack, now: Rack, cut: [CutBar], material: Material, leng
   if not was.yards.has(material) { return 0 }
   was.in_yard(material, length)
     - now.in_yard(material, length)
-    - cut.count(bar => is_new_bar(bar.cutting, material, length))
+    - cut.count(bar => is_new_bar_of(bar.cutting, material, length))
 }
 
 // Whether a length isn't stocked, and the yard has none of it left.
@@ -96,7 +96,7 @@ spec fn is_odd(rack: Rack, material: Material, length: Length) -> Bool {
 }
 
 spec fn is_odd_bar(rack: Rack, cutting: Cutting, material: Material) -> Bool {
-  cutting.label is none
+  is_new_bar(cutting)
     and cutting.bar.material == material
     and is_odd(rack, material, cutting.bar.length)
 }
