@@ -1,6 +1,6 @@
 // Sets the new bars on the cutting lists that are out against those in the yard.
+import ./batch { Batch }
 import ./cutting_list { Cutting, ListNumber, is_new_bar }
-import ./packing { Batch }
 import ./rack { Job }
 import ./steel { Length, Material, Name }
 import ./yard { Yard, bars_among }

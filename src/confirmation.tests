@@ -1,7 +1,7 @@
 // Runs a workshop through generated steps, beside a plain model of its steel and its debts.
 import ./bar { Bar }
+import ./batch { Batch }
 import ./job { Need }
-import ./packing { Batch }
 import ./planner
 import ./planning
 import ./rack { Refusal }

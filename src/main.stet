@@ -4,20 +4,20 @@
 import cli
 import io
 import system
+import ./batch { Batch, one_by_one }
 import ./confirmation
 import ./cutting_list { ListNumber }
 import ./job { Need }
 import ./job_file
 import ./messages
 import ./notation
-import ./packing { Batch }
 import ./planner
 import ./planning
 import ./printout
 import ./rack { Rack, Refusal }
 import ./rack_file
 import ./steel { Label, Length, Material, Name, SawWidth }
-import ./work { Place, Remark, Term }
+import ./work { Place, Remark }
 import ./yard
 
 // Rule 7: the only way that anything is written is by replacing a file whole, under its lock.
@@ -117,21 +117,18 @@ fn read_length(text: Str) -> Length {
   notation.millimeters(text) else fail BadInput { message: "{text} isn't a length in mm" }
 }
 
-fn read_terms(text: Str) -> List<Term> {
-  notation.terms(text)
+fn read_pieces(text: Str) -> List<Batch> {
+  notation.pieces(text)
     else fail BadInput { message: "{text} isn't lengths in mm, such as 3x1200+450" }
 }
 
 fn read_bars(text: Str) -> List<Batch> {
-  bars = notation.bars(text)
-    else fail BadInput { message: "{text} isn't bars, such as 10x6000+2x5500" }
-  if notation.lone_count(text) is some(count) { fail yard.Problem.no_length(count) }
-  bars
+  notation.bars(text) else fail BadInput { message: "{text} isn't bars, such as 10x6000+2x5500" }
 }
 
 fn read_remarks(options: Confirm) -> List<Remark> {
-  options.cut.map(((bar, text)) => remark(bar, :cut(read_terms(text))))
-    + options.spoiled.map(((bar, text)) => remark(bar, :spoiled(work.lengths_of(read_terms(text)))))
+  options.cut.map(((bar, text)) => remark(bar, :cut(read_pieces(text))))
+    + options.spoiled.map(((bar, text)) => remark(bar, :spoiled(one_by_one(read_pieces(text)))))
     + options.length.map(((bar, text)) => remark(bar, :length(read_length(text))))
     + options.left.map(((bar, text)) => remark(bar, :left(read_length(text))))
     + options.missing.map(bar => remark(bar, :missing))
@@ -282,6 +279,7 @@ fn main() -> u8 {
       work.BadRemark(bad) => report(1, messages.bad_remark(bad))
       work.Backwards(typed) => report(1, messages.backwards(typed))
       yard.Problem(problem) => report(1, messages.yard_problem(problem))
+      notation.LoneCount(lone) => report(1, messages.lone_count(lone.count))
       BadInput(input) => report(2, input.message)
       rack_file.Problem(problem) => report(3, messages.file_problem(problem))
       io.Error(cause) => report(3, "{cause}")

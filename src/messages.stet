@@ -1,4 +1,5 @@
 // Words each refusal, with what to do about it.
+import ./batch { Batch }
 import ./planner
 import ./rack
 import ./rack_file
@@ -46,9 +47,12 @@ pub fn file_problem(problem: rack_file.Problem) -> Text {
 pub fn yard_problem(problem: yard.Problem) -> Text {
   match problem {
     :backwards(term) => "{term.count}x{term.length} has more bars than millimeters: did you mean {term.length}x{term.count}?"
-    :no_length(count) => "{count} looks like a number of bars: give their length too, as in {count}x6000, or write 1x{count} for one bar of {count} mm"
     :too_many => "the yard can't hold over {yard.max_bars} bars of one material"
   }
+}
+
+pub fn lone_count(count: Int) -> Text {
+  "{count} looks like a number of bars: give their length too, as in {count}x6000, or write 1x{count} for one bar of {count} mm"
 }
 
 pub fn too_long(piece: planner.TooLong) -> Text {
@@ -58,6 +62,6 @@ pub fn too_long(piece: planner.TooLong) -> Text {
 pub fn bad_remark(remark: work.BadRemark) -> Text { "{remark.place} {remark.problem.message}" }
 
 pub fn backwards(typed: work.Backwards) -> Text {
-  work.Term { count, length } = typed.term
+  Batch { count, length } = typed.term
   "{typed.place} has {count}x{length}, but the job asks for no pieces of {length} mm in that steel: did you mean {length}x{count}?"
 }

@@ -1,6 +1,7 @@
 // Ways to choose a length for each new bar, when there are several.
 import ./bar { span }
-import ./packing { Batch, Style }
+import ./batch { Batch }
+import ./packing { Style }
 import ./steel { Length, SawWidth }
 
 // A yard may hold thousands of lengths, so only this many are compared for each bar.

@@ -1,8 +1,6 @@
 // Ways to choose the pieces for one bar.
+import ./batch { Batch }
 import ./steel { Length, SawWidth }
-
-// A number of pieces, or of bars, of one length.
-pub data Batch { length: Length, count: Int }
 
 // None of these is always the best over a whole job, so the planner tries them all.
 pub type Style =

@@ -1,9 +1,10 @@
 // Chooses which bars one material's pieces are cut from.
 import ./bar { Bar }
+import ./batch { Batch, one_by_one }
 import ./cutting_list { Cutting }
 import ./fitting
 import ./new_bars { Aim, Filled }
-import ./packing { Batch, Style }
+import ./packing { Style }
 import ./steel { Label, Length, Material, SawWidth, Stocked }
 
 pub data FreeOffcut { label: Label, length: Length }
@@ -72,10 +73,6 @@ fn place_long_pieces(supply: Supply, long: [Batch], limit: Length) -> Placed? {
   }
 
   placed
-}
-
-fn one_by_one(batches: [Batch]) -> List<Length> {
-  batches.flat_map(batch => List.filled(batch.count, batch.length))
 }
 
 // Tries each style of packing on the offcuts and then the yard, with each way to choose yard bars.

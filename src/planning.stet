@@ -1,9 +1,9 @@
 // Offers the planner the steel that's free, and checks its list before the rack takes it. Nothing
 // about the planner itself is proved.
 import ./allotment { on_lists }
+import ./batch { Batch }
 import ./cutting_list { Cutting, is_new_bar, listed_count, none_would_fit }
 import ./job { Need, Piece, uncut_count }
-import ./packing { Batch }
 import ./planner { FreeOffcut, Supply }
 import ./rack { Rack, only_reserves_offcuts, same_jobs_but, same_saw_stock_and_yards }
 import ./steel { Label, Length, Material, Millimeters, Name }

@@ -1,9 +1,9 @@
 // All that the workshop remembers, and every way to change it.
 import json { Json }
+import ./batch { Batch }
 import ./cutting_list { Cutting, ListNumber, listed_count }
 import ./delivery { Delivery }
 import ./job { Need, Piece, uncut_count }
-import ./packing { Batch }
 import ./rack_v1 { RackV1 }
 import ./steel { Label, Length, Material, Name, SawWidth, Stocked }
 import ./yard { Yard, bars_among }

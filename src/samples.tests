@@ -1,8 +1,9 @@
 // Values that the tests of several modules start from.
+import ./batch { Batch }
 import ./job { Need, Piece, Quantity }
 import ./rack { Rack }
 import ./steel { Length, Material }
-import ./work { Finding, Term }
+import ./work { Finding }
 
 pub fn flat() -> Material { Material { grade: "E250", section: "flat 50x10" } }
 
@@ -22,4 +23,4 @@ pub fn need_of(material: Material, length: Length, quantity: Quantity) -> Need {
 }
 
 // A --cut that gives these pieces one by one.
-pub fn cut(lengths: [Length]) -> Finding { :cut(lengths.map(length => Term { count: 1, length })) }
+pub fn cut(lengths: [Length]) -> Finding { :cut(lengths.map(length => Batch { count: 1, length })) }

@@ -1,5 +1,6 @@
 // Works out what was really done at the saw, from a cutting list and the cutter's remarks on it.
 import ./bar { Bar }
+import ./batch { Batch, one_by_one }
 import ./cutting_list { Cutting, is_new_bar }
 import ./job { Need, Piece }
 import ./rack { Job, Rack }
@@ -19,15 +20,8 @@ pub Place is Shown {
 
 pub type Choice = keep | scrap
 
-// Pieces of one length as the cutter typed them, such as 4x450.
-pub data Term { count: Size, length: Length }
-
-pub fn lengths_of(terms: [Term]) -> List<Length> {
-  terms.flat_map(term => List.filled(term.count, term.length))
-}
-
 pub type Finding =
-  | cut(List<Term>)        // These came off the bar, in place of what the list says.
+  | cut(List<Batch>)       // These came off the bar, in place of what the list says.
   | spoiled(List<Length>)  // These were among its pieces, and are ruined.
   | missing                // The offcut wasn't on the rack.
   | length(Length)         // The new bar was really this long.
@@ -75,7 +69,7 @@ pub table Problem | message: Str {
 pub data BadRemark { place: Place, problem: Problem }
 
 // A term whose count and length seem to have been typed the wrong way round.
-pub data Backwards { place: Place, term: Term }
+pub data Backwards { place: Place, term: Batch }
 
 // Whether these are the same steel under the same saw, whatever pieces come off it. A new bar may
 // turn out to be of another length, which `has_true_length` covers.
@@ -442,7 +436,7 @@ fn Report.of(findings: [Finding]) -> Report {
 
   for finding in findings {
     match finding {
-      :cut(terms) => report.cuts.push(lengths_of(terms))
+      :cut(terms) => report.cuts.push(one_by_one(terms))
       :spoiled(lengths) => report.spoiled.extend(lengths)
       :length(length) => report.lengths.push(length)
       :left(length) => report.measured_ends.push(length)

@@ -1,5 +1,5 @@
 // The whole, unlabeled bars of one material that are in the yard.
-import ./packing { Batch }
+import ./batch { Batch }
 import ./steel { Length }
 
 // More bars than this of one material are taken for a typing mistake.
@@ -11,7 +11,7 @@ pub type BarCount = Int where 1 <= it <= max_bars
 pub data Yard { bars: Map<Length, BarCount> = Map() }
 
 // A term is backwards if its count is greater than its length.
-pub type Problem = backwards(Batch) | no_length(count: Int) | too_many
+pub type Problem = backwards(Batch) | too_many
 
 pub fn Yard.count(self, length: Length) -> Int { @bars.get(length) else 0 }
 
