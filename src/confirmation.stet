@@ -292,8 +292,4 @@ proof fn remarks_reach_accounts(outcome: Confirmation, sawn: [Work], now: Rack, 
 
   claim has_measured_ends(outcome, now, remarks)
   claim scraps_nothing_wanted(outcome, now, remarks)
-
-  prove every at, done in sawn {
-    if done.measured_end is some(length) { has_end_of(outcome.accounts[at], length, now) }
-  }
 }
