@@ -9,8 +9,8 @@ None.
 3. A piece is cut only from the grade and section that the job asked for.
 4. A cutting list has exactly the pieces that the job still needs, and a job isn't finished until
    all of them have been cut. A rack file that says otherwise is refused.
-5. Steel in hand comes first. No piece is put on a new bar while a free offcut has room for it, or on
-   a bar to buy if it fits a free yard bar, or what's left of one that the list takes.
+5. Steel in hand comes first. No piece is put on a new bar while a free offcut has room for it, or
+   on a bar to buy if it fits a free yard bar, or what's left of one that the list takes.
 6. I'm never advised to scrap a sound leftover that a waiting job could use, or that would save
    another job's list a new bar. My own `--scrap` stands even so.
 7. The rack never forgets. A crash, a refused command or two people working at once can't lose or

@@ -414,7 +414,7 @@ fn amended(place: Place, start: Cutting, findings: [Finding]) -> Work {
 
 // All that the cutter said of one bar, by kind. It may not make sense.
 data Report {
-  cuts: List<List<Length>> = [],
+  cuts: List<List<Batch>> = [],
   spoiled: List<Length> = [],
   lengths: List<Length> = [],
   measured_ends: List<Length> = [],
@@ -436,7 +436,7 @@ fn Report.of(findings: [Finding]) -> Report {
 
   for finding in findings {
     match finding {
-      :cut(terms) => report.cuts.push(one_by_one(terms))
+      :cut(terms) => report.cuts.push(terms)
       :spoiled(lengths) => report.spoiled.extend(lengths)
       :length(length) => report.lengths.push(length)
       :left(length) => report.measured_ends.push(length)
@@ -457,7 +457,8 @@ fn Report.checked_bar(self, place: Place, start: Cutting) -> Bar {
   if @is_missing and start.is_new() { fail Problem.new_bar_missing }
   if @is_missing and place is :offcut(_) { fail Problem.stray_missing }
 
-  pieces: [Length] = if @is_missing { [] } else { @cuts.first() else start.bar.pieces }
+  cut = @cuts.first().map(terms => one_by_one(terms))
+  pieces: [Length] = if @is_missing { [] } else { cut else start.bar.pieces }
   if not @lengths.is_empty() and pieces.is_empty() { fail Problem.uncut_length }
 
   length = @lengths.first() else start.bar.length
